@@ -1,0 +1,81 @@
+// Simulated memory: pages of one size, each with a count of the fragments that refer to it.
+//
+// Only this module can change a page's bytes or make a Fragment, and a Fragment can't be copied. So
+// no pipe or file can refer to a page without being counted as one of its holders.
+
+// 64 KiB is the largest page that common hardware uses for pipes.
+pub type PageSize = Int where 1 <= it <= 65_536
+
+// A counted reference to the bytes start..end of a page. Give it back by `Memory.release`.
+pub unique type Fragment {
+  pub readonly page: Size,
+  pub readonly start: Size,
+  pub readonly end: Size,
+} where start < end
+
+pub fn Fragment.length(self) -> Size { @end - @start }
+
+// Gives up the first bytes, which stay in the page for its other holders.
+pub fn Fragment.skip(edit self, count: Size) {
+  require count < @length()
+
+  @start += count
+}
+
+type Page { bytes: List<u8>, holders: Size }
+
+pub type Memory { pub readonly page_size: PageSize, pages: List<Page>, free: List<Size> }
+
+pub fn Memory.new(page_size: PageSize) -> Memory { Memory { page_size, pages: [], free: [] } }
+
+pub fn Memory.pages_held(self) -> Int { @pages.size - @free.size }
+
+// A page is only added when none is free, so all of them were once held together.
+pub fn Memory.peak_pages_held(self) -> Size { @pages.size }
+
+pub fn Memory.holders(self, page: Size) -> Size { @pages[page].holders }
+
+pub fn Memory.is_shared(self, fragment: Fragment) -> Bool { @holders(fragment.page) > 1 }
+
+pub fn Memory.bytes(self, fragment: Fragment) -> [u8] {
+  @pages[fragment.page].bytes[fragment.start..fragment.end]
+}
+
+// Copies the data to the start of a page that nobody holds.
+pub fn Memory.allocate(edit self, data: [u8]) -> Fragment {
+  require 1 <= data.size <= @page_size
+
+  page = @free.pop() else {
+    @pages.push(Page { bytes: List.filled(@page_size, u8(0)), holders: 0 })
+    @pages.size - 1
+  }
+
+  @pages[page].holders = 1
+  @pages[page].bytes[..data.size].copy_from(data)
+  Fragment { page, start: 0, end: data.size }
+}
+
+// Makes another reference to part of a fragment, without copying its bytes.
+pub fn Memory.share(edit self, fragment: Fragment, offset: Size, count: Size) -> Fragment {
+  require count > 0, offset + count <= fragment.length()
+
+  @pages[fragment.page].holders += 1
+  start = fragment.start + offset
+  Fragment { page: fragment.page, start, end: start + count }
+}
+
+pub fn Memory.release(edit self, take fragment: Fragment) {
+  @pages[fragment.page].holders -= 1
+  if @holders(fragment.page) == 0 { @free.push(fragment.page) }
+}
+
+// Copies the data into a fragment, which grows if the data runs past its end. Nothing else changes
+// a page that's in use.
+pub fn Memory.write(edit self, edit fragment: Fragment, offset: Size, data: [u8]) {
+  require @holders(fragment.page) == 1
+  require offset <= fragment.length(), fragment.start + offset + data.size <= @page_size
+
+  start = fragment.start + offset
+  @pages[fragment.page].bytes[start..start + data.size].copy_from(data)
+  fragment.end = max(fragment.end, start + data.size)
+}
