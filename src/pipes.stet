@@ -1,0 +1,118 @@
+// A pipe is a ring of page fragments, and the processes that hold each of its ends.
+//
+// No call here waits. One that can do nothing fails with an Obstacle, and changes nothing.
+import ./ledger { Action, Ledger }
+import ./pages { Fragment, Memory }
+import ./ring { Ring, SlotCount }
+
+pub type End = read | write
+
+// `empty` and `full` may pass, so they're worth waiting for. The other two are final.
+pub type Obstacle = empty | full | end_of_data | no_readers
+
+// Processes are known by their numbers.
+pub type Pipe {
+  pub readonly ring: Ring,
+  pub readonly readers: Set<Size>,
+  pub readonly writers: Set<Size>,
+}
+
+// Makes a pipe whose ends are both closed.
+pub fn Pipe.new(capacity: SlotCount) -> Pipe {
+  Pipe { ring: Ring(capacity), readers: Set(), writers: Set() }
+}
+
+pub fn Pipe.is_open(self) -> Bool { not (@readers.is_empty() and @writers.is_empty()) }
+
+pub fn Pipe.is_held_by(self, process: Size, end: End) -> Bool {
+  match end {
+    :read => @readers.has(process)
+    :write => @writers.has(process)
+  }
+}
+
+pub fn Pipe.open(edit self, process: Size, end: End) {
+  match end {
+    :read => @readers.add(process)
+    :write => @writers.add(process)
+  }
+}
+
+// The last close gives back the pages that were never read.
+pub fn Pipe.close(edit self, process: Size, end: End, edit memory: Memory) {
+  match end {
+    :read => _ = @readers.swap_remove(process)
+    :write => _ = @writers.swap_remove(process)
+  }
+
+  if @is_open() { return }
+  while @ring.pop() is some(fragment) { memory.release(fragment) }
+}
+
+// Says why no data can be taken from the pipe, if it can't.
+pub fn Pipe.read_obstacle(self) -> Obstacle? {
+  if not @ring.is_empty() { return none }
+  if @writers.is_empty() { :end_of_data } else { :empty }
+}
+
+// Says why no fragment can be added to the pipe, if it can't.
+pub fn Pipe.write_obstacle(self) -> Obstacle? {
+  if @readers.is_empty() { return :no_readers }
+  if @ring.is_full() { :full } else { none }
+}
+
+// Decides where a write of this size goes. It joins the last page only if it fits there whole, and
+// nothing else refers to that page.
+pub fn Pipe.placement(self, size: Size, memory: Memory) -> Action {
+  last = @ring.last() else return :fill
+  if size > memory.page_size { return :fill }
+  if size > memory.page_size - last.end { return :fill_after_crowded }
+  if memory.is_shared(last) { :fill_after_shared } else { :join }
+}
+
+// Copies in up to a page of the data, and returns how many bytes that was. They all go in one
+// fragment, which is why a write of at most a page is never interleaved with another.
+pub fn Pipe.write(edit self, data: [u8], edit memory: Memory, edit ledger: Ledger) -> Size {
+  require data.size > 0
+
+  action = @placement(data.size, memory)
+  if action is :join and not @readers.is_empty() and edit @ring.last() is some(last) {
+    memory.write(edit last, last.length(), data)
+    ledger.record(action, last.page, data.size)
+    return data.size
+  }
+
+  if @write_obstacle() is some(obstacle) { fail obstacle }
+  count = min(data.size, memory.page_size)
+  fragment = memory.allocate(data[..count])
+  ledger.record(action, fragment.page, count)
+  @ring.push(fragment)
+  count
+}
+
+// Copies out the oldest bytes, as many as there are up to the limit.
+pub fn Pipe.read(edit self, limit: Size, edit memory: Memory, edit ledger: Ledger) -> List<u8> {
+  require limit > 0
+
+  if @read_obstacle() is some(obstacle) { fail obstacle }
+  var data = List<u8>()
+  while data.size < limit and @take_front(limit - data.size, edit memory) is some(fragment) {
+    data.extend(memory.bytes(fragment))
+    ledger.record(:copy_out, fragment.page, fragment.length())
+    memory.release(fragment)
+  }
+
+  data
+}
+
+// Removes the oldest fragment. If that's longer than the limit, it's split, and both parts then
+// refer to its page.
+pub fn Pipe.take_front(edit self, limit: Size, edit memory: Memory) -> Fragment? {
+  require limit > 0
+
+  edit first = try @ring.first()
+  if first.length() <= limit { return @ring.pop() }
+  front = memory.share(first, 0, limit)
+  first.skip(limit)
+  front
+}
