@@ -116,3 +116,10 @@ pub fn Pipe.take_front(edit self, limit: Size, edit memory: Memory) -> Fragment?
   first.skip(limit)
   front
 }
+
+// Adds a fragment as it is, without copying its bytes.
+pub fn Pipe.push(edit self, take fragment: Fragment) {
+  require not @ring.is_full()
+
+  @ring.push(fragment)
+}
