@@ -1,0 +1,167 @@
+// Builds a Script a line at a time. README.md describes the language.
+import ./pages { PageSize }
+import ./pipes { End }
+import ./ring { SlotCount }
+import ./script {
+  ByteCount, Call, Data, FileId, FilePlan, Line, PipeId, PipePlan, Place, ProcessId, ProcessPlan,
+  Script, default_slots, max_call_bytes,
+}
+import ./tokens { Tokens, mistake }
+
+const keywords: List<Text> = ["pagesize", "process", "file"]
+const name_bytes = ascii_set_where(c => c is 'a'..='z' | 'A'..='Z' | '0'..='9' | '_' | '-')
+
+type Named = process(ProcessId) | pipe(PipeId) | file(FileId)
+
+pub type Parser {
+  script: Script,
+  names: Map<Text, Named>,
+  exited: Set<ProcessId>,
+  pub readonly line_number: Size,  // of the latest line
+}
+
+pub fn Parser.new() -> Parser {
+  Parser { script: Script {}, names: Map(), exited: Set(), line_number: 0 }
+}
+
+pub fn Parser.finish(take self) -> Script { @script }
+
+// Fails with a Mistake, after which the parser is of no more use.
+pub fn Parser.add_line(edit self, line: [u8]) {
+  @line_number += 1
+  var tokens = Tokens(line.utf8() else fail mistake("the line isn't UTF-8"))
+  if tokens.is_at_end() { return }
+
+  first = tokens.word("the name of a process")
+  match first {
+    "pagesize" => {
+      if not @names.is_empty() { fail mistake("pagesize has to come before everything else") }
+      @script.page_size = PageSize.of(number(edit tokens, "a page size"))
+        else fail mistake("a page has from 1 to 65,536 bytes")
+    }
+    "process" => _ = @add_process(edit tokens, is_forked: false)
+    "file" => {
+      name = @declare(edit tokens, :file(@script.files.size))
+      contents = if tokens.is_at_end() { Data { pattern: [] } } else { data(edit tokens) }
+      @script.files.push(FilePlan { name, contents })
+    }
+    else => {
+      :process(process) = @look_up(first) else fail mistake("{first} isn't a process")
+      if @exited.has(process) { fail mistake("{first} has already exited") }
+      call = @call(edit tokens)
+      if call is :exit { @exited.add(process) }
+      @script.lines.push(Line { number: @line_number, text: tokens.finish(), process, call })
+    }
+  }
+
+  _ = tokens.finish()
+}
+
+fn Parser.call(edit self, edit tokens: Tokens) -> Call {
+  calls = "a call: pipe, fork, close, exit, write, read, splice or tee"
+  match tokens.word(calls) {
+    "pipe" => :pipe(@add_pipe(edit tokens))
+    "fork" => :fork(@add_process(edit tokens, is_forked: true))
+    "close" => @close(edit tokens)
+    "exit" => :exit
+    "write" => :write(@place(edit tokens), data(edit tokens))
+    "read" => :read(@place(edit tokens), byte_count(edit tokens))
+    "splice" => match @two_places(edit tokens) {
+      (:pipe(source), target) => :splice_from_pipe(source, target, byte_count(edit tokens))
+      (:file(file, offset), :pipe(target)) =>
+        :splice_from_file(file, offset, target, byte_count(edit tokens))
+      (:file(_, _), :file(_, _)) => fail mistake("splice needs a pipe on at least one side")
+    }
+    "tee" => {
+      (:pipe(source), :pipe(target)) =
+        @two_places(edit tokens) else fail mistake("tee needs two pipes")
+      :tee(source, target, byte_count(edit tokens))
+    }
+    else => fail mistake("expected {calls}")
+  }
+}
+
+fn Parser.add_process(edit self, edit tokens: Tokens, is_forked: Bool) -> ProcessId {
+  process = @script.processes.size
+  name = @declare(edit tokens, :process(process))
+  @script.processes.push(ProcessPlan { name, is_forked })
+  process
+}
+
+fn Parser.add_pipe(edit self, edit tokens: Tokens) -> PipeId {
+  pipe = @script.pipes.size
+  name = @declare(edit tokens, :pipe(pipe))
+  wanted = if tokens.is_at_end() { default_slots } else { number(edit tokens, "a number of slots") }
+  slots = SlotCount.of(wanted) else fail mistake("a pipe has from 1 to 256 slots")
+  @script.pipes.push(PipePlan { name, slots })
+  pipe
+}
+
+// Reads a new name, and gives it its meaning.
+fn Parser.declare(edit self, edit tokens: Tokens, meaning: Named) -> Text {
+  name = tokens.word("a new name")
+  if not name.bytes.all(byte => name_bytes.has(byte)) {
+    fail mistake("a name may only have ASCII letters, digits, _ and -")
+  }
+
+  if keywords.has(name) or @names.has(name) { fail mistake("the name {name} is taken") }
+  @names[name] = meaning
+  name
+}
+
+fn Parser.look_up(self, name: Str) -> Named {
+  @names.get(name) else fail mistake("no earlier line makes anything called \"{name}\"")
+}
+
+fn Parser.close(self, edit tokens: Tokens) -> Call {
+  ends = "an end of a pipe, as in p.read or p.write"
+  word = tokens.word(ends)
+  (name, some(end)) = word.cut('.') else fail mistake("expected {ends}")
+  :pipe(pipe) = @look_up(name) else fail mistake("{name} isn't a pipe")
+  :close(pipe, End.from_name(end) else fail mistake("expected {ends}"))
+}
+
+// Reads PIPE, FILE or FILE@OFFSET.
+fn Parser.place(self, edit tokens: Tokens) -> Place {
+  word = tokens.word("a pipe or a file")
+  (name, after) = word.cut('@')
+  match @look_up(name) {
+    :process(_) => fail mistake("{name} isn't a pipe or a file")
+    :pipe(pipe) => if after is none { :pipe(pipe) } else { fail mistake("a pipe has no offsets") }
+    :file(file) => {
+      digits = after else return :file(file, none)
+      if digits.parse_digits(10) is some(number) and Size.of(number) is some(offset) {
+        return :file(file, offset)
+      }
+
+      fail mistake("expected an offset in the file after @")
+    }
+  }
+}
+
+fn Parser.two_places(self, edit tokens: Tokens) -> (Place, Place) {
+  source = @place(edit tokens)
+  target = @place(edit tokens)
+  if source is :pipe(_) and source == target { fail mistake("a pipe can't be its own target") }
+  (source, target)
+}
+
+fn number(edit tokens: Tokens, wanted: Str) -> Int {
+  tokens.word(wanted).parse_digits(10) else fail mistake("expected {wanted}")
+}
+
+fn byte_count(edit tokens: Tokens) -> ByteCount {
+  ByteCount.of(number(edit tokens, "a count"))
+    else fail mistake("a count is from 1 to {max_call_bytes.with_commas()}")
+}
+
+// Reads "TEXT" or "TEXT" * COUNT.
+fn data(edit tokens: Tokens) -> Data {
+  pattern = tokens.quoted()
+  repeats: ByteCount = if tokens.eat("*") { byte_count(edit tokens) } else { 1 }
+  if pattern.size > max_call_bytes / repeats {
+    fail mistake("a text has at most {max_call_bytes.with_commas()} bytes")
+  }
+
+  Data { pattern, repeats }
+}

@@ -1,0 +1,76 @@
+import ./tokens { Mistake }
+
+fn parse(text: Str) -> Script {
+  var parser = Parser()
+  for line in text.lines() { parser.add_line(line) }
+  parser.finish()
+}
+
+const declarations = "process ann\nfile f\nann pipe p\nann pipe q 2\n"
+
+fn call_of(line: Str) -> Call { parse(declarations + line).lines[2].call }
+
+fn message_for(lines: Str) -> Text {
+  _ = parse(declarations + lines) catch e { return e.message }
+  "accepted"
+}
+
+test "declarations, comments and blank lines" {
+  expect parse("# A lab\npagesize 8\n\nfile f \"ab\"*2\nprocess ann\n ann fork bob # a child")
+    == Script {
+      page_size: 8,
+      processes: [
+        ProcessPlan { name: "ann", is_forked: false },
+        ProcessPlan { name: "bob", is_forked: true },
+      ],
+      files: [FilePlan { name: "f", contents: Data { pattern: ['a', 'b'], repeats: 2 } }],
+      lines: [Line { number: 6, text: "ann fork bob", process: 0, call: :fork(1) }],
+    }
+
+  expect parse(declarations).pipes.map(pipe => pipe.slots) == [4, 2]
+}
+
+test "each call" {
+  expect call_of("ann close q.write") == :close(1, :write)
+  expect call_of("ann exit") == :exit
+  expect call_of(`ann write p "a" * 3`) == :write(:pipe(0), Data { pattern: ['a'], repeats: 3 })
+  expect call_of("ann read f@2 5") == :read(:file(0, 2), 5)
+  expect call_of("ann splice f q 5") == :splice_from_file(0, none, 1, 5)
+  expect call_of("ann splice q f@0 5") == :splice_from_pipe(1, :file(0, 0), 5)
+  expect call_of("ann tee p q 5") == :tee(0, 1, 5)
+}
+
+test "each mistake says what's wrong" {
+  for (lines, message) in [
+    ("pagesize 8", "pagesize has to come before everything else"),
+    ("bob exit", "no earlier line makes anything called \"bob\""),
+    ("p exit", "p isn't a process"),
+    ("ann exit\nann read p 1", "ann has already exited"),
+    ("ann exit now", "expected the end of the line"),
+    ("process bob now", "expected the end of the line"),
+    ("ann jump", "expected a call: pipe, fork, close, exit, write, read, splice or tee"),
+    ("ann fork p", "the name p is taken"),
+    ("ann fork file", "the name file is taken"),
+    ("ann fork a.b", "a name may only have ASCII letters, digits, _ and -"),
+    ("ann pipe r 0", "a pipe has from 1 to 256 slots"),
+    ("ann pipe r 257", "a pipe has from 1 to 256 slots"),
+    ("ann close p", "expected an end of a pipe, as in p.read or p.write"),
+    ("ann close p.both", "expected an end of a pipe, as in p.read or p.write"),
+    ("ann close f.read", "f isn't a pipe"),
+    ("ann read ann 1", "ann isn't a pipe or a file"),
+    ("ann read p@0 1", "a pipe has no offsets"),
+    ("ann read f@-1 1", "expected an offset in the file after @"),
+    ("ann read p", "expected a count"),
+    ("ann read p 0", "a count is from 1 to 2,147,479,552"),
+    (`ann write p "ab"*2147479552`, "a text has at most 2,147,479,552 bytes"),
+    ("ann splice f f 1", "splice needs a pipe on at least one side"),
+    ("ann splice p p 1", "a pipe can't be its own target"),
+    ("ann tee p f 1", "tee needs two pipes"),
+  ] {
+    expect message_for(lines) == message
+  }
+
+  expect parse(each("pagesize 0", "pagesize 65537")) fails Mistake {
+    message: "a page has from 1 to 65,536 bytes",
+  }
+}

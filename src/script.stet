@@ -1,0 +1,51 @@
+// A script, with its names resolved: what exists at the start, and the calls that processes make.
+import ./pages { PageSize }
+import ./pipes { End }
+import ./ring { SlotCount }
+
+// These are far below Linux's 4,096 and 16, so that a few words fill a ring that fits on a screen.
+const default_page_size = 16
+pub const default_slots = 4
+
+// The most that Linux passes in one call, which is just under 2 GiB.
+pub const max_call_bytes = 0x7fff_f000
+
+pub type ByteCount = Int where 1 <= it <= max_call_bytes
+
+// Each is a position in one of a Script's lists.
+pub type ProcessId = Size
+pub type PipeId = Size
+pub type FileId = Size
+
+// Repeats are only written out when they're needed, so a long script of large writes stays small.
+pub data Data { pattern: List<u8>, repeats: ByteCount = 1 }
+
+pub fn Data.bytes(self) -> List<u8> { @pattern.repeat(@repeats) }
+
+// Without an offset, a file is read from its start and written at its end.
+pub type Place = pipe(PipeId) | file(FileId, offset: Size?)
+
+pub type Call =
+  | pipe(PipeId)
+  | fork(ProcessId)
+  | close(PipeId, End)
+  | exit
+  | write(Place, Data)
+  | read(Place, ByteCount)
+  | splice_from_file(FileId, offset: Size?, PipeId, ByteCount)
+  | splice_from_pipe(PipeId, Place, ByteCount)
+  | tee(PipeId, PipeId, ByteCount)
+
+pub data Line { number: Size, text: Text, process: ProcessId, call: Call }
+
+pub data ProcessPlan { name: Text, is_forked: Bool }
+pub data PipePlan { name: Text, slots: SlotCount }
+pub data FilePlan { name: Text, contents: Data }
+
+pub data Script {
+  page_size: PageSize = default_page_size,
+  processes: List<ProcessPlan> = [],
+  pipes: List<PipePlan> = [],
+  files: List<FilePlan> = [],
+  lines: List<Line> = [],
+}
