@@ -1,10 +1,5 @@
+import ./helpers { parse }
 import ./tokens { Mistake }
-
-fn parse(text: Str) -> Script {
-  var parser = Parser()
-  for line in text.lines() { parser.add_line(line) }
-  parser.finish()
-}
 
 const declarations = "process ann\nfile f\nann pipe p\nann pipe q 2\n"
 

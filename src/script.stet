@@ -25,6 +25,10 @@ pub fn Data.bytes(self) -> List<u8> { @pattern.repeat(@repeats) }
 // Without an offset, a file is read from its start and written at its end.
 pub type Place = pipe(PipeId) | file(FileId, offset: Size?)
 
+fn Place.as_pipe(self) -> PipeId? {
+  if self is :pipe(pipe) { pipe } else { none }
+}
+
 pub type Call =
   | pipe(PipeId)
   | fork(ProcessId)
@@ -35,6 +39,18 @@ pub type Call =
   | splice_from_file(FileId, offset: Size?, PipeId, ByteCount)
   | splice_from_pipe(PipeId, Place, ByteCount)
   | tee(PipeId, PipeId, ByteCount)
+
+// Returns the pipe that the call takes data from, and the pipe that it adds data to.
+pub fn Call.pipes(self) -> (PipeId?, PipeId?) {
+  match self {
+    :pipe(_) | :fork(_) | :close(_, _) | :exit => (none, none)
+    :write(target, _) => (none, target.as_pipe())
+    :read(source, _) => (source.as_pipe(), none)
+    :splice_from_file(_, _, target, _) => (none, target)
+    :splice_from_pipe(source, target, _) => (source, target.as_pipe())
+    :tee(source, target, _) => (source, target)
+  }
+}
 
 pub data Line { number: Size, text: Text, process: ProcessId, call: Call }
 

@@ -1,0 +1,151 @@
+// All the pipes and files of a run, and the calls that processes make on them. A call that would
+// have to wait says so, and it's for the scheduler to try it again.
+import ./files { File }
+import ./ledger { Ledger }
+import ./pages { Memory }
+import ./pipes { End, Obstacle, Pipe }
+import ./script { Call, FileId, PipeId, Place, ProcessId, Script }
+import ./splice
+
+// Why a call didn't finish in the usual way.
+pub type Stop =
+  | waits(PipeId, End)  // for data at the read end, or for a slot at the write end
+  | end_of_data
+  | no_readers(PipeId)
+  | not_held(PipeId, End)
+  | past_end(FileId, length: Int)
+
+// A call's buffer in its process, and how many bytes the call has passed in all its attempts.
+pub data Progress { buffer: List<u8> = [], done: Size = 0 }
+
+pub fn Progress.of(call: Call) -> Progress {
+  if call is :write(_, data) { Progress { buffer: data.bytes() } } else { Progress {} }
+}
+
+pub type Machine {
+  pub readonly memory: Memory,
+  pub readonly ledger: Ledger,
+  pub readonly pipes: List<Pipe>,
+  pub readonly files: List<File>,
+  pub readonly open_pipes: Set<PipeId>,
+}
+
+// The files exist from the start. A pipe's ends are closed until the call that makes it.
+pub fn Machine.new(script: Script) -> Machine {
+  var memory = Memory(script.page_size), files = List<File>()
+  for plan in script.files { files.push(File(plan.contents.bytes(), edit memory)) }
+  pipes = script.pipes.map(plan => Pipe(plan.slots))
+  Machine { memory, ledger: Ledger(), pipes, files, open_pipes: Set() }
+}
+
+// Does as much of a call as can be done now, and fails with a Stop if that isn't all of it.
+pub fn Machine.attempt(edit self, process: ProcessId, call: Call, edit progress: Progress)
+    fails Stop {
+  @ledger.begin_step()
+  (source, target) = call.pipes()
+  if source is some(pipe) { @check_held(process, pipe, :read) }
+  if target is some(pipe) { @check_held(process, pipe, :write) }
+
+  @perform(process, call, edit progress) catch Obstacle(obstacle) {
+    fail match (obstacle, source, target) {
+      (:end_of_data, _, _) => Stop.end_of_data
+      (:empty, some(pipe), _) => Stop.waits(pipe, :read)
+      (:full, _, some(pipe)) => Stop.waits(pipe, :write)
+      (:no_readers, _, some(pipe)) => Stop.no_readers(pipe)
+      else => panic("an obstacle comes from one of the call's pipes")
+    }
+  }
+}
+
+fn Machine.perform(edit self, process: ProcessId, call: Call, edit progress: Progress) {
+  match call {
+    :pipe(pipe) => {
+      for end in End.all { @pipes[pipe].open(process, end) }
+      @open_pipes.add(pipe)
+    }
+    :fork(child) => for (pipe, end) in @ends_held_by(process) { @pipes[pipe].open(child, end) }
+    :close(pipe, end) => {
+      @check_held(process, pipe, end)
+      @close(process, pipe, end)
+    }
+    :exit => for (pipe, end) in @ends_held_by(process) { @close(process, pipe, end) }
+    :write(:pipe(pipe), _) => while progress.done < progress.buffer.size {
+      rest = progress.buffer[progress.done..]
+      progress.done += @pipes[pipe].write(rest, edit @memory, edit @ledger)
+    }
+    :write(:file(file, offset), _) => {
+      start = @write_offset(file, offset)
+      @files[file].write(start, progress.buffer, edit @memory, edit @ledger)
+      progress.done = progress.buffer.size
+    }
+    :read(place, limit) => {
+      progress.buffer = match place {
+        :pipe(pipe) => @pipes[pipe].read(limit, edit @memory, edit @ledger)
+        :file(file, offset) => @files[file].read(offset else 0, limit, edit @memory, edit @ledger)
+      }
+
+      progress.done = progress.buffer.size
+      if progress.done == 0 { fail Stop.end_of_data }
+    }
+    :splice_from_file(file, offset, target, limit) => {
+      progress.done = splice.file_to_pipe(
+        @files[file],
+        offset else 0,
+        edit @pipes[target],
+        limit,
+        edit @memory,
+        edit @ledger,
+      )
+    }
+    :splice_from_pipe(source, :file(file, offset), limit) => {
+      start = @write_offset(file, offset)
+      progress.done = splice.pipe_to_file(
+        edit @pipes[source],
+        edit @files[file],
+        start,
+        limit,
+        edit @memory,
+        edit @ledger,
+      )
+    }
+    :splice_from_pipe(source, :pipe(target), limit) => @pipes.edit_two(
+      source,
+      target,
+      (edit from, edit to) => {
+        progress.done = splice.pipe_to_pipe(edit from, edit to, limit, edit @memory, edit @ledger)
+      },
+    )
+    :tee(source, target, limit) => @pipes.edit_two(source, target, (edit from, edit to) => {
+      progress.done = splice.tee(from, edit to, limit, edit @memory, edit @ledger)
+    })
+  }
+}
+
+pub fn Machine.ends_held_by(self, process: ProcessId) -> List<(PipeId, End)> {
+  var ends = List<(PipeId, End)>()
+  for pipe in @open_pipes {
+    for end in End.all {
+      if @pipes[pipe].is_held_by(process, end) { ends.push((pipe, end)) }
+    }
+  }
+
+  // The set's own order depends on what was removed from it.
+  ends.sorted_by(held => held.0)
+}
+
+fn Machine.check_held(self, process: ProcessId, pipe: PipeId, end: End) {
+  if not @pipes[pipe].is_held_by(process, end) { fail Stop.not_held(pipe, end) }
+}
+
+fn Machine.close(edit self, process: ProcessId, pipe: PipeId, end: End) {
+  @pipes[pipe].close(process, end, edit @memory)
+  if not @pipes[pipe].is_open() { _ = @open_pipes.swap_remove(pipe) }
+}
+
+// Files have no holes, so a write can't begin beyond the end.
+fn Machine.write_offset(self, file: FileId, offset: Size?) -> Size {
+  length = @files[file].length(@memory)
+  start = offset else length
+  if start > length { fail Stop.past_end(file, length) }
+  start
+}

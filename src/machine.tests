@@ -1,0 +1,48 @@
+import ./helpers { parse }
+
+// Attempts each line once, with pages of 4 bytes. Returns how the last one went.
+fn last_attempt(lines: Str) -> (Size, Stop?) {
+  script = parse("pagesize 4\nfile f \"012345\"\nprocess ann\nann pipe p 2\nann pipe q 1\n{lines}")
+  var machine = Machine(script), outcome: (Size, Stop?) = (0, none)
+  for line in script.lines {
+    var progress = Progress.of(line.call), stop: Stop? = none
+    machine.attempt(line.process, line.call, edit progress) catch e { stop = e }
+    outcome = (progress.done, stop)
+  }
+
+  outcome
+}
+
+test "a large write takes what fits, and then has to wait" {
+  expect last_attempt(`ann write p "x"*8`) == (8, none)
+  expect last_attempt(`ann write p "x"*9`) == (8, :waits(0, :write))
+  expect last_attempt(`ann write p ""`) == (0, none)
+}
+
+test "a child inherits its parent's ends, and an exit closes them" {
+  forked = "ann fork bob\nann exit\n"
+  expect last_attempt(forked + "bob read p 1") == (0, :waits(0, :read))
+  expect last_attempt(forked + "bob close p.write\nbob read p 1") == (0, :end_of_data)
+  expect last_attempt(forked + "bob close p.read\nbob write p \"x\"") == (0, :no_readers(0))
+}
+
+test "a process can only use an end that it holds" {
+  expect last_attempt("process bob\nbob read p 1") == (0, :not_held(0, :read))
+  expect last_attempt("ann close q.write\nann tee p q 1") == (0, :not_held(1, :write))
+  expect last_attempt("ann close p.read\nann close p.read") == (0, :not_held(0, :read))
+}
+
+test "a splice waits for its source first, and then for its target" {
+  filled = "ann splice f q 9\n"
+  expect last_attempt(filled) == (4, none)
+  expect last_attempt(filled + "ann splice p q 9") == (0, :waits(0, :read))
+  expect last_attempt(filled + "ann tee q p 9\nann splice p q 9") == (0, :waits(1, :write))
+}
+
+test "a file is read from an offset, and written at its end unless told otherwise" {
+  expect last_attempt("ann read f@2 9") == (4, none)
+  expect last_attempt("ann read f@6 9") == (0, :end_of_data)
+  expect last_attempt("ann write f \"x\"\nann read f 9") == (7, none)
+  expect last_attempt("ann write f@7 \"x\"") == (0, :past_end(0, 6))
+  expect last_attempt("ann splice f q 9\nann splice q f 9\nann read f 99") == (10, none)
+}
