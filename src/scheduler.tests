@@ -1,0 +1,63 @@
+import ./helpers { parse }
+
+// The processes ann, bob and cat all hold both ends of the pipes p and q, which have one slot of
+// four bytes.
+const setup = "pagesize 4\nprocess ann\nann pipe p 1\nann pipe q 1\nann fork bob\nann fork cat\n"
+
+fn steps_of(lines: [Str]) -> List<Step> {
+  var scheduler = Scheduler(parse(setup + lines.join("\n"))), steps = List<Step>()
+  while scheduler.step() is some(step) {
+    if step.line >= 4 { steps.push(Step { ..step, line: step.line - 4 }) }
+  }
+
+  steps
+}
+
+fn order_of(lines: [Str]) -> List<Size> { steps_of(lines).map(step => step.line) }
+
+fn reads_of(lines: [Str]) -> Text { steps_of(lines).flat_map(step => step.received).utf8_lossy() }
+
+test "a waiting reader goes on when data comes, and then runs the lines that it held up" {
+  steps = steps_of(["bob read p 2", "bob read p 2", `ann write p "abc"`])
+  expect steps.map(step => (step.line, step.timing, step.received.utf8_lossy()))
+    == [(0, :on_time, ""), (2, :on_time, ""), (0, :resumed, "ab"), (1, :held_up, "c")]
+}
+
+test "a child's lines are held until it's forked" {
+  expect order_of(["bob read p 1", "bob fork dan", "dan exit", `ann write p "a"`])
+    == [0, 3, 0, 1, 2]
+}
+
+test "readers wake in the order that they came, and only as many as there's data for" {
+  expect order_of(["cat read p 1", "bob read p 1", `ann write p "a"`]) == [0, 1, 2, 0]
+}
+
+test "large writes take turns a page at a time, and small ones stay whole" {
+  reads = List.filled(4, "cat read p 4")
+  expect reads_of([`ann write p "a"*12`, `bob write p "b"*4`] + reads) == "aaaaaaaabbbbaaaa"
+  expect reads_of([`ann write p "aa"`, `bob write p "bbb"`, `ann write p "AA"`] + reads)
+    == "aaAAbbb"
+}
+
+test "every waiting reader sees the end when the last writer goes" {
+  steps =
+    steps_of(["bob close p.write", "cat close p.write", "bob read p 1", "cat read p 1", "ann exit"])
+  expect steps[5..].map(step => (step.line, step.stop)) == [(2, :end_of_data), (3, :end_of_data)]
+}
+
+test "a waiting writer is refused when the last reader goes" {
+  steps = steps_of(["ann close p.read", `ann write p "a"*6`, "bob exit", "cat close p.read"])
+  expect steps[4]
+    == Step { line: 1, timing: :resumed, earlier: 4, passed: 0, received: [], stop: :no_readers(0) }
+}
+
+test "a splice that gets its data may then wait for a slot" {
+  lines = [
+    `ann write q "old!"`,
+    "bob splice p q 9",
+    `ann write p "new"`,
+    "cat read q 9",
+    "cat read q 9",
+  ]
+  expect order_of(lines) == [0, 1, 2, 1, 3, 1, 4] and reads_of(lines) == "old!new"
+}
