@@ -20,6 +20,7 @@ pub type FileId = Size
 // Repeats are only written out when they're needed, so a long script of large writes stays small.
 pub data Data { pattern: List<u8>, repeats: ByteCount = 1 }
 
+pub fn Data.length(self) -> Int { @pattern.size * @repeats }
 pub fn Data.bytes(self) -> List<u8> { @pattern.repeat(@repeats) }
 
 // Without an offset, a file is read from its start and written at its end.

@@ -1,0 +1,177 @@
+// Puts each step into words, and sums up a run.
+import codec
+import ./ledger { Transfer }
+import ./machine { Stop }
+import ./pipes { End }
+import ./scheduler { Scheduler, Step }
+import ./script { Call, PipeId, ProcessId, Script }
+
+const longest_plain_run = 32
+const max_names = 6
+
+// Gives the step's line, what became of each page, and how the call came out.
+pub fn step(step: Step, run: Scheduler, edit out: Text) {
+  line = run.script.lines[step.line]
+  note = match step.timing {
+    :on_time => ""
+    :held_up => "  (held up until now)"
+    :resumed => "  (resumed)"
+  }
+
+  out.add("line {line.number}: {line.text}{note}\n")
+  transfers = run.machine.ledger.step
+  for transfer in transfers.listed { out.add("  {describe(transfer)}\n") }
+  if transfers.unlisted > 0 {
+    out.add("  and {counted(transfers.unlisted, "more transfer")}\n")
+  }
+
+  out.add("  → {outcome(step, line.call, run.script)}\n")
+}
+
+fn describe(transfer: Transfer) -> Text {
+  bytes = counted(transfer.bytes, "byte")
+  page = "page #{transfer.page}"
+  match transfer.action {
+    :fill => "copied {bytes} into new {page}"
+    :fill_after_shared => "copied {bytes} into new {page}, because the last page is shared"
+    :fill_after_crowded => "copied {bytes} into new {page}, because the last page lacks room"
+    :join => "copied {bytes} onto the end of {page}"
+    :store => "copied {bytes} into {page}"
+    :unshare => "copied {bytes} into new {page}, so as not to change a shared page"
+    :copy_out => "copied {bytes} out of {page}"
+    :move => "moved {page}, with {bytes}"
+    :share => "shared {bytes} of {page}"
+  }
+}
+
+fn outcome(step: Step, call: Call, script: Script) -> Text {
+  bytes = counted(step.passed, "byte")
+  if step.stop is some(stop) {
+    written = step.earlier + step.passed
+    if call is :write(_, data) and written > 0 {
+      return "has written {written.with_commas()} of {counted(data.length(), "byte")}, and {explain(stop, script)}"
+    }
+
+    return explain(stop, script)
+  }
+
+  match call {
+    :pipe(pipe) => "holds both ends of {script.pipes[pipe].name}"
+    :fork(child) => "{script.processes[child].name} starts, and holds the same ends"
+    :close(_, _) => "closed"
+    :exit => "exited, which closes its ends"
+    :write(:file(_, _), _) => "wrote {bytes}"
+    :write(:pipe(_), data) => if data.length() <= script.page_size {
+      "wrote {bytes}, guaranteed whole"
+    } else if step.earlier == 0 {
+      "wrote {bytes}, too many to be guaranteed whole"
+    } else {
+      "wrote the last {step.passed.with_commas()} of {counted(data.length(), "byte")}"
+    }
+    :read(_, _) => "read {bytes}: {quote(step.received)}"
+    :splice_from_file(_, _, _, _) | :splice_from_pipe(_, _, _) => "spliced {bytes}"
+    :tee(_, _, _) => "duplicated {bytes}"
+  }
+}
+
+fn explain(stop: Stop, script: Script) -> Text {
+  match stop {
+    :waits(pipe, end) => "waits for {awaited(pipe, end, script)}"
+    :end_of_data => "sees the end of the data"
+    :no_readers(pipe) => "fails with EPIPE: {script.pipes[pipe].name} has no readers"
+    :not_held(pipe, end) => "fails with EBADF: it doesn't hold {script.pipes[pipe].name}.{end.name}"
+    :past_end(file, length) =>
+      "fails with EINVAL: {script.files[file].name} has only {counted(length, "byte")}"
+  }
+}
+
+fn awaited(pipe: PipeId, end: End, script: Script) -> Text {
+  match end {
+    :read => "data in {script.pipes[pipe].name}"
+    :write => "a free slot in {script.pipes[pipe].name}"
+  }
+}
+
+// Says who never finished and why, and then gives the totals.
+pub fn summary(run: Scheduler, edit out: Text) {
+  out.add("end of script\n")
+  var never_ran = 0
+  for id, process in run.processes {
+    never_ran += process.backlog.size
+    :waiting(pipe, end, _) = process.state else continue
+    never_ran -= 1
+    others = match end {
+      :read => "writers: {names(run.machine.pipes[pipe].writers, run.script)}"
+      :write => "readers: {names(run.machine.pipes[pipe].readers, run.script)}"
+    }
+
+    line = run.script.lines[process.backlog[0]]
+    out.add("  {run.script.processes[id].name} is stuck at line {line.number}, ")
+    out.add("waiting for {awaited(pipe, end, run.script)} ({others})\n")
+  }
+
+  if never_ran > 0 { out.add("  {counted(never_ran, "line")} never ran\n") }
+  out.add("  {totals(run)}\n")
+}
+
+pub fn totals(run: Scheduler) -> Text {
+  bytes = run.machine.ledger.totals
+  memory = run.machine.memory
+  "bytes: {bytes.copied.with_commas()} copied, {bytes.moved.with_commas()} moved, "
+    + "{bytes.shared.with_commas()} shared; pages: {memory.pages_held().with_commas()} held, "
+    + "{memory.peak_pages_held().with_commas()} at most"
+}
+
+// Lists a few of the processes, and counts the rest.
+pub fn names(processes: Set<ProcessId>, script: Script) -> Text {
+  if processes.is_empty() { return "none" }
+  var shown = List<ProcessId>()
+  for process in processes {
+    if shown.size == max_names { break }
+    shown.push(process)
+  }
+
+  listed = shown.sorted().map(process => script.processes[process].name).join(", ")
+  if processes.size == shown.size {
+    listed
+  } else {
+    "{listed} and {(processes.size - shown.size).with_commas()} more"
+  }
+}
+
+pub fn counted(count: Int, noun: Str) -> Text {
+  "{count.with_commas()} {noun}{if count == 1 { "" } else { "s" }}"
+}
+
+// Writes bytes as a script would. A long run of one byte is folded, as in "ab" "c"*4096.
+fn quote(bytes: [u8]) -> Text {
+  var parts = List<Text>(), plain_start = 0, at = 0
+  while at < bytes.size {
+    length = bytes[at..].find_where(byte => byte != bytes[at]) else { bytes.size - at }
+    if length > longest_plain_run {
+      if plain_start < at { parts.push(escape(bytes[plain_start..at])) }
+      parts.push("{escape(bytes[at..at + 1])}*{length}")
+      plain_start = at + length
+    }
+
+    at += length
+  }
+
+  if plain_start < at { parts.push(escape(bytes[plain_start..])) }
+  parts.join(" ")
+}
+
+fn escape(bytes: [u8]) -> Text {
+  var text = "\""
+  for byte in bytes {
+    match byte {
+      '\n' => text.add(`\n`)
+      '\t' => text.add(`\t`)
+      '\\' | '"' => text.add("\\{Char(byte)}")
+      ' '..='~' => text.push(byte)
+      else => text.add("\\x{codec.hex([byte])}")
+    }
+  }
+
+  text + "\""
+}
