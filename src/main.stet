@@ -5,28 +5,31 @@
 import cli
 import io
 import system
+import ./drawing
 import ./parser { Parser }
 import ./report
 import ./scheduler { Scheduler }
 import ./script { Script }
 import ./tokens { Mistake }
 
-type Detail = steps | totals
+type Detail = rings | steps | totals
 
 // Runs a script of processes that pass data through pipes, and shows what's copied, moved or
 // shared. Without SCRIPT, it reads standard input.
 data Options {
   script: cli.FileOrDash?,
-  show: Detail = :steps,  // how much to print
+  show: Detail = :rings,  // how much to print
 }
 
 Options is cli.Cli { script as "SCRIPT", show as "--show" }
 
 fn print_run(take script: Script, detail: Detail, print: fn([u8]) fails io.Error) {
   var run = Scheduler(script), text = ""
+  if detail is :rings { drawing.start(run, edit text) }
   while run.step() is some(step) {
     if detail is :totals { continue }
     report.step(step, run, edit text)
+    if detail is :rings { drawing.after(step, run, edit text) }
     print(text)
     text.clear()
   }

@@ -112,6 +112,25 @@ test "the summary says who is stuck, and how many lines never ran" with scenario
   })
 }
 
+const zero_copy: [u8] = embed "../examples/2-zero-copy.lab"
+const dirty_pipe: [u8] = embed "../examples/3-dirty-pipe.lab"
+const dirty_pipe_output: [u8] = embed "../test/dirty-pipe.out"
+const interleave: [u8] = embed "../examples/4-interleave.lab"
+const forgotten_close: [u8] = embed "../examples/5-forgotten-close.lab"
+
+fn output_of(script: [u8]) -> Text { run_command("", input: script.utf8_lossy()).stdout }
+
+test "the examples show what they say they do" with scenarios {
+  with_tool(() => {
+    expect output_of(zero_copy)
+      .ends_with("0 copied, 32 moved, 32 shared; pages: 2 held, 2 at most\n")
+    expect output_of(dirty_pipe) == dirty_pipe_output.utf8_lossy()
+    expect output_of(interleave).contains(`read 8 bytes: "AAAAbbbb"`)
+    expect output_of(forgotten_close).contains("wc is stuck at line 10")
+    expect output_of(concat([forgotten_close, "sh close p.write"])).contains("sees the end")
+  })
+}
+
 test "a script with a mistake doesn't run at all" with scenarios {
   with_tool(() => {
     expect run_command("", input: greeting + "\nann read p")

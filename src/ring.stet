@@ -24,6 +24,13 @@ pub fn Ring.slot_of(self, position: Size) -> Size {
   if slot < @slots.size { slot } else { slot - @slots.size }
 }
 
+// Returns how many places after the head a slot is.
+pub fn Ring.position_of(self, slot: Size) -> Size {
+  require slot < @slots.size
+
+  if slot >= @head { slot - @head } else { slot + @slots.size - @head }
+}
+
 // Position 0 is the oldest fragment.
 pub fn Ring.get(self, position: Int) -> edit Fragment? {
   if 0 <= position < @count { try @slots[@slot_of(position)] } else { none }

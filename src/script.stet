@@ -53,6 +53,14 @@ pub fn Call.pipes(self) -> (PipeId?, PipeId?) {
   }
 }
 
+pub fn Call.file(self) -> FileId? {
+  match self {
+    :write(:file(file, _), _) | :read(:file(file, _), _) => file
+    :splice_from_file(file, _, _, _) | :splice_from_pipe(_, :file(file, _), _) => file
+    else => none
+  }
+}
+
 pub data Line { number: Size, text: Text, process: ProcessId, call: Call }
 
 pub data ProcessPlan { name: Text, is_forked: Bool }
