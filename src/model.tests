@@ -1,0 +1,222 @@
+// A slow, plain version of the lab, written from README.md. Nothing in it is really shared: each
+// piece has its own bytes, and a page is only a label whose holders are found by searching.
+import ./ledger { Totals }
+import ./machine { Stop }
+import ./pipes { End }
+import ./script { Call, Place, Script }
+
+pub data Piece { page: Int, start: Int, bytes: List<u8> }
+
+pub data Model {
+  page_size: Int,
+  slots: List<Int>,
+  pipes: List<List<Piece>>,
+  files: List<List<Piece>> = [],
+  ends: List<(Size, Size, End)> = [],  // a process, a pipe and one of its ends
+  totals: Totals = Totals {},
+  next_page: Int = 0,
+}
+
+pub data Outcome { passed: Int = 0, received: List<u8> = [], stop: Stop? = none }
+
+pub fn Model.new(script: Script) -> Model {
+  var model = Model {
+    page_size: script.page_size,
+    slots: script.pipes.map(plan => Int(plan.slots)),
+    pipes: script.pipes.map(_ => List<Piece>()),
+  }
+
+  for plan in script.files {
+    var pieces = List<Piece>()
+    contents = plan.contents.pattern.repeat(plan.contents.repeats)
+    for chunk in contents.chunks(script.page_size) { pieces.push(model.new_page(chunk)) }
+    model.files.push(pieces)
+  }
+
+  model
+}
+
+// Has an entry for each reference to a page.
+pub fn Model.references(self) -> List<Int> {
+  (@pipes + @files).flat_map(pieces => pieces.map(piece => piece.page))
+}
+
+pub fn Model.is_held(self, pipe: Size, end: End) -> Bool {
+  @ends.any(held => held.1 == pipe and held.2 == end)
+}
+
+fn Model.is_shared(self, piece: Piece) -> Bool {
+  @references().count(page => page == piece.page) > 1
+}
+
+pub fn Model.is_full(self, pipe: Size) -> Bool { @pipes[pipe].size == @slots[pipe] }
+fn Model.contents(self, file: Size) -> List<u8> { @files[file].flat_map(piece => piece.bytes) }
+
+fn Model.new_page(edit self, bytes: [u8]) -> Piece {
+  @next_page += 1
+  Piece { page: @next_page, start: 0, bytes }
+}
+
+// `written` is how much of a write went in before it had to wait.
+pub fn Model.attempt(edit self, process: Size, call: Call, written: Size) -> Outcome {
+  var outcome = Outcome {}
+  @perform(process, call, written, edit outcome) catch stop { outcome.stop = stop }
+  for pipe in 0..@pipes.size {
+    if not @is_held(pipe, :read) and not @is_held(pipe, :write) { @pipes[pipe].clear() }
+  }
+
+  outcome
+}
+
+fn Model.perform(edit self, process: Size, call: Call, written: Size, edit outcome: Outcome) {
+  match call {
+    :pipe(pipe) => @ends.extend([(process, pipe, End.read), (process, pipe, End.write)])
+    :fork(child) =>
+      @ends.append(@ends.filter(held => held.0 == process).map(held => (child, held.1, held.2)))
+    :exit => @ends.retain(held => held.0 != process)
+    :close(pipe, end) => {
+      @need_end(process, :pipe(pipe), end)
+      @ends.retain(held => held != (process, pipe, end))
+    }
+    :write(target, data) => {
+      @need_end(process, target, :write)
+      bytes = data.pattern.repeat(data.repeats)
+      match target {
+        :pipe(pipe) => for chunk in bytes[written..].chunks(@page_size) {
+          @write_page(pipe, chunk)
+          outcome.passed += chunk.size
+        }
+        :file(file, offset) => {
+          @write_file(file, @write_offset(file, offset), bytes)
+          outcome.passed = bytes.size
+        }
+      }
+    }
+    :read(source, limit) => {
+      @need_end(process, source, :read)
+      pieces = first_bytes(@available(source), limit)
+      outcome.received = pieces.flat_map(piece => piece.bytes)
+      outcome.passed = outcome.received.size
+      @totals.copied += outcome.passed
+      if source is :pipe(pipe) { @pipes[pipe] = after_bytes(@pipes[pipe], outcome.passed) }
+    }
+    :splice_from_file(file, offset, target, limit) => {
+      outcome.passed = @lend(process, :file(file, offset), target, limit)
+    }
+    :tee(source, target, limit) => outcome.passed = @lend(process, :pipe(source), target, limit)
+    :splice_from_pipe(source, :pipe(target), limit) => {
+      outcome.passed = @lend(process, :pipe(source), target, limit)
+
+      // Whatever the source no longer has any part of was moved, and not shared.
+      rest = after_bytes(@pipes[source], outcome.passed)
+      moved = @pipes[source][..@pipes[source].size - rest.size].sum(piece => piece.bytes.size)
+      @totals = Totals { ..@totals, moved: @totals.moved + moved, shared: @totals.shared - moved }
+      @pipes[source] = rest
+    }
+    :splice_from_pipe(source, :file(file, offset), limit) => {
+      @need_end(process, :pipe(source), :read)
+      start = @write_offset(file, offset)
+      for piece in first_bytes(@available(:pipe(source)), limit) {
+        @receive(file, start + outcome.passed, piece)
+        @pipes[source] = after_bytes(@pipes[source], piece.bytes.size)
+        outcome.passed += piece.bytes.size
+      }
+    }
+  }
+}
+
+fn Model.need_end(self, process: Size, place: Place, end: End) {
+  if place is :pipe(pipe) and not @ends.has((process, pipe, end)) { fail Stop.not_held(pipe, end) }
+}
+
+fn Model.need_slot(self, pipe: Size) {
+  if not @is_held(pipe, :read) { fail Stop.no_readers(pipe) }
+  if @is_full(pipe) { fail Stop.waits(pipe, :write) }
+}
+
+fn Model.available(self, source: Place) -> List<Piece> {
+  pieces = match source {
+    :pipe(pipe) => copy @pipes[pipe]
+    :file(file, offset) => after_bytes(@files[file], offset else 0)
+  }
+
+  if not pieces.is_empty() { return pieces }
+  if source is :pipe(pipe) and @is_held(pipe, :write) { fail Stop.waits(pipe, :read) }
+  fail Stop.end_of_data
+}
+
+fn Model.lend(edit self, process: Size, source: Place, target: Size, limit: Int) -> Int {
+  @need_end(process, source, :read)
+  @need_end(process, :pipe(target), :write)
+  pieces = first_bytes(@available(source), limit)
+  @need_slot(target)
+  lent = pieces.first_items(@slots[target] - @pipes[target].size)
+  @pipes[target].extend(lent)
+  count = lent.sum(piece => piece.bytes.size)
+  @totals.shared += count
+  count
+}
+
+fn Model.write_page(edit self, pipe: Size, bytes: [u8]) {
+  can_join = @is_held(pipe, :read)
+    and @pipes[pipe].last() is some(last)
+    and not @is_shared(last)
+    and last.start + last.bytes.size + bytes.size <= @page_size
+  if can_join {
+    @pipes[pipe][@pipes[pipe].size - 1].bytes.extend(bytes)
+  } else {
+    @need_slot(pipe)
+    piece = @new_page(bytes)
+    @pipes[pipe].push(piece)
+  }
+
+  @totals.copied += bytes.size
+}
+
+fn Model.write_offset(self, file: Size, offset: Size?) -> Int {
+  length = @contents(file).size
+  if offset is some(start) and start > length { fail Stop.past_end(file, length) }
+  offset else length
+}
+
+fn Model.write_file(edit self, file: Size, offset: Int, bytes: [u8]) {
+  for at, byte in bytes {
+    index = (offset + at) / @page_size
+    if index == @files[file].size {
+      piece = @new_page([])
+      @files[file].push(piece)
+    } else if @is_shared(@files[file][index]) {
+      own = @new_page(copy @files[file][index].bytes)
+      @totals.copied += own.bytes.size
+      @files[file][index] = own
+    }
+
+    edit page = @files[file][index].bytes
+    within = (offset + at) % @page_size
+    if within == page.size { page.push(byte) } else { page[within] = byte }
+    @totals.copied += 1
+  }
+}
+
+fn Model.receive(edit self, file: Size, offset: Int, piece: Piece) {
+  if piece.bytes.size == @page_size and offset % @page_size == 0 {
+    @files[file].grow_to(offset / @page_size + 1, piece)
+    @files[file][offset / @page_size] = piece
+    @totals.moved += @page_size
+  } else {
+    @write_file(file, offset, piece.bytes)
+  }
+}
+
+fn first_bytes(pieces: [Piece], count: Int) -> List<Piece> {
+  if count <= 0 or pieces.is_empty() { return [] }
+  first = Piece { ..pieces[0], bytes: pieces[0].bytes.first_items(count) }
+  [first] + first_bytes(pieces[1..], count - first.bytes.size)
+}
+
+fn after_bytes(pieces: [Piece], count: Int) -> List<Piece> {
+  first = pieces.first() else return []
+  if count >= first.bytes.size { return after_bytes(pieces[1..], count - first.bytes.size) }
+  [Piece { page: first.page, start: first.start + count, bytes: first.bytes[count..] }]
+    + pieces[1..]
+}

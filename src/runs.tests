@@ -1,0 +1,139 @@
+// Runs random scripts, and compares everything with the model after each step.
+import random
+import ./helpers { parse }
+import ./ledger { Action }
+import ./machine { Machine }
+import ./model { Model, Outcome, Piece }
+import ./pages { Fragment, Memory }
+import ./scheduler { Scheduler }
+
+// Lines that pass data are far likelier than those that close, so that a run lasts.
+fn random_call(edit rng: random.Rng) -> Text {
+  pipe = rng.below(3)
+  other = (pipe + 1 + rng.below(2)) % 3
+  file = "f{rng.below(2)}" + if rng.below(2) == 0 { "@{rng.below(10)}" } else { "" }
+  count = 1 + rng.below(9)
+  start = rng.below(26)
+  longest = if rng.below(3) == 0 { 12 } else { 4 }
+  text = "abcdefghijklmnopqrstuvwxyz0123456789+-"[start..start + rng.below(longest)]
+  match rng.below(20) {
+    0..=4 => "write p{pipe} \"{text}\""
+    5..=7 => "read p{pipe} {count}"
+    8..=9 => "splice p{pipe} p{other} {count}"
+    10..=11 => "tee p{pipe} p{other} {count}"
+    12..=13 => "splice {file} p{pipe} {count}"
+    14..=15 => "splice p{pipe} {file} {count}"
+    16 => "write {file} \"{text}\""
+    17 => "read {file} {count}"
+    18 => "close p{pipe}.read"
+    else => "close p{pipe}.write"
+  }
+}
+
+fn random_script(seed: u32) -> Text {
+  var rng = random.new(seed)
+  var script = "pagesize {1 + rng.below(6)}\nfile f0 \"ABCDEFGHI\"\nfile f1\nprocess u0\n"
+  for pipe in 0..3 { script.add("u0 pipe p{pipe} {1 + rng.below(4)}\n") }
+  var living: List<Int> = [0]
+  for line in 1..70 {
+    index = rng.below(living.size)
+    if line < 3 or rng.below(9) == 0 {
+      script.add("u{living[index]} fork u{line}\n")
+      living.push(line)
+
+      // As in a shell, each then closes an end. Otherwise a pipe would seldom lose its last reader.
+      script.add("u{living[index]} close p0.read\nu{line} close p{rng.below(2)}.write\n")
+    } else if living.size > 1 and rng.below(15) == 0 {
+      script.add("u{living.remove(index)} exit\n")
+    } else {
+      script.add("u{living[index]} {random_call(edit rng)}\n")
+    }
+  }
+
+  for process in living { script.add("u{process} exit\n") }
+  script
+}
+
+fn expect_same_piece(fragment: Fragment, memory: Memory, piece: Piece, references: [Int]) {
+  expect fragment.start == piece.start and memory.bytes(fragment) == piece.bytes
+  expect memory.holders(fragment.page) == references.count(page => page == piece.page)
+}
+
+fn expect_same_state(machine: Machine, model: Model) {
+  references = model.references()
+  for id, pieces in model.pipes {
+    expect machine.pipes[id].ring.count == pieces.size
+    for position, piece in pieces {
+      fragment = machine.pipes[id].ring.get(position) else panic("the counts are equal")
+      expect_same_piece(fragment, machine.memory, piece, references)
+    }
+  }
+
+  for id, pieces in model.files {
+    expect machine.files[id].fragments.size == pieces.size
+    for index, piece in pieces {
+      expect_same_piece(machine.files[id].fragments[index], machine.memory, piece, references)
+    }
+  }
+
+  expect machine.ledger.totals == model.totals
+  expect machine.memory.pages_held() == Set.of(references).size
+}
+
+// What each process is doing, as far as its steps have shown.
+data Seen { lines_left: List<Size>, is_born: Bool, written: Size = 0, last: Outcome = Outcome {} }
+
+// Checks that nobody could have run before this line was released.
+fn expect_nobody_overlooked(processes: [Seen], model: Model, next_line: Size) {
+  for process in processes {
+    match process.last.stop {
+      some(:waits(pipe, :read)) =>
+        expect model.pipes[pipe].is_empty() and model.is_held(pipe, :write)
+      some(:waits(pipe, :write)) => expect model.is_full(pipe) and model.is_held(pipe, :read)
+      else => expect not process.is_born or process.lines_left.all(line => line >= next_line)
+    }
+  }
+}
+
+// Returns the kinds of transfer and of stop that the run had.
+fn compare_with_model(text: Str) -> Set<Text> {
+  script = parse(text)
+  var run = Scheduler(script), model = Model(script), kinds = Set<Text>()
+  var processes = script.processes.map(plan => Seen { lines_left: [], is_born: not plan.is_forked })
+  for index, line in script.lines { processes[line.process].lines_left.push(index) }
+
+  while run.step() is some(step) {
+    if step.timing is :on_time { expect_nobody_overlooked(processes, model, step.line) }
+    line = script.lines[step.line]
+    edit process = processes[line.process]
+    expect process.is_born and process.lines_left.first() == step.line
+    expect step.earlier == process.written
+
+    process.last = model.attempt(line.process, line.call, process.written)
+    expect Outcome { passed: step.passed, received: step.received, stop: step.stop } == process.last
+    expect_same_state(run.machine, model)
+
+    if step.stop is some(:waits(_, _)) {
+      process.written += step.passed
+    } else {
+      process.written = 0
+      _ = process.lines_left.remove(0)
+    }
+
+    if line.call is :fork(child) { processes[child].is_born = true }
+    for transfer in run.machine.ledger.step.listed { kinds.add(transfer.action.name) }
+    if step.stop is some(stop) { kinds.add("{stop}".cut('(').0.trim_prefix(":")) }
+  }
+
+  expect_nobody_overlooked(processes, model, script.lines.size)
+  kinds
+}
+
+test "a run matches the plain model" (seed: u32) { _ = compare_with_model(random_script(seed)) }
+
+test "the random scripts reach every kind of transfer and of stop" {
+  var kinds = Set<Text>()
+  for seed in 0..60 { kinds.add_all(compare_with_model(random_script(u32(seed)))) }
+  expect Action.all.all(action => kinds.has(action.name))
+  expect ["waits", "end_of_data", "no_readers", "not_held", "past_end"].all(name => kinds.has(name))
+}
