@@ -1,0 +1,68 @@
+// What a reader must be able to count on, however writers crowd a pipeline. These tests look only
+// at what's read, and know nothing of pages or of when a write joins one.
+import random
+import ./helpers { parse }
+import ./scheduler { Scheduler }
+
+const writers = "abc"
+
+// Three writers send records to p, a relay tees them to q and splices them to r, and two readers
+// drain those. A record is a capital letter and then small ones, and has at most a page.
+test "records arrive whole, in order and before the end, through a tee and a splice" (seed: u32) {
+  var rng = random.new(seed)
+  page_size = 1 + rng.below(8)
+  var lines = List<Text>(), sent = List.filled<Text>(writers.size, ""), total = 0
+  for _ in 0..20 {
+    writer = rng.below(writers.size)
+    name = writers[writer..writer + 1]
+    record = name.upper_ascii() + name.repeat(rng.below(page_size))
+    lines.push("{name} write p \"{record}\"")
+    sent[writer].add(record)
+    total += record.size
+  }
+
+  // Each of these takes at least a byte, so the last one has to see the end.
+  var others = List<Text>()
+  for _ in 0..=total {
+    others.push("relay tee p q 1\nrelay splice p r 1")
+    others.push("left read q {1 + rng.below(9)}")
+    others.push("right read r {1 + rng.below(9)}")
+  }
+
+  for name in writers.chars { lines.push("{name} exit") }
+  var script = "pagesize {page_size}\nprocess sh\nsh pipe p {1 + rng.below(3)}\n"
+  for name in writers.chars { script.add("sh fork {name}\n") }
+  script.add("sh close p.write\nsh pipe q 2\nsh pipe r 1\nsh fork relay\n")
+  script.add("sh close q.write\nsh close r.write\nsh fork left\nsh fork right\nsh exit\n")
+  for line in lines {
+    script.add("{line}\n")
+    for _ in 0..rng.below(6) {
+      if others.pop() is some(other) { script.add("{other}\n") }
+    }
+  }
+
+  script.add(others.join("\n") + "\nrelay exit\nleft exit\nright exit")
+  var run = Scheduler(parse(script)), received = Map<Text, Text>(), saw_end = Set<Text>()
+  while run.step() is some(step) {
+    line = run.script.lines[step.line]
+    if line.call is not :read(_, _) { continue }
+    reader = run.script.processes[line.process].name
+    received.get_or_insert(reader, "").add(step.received.utf8_lossy())
+    if step.stop is some(:end_of_data) {
+      expect received[reader].size == total
+      saw_end.add(reader)
+    }
+  }
+
+  expect saw_end.size == 2 and received["left"] == received["right"]
+  stream = received["left"].bytes
+  for at, byte in stream {
+    if byte is 'a'..='z' { expect at > 0 and stream[at - 1].lower_ascii() == byte }
+  }
+
+  for writer, name in writers.bytes {
+    expect stream.filter(byte => byte.lower_ascii() == name) == sent[writer].bytes
+  }
+
+  expect run.machine.memory.pages_held() == 0
+}

@@ -1,0 +1,30 @@
+#!/bin/sh
+# Runs large scripts through the built program, $PROGRAM, and checks their totals.
+set -eu
+
+# Reads a script, and compares the last line of its output.
+expect_totals() {
+  "$PROGRAM" --show "$1" > out
+  last=$(tail -n 1 out)
+  [ "$last" = "  $2" ] || { echo "expected '$2', but got '$last'"; exit 1; }
+}
+
+# A million small writes and reads.
+awk 'BEGIN {
+  print "process a\na pipe p"
+  for (i = 0; i < 500000; i++) print "a write p \"hello\"\na read p 5"
+}' | expect_totals totals 'bytes: 5,000,000 copied, 0 moved, 0 shared; pages: 0 held, 1 at most'
+
+# 256 MiB from one file to another, through the largest ring of the largest pages.
+awk 'BEGIN {
+  print "pagesize 65536\nfile in \"0123456789abcdef\"*16777216\nfile out\nprocess a\na pipe p 256"
+  for (i = 0; i < 16; i++) printf "a splice in@%d p 16777216\na splice p out 16777216\n", i * 16777216
+}' | expect_totals rings \
+  'bytes: 0 copied, 268,435,456 moved, 268,435,456 shared; pages: 4,096 held, 4,096 at most'
+
+# 50,000 writers wait on one pipe. Waking them all for each free slot would take minutes.
+awk 'BEGIN {
+  print "pagesize 4\nprocess a\na pipe p 1"
+  for (i = 0; i < 50000; i++) print "a fork w" i "\nw" i " write p \"abcd\"\nw" i " exit"
+  for (i = 0; i < 50000; i++) print "a read p 4"
+}' | expect_totals rings 'bytes: 400,000 copied, 0 moved, 0 shared; pages: 0 held, 1 at most'
