@@ -28,6 +28,7 @@ pub type Machine {
   pub readonly pipes: List<Pipe>,
   pub readonly files: List<File>,
   pub readonly open_pipes: Set<PipeId>,
+  ends: List<Set<(PipeId, End)>>,  // for each process, so that a fork or an exit needn't search
 }
 
 // The files exist from the start. A pipe's ends are closed until the call that makes it.
@@ -35,7 +36,8 @@ pub fn Machine.new(script: Script) -> Machine {
   var memory = Memory(script.page_size), files = List<File>()
   for plan in script.files { files.push(File(plan.contents.bytes(), edit memory)) }
   pipes = script.pipes.map(plan => Pipe(plan.slots))
-  Machine { memory, ledger: Ledger(), pipes, files, open_pipes: Set() }
+  ends = script.processes.map(_ => Set<(PipeId, End)>())
+  Machine { memory, ledger: Ledger(), pipes, files, open_pipes: Set(), ends }
 }
 
 // Does as much of a call as can be done now, and fails with a Stop if that isn't all of it.
@@ -59,11 +61,8 @@ pub fn Machine.attempt(edit self, process: ProcessId, call: Call, edit progress:
 
 fn Machine.perform(edit self, process: ProcessId, call: Call, edit progress: Progress) {
   match call {
-    :pipe(pipe) => {
-      for end in End.all { @pipes[pipe].open(process, end) }
-      @open_pipes.add(pipe)
-    }
-    :fork(child) => for (pipe, end) in @ends_held_by(process) { @pipes[pipe].open(child, end) }
+    :pipe(pipe) => for end in End.all { @open(process, pipe, end) }
+    :fork(child) => for (pipe, end) in @ends_held_by(process) { @open(child, pipe, end) }
     :close(pipe, end) => {
       @check_held(process, pipe, end)
       @close(process, pipe, end)
@@ -122,23 +121,23 @@ fn Machine.perform(edit self, process: ProcessId, call: Call, edit progress: Pro
 }
 
 pub fn Machine.ends_held_by(self, process: ProcessId) -> List<(PipeId, End)> {
-  var ends = List<(PipeId, End)>()
-  for pipe in @open_pipes {
-    for end in End.all {
-      if @pipes[pipe].is_held_by(process, end) { ends.push((pipe, end)) }
-    }
-  }
-
   // The set's own order depends on what was removed from it.
-  ends.sorted_by(held => held.0)
+  @ends[process].keys().sorted_by(held => (held.0, Int(held.1)))
 }
 
 fn Machine.check_held(self, process: ProcessId, pipe: PipeId, end: End) {
   if not @pipes[pipe].is_held_by(process, end) { fail Stop.not_held(pipe, end) }
 }
 
+fn Machine.open(edit self, process: ProcessId, pipe: PipeId, end: End) {
+  @pipes[pipe].open(process, end)
+  @ends[process].add((pipe, end))
+  @open_pipes.add(pipe)
+}
+
 fn Machine.close(edit self, process: ProcessId, pipe: PipeId, end: End) {
   @pipes[pipe].close(process, end, edit @memory)
+  _ = @ends[process].swap_remove((pipe, end))
   if not @pipes[pipe].is_open() { _ = @open_pipes.swap_remove(pipe) }
 }
 

@@ -28,3 +28,10 @@ awk 'BEGIN {
   for (i = 0; i < 50000; i++) print "a fork w" i "\nw" i " write p \"abcd\"\nw" i " exit"
   for (i = 0; i < 50000; i++) print "a read p 4"
 }' | expect_totals rings 'bytes: 400,000 copied, 0 moved, 0 shared; pages: 0 held, 1 at most'
+
+# 100,000 pipes stay open while as many processes exit, so an exit must not search the pipes.
+awk 'BEGIN {
+  print "process a"
+  for (i = 0; i < 100000; i++) print "a pipe p" i "\na write p" i " \"x\"\nprocess b" i "\nb" i " exit"
+}' | expect_totals steps \
+  'bytes: 100,000 copied, 0 moved, 0 shared; pages: 100,000 held, 100,000 at most'
