@@ -102,7 +102,7 @@ fn draw_file(id: FileId, run: Scheduler, edit out: Text) {
 }
 
 fn page_row(fragment: Fragment, take notes: List<Text>, memory: Memory) -> Text {
-  if memory.is_shared(fragment) { notes.push("shared by {memory.holders(fragment.page)}") }
+  if memory.is_shared(fragment) { notes.push("shared by {memory.holders[fragment.page]}") }
   number = "#{fragment.page}".pad_start("#{memory.peak_pages_held() - 1}".size)
   "{number} {picture(fragment, memory)} {notes.join(", ")}".trim_end()
 }

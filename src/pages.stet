@@ -22,23 +22,27 @@ pub fn Fragment.skip(edit self, count: Size) {
   @start += count
 }
 
-type Page { bytes: List<u8>, holders: Size }
+pub type Memory {
+  pub readonly page_size: PageSize,
+  pub readonly holders: List<Size>,  // for each page
+  frames: List<u8>,                  // the pages' bytes, end to end
+  free: List<Size>,
+}
 
-pub type Memory { pub readonly page_size: PageSize, pages: List<Page>, free: List<Size> }
+pub fn Memory.new(page_size: PageSize) -> Memory {
+  Memory { page_size, holders: [], frames: [], free: [] }
+}
 
-pub fn Memory.new(page_size: PageSize) -> Memory { Memory { page_size, pages: [], free: [] } }
-
-pub fn Memory.pages_held(self) -> Int { @pages.size - @free.size }
+pub fn Memory.pages_held(self) -> Int { @holders.size - @free.size }
 
 // A page is only added when none is free, so all of them were once held together.
-pub fn Memory.peak_pages_held(self) -> Size { @pages.size }
+pub fn Memory.peak_pages_held(self) -> Size { @holders.size }
 
-pub fn Memory.holders(self, page: Size) -> Size { @pages[page].holders }
-
-pub fn Memory.is_shared(self, fragment: Fragment) -> Bool { @holders(fragment.page) > 1 }
+pub fn Memory.is_shared(self, fragment: Fragment) -> Bool { @holders[fragment.page] > 1 }
 
 pub fn Memory.bytes(self, fragment: Fragment) -> [u8] {
-  @pages[fragment.page].bytes[fragment.start..fragment.end]
+  base = fragment.page * @page_size
+  @frames[base + fragment.start..base + fragment.end]
 }
 
 // Copies the data to the start of a page that nobody holds.
@@ -46,12 +50,14 @@ pub fn Memory.allocate(edit self, data: [u8]) -> Fragment {
   require 1 <= data.size <= @page_size
 
   page = @free.pop() else {
-    @pages.push(Page { bytes: List.filled(@page_size, u8(0)), holders: 0 })
-    @pages.size - 1
+    @frames.grow_by(@page_size, 0)
+    @holders.push(0)
+    @holders.size - 1
   }
 
-  @pages[page].holders = 1
-  @pages[page].bytes[..data.size].copy_from(data)
+  @holders[page] = 1
+  base = page * @page_size
+  @frames[base..base + data.size].copy_from(data)
   Fragment { page, start: 0, end: data.size }
 }
 
@@ -59,23 +65,24 @@ pub fn Memory.allocate(edit self, data: [u8]) -> Fragment {
 pub fn Memory.share(edit self, fragment: Fragment, offset: Size, count: Size) -> Fragment {
   require count > 0, offset + count <= fragment.length()
 
-  @pages[fragment.page].holders += 1
+  @holders[fragment.page] += 1
   start = fragment.start + offset
   Fragment { page: fragment.page, start, end: start + count }
 }
 
 pub fn Memory.release(edit self, take fragment: Fragment) {
-  @pages[fragment.page].holders -= 1
-  if @holders(fragment.page) == 0 { @free.push(fragment.page) }
+  @holders[fragment.page] -= 1
+  if @holders[fragment.page] == 0 { @free.push(fragment.page) }
 }
 
 // Copies the data into a fragment, which grows if the data runs past its end. Nothing else changes
 // a page that's in use.
 pub fn Memory.write(edit self, edit fragment: Fragment, offset: Size, data: [u8]) {
-  require @holders(fragment.page) == 1
+  require @holders[fragment.page] == 1
   require offset <= fragment.length(), fragment.start + offset + data.size <= @page_size
 
   start = fragment.start + offset
-  @pages[fragment.page].bytes[start..start + data.size].copy_from(data)
+  base = fragment.page * @page_size
+  @frames[base + start..base + start + data.size].copy_from(data)
   fragment.end = max(fragment.end, start + data.size)
 }

@@ -56,7 +56,7 @@ fn random_script(seed: u32) -> Text {
 
 fn expect_same_piece(fragment: Fragment, memory: Memory, piece: Piece, references: [Int]) {
   expect fragment.start == piece.start and memory.bytes(fragment) == piece.bytes
-  expect memory.holders(fragment.page) == references.count(page => page == piece.page)
+  expect memory.holders[fragment.page] == references.count(page => page == piece.page)
 }
 
 fn expect_same_state(machine: Machine, model: Model) {
