@@ -28,12 +28,39 @@ pub type Memory {
   frames: List<u8>,                  // the pages' bytes, end to end
   free: List<Size>,
 }
+  claim @frames.size == @holders.size * @page_size
+  // The free list has exactly the pages that nobody holds, each of them once.
+  claim every page in @free { page < @holders.size and @holders[page] == 0 }
+  claim every j in 0..@free.size {
+    every i in 0..j { @free[i] != @free[j] }
+  }
+  claim @free.size == @holders.count(count => count == 0)
+  claim every method { keeps_shared_pages(old self, self) }
+
+// Whether each page that had several holders still has all the same bytes.
+pub spec fn keeps_shared_pages(before: Memory, after: Memory) -> Bool {
+  after.page_size == before.page_size
+    and after.frames.size >= before.frames.size
+    and every page, count in before.holders {
+      if count > 1 { after.contents(page) == before.contents(page) }
+    }
+}
+
+pub spec fn Memory.has_same_bytes(self, other: Memory) -> Bool { @frames == other.frames }
+
+spec fn Memory.contents(self, page: Int) -> [u8] {
+  @frames.slice(page * @page_size, page * @page_size + @page_size) else []
+}
 
 pub fn Memory.new(page_size: PageSize) -> Memory {
   Memory { page_size, holders: [], frames: [], free: [] }
 }
 
-pub fn Memory.pages_held(self) -> Int { @holders.size - @free.size }
+pub fn Memory.pages_held(self) -> Int {
+  claim result == @holders.count(count => count > 0)
+
+  @holders.size - @free.size
+}
 
 // A page is only added when none is free, so all of them were once held together.
 pub fn Memory.peak_pages_held(self) -> Size { @holders.size }
@@ -48,6 +75,8 @@ pub fn Memory.bytes(self, fragment: Fragment) -> [u8] {
 // Copies the data to the start of a page that nobody holds.
 pub fn Memory.allocate(edit self, data: [u8]) -> Fragment {
   require 1 <= data.size <= @page_size
+  claim result.page >= old @holders.size or (old @holders)[result.page] == 0
+  claim @bytes(result) == data
 
   page = @free.pop() else {
     @frames.grow_by(@page_size, 0)
@@ -63,6 +92,7 @@ pub fn Memory.allocate(edit self, data: [u8]) -> Fragment {
 
 // Makes another reference to part of a fragment, without copying its bytes.
 pub fn Memory.share(edit self, fragment: Fragment, offset: Size, count: Size) -> Fragment {
+  require @holders[fragment.page] > 0
   require count > 0, offset + count <= fragment.length()
 
   @holders[fragment.page] += 1
@@ -79,7 +109,10 @@ pub fn Memory.release(edit self, take fragment: Fragment) {
 // a page that's in use.
 pub fn Memory.write(edit self, edit fragment: Fragment, offset: Size, data: [u8]) {
   require @holders[fragment.page] == 1
-  require offset <= fragment.length(), fragment.start + offset + data.size <= @page_size
+  proved require not @is_shared(fragment)
+  require offset <= fragment.length(), fragment.end <= @page_size
+  require fragment.start + offset + data.size <= @page_size
+  claim @bytes(fragment)[offset..offset + data.size] == data
 
   start = fragment.start + offset
   base = fragment.page * @page_size

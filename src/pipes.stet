@@ -2,7 +2,7 @@
 //
 // No call here waits. One that can do nothing fails with an Obstacle, and changes nothing.
 import ./ledger { Action, Ledger }
-import ./pages { Fragment, Memory }
+import ./pages { Fragment, Memory, keeps_shared_pages }
 import ./ring { Ring, SlotCount }
 
 pub type End = read | write
@@ -51,6 +51,8 @@ pub fn Pipe.close(edit self, process: Size, end: End, edit memory: Memory) {
 
 // Says why no data can be taken from the pipe, if it can't.
 pub fn Pipe.read_obstacle(self) -> Obstacle? {
+  claim (result == :end_of_data) == (@writers.size == 0 and @ring.count == 0)
+
   if not @ring.is_empty() { return none }
   if @writers.is_empty() { :end_of_data } else { :empty }
 }
@@ -74,6 +76,18 @@ pub fn Pipe.placement(self, size: Size, memory: Memory) -> Action {
 // fragment, which is why a write of at most a page is never interleaved with another.
 pub fn Pipe.write(edit self, data: [u8], edit memory: Memory, edit ledger: Ledger) -> Size {
   require data.size > 0
+  claim keeps_shared_pages(old memory, memory)
+
+  // A write of at most a page is taken whole or not at all, and lies in one piece at the ring's
+  // end.
+  claim if succeeds { result == min(data.size, memory.page_size) }
+  claim if succeeds {
+    @ring.last() is some(last) and memory.bytes(last).ends_with(data[..result])
+  }
+
+  claim if fails { identical(self, old self) and identical(memory, old memory) }
+  claim if not @readers.is_empty() and not (old @ring).is_full() { succeeds }
+  claim ledger.totals.copied == old ledger.totals.copied + if succeeds { result } else { 0 }
 
   action = @placement(data.size, memory)
   if action is :join and not @readers.is_empty() and edit @ring.last() is some(last) {
@@ -93,6 +107,10 @@ pub fn Pipe.write(edit self, data: [u8], edit memory: Memory, edit ledger: Ledge
 // Copies out the oldest bytes, as many as there are up to the limit.
 pub fn Pipe.read(edit self, limit: Size, edit memory: Memory, edit ledger: Ledger) -> List<u8> {
   require limit > 0
+  claim (fails Obstacle.end_of_data) == (old @writers.size == 0 and old @ring.count == 0)
+  claim succeeds == (old @ring.count > 0)
+  claim if succeeds { 1 <= result.size <= limit }
+  claim ledger.totals.copied == old ledger.totals.copied + if succeeds { result.size } else { 0 }
 
   if @read_obstacle() is some(obstacle) { fail obstacle }
   var data = List<u8>()

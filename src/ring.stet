@@ -7,6 +7,11 @@ pub type SlotCount = Int where 1 <= it <= 256
 // The oldest fragment is in the slot `head`, and the others follow it.
 pub type Ring { slots: List<Fragment?>, pub readonly head: Size, pub readonly count: Size }
   where head < slots.size and count <= slots.size
+  // Just the `count` slots from the head hold fragments.
+  claim every slot, fragment in @slots {
+    (fragment is not none)
+      == (@head <= slot < @head + @count or slot < @head + @count - @slots.size)
+  }
 
 pub fn Ring.new(capacity: SlotCount) -> Ring {
   Ring { slots: List.filled_by<Fragment?>(capacity, _ => none), head: 0, count: 0 }
@@ -41,6 +46,8 @@ pub fn Ring.last(self) -> edit Fragment? { @get(@count - 1) }
 
 pub fn Ring.push(edit self, take fragment: Fragment) {
   require not @is_full()
+  claim @count == old @count + 1 and identical(@last(), some(old fragment))
+  claim every position in 0..old @count { identical(@get(position), (old self).get(position)) }
 
   slot = @slot_of(@count)
   @slots[slot] = fragment
@@ -48,9 +55,14 @@ pub fn Ring.push(edit self, take fragment: Fragment) {
 }
 
 pub fn Ring.pop(edit self) -> Fragment? {
+  claim identical(result, (old self).first()) and (result is none) == (old @count == 0)
+  claim @count == max(old @count - 1, 0)
+  claim every position in 0..@count { identical(@get(position), (old self).get(position + 1)) }
+
   if @is_empty() { return none }
+  next = @slot_of(1)
   fragment = @slots[@head].take()
-  @head = @slot_of(1)
+  @head = next
   @count -= 1
   fragment
 }

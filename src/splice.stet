@@ -17,6 +17,7 @@ pub fn file_to_pipe(
   edit ledger: Ledger,
 ) -> Size {
   require limit > 0
+  claim ledger.totals.copied == old ledger.totals.copied and memory.has_same_bytes(old memory)
 
   if offset >= file.length(memory) { fail Obstacle.end_of_data }
   if target.write_obstacle() is some(obstacle) { fail obstacle }
@@ -40,6 +41,9 @@ pub fn pipe_to_pipe(
   edit ledger: Ledger,
 ) -> Size {
   require limit > 0
+  claim ledger.totals.copied == old ledger.totals.copied and memory.has_same_bytes(old memory)
+  claim (fails Obstacle.end_of_data)
+    == (old source.writers.size == 0 and old source.ring.count == 0)
 
   if (source.read_obstacle() else target.write_obstacle()) is some(obstacle) { fail obstacle }
   var done: Size = 0
@@ -64,6 +68,8 @@ pub fn pipe_to_file(
   edit ledger: Ledger,
 ) -> Size {
   require limit > 0
+  claim (fails Obstacle.end_of_data)
+    == (old source.writers.size == 0 and old source.ring.count == 0)
 
   if source.read_obstacle() is some(obstacle) { fail obstacle }
   var done: Size = 0
@@ -86,6 +92,8 @@ pub fn tee(
   edit ledger: Ledger,
 ) -> Size {
   require limit > 0
+  claim ledger.totals.copied == old ledger.totals.copied and memory.has_same_bytes(old memory)
+  claim (fails Obstacle.end_of_data) == (source.writers.size == 0 and source.ring.count == 0)
 
   if (source.read_obstacle() else target.write_obstacle()) is some(obstacle) { fail obstacle }
   var done: Size = 0, position = 0
