@@ -109,7 +109,7 @@ pub fn Memory.release(edit self, take fragment: Fragment) {
 // a page that's in use.
 pub fn Memory.write(edit self, edit fragment: Fragment, offset: Size, data: [u8]) {
   require @holders[fragment.page] == 1
-  proved require not @is_shared(fragment)
+  proved require @holders[fragment.page] <= 1
   require offset <= fragment.length(), fragment.end <= @page_size
   require fragment.start + offset + data.size <= @page_size
   claim @bytes(fragment)[offset..offset + data.size] == data

@@ -59,6 +59,8 @@ pub fn Pipe.read_obstacle(self) -> Obstacle? {
 
 // Says why no fragment can be added to the pipe, if it can't.
 pub fn Pipe.write_obstacle(self) -> Obstacle? {
+  claim (result is none) == (@readers.size > 0 and @ring.count < @ring.capacity())
+
   if @readers.is_empty() { return :no_readers }
   if @ring.is_full() { :full } else { none }
 }
@@ -86,7 +88,7 @@ pub fn Pipe.write(edit self, data: [u8], edit memory: Memory, edit ledger: Ledge
   }
 
   claim if fails { identical(self, old self) and identical(memory, old memory) }
-  claim if not @readers.is_empty() and not (old @ring).is_full() { succeeds }
+  claim if not @readers.is_empty() and old @ring.count < @ring.capacity() { succeeds }
   claim ledger.totals.copied == old ledger.totals.copied + if succeeds { result } else { 0 }
 
   action = @placement(data.size, memory)

@@ -18,6 +18,7 @@ pub fn file_to_pipe(
 ) -> Size {
   require limit > 0
   claim ledger.totals.copied == old ledger.totals.copied and memory.has_same_bytes(old memory)
+  claim succeeds == (offset < file.length(old memory) and (old target).write_obstacle() is none)
 
   if offset >= file.length(memory) { fail Obstacle.end_of_data }
   if target.write_obstacle() is some(obstacle) { fail obstacle }
@@ -44,6 +45,7 @@ pub fn pipe_to_pipe(
   claim ledger.totals.copied == old ledger.totals.copied and memory.has_same_bytes(old memory)
   claim (fails Obstacle.end_of_data)
     == (old source.writers.size == 0 and old source.ring.count == 0)
+  claim succeeds == (old source.ring.count > 0 and (old target).write_obstacle() is none)
 
   if (source.read_obstacle() else target.write_obstacle()) is some(obstacle) { fail obstacle }
   var done: Size = 0
@@ -70,6 +72,7 @@ pub fn pipe_to_file(
   require limit > 0
   claim (fails Obstacle.end_of_data)
     == (old source.writers.size == 0 and old source.ring.count == 0)
+  claim succeeds == (old source.ring.count > 0)
 
   if source.read_obstacle() is some(obstacle) { fail obstacle }
   var done: Size = 0
@@ -94,6 +97,7 @@ pub fn tee(
   require limit > 0
   claim ledger.totals.copied == old ledger.totals.copied and memory.has_same_bytes(old memory)
   claim (fails Obstacle.end_of_data) == (source.writers.size == 0 and source.ring.count == 0)
+  claim succeeds == (source.ring.count > 0 and (old target).write_obstacle() is none)
 
   if (source.read_obstacle() else target.write_obstacle()) is some(obstacle) { fail obstacle }
   var done: Size = 0, position = 0
