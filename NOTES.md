@@ -16,3 +16,27 @@
 5. The totals are true: every byte copied is counted, and a page is held exactly as long as a pipe
    or a file refers to it.
 6. No process is left waiting once what it waits for has come.
+
+## Other rules that a user would notice
+- The whole script is checked before any of it runs. A process can have no line after its `exit`.
+- Names are ASCII letters, digits, `_` and `-`. Processes, pipes and files can't share one.
+- A count is at least 1, and a count or a text is at most 2,147,479,552 bytes, Linux's limit for a
+  call. A control character in a text has to be written as an escape.
+- A call that fails (EBADF, EPIPE, EINVAL) is a result, and its process carries on. There's no
+  SIGPIPE. A write of no bytes succeeds even if the pipe has no readers.
+- Files have no holes, so a write or a splice to an offset beyond the end fails with EINVAL.
+- A write of more than a page goes in a page at a time, and never begins by joining the last page.
+- Waiters at one end of a pipe wake in the order that they came. A large write that has to wait
+  again goes to the back. A woken process runs all its held-up lines before the next one wakes.
+- A waiting writer wakes for a free slot, and not because the last page has become safe to join. A
+  newer write that joins the last page can get ahead of it.
+- A splice or a tee looks at its source first, so it waits for data or sees the end before it would
+  notice that its target has no readers.
+- Processes don't exit when the script ends. Those still waiting are listed, and the exit code is 0.
+- A pipe's unread pages are freed when both its ends are closed by everyone.
+- What a file starts with counts as pages held, but not as bytes copied. A page counts once, however
+  many refer to it, and a freed page's number is used again.
+- A step lists its first 16 transfers, a pipe 6 of its readers and of its writers, and a file its
+  first 8 pages. The rest are counted. A file is drawn at the start, and after a step that names it.
+- Pages of more than 32 bytes are drawn to scale. In what a read got, a run of more than 32 equal
+  bytes is folded, as in `"a"*4096`.
