@@ -49,7 +49,8 @@ fn outcome(step: Step, call: Call, script: Script) -> Text {
   if step.stop is some(stop) {
     written = step.earlier + step.passed
     if call is :write(_, data) and written > 0 {
-      return "has written {written.with_commas()} of {counted(data.length(), "byte")}, and {explain(stop, script)}"
+      whole = counted(data.length(), "byte")
+      return "has written {written.with_commas()} of {whole}, and {explain(stop, script)}"
     }
 
     return explain(stop, script)
