@@ -28,6 +28,10 @@
 - A write of more than a page goes in a page at a time, and never begins by joining the last page.
 - Waiters at one end of a pipe wake in the order that they came. A large write that has to wait
   again goes to the back. A woken process runs all its held-up lines before the next one wakes.
+- A process keeps its turn until it waits or has no lines left to run. The children that it forked
+  go next, in the order of their forks, and only then does a waiter wake.
+- Pipes wake their waiters in the order that calls used them: a source before its target, and after
+  an exit, the pipe that the script names first. At one pipe, readers wake before writers.
 - A waiting writer wakes for a free slot, and not because the last page has become safe to join. A
   newer write that joins the last page can get ahead of it.
 - A splice or a tee looks at its source first, so it waits for data or sees the end before it would

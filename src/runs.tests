@@ -6,6 +6,7 @@ import ./machine { Machine }
 import ./model { Model, Outcome, Piece }
 import ./pages { Fragment, Memory }
 import ./scheduler { Scheduler }
+import ./turns { Turn, plain_turns }
 
 // Lines that pass data are far likelier than those that close, so that a run lasts.
 fn random_call(edit rng: random.Rng) -> Text {
@@ -130,6 +131,13 @@ fn compare_with_model(text: Str) -> Set<Text> {
 }
 
 test "a run matches the plain model" (seed: u32) { _ = compare_with_model(random_script(seed)) }
+
+test "processes take turns as in the plain scheduler" (seed: u32) {
+  script = parse(random_script(seed))
+  var run = Scheduler(script), taken = List<Turn>()
+  while run.step() is some(step) { taken.push(Turn { line: step.line, timing: step.timing }) }
+  expect taken == plain_turns(script)
+}
 
 test "the random scripts reach every kind of transfer and of stop" {
   var kinds = Set<Text>()

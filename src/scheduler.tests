@@ -28,6 +28,36 @@ test "a child's lines are held until it's forked" {
     == [0, 3, 0, 1, 2]
 }
 
+test "a woken process runs all its held-up lines before the next one wakes" {
+  lines = ["bob read p 1", "bob read p 1", "cat read p 1", `ann write p "abc"`]
+  expect order_of(lines) == [0, 2, 3, 0, 1, 2]
+}
+
+test "a parent runs its held-up lines, then its children in order, and only then does another wake" {
+  lines = [
+    "bob read p 1",
+    "cat read p 1",
+    "bob fork dan",
+    "dan fork fay",
+    "fay exit",
+    "bob fork eve",
+    "eve exit",
+    "bob exit",
+    `ann write p "ab"`,
+  ]
+  expect order_of(lines) == [0, 1, 8, 0, 2, 5, 7, 3, 6, 4, 1]
+}
+
+test "those who wait at a splice's source wake before those at its target" {
+  lines = [`ann write p "abcd"`, "cat read q 4", `bob write p "efgh"`, "ann splice p q 4"]
+  expect order_of(lines) == [0, 1, 2, 3, 2, 1]
+}
+
+test "an exit wakes those at its oldest pipe first" {
+  closes = ["bob close q.write", "bob close p.write", "cat close q.write", "cat close p.write"]
+  expect order_of(closes + ["bob read q 1", "cat read p 1", "ann exit"])[4..] == [4, 5, 6, 5, 4]
+}
+
 test "readers wake in the order that they came, and only as many as there's data for" {
   expect order_of(["cat read p 1", "bob read p 1", `ann write p "a"`]) == [0, 1, 2, 0]
 }

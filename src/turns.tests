@@ -1,0 +1,110 @@
+// A plain version of the scheduler, written from NOTES.md. It works out a whole run's order with
+// nested loops over lists, and asks only the model how each call comes out.
+import ./model { Model }
+import ./pipes { End }
+import ./scheduler { Timing }
+import ./script { Line, Script }
+
+pub data Turn { line: Size, timing: Timing }
+
+data Waiter { process: Size, pipe: Size, end: End, written: Size }
+
+data Lab {
+  script: Script,
+  model: Model,
+  is_born: List<Bool>,
+  held_up: List<List<Size>>,   // for each process
+  waiters: List<Waiter> = [],  // in the order that they came
+  touched: List<Size> = [],    // pipes, in the order that calls used them
+  turns: List<Turn> = [],
+}
+
+pub fn plain_turns(script: Script) -> List<Turn> {
+  var lab = Lab {
+    script,
+    model: Model(script),
+    is_born: script.processes.map(plan => not plan.is_forked),
+    held_up: script.processes.map(_ => List<Size>()),
+  }
+
+  for index, line in script.lines {
+    lab.held_up[line.process].push(index)
+    if not lab.is_born[line.process] { continue }
+    if lab.waiters.any(waiter => waiter.process == line.process) { continue }
+    lab.run_family(line.process, :on_time, 0)
+    lab.wake_all()
+  }
+
+  lab.turns
+}
+
+fn Lab.wake_all(edit self) {
+  while @touched.first() is some(pipe) {
+    if (@find_waiter(pipe, :read) else @find_waiter(pipe, :write)) is some(position) {
+      waiter = @waiters.remove(position)
+      @run_family(waiter.process, :resumed, waiter.written)
+    } else {
+      _ = @touched.remove(0)
+    }
+  }
+}
+
+// Finds who has waited longest at this end, if what they wait for has come.
+fn Lab.find_waiter(self, pipe: Size, end: End) -> Int? {
+  has_come = match end {
+    :read => not (@model.pipes[pipe].is_empty() and @model.is_held(pipe, :write))
+    :write => not (@model.is_full(pipe) and @model.is_held(pipe, :read))
+  }
+
+  @waiters.find_where(waiter => has_come and waiter.pipe == pipe and waiter.end == end)
+}
+
+// Runs a process, and then those that are forked meanwhile, in the order of their forks.
+fn Lab.run_family(edit self, process: Size, timing: Timing, written: Size) {
+  var children = @run_lines(process, timing, written)
+  while not children.is_empty() {
+    child = children.remove(0)
+    children.append(@run_lines(child, :held_up, 0))
+  }
+}
+
+// Runs a process's lines until it waits or has none, and returns the children that it forked.
+fn Lab.run_lines(
+  edit self,
+  process: Size,
+  first_timing: Timing,
+  first_written: Size,
+) -> List<Size> {
+  var children = List<Size>(), timing = first_timing, written = first_written
+  while @held_up[process].first() is some(index) {
+    line = @script.lines[index]
+    @turns.push(Turn { line: index, timing })
+    @touched.append(@pipes_used_by(line))
+    outcome = @model.attempt(process, line.call, written)
+    if outcome.stop is some(:waits(pipe, end)) {
+      @waiters.push(Waiter { process, pipe, end, written: written + outcome.passed })
+      break
+    }
+
+    if line.call is :fork(child) {
+      @is_born[child] = true
+      children.push(child)
+    }
+
+    _ = @held_up[process].remove(0)
+    timing = :held_up
+    written = 0
+  }
+
+  children
+}
+
+fn Lab.pipes_used_by(self, line: Line) -> List<Size> {
+  match line.call {
+    :exit => @model.ends.filter(held => held.0 == line.process).map(held => held.1).sorted()
+    :splice_from_pipe(source, :pipe(target), _) | :tee(source, target, _) => [source, target]
+    :close(pipe, _) | :write(:pipe(pipe), _) | :read(:pipe(pipe), _) => [pipe]
+    :splice_from_file(_, _, pipe, _) | :splice_from_pipe(pipe, :file(_, _), _) => [pipe]
+    :pipe(_) | :fork(_) | :write(:file(_, _), _) | :read(:file(_, _), _) => []
+  }
+}
