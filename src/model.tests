@@ -1,11 +1,11 @@
 // A slow, plain version of the lab, written from README.md. Nothing in it is really shared: each
 // piece has its own bytes, and a page is only a label whose holders are found by searching.
-import ./ledger { Totals }
+import ./ledger { Action, Totals, Transfer }
 import ./machine { Stop }
 import ./pipes { End }
 import ./script { Call, Place, Script }
 
-pub data Piece { page: Int, start: Int, bytes: List<u8> }
+pub data Piece { page: Size, start: Int, bytes: List<u8> }
 
 pub data Model {
   page_size: Int,
@@ -14,7 +14,10 @@ pub data Model {
   files: List<List<Piece>> = [],
   ends: List<(Size, Size, End)> = [],  // a process, a pipe and one of its ends
   totals: Totals = Totals {},
-  next_page: Int = 0,
+  transfers: List<Transfer> = [],  // of the latest attempt
+  peak_pages: Int = 0,
+  slots_used: List<Int>,  // for each pipe, how many pieces it has ever been given
+  next_page: Size = 0,
 }
 
 pub data Outcome { passed: Int = 0, received: List<u8> = [], stop: Stop? = none }
@@ -24,6 +27,7 @@ pub fn Model.new(script: Script) -> Model {
     page_size: script.page_size,
     slots: script.pipes.map(plan => Int(plan.slots)),
     pipes: script.pipes.map(_ => List<Piece>()),
+    slots_used: script.pipes.map(_ => 0),
   }
 
   for plan in script.files {
@@ -33,33 +37,41 @@ pub fn Model.new(script: Script) -> Model {
     model.files.push(pieces)
   }
 
+  model.peak_pages = model.pages_held()
   model
 }
 
 // Has an entry for each reference to a page.
-pub fn Model.references(self) -> List<Int> {
+pub fn Model.references(self) -> List<Size> {
   (@pipes + @files).flat_map(pieces => pieces.map(piece => piece.page))
 }
+
+pub fn Model.holders(self, piece: Piece) -> Int { @references().count(page => page == piece.page) }
+pub fn Model.pages_held(self) -> Int { Set.of(@references()).size }
 
 pub fn Model.is_held(self, pipe: Size, end: End) -> Bool {
   @ends.any(held => held.1 == pipe and held.2 == end)
 }
 
-fn Model.is_shared(self, piece: Piece) -> Bool {
-  @references().count(page => page == piece.page) > 1
-}
+fn Model.is_shared(self, piece: Piece) -> Bool { @holders(piece) > 1 }
 
 pub fn Model.is_full(self, pipe: Size) -> Bool { @pipes[pipe].size == @slots[pipe] }
 fn Model.contents(self, file: Size) -> List<u8> { @files[file].flat_map(piece => piece.bytes) }
 
 fn Model.new_page(edit self, bytes: [u8]) -> Piece {
+  @peak_pages = max(@peak_pages, @pages_held() + 1)
   @next_page += 1
   Piece { page: @next_page, start: 0, bytes }
+}
+
+fn Model.note(edit self, action: Action, piece: Piece, bytes: Size) {
+  @transfers.push(Transfer { action, page: piece.page, bytes })
 }
 
 // `written` is how much of a write went in before it had to wait.
 pub fn Model.attempt(edit self, process: Size, call: Call, written: Size) -> Outcome {
   var outcome = Outcome {}
+  @transfers.clear()
   @perform(process, call, written, edit outcome) catch stop { outcome.stop = stop }
   for pipe in 0..@pipes.size {
     if not @is_held(pipe, :read) and not @is_held(pipe, :write) { @pipes[pipe].clear() }
@@ -83,7 +95,7 @@ fn Model.perform(edit self, process: Size, call: Call, written: Size, edit outco
       bytes = data.pattern.repeat(data.repeats)
       match target {
         :pipe(pipe) => for chunk in bytes[written..].chunks(@page_size) {
-          @write_page(pipe, chunk)
+          @write_page(pipe, chunk, is_large: bytes.size - written - outcome.passed > @page_size)
           outcome.passed += chunk.size
         }
         :file(file, offset) => {
@@ -98,6 +110,7 @@ fn Model.perform(edit self, process: Size, call: Call, written: Size, edit outco
       outcome.received = pieces.flat_map(piece => piece.bytes)
       outcome.passed = outcome.received.size
       @totals.copied += outcome.passed
+      for piece in pieces { @note(:copy_out, piece, piece.bytes.size) }
       if source is :pipe(pipe) { @pipes[pipe] = after_bytes(@pipes[pipe], outcome.passed) }
     }
     :splice_from_file(file, offset, target, limit) => {
@@ -111,6 +124,7 @@ fn Model.perform(edit self, process: Size, call: Call, written: Size, edit outco
       rest = after_bytes(@pipes[source], outcome.passed)
       moved = @pipes[source][..@pipes[source].size - rest.size].sum(piece => piece.bytes.size)
       @totals = Totals { ..@totals, moved: @totals.moved + moved, shared: @totals.shared - moved }
+      for edit transfer in @transfers[..@pipes[source].size - rest.size] { transfer.action = :move }
       @pipes[source] = rest
     }
     :splice_from_pipe(source, :file(file, offset), limit) => {
@@ -152,24 +166,36 @@ fn Model.lend(edit self, process: Size, source: Place, target: Size, limit: Int)
   @need_slot(target)
   lent = pieces.first_items(@slots[target] - @pipes[target].size)
   @pipes[target].extend(lent)
+  @slots_used[target] += lent.size
+  for piece in lent { @note(:share, piece, piece.bytes.size) }
   count = lent.sum(piece => piece.bytes.size)
   @totals.shared += count
   count
 }
 
-fn Model.write_page(edit self, pipe: Size, bytes: [u8]) {
-  can_join = @is_held(pipe, :read)
-    and @pipes[pipe].last() is some(last)
-    and not @is_shared(last)
-    and last.start + last.bytes.size + bytes.size <= @page_size
-  if can_join {
+// `is_large` says that more than a page of the write is still to go in.
+fn Model.write_page(edit self, pipe: Size, bytes: [u8], is_large: Bool) {
+  action: Action = match @pipes[pipe].last() {
+    some(last) if not is_large => if last.start + last.bytes.size + bytes.size > @page_size {
+      :fill_after_crowded
+    } else if @is_shared(last) {
+      :fill_after_shared
+    } else {
+      :join
+    }
+    else => :fill
+  }
+
+  if action is :join and @is_held(pipe, :read) {
     @pipes[pipe][@pipes[pipe].size - 1].bytes.extend(bytes)
   } else {
     @need_slot(pipe)
     piece = @new_page(bytes)
     @pipes[pipe].push(piece)
+    @slots_used[pipe] += 1
   }
 
+  @note(action, @pipes[pipe][@pipes[pipe].size - 1], bytes.size)
   @totals.copied += bytes.size
 }
 
@@ -182,17 +208,24 @@ fn Model.write_offset(self, file: Size, offset: Size?) -> Int {
 fn Model.write_file(edit self, file: Size, offset: Int, bytes: [u8]) {
   for at, byte in bytes {
     index = (offset + at) / @page_size
+    within = (offset + at) % @page_size
     if index == @files[file].size {
       piece = @new_page([])
+      @note(:fill, piece, 0)
       @files[file].push(piece)
-    } else if @is_shared(@files[file][index]) {
-      own = @new_page(copy @files[file][index].bytes)
-      @totals.copied += own.bytes.size
-      @files[file][index] = own
+    } else if at == 0 or within == 0 {
+      if @is_shared(@files[file][index]) {
+        own = @new_page(copy @files[file][index].bytes)
+        @note(:unshare, own, own.bytes.size)
+        @totals.copied += own.bytes.size
+        @files[file][index] = own
+      }
+
+      @note(:store, @files[file][index], 0)
     }
 
+    @transfers[@transfers.size - 1].bytes += 1
     edit page = @files[file][index].bytes
-    within = (offset + at) % @page_size
     if within == page.size { page.push(byte) } else { page[within] = byte }
     @totals.copied += 1
   }
@@ -203,6 +236,7 @@ fn Model.receive(edit self, file: Size, offset: Int, piece: Piece) {
     @files[file].grow_to(offset / @page_size + 1, piece)
     @files[file][offset / @page_size] = piece
     @totals.moved += @page_size
+    @note(:move, piece, piece.bytes.size)
   } else {
     @write_file(file, offset, piece.bytes)
   }

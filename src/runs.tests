@@ -1,7 +1,7 @@
 // Runs random scripts, and compares everything with the model after each step.
 import random
 import ./helpers { parse }
-import ./ledger { Action }
+import ./ledger { Action, Transfer }
 import ./machine { Machine }
 import ./model { Model, Outcome, Piece }
 import ./pages { Fragment, Memory }
@@ -55,30 +55,47 @@ fn random_script(seed: u32) -> Text {
   script
 }
 
-fn expect_same_piece(fragment: Fragment, memory: Memory, piece: Piece, references: [Int]) {
+// `numbers` has the number of the real page that each of the model's labels stands for. NOTES.md
+// doesn't say which free page is used next, so that's learned when a label is first seen.
+fn expect_same_piece(
+  fragment: Fragment,
+  memory: Memory,
+  piece: Piece,
+  references: [Size],
+  edit numbers: Map<Size, Size>,
+) {
   expect fragment.start == piece.start and memory.bytes(fragment) == piece.bytes
   expect memory.holders[fragment.page] == references.count(page => page == piece.page)
+  expect numbers.get_or_insert(piece.page, fragment.page) == fragment.page
 }
 
-fn expect_same_state(machine: Machine, model: Model) {
+fn expect_same_state(machine: Machine, model: Model, edit numbers: Map<Size, Size>) {
   references = model.references()
   for id, pieces in model.pipes {
     expect machine.pipes[id].ring.count == pieces.size
     for position, piece in pieces {
       fragment = machine.pipes[id].ring.get(position) else panic("the counts are equal")
-      expect_same_piece(fragment, machine.memory, piece, references)
+      expect_same_piece(fragment, machine.memory, piece, references, edit numbers)
     }
   }
 
   for id, pieces in model.files {
     expect machine.files[id].fragments.size == pieces.size
     for index, piece in pieces {
-      expect_same_piece(machine.files[id].fragments[index], machine.memory, piece, references)
+      fragment = machine.files[id].fragments[index]
+      expect_same_piece(fragment, machine.memory, piece, references, edit numbers)
     }
   }
 
   expect machine.ledger.totals == model.totals
   expect machine.memory.pages_held() == Set.of(references).size
+  expect machine.memory.peak_pages_held() == model.peak_pages
+  expect Set.of(references.map(label => numbers[label])).size == model.pages_held()
+  expect references.all(label => numbers[label] < model.peak_pages)
+
+  transfers = model.transfers.map(transfer => Transfer { ..transfer, page: numbers[transfer.page] })
+  expect machine.ledger.step.listed == transfers.first_items(16)
+  expect machine.ledger.step.unlisted == max(transfers.size - 16, 0)
 }
 
 // What each process is doing, as far as its steps have shown.
@@ -103,6 +120,8 @@ fn compare_with_model(text: Str) -> Set<Text> {
   var processes = script.processes.map(plan => Seen { lines_left: [], is_born: not plan.is_forked })
   for index, line in script.lines { processes[line.process].lines_left.push(index) }
 
+  var numbers = Map<Size, Size>()
+  expect_same_state(run.machine, model, edit numbers)
   while run.step() is some(step) {
     if step.timing is :on_time { expect_nobody_overlooked(processes, model, step.line) }
     line = script.lines[step.line]
@@ -112,7 +131,7 @@ fn compare_with_model(text: Str) -> Set<Text> {
 
     process.last = model.attempt(line.process, line.call, process.written)
     expect Outcome { passed: step.passed, received: step.received, stop: step.stop } == process.last
-    expect_same_state(run.machine, model)
+    expect_same_state(run.machine, model, edit numbers)
 
     if step.stop is some(:waits(_, _)) {
       process.written += step.passed
