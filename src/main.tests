@@ -1,5 +1,7 @@
 // These tests run the real main on a simulated machine.
 import server/scenarios { CommandResult, run_command, start_command }
+import ./runs { compare_with_model, random_large_script, random_script }
+import ./words { without_crowds }
 
 const greeting = """
   process ann
@@ -95,6 +97,43 @@ test "every outcome of a call is put into words" with scenarios {
     """
   with_tool(() => {
     expect run_command("--show steps", input: script) == CommandResult { stdout: expected }
+  })
+}
+
+fn expect_output(options: Str, script: Str, expected: Str) {
+  result = run_command(options, input: script)
+  expect result.exit_code == 0 and result.stderr == ""
+
+  // The first line that differs is easier to read than the whole output.
+  printed = without_crowds(result.stdout)
+  lines = printed.lines()
+  for at, line in expected.lines() { expect lines.get(at) == line }
+  expect printed == expected
+}
+
+fn expect_plain_output(script: Str) {
+  found = compare_with_model(script)
+  with_tool(() => {
+    expect_output("--show totals", script, found.ending)
+    expect_output("--show steps", script, found.steps + found.ending)
+  })
+}
+
+test "a random run prints just what the model says" (seed: u32) with scenarios {
+  expect_plain_output(random_script(seed))
+}
+
+test "so does one with large pages, rings and crowds" (seed: u32) with scenarios {
+  expect_plain_output(random_large_script(seed))
+}
+
+test "a write is called guaranteed whole up to exactly a page" with scenarios {
+  with_tool(() => {
+    printed = output_of("pagesize 4\nprocess a\na pipe p\na write p \"x\"*4\na write p \"x\"*5")
+    expect printed.lines().filter(line => line.contains("wrote")) == [
+      "  → wrote 4 bytes, guaranteed whole",
+      "  → wrote 5 bytes, too many to be guaranteed whole",
+    ]
   })
 }
 

@@ -6,7 +6,9 @@ import ./machine { Machine }
 import ./model { Model, Outcome, Piece }
 import ./pages { Fragment, Memory }
 import ./scheduler { Scheduler }
+import ./script { Script }
 import ./turns { Turn, plain_turns }
+import ./words
 
 // Lines that pass data are far likelier than those that close, so that a run lasts.
 fn random_call(edit rng: random.Rng) -> Text {
@@ -31,7 +33,7 @@ fn random_call(edit rng: random.Rng) -> Text {
   }
 }
 
-fn random_script(seed: u32) -> Text {
+pub fn random_script(seed: u32) -> Text {
   var rng = random.new(seed)
   var script = "pagesize {1 + rng.below(6)}\nfile f0 \"ABCDEFGHI\"\nfile f1\nprocess u0\n"
   for pipe in 0..3 { script.add("u0 pipe p{pipe} {1 + rng.below(4)}\n") }
@@ -55,6 +57,45 @@ fn random_script(seed: u32) -> Text {
   script
 }
 
+// Reaches what's too large for `random_script`: long rings and files, big pages, crowds of
+// processes, counts in the thousands, and bytes that aren't letters.
+pub fn random_large_script(seed: u32) -> Text {
+  var rng = random.new(seed)
+  page_size = [2, 3, 31, 32, 33, 100, 1001][rng.below(7)]
+  var script = "pagesize {page_size}\nfile f0 \"AB~\"*{page_size * rng.below(5) + 1}\n"
+  script.add("file f1\nprocess u0\n")
+  for pipe in 0..2 {
+    script.add("u0 pipe p{pipe} {[1, 5, 6, 10, 11, 20][rng.below(6)]}\n")
+  }
+
+  processes = 1 + rng.below(9)
+  for child in 1..processes { script.add("u0 fork u{child}\n") }
+  for _ in 0..25 {
+    pipe = rng.below(2)
+    pages = if page_size < 9 { rng.below(20) } else { rng.below(3) }
+    count = max(pages * page_size + [-1, 0, 1, 8, 9, rng.below(page_size)][rng.below(6)], 1)
+    pattern = ["x", "y", " ", `\n`, `\x7f`, `a\t\"\\\x1f\xff`][rng.below(6)]
+    text = "\"{pattern}\"*{if pattern.size > 4 { count.ceil_div(6) } else { count }}"
+    file = "f{rng.below(2)}" + if rng.below(2) == 0 { "@{rng.below(3 * page_size)}" } else { "" }
+    call = match rng.below(14) {
+      0..=3 => "write p{pipe} {text}"
+      4..=5 => "read p{pipe} {count}"
+      6 => "splice p{pipe} p{1 - pipe} {count}"
+      7 => "tee p{pipe} p{1 - pipe} {count}"
+      8 => "splice {file} p{pipe} {count}"
+      9 => "splice p{pipe} {file} {count}"
+      10 => "write {file} {text}"
+      11 => "read {file} {count}"
+      12 => "close p{pipe}.read"
+      else => "close p{pipe}.write"
+    }
+
+    script.add("u{rng.below(processes)} {call}\n")
+  }
+
+  script
+}
+
 // `numbers` has the number of the real page that each of the model's labels stands for. NOTES.md
 // doesn't say which free page is used next, so that's learned when a label is first seen.
 fn expect_same_piece(
@@ -67,6 +108,10 @@ fn expect_same_piece(
   expect fragment.start == piece.start and memory.bytes(fragment) == piece.bytes
   expect memory.holders[fragment.page] == references.count(page => page == piece.page)
   expect numbers.get_or_insert(piece.page, fragment.page) == fragment.page
+}
+
+fn numbered_transfers(model: Model, numbers: Map<Size, Size>) -> List<Transfer> {
+  model.transfers.map(transfer => Transfer { ..transfer, page: numbers[transfer.page] })
 }
 
 fn expect_same_state(machine: Machine, model: Model, edit numbers: Map<Size, Size>) {
@@ -93,7 +138,7 @@ fn expect_same_state(machine: Machine, model: Model, edit numbers: Map<Size, Siz
   expect Set.of(references.map(label => numbers[label])).size == model.pages_held()
   expect references.all(label => numbers[label] < model.peak_pages)
 
-  transfers = model.transfers.map(transfer => Transfer { ..transfer, page: numbers[transfer.page] })
+  transfers = numbered_transfers(model, numbers)
   expect machine.ledger.step.listed == transfers.first_items(16)
   expect machine.ledger.step.unlisted == max(transfers.size - 16, 0)
 }
@@ -113,10 +158,27 @@ fn expect_nobody_overlooked(processes: [Seen], model: Model, next_line: Size) {
   }
 }
 
-// Returns the kinds of transfer and of stop that the run had.
-fn compare_with_model(text: Str) -> Set<Text> {
+fn ending_words(processes: [Seen], model: Model, script: Script) -> Text {
+  var text = "end of script\n", never_ran = 0
+  for process in processes {
+    if process.last.stop is some(:waits(pipe, end)) {
+      text.add(words.stuck_words(script.lines[process.lines_left[0]], pipe, end, model, script))
+      never_ran += process.lines_left[1..].size
+    } else {
+      never_ran += process.lines_left.size
+    }
+  }
+
+  if never_ran > 0 { text.add("  {words.some_of(never_ran, "line")} never ran\n") }
+  text + words.totals_words(model)
+}
+
+// The kinds of transfer and of stop that a run had, and what the model says it should print.
+pub data Findings { kinds: Set<Text> = Set(), steps: Text = "", ending: Text = "" }
+
+pub fn compare_with_model(text: Str) -> Findings {
   script = parse(text)
-  var run = Scheduler(script), model = Model(script), kinds = Set<Text>()
+  var run = Scheduler(script), model = Model(script), found = Findings {}
   var processes = script.processes.map(plan => Seen { lines_left: [], is_born: not plan.is_forked })
   for index, line in script.lines { processes[line.process].lines_left.push(index) }
 
@@ -133,6 +195,10 @@ fn compare_with_model(text: Str) -> Set<Text> {
     expect Outcome { passed: step.passed, received: step.received, stop: step.stop } == process.last
     expect_same_state(run.machine, model, edit numbers)
 
+    transfers = numbered_transfers(model, numbers)
+    said = words.step_words(line, step.timing, process.written, transfers, process.last, script)
+    found.steps.add(said)
+
     if step.stop is some(:waits(_, _)) {
       process.written += step.passed
     } else {
@@ -141,12 +207,13 @@ fn compare_with_model(text: Str) -> Set<Text> {
     }
 
     if line.call is :fork(child) { processes[child].is_born = true }
-    for transfer in run.machine.ledger.step.listed { kinds.add(transfer.action.name) }
-    if step.stop is some(stop) { kinds.add("{stop}".cut('(').0.trim_prefix(":")) }
+    for transfer in run.machine.ledger.step.listed { found.kinds.add(transfer.action.name) }
+    if step.stop is some(stop) { found.kinds.add("{stop}".cut('(').0.trim_prefix(":")) }
   }
 
   expect_nobody_overlooked(processes, model, script.lines.size)
-  kinds
+  found.ending = ending_words(processes, model, script)
+  found
 }
 
 test "a run matches the plain model" (seed: u32) { _ = compare_with_model(random_script(seed)) }
@@ -160,7 +227,10 @@ test "processes take turns as in the plain scheduler" (seed: u32) {
 
 test "the random scripts reach every kind of transfer and of stop" {
   var kinds = Set<Text>()
-  for seed in 0..60 { kinds.add_all(compare_with_model(random_script(u32(seed)))) }
+  for seed in 0..60 {
+    kinds.add_all(compare_with_model(random_script(u32(seed))).kinds)
+  }
+
   expect Action.all.all(action => kinds.has(action.name))
   expect ["waits", "end_of_data", "no_readers", "not_held", "past_end"].all(name => kinds.has(name))
 }
