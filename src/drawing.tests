@@ -52,6 +52,23 @@ test "a pipe is drawn until its last end closes" {
     == "  pipe q: 0 of 1 slot; writers: ann; readers: none\n   ↻  0  empty"
 }
 
+test "a pipe whose writers have gone is still drawn, with each page's true count" {
+  script = """
+    pagesize 4
+    file f "ab"
+    process ann
+    ann pipe p 2
+    ann splice f p 1
+    ann splice f@1 p 1
+    ann close p.write
+    """
+  expect last_drawing(script).lines() == [
+    "  pipe p: 2 of 2 slots; writers: none; readers: ann",
+    "   ╭→ 0  #0 │a···│ read next, shared by 3",
+    "   ╰─ 1  #0 │·b··│ shared by 3",
+  ]
+}
+
 test "only a long file's first pages are drawn" {
   lines = last_drawing("pagesize 1\nfile f \"x\"*11\nprocess ann\nann read f 1").lines()
   expect lines[8..] == ["          #7 │x│", "         and 3 more pages"]

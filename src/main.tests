@@ -116,6 +116,7 @@ fn expect_plain_output(script: Str) {
   with_tool(() => {
     expect_output("--show totals", script, found.ending)
     expect_output("--show steps", script, found.steps + found.ending)
+    expect_output("--show rings", script, found.rings + found.ending)
   })
 }
 
@@ -125,6 +126,19 @@ test "a random run prints just what the model says" (seed: u32) with scenarios {
 
 test "so does one with large pages, rings and crowds" (seed: u32) with scenarios {
   expect_plain_output(random_large_script(seed))
+}
+
+test "the large scripts reach each way to shorten the output" {
+  var printed = ""
+  for seed in 0..40 {
+    found = compare_with_model(random_large_script(u32(seed)))
+    printed.add(found.rings + found.ending)
+  }
+
+  marks = ["more transfer", "more page", "(six names)", "up to slot", "█", "…", "↵", "¤", `"*33`]
+  for mark in marks[..] + ["shared by 3", "too many to be", "never ran", "(readers", "(writers"] {
+    expect printed.contains(mark)
+  }
 }
 
 test "a write is called guaranteed whole up to exactly a page" with scenarios {

@@ -5,6 +5,7 @@ import ./ledger { Action, Transfer }
 import ./machine { Machine }
 import ./model { Model, Outcome, Piece }
 import ./pages { Fragment, Memory }
+import ./pictures { first_picture, picture_after }
 import ./scheduler { Scheduler }
 import ./script { Script }
 import ./turns { Turn, plain_turns }
@@ -174,7 +175,12 @@ fn ending_words(processes: [Seen], model: Model, script: Script) -> Text {
 }
 
 // The kinds of transfer and of stop that a run had, and what the model says it should print.
-pub data Findings { kinds: Set<Text> = Set(), steps: Text = "", ending: Text = "" }
+pub data Findings {
+  kinds: Set<Text> = Set(),
+  steps: Text = "",
+  rings: Text = "",
+  ending: Text = "",
+}
 
 pub fn compare_with_model(text: Str) -> Findings {
   script = parse(text)
@@ -184,6 +190,7 @@ pub fn compare_with_model(text: Str) -> Findings {
 
   var numbers = Map<Size, Size>()
   expect_same_state(run.machine, model, edit numbers)
+  found.rings = first_picture(model, script, numbers)
   while run.step() is some(step) {
     if step.timing is :on_time { expect_nobody_overlooked(processes, model, step.line) }
     line = script.lines[step.line]
@@ -198,6 +205,7 @@ pub fn compare_with_model(text: Str) -> Findings {
     transfers = numbered_transfers(model, numbers)
     said = words.step_words(line, step.timing, process.written, transfers, process.last, script)
     found.steps.add(said)
+    found.rings.add(said + picture_after(line.call, model, script, numbers))
 
     if step.stop is some(:waits(_, _)) {
       process.written += step.passed
