@@ -151,6 +151,19 @@ test "a write is called guaranteed whole up to exactly a page" with scenarios {
   })
 }
 
+test "a step counts its 17th transfer, and numbers in the thousands have commas" with scenarios {
+  with_tool(() => {
+    script = "pagesize 1\nfile f \"x\"*1000\nprocess a\na read f 16\na read f 17"
+    printed = output_of(script)
+    expect printed.count("more transfer") == 1 and printed.contains("#15\n  and 1 more transfer\n")
+    expect printed.ends_with("pages: 1,000 held, 1,000 at most\n")
+
+    script_with_wait =
+      "pagesize 1000\nprocess a\na pipe p 1\na fork b\na write p \"x\"*2000\nb read p 1000"
+    expect output_of(script_with_wait).contains("→ wrote the last 1,000 of 2,000 bytes\n")
+  })
+}
+
 test "the summary says who is stuck, and how many lines never ran" with scenarios {
   script = "process ann\nann pipe p\nann fork bob\nbob read p 1\nbob fork cat\ncat exit\n"
   expected = """

@@ -35,6 +35,19 @@ test "each call" {
   expect call_of("ann tee p q 5") == :tee(0, 1, 5)
 }
 
+test "the largest sizes are accepted" {
+  expect parse("pagesize 65536").page_size == 65_536
+  expect parse(declarations + "ann pipe r 256").pipes[2].slots == 256
+  expect call_of("ann read p 2147479552") == :read(:pipe(0), 2_147_479_552)
+  expect message_for(`ann write p "ab"*1073739776`) == "accepted"
+  expect message_for(`ann write p "ab"*1073739777`) == "a text has at most 2,147,479,552 bytes"
+}
+
+test "a line that isn't UTF-8 is a mistake" {
+  var parser = Parser()
+  expect parser.add_line(['#', 0xff]) fails Mistake { message: "the line isn't UTF-8" }
+}
+
 test "each mistake says what's wrong" {
   for (lines, message) in [
     ("pagesize 8", "pagesize has to come before everything else"),
@@ -56,6 +69,8 @@ test "each mistake says what's wrong" {
     ("ann read p@0 1", "a pipe has no offsets"),
     ("ann read f@-1 1", "expected an offset in the file after @"),
     ("ann read p", "expected a count"),
+    ("ann read p many", "expected a count"),
+    ("ann read p 2147479553", "a count is from 1 to 2,147,479,552"),
     ("ann read p 0", "a count is from 1 to 2,147,479,552"),
     (`ann write p "ab"*2147479552`, "a text has at most 2,147,479,552 bytes"),
     ("ann splice f f 1", "splice needs a pipe on at least one side"),

@@ -56,6 +56,10 @@ test "those who wait at a splice's source wake before those at its target" {
 test "an exit wakes those at its oldest pipe first" {
   closes = ["bob close q.write", "bob close p.write", "cat close q.write", "cat close p.write"]
   expect order_of(closes + ["bob read q 1", "cat read p 1", "ann exit"])[4..] == [4, 5, 6, 5, 4]
+
+  // An earlier close doesn't change that.
+  lines = closes[..] + ["bob read q 1", "cat read p 1", "ann close p.read", "ann exit"]
+  expect order_of(lines)[4..] == [4, 5, 6, 7, 5, 4]
 }
 
 test "readers wake in the order that they came, and only as many as there's data for" {

@@ -29,5 +29,11 @@ expect_text err 'line 1: no earlier line makes anything called "ann"'
 expect_exit 2 "$PROGRAM" missing
 expect_text err 'no such file or folder'
 
+# Where there's no /dev/full, there's no easy way to lose output.
+if [ -c /dev/full ]; then
+  expect_exit 3 sh -c '"$PROGRAM" greeting.lab > /dev/full'
+  expect_text err 'the output is incomplete'
+fi
+
 expect_exit 0 "$PROGRAM" --help
 expect_text out usage
