@@ -30,9 +30,39 @@ pub type Machine {
   pub readonly open_pipes: Set<PipeId>,
   ends: List<Set<(PipeId, End)>>,  // for each process, so that a fork or an exit needn't search
 }
+  // The two indexes agree with the pipes.
+  claim every process: Size, pipe: Size, end: End {
+    @holds(process, pipe, end) == (@ends.get(process) is some(held) and held.has((pipe, end)))
+  }
+  claim every id: Size {
+    @open_pipes.has(id)
+      == (@pipes.get(id) is some(pipe) and pipe.readers.size + pipe.writers.size > 0)
+  }
+
+pub spec fn Machine.holds(self, process: ProcessId, id: PipeId, end: End) -> Bool {
+  pipe = @pipes.get(id) else return false
+  if end is :read { pipe.readers.has(process) } else { pipe.writers.has(process) }
+}
+
+// Whether each process holds just the ends that it should, after one of them has made a call.
+pub spec fn passes_on_ends(before: Machine, caller: ProcessId, call: Call, after: Machine) -> Bool {
+  every process: Size, pipe: Size, end: End {
+    did_hold = before.holds(process, pipe, end)
+    after.holds(process, pipe, end) == match call {
+      :pipe(made) => did_hold or (process == caller and pipe == made)
+      :fork(child) => did_hold or (process == child and before.holds(caller, pipe, end))
+      :close(its_pipe, its_end) =>
+        did_hold and not (process == caller and pipe == its_pipe and end == its_end)
+      :exit => did_hold and process != caller
+      else => did_hold
+    }
+  }
+}
 
 // The files exist from the start. A pipe's ends are closed until the call that makes it.
 pub fn Machine.new(script: Script) -> Machine {
+  claim every process: Size, pipe: Size, end: End { not result.holds(process, pipe, end) }
+
   var memory = Memory(script.page_size), files = List<File>()
   for plan in script.files { files.push(File(plan.contents.bytes(), edit memory)) }
   pipes = script.pipes.map(plan => Pipe(plan.slots))
@@ -43,6 +73,8 @@ pub fn Machine.new(script: Script) -> Machine {
 // Does as much of a call as can be done now, and fails with a Stop if that isn't all of it.
 pub fn Machine.attempt(edit self, process: ProcessId, call: Call, edit progress: Progress)
     fails Stop {
+  claim passes_on_ends(old self, process, call, self)
+
   @ledger.begin_step()
   (source, target) = call.pipes()
   if source is some(pipe) { @check_held(process, pipe, :read) }
@@ -60,14 +92,16 @@ pub fn Machine.attempt(edit self, process: ProcessId, call: Call, edit progress:
 }
 
 fn Machine.perform(edit self, process: ProcessId, call: Call, edit progress: Progress) {
+  claim passes_on_ends(old self, process, call, self)
+
   match call {
     :pipe(pipe) => for end in End.all { @open(process, pipe, end) }
-    :fork(child) => for (pipe, end) in @ends_held_by(process) { @open(child, pipe, end) }
+    :fork(child) => @fork(process, child)
     :close(pipe, end) => {
       @check_held(process, pipe, end)
       @close(process, pipe, end)
     }
-    :exit => for (pipe, end) in @ends_held_by(process) { @close(process, pipe, end) }
+    :exit => @exit(process)
     :write(:pipe(pipe), _) => while progress.done < progress.buffer.size {
       rest = progress.buffer[progress.done..]
       progress.done += @pipes[pipe].write(rest, edit @memory, edit @ledger)
@@ -120,7 +154,39 @@ fn Machine.perform(edit self, process: ProcessId, call: Call, edit progress: Pro
   }
 }
 
+fn Machine.fork(edit self, parent: ProcessId, child: ProcessId) {
+  claim passes_on_ends(old self, parent, :fork(child), self)
+
+  ends = @ends_held_by(parent)
+  for done, held in ends {
+    invariant every process: Size, pipe: Size, end: End {
+      @holds(process, pipe, end)
+        == ((old self).holds(process, pipe, end)
+          or (process == child and ends[..done].has((pipe, end))))
+    }
+
+    @open(child, held.0, held.1)
+  }
+}
+
+fn Machine.exit(edit self, caller: ProcessId) {
+  claim passes_on_ends(old self, caller, :exit, self)
+
+  ends = @ends_held_by(caller)
+  for done, held in ends {
+    invariant every process: Size, pipe: Size, end: End {
+      @holds(process, pipe, end)
+        == ((old self).holds(process, pipe, end)
+          and not (process == caller and ends[..done].has((pipe, end))))
+    }
+
+    @close(caller, held.0, held.1)
+  }
+}
+
 pub fn Machine.ends_held_by(self, process: ProcessId) -> List<(PipeId, End)> {
+  claim every pipe: Size, end: End { result.has((pipe, end)) == @holds(process, pipe, end) }
+
   // The set's own order depends on what was removed from it.
   @ends[process].keys().sorted_by(held => (held.0, Int(held.1)))
 }

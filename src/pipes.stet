@@ -19,6 +19,8 @@ pub type Pipe {
 
 // Makes a pipe whose ends are both closed.
 pub fn Pipe.new(capacity: SlotCount) -> Pipe {
+  claim result.readers.size == 0 and result.writers.size == 0 and result.ring.count == 0
+
   Pipe { ring: Ring(capacity), readers: Set(), writers: Set() }
 }
 
@@ -32,6 +34,11 @@ pub fn Pipe.is_held_by(self, process: Size, end: End) -> Bool {
 }
 
 pub fn Pipe.open(edit self, process: Size, end: End) {
+  claim every other: Size {
+    @readers.has(other) == ((old @readers).has(other) or (other == process and end is :read))
+      and @writers.has(other) == ((old @writers).has(other) or (other == process and end is :write))
+  }
+
   match end {
     :read => @readers.add(process)
     :write => @writers.add(process)
@@ -40,6 +47,12 @@ pub fn Pipe.open(edit self, process: Size, end: End) {
 
 // The last close gives back the pages that were never read.
 pub fn Pipe.close(edit self, process: Size, end: End, edit memory: Memory) {
+  claim every other: Size {
+    @readers.has(other) == ((old @readers).has(other) and not (other == process and end is :read))
+      and @writers.has(other)
+        == ((old @writers).has(other) and not (other == process and end is :write))
+  }
+
   match end {
     :read => _ = @readers.swap_remove(process)
     :write => _ = @writers.swap_remove(process)
