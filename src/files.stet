@@ -1,5 +1,6 @@
 // A simulated file is a list of pages, all full but the last. Pipes may refer to those pages too,
 // so the file copies a shared page before it changes it.
+import ./holdings { keeps_count, listed }
 import ./ledger { Ledger }
 import ./pages { Fragment, Memory }
 
@@ -7,8 +8,15 @@ pub type File { pub readonly fragments: List<Fragment> }
 
 // What a file starts with was never copied by a process, so it isn't in the ledger.
 pub fn File.new(contents: [u8], edit memory: Memory) -> File {
+  claim keeps_count(old memory, [], memory, result.fragments)
+
   var fragments = List<Fragment>()
-  for chunk in contents.chunks(memory.page_size) { fragments.push(memory.allocate(chunk)) }
+  for chunk in contents.chunks(memory.page_size) {
+    invariant keeps_count(old memory, [], memory, fragments)
+
+    fragments.push(memory.allocate(chunk))
+  }
+
   File { fragments }
 }
 
@@ -21,6 +29,7 @@ pub fn File.length(self, memory: Memory) -> Int {
 // none at the end of the file.
 pub fn File.share(self, offset: Size, limit: Size, edit memory: Memory) -> Fragment? {
   require limit > 0
+  claim keeps_count(old memory, [], memory, listed(result))
 
   fragment = try @fragments.get(offset / memory.page_size)
   start = offset % memory.page_size
@@ -36,9 +45,13 @@ pub fn File.read(
   edit memory: Memory,
   edit ledger: Ledger,
 ) -> List<u8> {
+  claim keeps_count(old memory, [], memory, [])
+
   var data = List<u8>()
   while data.size < limit
       and @share(offset + data.size, limit - data.size, edit memory) is some(part) {
+    invariant keeps_count(old memory, [], memory, [])
+
     data.extend(memory.bytes(part))
     ledger.record(:copy_out, part.page, part.length())
     memory.release(part)
@@ -50,9 +63,12 @@ pub fn File.read(
 // Copies in the data at an offset, and grows the file if it has to.
 pub fn File.write(edit self, offset: Size, data: [u8], edit memory: Memory, edit ledger: Ledger) {
   require offset <= @length(memory)
+  claim keeps_count(old memory, old @fragments, memory, @fragments)
 
   var done: Size = 0
   while done < data.size {
+    invariant keeps_count(old memory, old @fragments, memory, @fragments)
+
     index = (offset + done) / memory.page_size
     start = (offset + done) % memory.page_size
     part = data[done..].first_items(memory.page_size - start)
@@ -87,6 +103,7 @@ pub fn File.receive(
   edit ledger: Ledger,
 ) {
   require offset <= @length(memory)
+  claim keeps_count(old memory, old @fragments + [fragment], memory, @fragments)
 
   if fragment.length() < memory.page_size or offset % memory.page_size != 0 {
     @write(offset, copy memory.bytes(fragment), edit memory, edit ledger)

@@ -1,6 +1,7 @@
 // All the pipes and files of a run, and the calls that processes make on them. A call that would
 // have to wait says so, and it's for the scheduler to try it again.
 import ./files { File }
+import ./holdings { references }
 import ./ledger { Ledger }
 import ./pages { Memory }
 import ./pipes { End, Obstacle, Pipe }
@@ -30,6 +31,12 @@ pub type Machine {
   pub readonly open_pipes: Set<PipeId>,
   ends: List<Set<(PipeId, End)>>,  // for each process, so that a fork or an exit needn't search
 }
+  // A page's count is the number of fragments that refer to it, in all the rings and files.
+  claim every page: Size {
+    @memory.holders_of(page)
+      == @pipes.sum(pipe => references(pipe.fragments(), page))
+        + @files.sum(file => references(file.fragments, page))
+  }
   // The two indexes agree with the pipes.
   claim every process: Size, pipe: Size, end: End {
     @holds(process, pipe, end) == (@ends.get(process) is some(held) and held.has((pipe, end)))

@@ -46,6 +46,15 @@ pub spec fn keeps_shared_pages(before: Memory, after: Memory) -> Bool {
     }
 }
 
+pub spec fn Memory.holders_of(self, page: Int) -> Int { @holders.get(page) else 0 }
+
+// Whether one page's count has changed by this much, and no other count has changed.
+spec fn recounts(before: Memory, after: Memory, changed: Int, change: Int) -> Bool {
+  every page: Size {
+    after.holders_of(page) == before.holders_of(page) + if page == changed { change } else { 0 }
+  }
+}
+
 pub spec fn Memory.has_same_bytes(self, other: Memory) -> Bool { @frames == other.frames }
 
 spec fn Memory.contents(self, page: Int) -> [u8] {
@@ -77,6 +86,7 @@ pub fn Memory.allocate(edit self, data: [u8]) -> Fragment {
   require 1 <= data.size <= @page_size
   claim result.page >= old @holders.size or (old @holders)[result.page] == 0
   claim @bytes(result) == data
+  claim recounts(old self, self, result.page, 1)
 
   page = @free.pop() else {
     @frames.grow_by(@page_size, 0)
@@ -94,6 +104,7 @@ pub fn Memory.allocate(edit self, data: [u8]) -> Fragment {
 pub fn Memory.share(edit self, fragment: Fragment, offset: Size, count: Size) -> Fragment {
   require @holders[fragment.page] > 0
   require count > 0, offset + count <= fragment.length()
+  claim result.page == fragment.page and recounts(old self, self, fragment.page, 1)
 
   @holders[fragment.page] += 1
   start = fragment.start + offset
@@ -101,6 +112,8 @@ pub fn Memory.share(edit self, fragment: Fragment, offset: Size, count: Size) ->
 }
 
 pub fn Memory.release(edit self, take fragment: Fragment) {
+  claim recounts(old self, self, fragment.page, -1)
+
   @holders[fragment.page] -= 1
   if @holders[fragment.page] == 0 { @free.push(fragment.page) }
 }
@@ -113,6 +126,7 @@ pub fn Memory.write(edit self, edit fragment: Fragment, offset: Size, data: [u8]
   require offset <= fragment.length(), fragment.end <= @page_size
   require fragment.start + offset + data.size <= @page_size
   claim @bytes(fragment)[offset..offset + data.size] == data
+  claim @holders == old @holders and fragment.page == old fragment.page
 
   start = fragment.start + offset
   base = fragment.page * @page_size

@@ -1,6 +1,7 @@
 // A pipe is a ring of page fragments, and the processes that hold each of its ends.
 //
 // No call here waits. One that can do nothing fails with an Obstacle, and changes nothing.
+import ./holdings { keeps_count, listed }
 import ./ledger { Action, Ledger }
 import ./pages { Fragment, Memory, keeps_shared_pages }
 import ./ring { Ring, SlotCount }
@@ -16,6 +17,8 @@ pub type Pipe {
   pub readonly readers: Set<Size>,
   pub readonly writers: Set<Size>,
 }
+
+pub spec fn Pipe.fragments(self) -> [Fragment] { @ring.fragments() }
 
 // Makes a pipe whose ends are both closed.
 pub fn Pipe.new(capacity: SlotCount) -> Pipe {
@@ -53,13 +56,19 @@ pub fn Pipe.close(edit self, process: Size, end: End, edit memory: Memory) {
         == ((old @writers).has(other) and not (other == process and end is :write))
   }
 
+  claim keeps_count(old memory, (old self).fragments(), memory, @fragments())
+
   match end {
     :read => _ = @readers.swap_remove(process)
     :write => _ = @writers.swap_remove(process)
   }
 
   if @is_open() { return }
-  while @ring.pop() is some(fragment) { memory.release(fragment) }
+  while @ring.pop() is some(fragment) {
+    invariant keeps_count(old memory, (old self).fragments(), memory, @fragments())
+
+    memory.release(fragment)
+  }
 }
 
 // Says why no data can be taken from the pipe, if it can't.
@@ -92,6 +101,7 @@ pub fn Pipe.placement(self, size: Size, memory: Memory) -> Action {
 pub fn Pipe.write(edit self, data: [u8], edit memory: Memory, edit ledger: Ledger) -> Size {
   require data.size > 0
   claim keeps_shared_pages(old memory, memory)
+  claim keeps_count(old memory, (old self).fragments(), memory, @fragments())
 
   // A write of at most a page is taken whole or not at all, and lies in one piece at the ring's
   // end.
@@ -126,10 +136,13 @@ pub fn Pipe.read(edit self, limit: Size, edit memory: Memory, edit ledger: Ledge
   claim succeeds == (old @ring.count > 0)
   claim if succeeds { 1 <= result.size <= limit }
   claim ledger.totals.copied == old ledger.totals.copied + if succeeds { result.size } else { 0 }
+  claim keeps_count(old memory, (old self).fragments(), memory, @fragments())
 
   if @read_obstacle() is some(obstacle) { fail obstacle }
   var data = List<u8>()
   while data.size < limit and @take_front(limit - data.size, edit memory) is some(fragment) {
+    invariant keeps_count(old memory, (old self).fragments(), memory, @fragments())
+
     data.extend(memory.bytes(fragment))
     ledger.record(:copy_out, fragment.page, fragment.length())
     memory.release(fragment)
@@ -142,6 +155,7 @@ pub fn Pipe.read(edit self, limit: Size, edit memory: Memory, edit ledger: Ledge
 // refer to its page.
 pub fn Pipe.take_front(edit self, limit: Size, edit memory: Memory) -> Fragment? {
   require limit > 0
+  claim keeps_count(old memory, (old self).fragments(), memory, listed(result) + @fragments())
 
   edit first = try @ring.first()
   if first.length() <= limit { return @ring.pop() }
@@ -153,6 +167,7 @@ pub fn Pipe.take_front(edit self, limit: Size, edit memory: Memory) -> Fragment?
 // Adds a fragment as it is, without copying its bytes.
 pub fn Pipe.push(edit self, take fragment: Fragment) {
   require not @ring.is_full()
+  claim @fragments() == (old self).fragments() + [fragment]
 
   @ring.push(fragment)
 }

@@ -1,4 +1,5 @@
 // A queue of fragments in a fixed number of slots, which it goes around.
+import ./holdings { listed }
 import ./pages { Fragment }
 
 // Linux lets an ordinary user grow a pipe to 256 slots.
@@ -12,6 +13,14 @@ pub type Ring { slots: List<Fragment?>, pub readonly head: Size, pub readonly co
     (fragment is not none)
       == (@head <= slot < @head + @count or slot < @head + @count - @slots.size)
   }
+
+// The fragments, oldest first.
+pub spec fn Ring.fragments(self) -> [Fragment] {
+  claim result.size == @count
+  claim every position in 0..@count { identical(@get(position), some(result[position])) }
+
+  range_list(0, @count).map(position => @get(position) else never)
+}
 
 pub fn Ring.new(capacity: SlotCount) -> Ring {
   Ring { slots: List.filled_by<Fragment?>(capacity, _ => none), head: 0, count: 0 }
@@ -48,6 +57,7 @@ pub fn Ring.push(edit self, take fragment: Fragment) {
   require not @is_full()
   claim @count == old @count + 1 and identical(@last(), some(old fragment))
   claim every position in 0..old @count { identical(@get(position), (old self).get(position)) }
+  claim @fragments() == (old self).fragments() + [fragment]
 
   slot = @slot_of(@count)
   @slots[slot] = fragment
@@ -58,6 +68,7 @@ pub fn Ring.pop(edit self) -> Fragment? {
   claim identical(result, (old self).first()) and (result is none) == (old @count == 0)
   claim @count == max(old @count - 1, 0)
   claim every position in 0..@count { identical(@get(position), (old self).get(position + 1)) }
+  claim (old self).fragments() == listed(result) + @fragments()
 
   if @is_empty() { return none }
   next = @slot_of(1)
