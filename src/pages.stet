@@ -61,6 +61,28 @@ spec fn Memory.contents(self, page: Int) -> [u8] {
   @frames.slice(page * @page_size, page * @page_size + @page_size) else []
 }
 
+// Each page's bytes.
+pub spec fn Memory.pages(self) -> [[u8]] {
+  opaque
+
+  claim result.size == @holders.size
+  claim every page in result { page.size == @page_size }
+
+  range_list(0, @holders.size).map(page => @contents(page))
+}
+
+// The bytes that a fragment refers to.
+pub spec fn Fragment.bytes_in(self, pages: [[u8]]) -> [u8] {
+  (pages.get(@page) else []).slice(@start, @end) else []
+}
+
+// Whether every page but this one still has the same bytes.
+spec fn changes_only(before: Memory, after: Memory, changed: Int) -> Bool {
+  after.pages().size >= before.pages().size and every page in 0..before.pages().size {
+    page == changed or after.pages()[page] == before.pages()[page]
+  }
+}
+
 pub fn Memory.new(page_size: PageSize) -> Memory {
   Memory { page_size, holders: [], frames: [], free: [] }
 }
@@ -77,6 +99,8 @@ pub fn Memory.peak_pages_held(self) -> Size { @holders.size }
 pub fn Memory.is_shared(self, fragment: Fragment) -> Bool { @holders[fragment.page] > 1 }
 
 pub fn Memory.bytes(self, fragment: Fragment) -> [u8] {
+  claim if fragment.end <= @page_size { result == fragment.bytes_in(@pages()) }
+
   base = fragment.page * @page_size
   @frames[base + fragment.start..base + fragment.end]
 }
@@ -87,6 +111,8 @@ pub fn Memory.allocate(edit self, data: [u8]) -> Fragment {
   claim result.page >= old @holders.size or (old @holders)[result.page] == 0
   claim @bytes(result) == data
   claim recounts(old self, self, result.page, 1)
+  claim result.start == 0 and result.end == data.size and result.bytes_in(@pages()) == data
+  claim changes_only(old self, self, result.page)
 
   page = @free.pop() else {
     @frames.grow_by(@page_size, 0)
@@ -105,6 +131,8 @@ pub fn Memory.share(edit self, fragment: Fragment, offset: Size, count: Size) ->
   require @holders[fragment.page] > 0
   require count > 0, offset + count <= fragment.length()
   claim result.page == fragment.page and recounts(old self, self, fragment.page, 1)
+  claim result.start == fragment.start + offset and result.end == result.start + count
+  claim @pages() == (old self).pages()
 
   @holders[fragment.page] += 1
   start = fragment.start + offset
@@ -113,9 +141,17 @@ pub fn Memory.share(edit self, fragment: Fragment, offset: Size, count: Size) ->
 
 pub fn Memory.release(edit self, take fragment: Fragment) {
   claim recounts(old self, self, fragment.page, -1)
+  claim @pages() == (old self).pages()
 
   @holders[fragment.page] -= 1
   if @holders[fragment.page] == 0 { @free.push(fragment.page) }
+}
+
+// What these bytes become when data is written at an offset, which may make them longer.
+pub spec fn overwritten(bytes: [u8], offset: Int, data: [u8]) -> [u8] {
+  require 0 <= offset <= bytes.size
+
+  bytes[..offset] + data + bytes[min(offset + data.size, bytes.size)..]
 }
 
 // Copies the data into a fragment, which grows if the data runs past its end. Nothing else changes
@@ -127,6 +163,10 @@ pub fn Memory.write(edit self, edit fragment: Fragment, offset: Size, data: [u8]
   require fragment.start + offset + data.size <= @page_size
   claim @bytes(fragment)[offset..offset + data.size] == data
   claim @holders == old @holders and fragment.page == old fragment.page
+  claim fragment.start == old fragment.start and fragment.end <= @page_size
+  claim fragment.bytes_in(@pages())
+    == overwritten((old fragment).bytes_in((old self).pages()), offset, data)
+  claim changes_only(old self, self, fragment.page)
 
   start = fragment.start + offset
   base = fragment.page * @page_size
