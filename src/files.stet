@@ -1,26 +1,58 @@
 // A simulated file is a list of pages, all full but the last. Pipes may refer to those pages too,
 // so the file copies a shared page before it changes it.
-import ./holdings { keeps_count, listed }
+part proofs/files
+
+import ./holdings {
+  are_counted, fit, joined, joins_in_parts, listed, plays_fair, references,
+  same_pages_give_same_bytes, splits_at,
+}
 import ./ledger { Ledger }
-import ./pages { Fragment, Memory }
+import ./pages { Fragment, Memory, overwritten }
 
 pub type File { pub readonly fragments: List<Fragment> }
 
+pub spec fn File.contents(self, memory: Memory) -> [u8] { joined(@fragments, memory.pages()) }
+
+// Whether each fragment begins its page, and all but the last fill theirs.
+pub spec fn are_packed(fragments: [Fragment], page_size: Int) -> Bool {
+  every index, fragment in fragments {
+    fragment.start == 0 and (index == fragments.size - 1 or fragment.end == page_size)
+  }
+}
+
 // What a file starts with was never copied by a process, so it isn't in the ledger.
 pub fn File.new(contents: [u8], edit memory: Memory) -> File {
-  claim keeps_count(old memory, [], memory, result.fragments)
+  claim plays_fair(old memory, [], memory, result.fragments)
+  claim are_packed(result.fragments, memory.page_size) and result.contents(memory) == contents
 
   var fragments = List<Fragment>()
   for chunk in contents.chunks(memory.page_size) {
-    invariant keeps_count(old memory, [], memory, fragments)
+    invariant plays_fair(old memory, [], memory, fragments)
+    invariant are_packed(fragments, memory.page_size)
+    invariant joined(fragments, memory.pages()) + _rest.remaining().flat_map(later => later)
+      == contents
 
-    fragments.push(memory.allocate(chunk))
+    invariant _rest.remaining().size == 0
+      or every full in fragments { full.end == memory.page_size }
+
+    spec pages = memory.pages()
+    fragment = memory.allocate(chunk)
+    prove references(fragments, fragment.page) == 0
+    proof same_pages_give_same_bytes(fragments, pages, memory.pages())
+    proof joins_in_parts(fragments, [fragment], memory.pages())
+    fragments.push(fragment)
   }
 
   File { fragments }
 }
 
 pub fn File.length(self, memory: Memory) -> Int {
+  claim if are_packed(@fragments, memory.page_size) and fit(@fragments, memory) {
+    result == @contents(memory).size
+  } by {
+    if @fragments.size > 0 { locate(@fragments, @fragments.size - 1, memory) }
+  }
+
   last = @fragments.last() else return 0
   (@fragments.size - 1) * memory.page_size + last.length()
 }
@@ -29,11 +61,20 @@ pub fn File.length(self, memory: Memory) -> Int {
 // none at the end of the file.
 pub fn File.share(self, offset: Size, limit: Size, edit memory: Memory) -> Fragment? {
   require limit > 0
-  claim keeps_count(old memory, [], memory, listed(result))
+  proved require are_packed(@fragments, memory.page_size), fit(@fragments, memory)
+  claim memory.pages() == (old memory).pages()
+  claim (result is none) == (offset >= @contents(memory).size)
+  claim if result is some(part) {
+    part.length() <= limit and appears_at(@contents(memory), part.bytes_in(memory.pages()), offset)
+  }
 
+  claim plays_fair(old memory, [], memory, listed(result))
+
+  proof find(self, offset, memory)
   fragment = try @fragments.get(offset / memory.page_size)
   start = offset % memory.page_size
   if start >= fragment.length() { return none }
+  proof locate(@fragments, offset / memory.page_size, memory)
   memory.share(fragment, start, min(limit, fragment.length() - start))
 }
 
@@ -45,12 +86,19 @@ pub fn File.read(
   edit memory: Memory,
   edit ledger: Ledger,
 ) -> List<u8> {
-  claim keeps_count(old memory, [], memory, [])
+  proved require are_packed(@fragments, memory.page_size), fit(@fragments, memory)
+  claim memory.pages() == (old memory).pages()
+  claim result == @contents(memory)[min(offset, @contents(memory).size)..].first_items(limit)
+  claim ledger.totals.copied == old ledger.totals.copied + result.size
+  claim plays_fair(old memory, [], memory, [])
 
   var data = List<u8>()
   while data.size < limit
       and @share(offset + data.size, limit - data.size, edit memory) is some(part) {
-    invariant keeps_count(old memory, [], memory, [])
+    invariant plays_fair(old memory, [], memory, [])
+    invariant memory.pages() == (old memory).pages()
+    invariant data.size <= limit and (data.size == 0 or appears_at(@contents(memory), data, offset))
+    invariant ledger.totals.copied == old ledger.totals.copied + data.size
 
     data.extend(memory.bytes(part))
     ledger.record(:copy_out, part.page, part.length())
@@ -63,27 +111,60 @@ pub fn File.read(
 // Copies in the data at an offset, and grows the file if it has to.
 pub fn File.write(edit self, offset: Size, data: [u8], edit memory: Memory, edit ledger: Ledger) {
   require offset <= @length(memory)
-  claim keeps_count(old memory, old @fragments, memory, @fragments)
+  proved require are_packed(@fragments, memory.page_size), are_counted(@fragments, memory)
+  claim plays_fair(old memory, old @fragments, memory, @fragments)
+  claim are_packed(@fragments, memory.page_size)
+  claim @contents(memory) == overwritten((old self).contents(old memory), offset, data)
 
   var done: Size = 0
   while done < data.size {
-    invariant keeps_count(old memory, old @fragments, memory, @fragments)
+    invariant done <= data.size
+    invariant plays_fair(old memory, old @fragments, memory, @fragments)
+    invariant are_packed(@fragments, memory.page_size)
+    invariant @contents(memory)
+      == overwritten((old self).contents(old memory), offset, data[..done])
 
-    index = (offset + done) / memory.page_size
-    start = (offset + done) % memory.page_size
-    part = data[done..].first_items(memory.page_size - start)
-    if edit @fragments.get(index) is some(fragment) {
-      if memory.is_shared(fragment) { unshare(edit fragment, edit memory, edit ledger) }
-      memory.write(edit fragment, start, part)
-      ledger.record(:store, fragment.page, part.size)
-    } else {
-      fragment = memory.allocate(part)
-      ledger.record(:fill, fragment.page, part.size)
-      @fragments.push(fragment)
-    }
-
+    part = data[done..].first_items(memory.page_size - (offset + done) % memory.page_size)
+    proof writes_in_parts((old self).contents(old memory), offset, data[..done], part)
+    prove data[..done] + part == data[..done + part.size]
+    @write_in_page(offset + done, part, edit memory, edit ledger)
     done += part.size
   }
+}
+
+fn File.write_in_page(
+  edit self,
+  offset: Size,
+  part: [u8],
+  edit memory: Memory,
+  edit ledger: Ledger,
+) {
+  proved require are_packed(@fragments, memory.page_size), are_counted(@fragments, memory)
+  proved require offset <= @contents(memory).size
+  proved require 1 <= part.size <= memory.page_size - offset % memory.page_size
+  claim plays_fair(old memory, old @fragments, memory, @fragments)
+  claim are_packed(@fragments, memory.page_size)
+  claim @contents(memory) == overwritten((old self).contents(old memory), offset, part)
+
+  proof find(self, offset, memory)
+  index = offset / memory.page_size
+  if edit @fragments.get(index) is some(fragment) {
+    if memory.is_shared(fragment) { unshare(edit fragment, edit memory, edit ledger) }
+    memory.write(edit fragment, offset % memory.page_size, part)
+    ledger.record(:store, fragment.page, part.size)
+    prove every other in 0..@fragments.size {
+      other == index or (old @fragments)[other].page != @fragments[index].page
+    } by {
+      if other != index { counts_both(old @fragments, index, other) }
+    }
+  } else {
+    fragment = memory.allocate(part)
+    ledger.record(:fill, fragment.page, part.size)
+    prove references(@fragments, fragment.page) == 0
+    @fragments.push(fragment)
+  }
+
+  proof changes_one_page(old self, old memory, self, memory, offset, part)
 }
 
 // Swaps a fragment for a copy on a page of its own.
@@ -103,7 +184,12 @@ pub fn File.receive(
   edit ledger: Ledger,
 ) {
   require offset <= @length(memory)
-  claim keeps_count(old memory, old @fragments + [fragment], memory, @fragments)
+  proved require are_packed(@fragments, memory.page_size),
+    are_counted(@fragments + [fragment], memory)
+  claim plays_fair(old memory, old @fragments + [fragment], memory, @fragments)
+  claim are_packed(@fragments, memory.page_size)
+  claim @contents(memory)
+    == overwritten((old self).contents(old memory), offset, fragment.bytes_in((old memory).pages()))
 
   if fragment.length() < memory.page_size or offset % memory.page_size != 0 {
     @write(offset, copy memory.bytes(fragment), edit memory, edit ledger)
@@ -111,11 +197,16 @@ pub fn File.receive(
     return
   }
 
+  proof find(self, offset, memory)
+  spec part = fragment.bytes_in(memory.pages())
   ledger.record(:move, fragment.page, fragment.length())
   index = offset / memory.page_size
   if index < @fragments.size {
     memory.release(replace(edit @fragments[index], fragment))
   } else {
+    prove @fragments.size == 0 or @fragments[@fragments.size - 1].end == memory.page_size
     @fragments.push(fragment)
   }
+
+  proof changes_one_page(old self, old memory, self, memory, offset, part)
 }

@@ -17,3 +17,77 @@ pub spec fn keeps_count(before: Memory, had: [Fragment], after: Memory, has: [Fr
 pub spec fn listed(fragment: Fragment?) -> [Fragment] {
   if fragment is some(it) { [it] } else { [] }
 }
+
+// The bytes that the fragments refer to, end to end.
+pub spec fn joined(fragments: [Fragment], pages: [[u8]]) -> [u8] {
+  fragments.flat_map(fragment => fragment.bytes_in(pages))
+}
+
+pub spec fn fit(fragments: [Fragment], memory: Memory) -> Bool {
+  every fragment in fragments {
+    fragment.end <= memory.page_size and fragment.page < memory.holders.size
+  }
+}
+
+// Whether the fragments lie within their pages, and each is counted as a holder.
+pub spec fn are_counted(fragments: [Fragment], memory: Memory) -> Bool {
+  fit(fragments, memory)
+    and every page: Size { references(fragments, page) <= memory.holders_of(page) }
+}
+
+// Whether each page that has a holder besides these fragments still has the same bytes.
+pub spec fn spares_others(before: Memory, had: [Fragment], after: Memory) -> Bool {
+  after.page_size == before.page_size
+    and after.holders.size >= before.holders.size
+    and every page in 0..before.holders.size {
+      if before.holders_of(page) > references(had, page) {
+        after.pages()[page] == before.pages()[page]
+      }
+    }
+}
+
+// What every call owes the pipes and files that it isn't about.
+pub spec fn plays_fair(before: Memory, had: [Fragment], after: Memory, has: [Fragment]) -> Bool {
+  keeps_count(before, had, after, has) and spares_others(before, had, after) and fit(has, after)
+}
+
+pub proof fn same_pages_give_same_bytes(fragments: [Fragment], before: [[u8]], after: [[u8]]) {
+  require every fragment in fragments { after.get(fragment.page) == before.get(fragment.page) }
+  claim joined(fragments, after) == joined(fragments, before)
+}
+
+// Fragments that a call wasn't given still refer to the same bytes.
+pub proof fn bystanders_are_unharmed(
+  bystanders: [Fragment],
+  before: Memory,
+  had: [Fragment],
+  after: Memory,
+) {
+  require spares_others(before, had, after), fit(bystanders, before)
+  require every page: Size {
+    references(had, page) + references(bystanders, page) <= before.holders_of(page)
+  }
+
+  claim joined(bystanders, after.pages()) == joined(bystanders, before.pages())
+
+  prove every fragment in bystanders { references(bystanders, fragment.page) > 0 }
+
+  same_pages_give_same_bytes(bystanders, before.pages(), after.pages())
+}
+
+pub proof fn joins_in_parts(front: [Fragment], back: [Fragment], pages: [[u8]]) {
+  claim joined(front + back, pages) == joined(front, pages) + joined(back, pages)
+}
+
+pub proof fn splits_at(fragments: [Fragment], index: Int, pages: [[u8]]) {
+  require 0 <= index < fragments.size
+  claim joined(fragments, pages)
+    == joined(fragments[..index], pages)
+      + fragments[index].bytes_in(pages)
+      + joined(fragments[index + 1..], pages)
+
+  prove fragments == fragments[..index] + [fragments[index]] + fragments[index + 1..]
+
+  joins_in_parts(fragments[..index], [fragments[index]], pages)
+  joins_in_parts(fragments[..index] + [fragments[index]], fragments[index + 1..], pages)
+}

@@ -1,7 +1,7 @@
 // All the pipes and files of a run, and the calls that processes make on them. A call that would
 // have to wait says so, and it's for the scheduler to try it again.
-import ./files { File }
-import ./holdings { references }
+import ./files { File, are_packed }
+import ./holdings { fit, references }
 import ./ledger { Ledger }
 import ./pages { Memory }
 import ./pipes { End, Obstacle, Pipe }
@@ -36,6 +36,10 @@ pub type Machine {
     @memory.holders_of(page)
       == @pipes.sum(pipe => references(pipe.fragments(), page))
         + @files.sum(file => references(file.fragments, page))
+  }
+  claim every pipe in @pipes { fit(pipe.fragments(), @memory) }
+  claim every file in @files {
+    fit(file.fragments, @memory) and are_packed(file.fragments, @memory.page_size)
   }
   // The two indexes agree with the pipes.
   claim every process: Size, pipe: Size, end: End {
@@ -203,12 +207,19 @@ fn Machine.check_held(self, process: ProcessId, pipe: PipeId, end: End) {
 }
 
 fn Machine.open(edit self, process: ProcessId, pipe: PipeId, end: End) {
+  claim every who: Size, id: Size, which: End {
+    @holds(who, id, which)
+      == ((old self).holds(who, id, which) or (who == process and id == pipe and which == end))
+  }
+
   @pipes[pipe].open(process, end)
   @ends[process].add((pipe, end))
   @open_pipes.add(pipe)
 }
 
 fn Machine.close(edit self, process: ProcessId, pipe: PipeId, end: End) {
+  claim passes_on_ends(old self, process, :close(pipe, end), self)
+
   @pipes[pipe].close(process, end, edit @memory)
   _ = @ends[process].swap_remove((pipe, end))
   if not @pipes[pipe].is_open() { _ = @open_pipes.swap_remove(pipe) }

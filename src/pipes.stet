@@ -1,7 +1,9 @@
 // A pipe is a ring of page fragments, and the processes that hold each of its ends.
 //
 // No call here waits. One that can do nothing fails with an Obstacle, and changes nothing.
-import ./holdings { keeps_count, listed }
+import ./holdings {
+  are_counted, joined, joins_in_parts, listed, plays_fair, references, same_pages_give_same_bytes,
+}
 import ./ledger { Action, Ledger }
 import ./pages { Fragment, Memory, keeps_shared_pages }
 import ./ring { Ring, SlotCount }
@@ -19,6 +21,9 @@ pub type Pipe {
 }
 
 pub spec fn Pipe.fragments(self) -> [Fragment] { @ring.fragments() }
+
+// The bytes that are waiting to be read.
+pub spec fn Pipe.contents(self, memory: Memory) -> [u8] { joined(@fragments(), memory.pages()) }
 
 // Makes a pipe whose ends are both closed.
 pub fn Pipe.new(capacity: SlotCount) -> Pipe {
@@ -50,13 +55,16 @@ pub fn Pipe.open(edit self, process: Size, end: End) {
 
 // The last close gives back the pages that were never read.
 pub fn Pipe.close(edit self, process: Size, end: End, edit memory: Memory) {
+  proved require are_counted(@fragments(), memory)
   claim every other: Size {
     @readers.has(other) == ((old @readers).has(other) and not (other == process and end is :read))
       and @writers.has(other)
         == ((old @writers).has(other) and not (other == process and end is :write))
   }
 
-  claim keeps_count(old memory, (old self).fragments(), memory, @fragments())
+  claim plays_fair(old memory, (old self).fragments(), memory, @fragments())
+  claim memory.pages() == (old memory).pages()
+  claim @fragments() == if @readers.size + @writers.size > 0 { (old self).fragments() } else { [] }
 
   match end {
     :read => _ = @readers.swap_remove(process)
@@ -65,7 +73,8 @@ pub fn Pipe.close(edit self, process: Size, end: End, edit memory: Memory) {
 
   if @is_open() { return }
   while @ring.pop() is some(fragment) {
-    invariant keeps_count(old memory, (old self).fragments(), memory, @fragments())
+    invariant plays_fair(old memory, (old self).fragments(), memory, @fragments())
+    invariant memory.pages() == (old memory).pages()
 
     memory.release(fragment)
   }
@@ -100,8 +109,9 @@ pub fn Pipe.placement(self, size: Size, memory: Memory) -> Action {
 // fragment, which is why a write of at most a page is never interleaved with another.
 pub fn Pipe.write(edit self, data: [u8], edit memory: Memory, edit ledger: Ledger) -> Size {
   require data.size > 0
+  proved require are_counted(@fragments(), memory)
   claim keeps_shared_pages(old memory, memory)
-  claim keeps_count(old memory, (old self).fragments(), memory, @fragments())
+  claim plays_fair(old memory, (old self).fragments(), memory, @fragments())
 
   // A write of at most a page is taken whole or not at all, and lies in one piece at the ring's
   // end.
@@ -110,14 +120,34 @@ pub fn Pipe.write(edit self, data: [u8], edit memory: Memory, edit ledger: Ledge
     @ring.last() is some(last) and memory.bytes(last).ends_with(data[..result])
   }
 
+  // The bytes that were already in the pipe are kept.
+  claim if succeeds {
+    @contents(memory) == (old self).contents(old memory) + data[..result]
+  }
+
   claim if fails { identical(self, old self) and identical(memory, old memory) }
   claim if not @readers.is_empty() and old @ring.count < @ring.capacity() { succeeds }
   claim ledger.totals.copied == old ledger.totals.copied + if succeeds { result } else { 0 }
 
+  spec had = @fragments()
+  spec pages = memory.pages()
   action = @placement(data.size, memory)
   if action is :join and not @readers.is_empty() and edit @ring.last() is some(last) {
     memory.write(edit last, last.length(), data)
     ledger.record(action, last.page, data.size)
+    proof {
+      kept = had[..had.size - 1]
+      was = had[had.size - 1]
+      now = @fragments()[had.size - 1]
+      prove had == kept + [was]
+      prove @fragments() == kept + [now]
+      prove references(kept, was.page) == 0
+      same_pages_give_same_bytes(kept, pages, memory.pages())
+      prove now.bytes_in(memory.pages()) == was.bytes_in(pages) + data
+      joins_in_parts(kept, [was], pages)
+      joins_in_parts(kept, [now], memory.pages())
+    }
+
     return data.size
   }
 
@@ -125,6 +155,9 @@ pub fn Pipe.write(edit self, data: [u8], edit memory: Memory, edit ledger: Ledge
   count = min(data.size, memory.page_size)
   fragment = memory.allocate(data[..count])
   ledger.record(action, fragment.page, count)
+  prove references(had, fragment.page) == 0
+  proof same_pages_give_same_bytes(had, pages, memory.pages())
+  proof joins_in_parts(had, [fragment], memory.pages())
   @ring.push(fragment)
   count
 }
@@ -132,16 +165,26 @@ pub fn Pipe.write(edit self, data: [u8], edit memory: Memory, edit ledger: Ledge
 // Copies out the oldest bytes, as many as there are up to the limit.
 pub fn Pipe.read(edit self, limit: Size, edit memory: Memory, edit ledger: Ledger) -> List<u8> {
   require limit > 0
+  proved require are_counted(@fragments(), memory)
   claim (fails Obstacle.end_of_data) == (old @writers.size == 0 and old @ring.count == 0)
   claim succeeds == (old @ring.count > 0)
   claim if succeeds { 1 <= result.size <= limit }
+  claim memory.pages() == (old memory).pages()
+  claim if succeeds { result == (old self).contents(old memory).first_items(limit) }
+  claim if succeeds {
+    result + @contents(memory) == (old self).contents(old memory)
+  }
+
+  claim if fails { identical(self, old self) and identical(memory, old memory) }
   claim ledger.totals.copied == old ledger.totals.copied + if succeeds { result.size } else { 0 }
-  claim keeps_count(old memory, (old self).fragments(), memory, @fragments())
+  claim plays_fair(old memory, (old self).fragments(), memory, @fragments())
 
   if @read_obstacle() is some(obstacle) { fail obstacle }
   var data = List<u8>()
   while data.size < limit and @take_front(limit - data.size, edit memory) is some(fragment) {
-    invariant keeps_count(old memory, (old self).fragments(), memory, @fragments())
+    invariant plays_fair(old memory, (old self).fragments(), memory, @fragments())
+    invariant memory.pages() == (old memory).pages()
+    invariant data + @contents(memory) == (old self).contents(old memory)
 
     data.extend(memory.bytes(fragment))
     ledger.record(:copy_out, fragment.page, fragment.length())
@@ -155,12 +198,29 @@ pub fn Pipe.read(edit self, limit: Size, edit memory: Memory, edit ledger: Ledge
 // refer to its page.
 pub fn Pipe.take_front(edit self, limit: Size, edit memory: Memory) -> Fragment? {
   require limit > 0
-  claim keeps_count(old memory, (old self).fragments(), memory, listed(result) + @fragments())
+  proved require are_counted(@fragments(), memory)
+  claim memory.pages() == (old memory).pages()
+  claim (result is none) == (old @ring.count == 0)
+  claim if result is some(front) { front.length() <= limit }
+  claim joined(listed(result), memory.pages()) + @contents(memory)
+    == (old self).contents(old memory)
+  claim plays_fair(old memory, (old self).fragments(), memory, listed(result) + @fragments())
 
+  spec had = @fragments()
   edit first = try @ring.first()
   if first.length() <= limit { return @ring.pop() }
   front = memory.share(first, 0, limit)
   first.skip(limit)
+  proof {
+    rest = @fragments()[0]
+    prove had == [had[0]] + had[1..]
+    prove @fragments() == [rest] + had[1..]
+    prove front.bytes_in(memory.pages()) + rest.bytes_in(memory.pages())
+      == had[0].bytes_in(memory.pages())
+    joins_in_parts([had[0]], had[1..], memory.pages())
+    joins_in_parts([rest], had[1..], memory.pages())
+  }
+
   front
 }
 
