@@ -1,10 +1,13 @@
 // All the pipes and files of a run, and the calls that processes make on them. A call that would
 // have to wait says so, and it's for the scheduler to try it again.
+part proofs/machine
+
 import ./files { File, are_packed }
-import ./holdings { fit, references }
+import ./holdings { bystanders_are_unharmed, fit, references, spares_others }
 import ./ledger { Ledger }
-import ./pages { Memory }
+import ./pages { Fragment, Memory }
 import ./pipes { End, Obstacle, Pipe }
+import ./rules { can_attempt, in_pipe, keeps_other_data, only_closes, passes_on_data }
 import ./script { Call, FileId, PipeId, Place, ProcessId, Script }
 import ./splice
 
@@ -85,6 +88,9 @@ pub fn Machine.new(script: Script) -> Machine {
 pub fn Machine.attempt(edit self, process: ProcessId, call: Call, edit progress: Progress)
     fails Stop {
   claim passes_on_ends(old self, process, call, self)
+  claim if can_attempt(call, old progress) {
+    passes_on_data(old self, call, old progress, self, progress)
+  }
 
   @ledger.begin_step()
   (source, target) = call.pipes()
@@ -104,22 +110,26 @@ pub fn Machine.attempt(edit self, process: ProcessId, call: Call, edit progress:
 
 fn Machine.perform(edit self, process: ProcessId, call: Call, edit progress: Progress) {
   claim passes_on_ends(old self, process, call, self)
+  claim if can_attempt(call, old progress) {
+    passes_on_data(old self, call, old progress, self, progress)
+  }
 
   match call {
-    :pipe(pipe) => for end in End.all { @open(process, pipe, end) }
+    :pipe(pipe) => {
+      @open(process, pipe, :read)
+      @open(process, pipe, :write)
+    }
     :fork(child) => @fork(process, child)
     :close(pipe, end) => {
       @check_held(process, pipe, end)
       @close(process, pipe, end)
     }
     :exit => @exit(process)
-    :write(:pipe(pipe), _) => while progress.done < progress.buffer.size {
-      rest = progress.buffer[progress.done..]
-      progress.done += @pipes[pipe].write(rest, edit @memory, edit @ledger)
-    }
+    :write(:pipe(pipe), _) => @write_to_pipe(pipe, edit progress)
     :write(:file(file, offset), _) => {
       start = @write_offset(file, offset)
       @files[file].write(start, progress.buffer, edit @memory, edit @ledger)
+      proof others_keep_their_bytes(old self, none, file, @memory)
       progress.done = progress.buffer.size
     }
     :read(place, limit) => {
@@ -151,6 +161,7 @@ fn Machine.perform(edit self, process: ProcessId, call: Call, edit progress: Pro
         edit @memory,
         edit @ledger,
       )
+      proof others_keep_their_bytes(old self, source, file, @memory)
     }
     :splice_from_pipe(source, :pipe(target), limit) => @pipes.edit_two(
       source,
@@ -165,8 +176,53 @@ fn Machine.perform(edit self, process: ProcessId, call: Call, edit progress: Pro
   }
 }
 
+fn Machine.write_to_pipe(edit self, pipe: PipeId, edit progress: Progress) {
+  claim every who: Size, id: Size, end: End {
+    @holds(who, id, end) == (old self).holds(who, id, end)
+  }
+
+  claim progress.buffer == old progress.buffer and keeps_other_data(old self, pipe, self)
+  claim if old progress.done <= progress.buffer.size {
+    old progress.done <= progress.done <= progress.buffer.size
+      and in_pipe(self, pipe)
+        == in_pipe(old self, pipe) + progress.buffer[old progress.done..progress.done]
+  }
+
+  while progress.done < progress.buffer.size {
+    invariant every who: Size, id: Size, end: End {
+      @holds(who, id, end) == (old self).holds(who, id, end)
+    }
+
+    invariant progress.buffer == old progress.buffer and keeps_other_data(old self, pipe, self)
+    invariant if old progress.done <= progress.buffer.size {
+      old progress.done <= progress.done <= progress.buffer.size
+        and in_pipe(self, pipe)
+          == in_pipe(old self, pipe) + progress.buffer[old progress.done..progress.done]
+    }
+
+    count = @write_page(pipe, progress.buffer[progress.done..])
+    progress.done += count
+  }
+}
+
+fn Machine.write_page(edit self, pipe: PipeId, data: [u8]) -> Size {
+  require data.size > 0
+  claim every who: Size, id: Size, end: End {
+    @holds(who, id, end) == (old self).holds(who, id, end)
+  }
+
+  claim keeps_other_data(old self, pipe, self)
+  claim if succeeds { result == min(data.size, @memory.page_size) }
+  claim in_pipe(self, pipe) == in_pipe(old self, pipe) + if succeeds { data[..result] } else { [] }
+
+  count = @pipes[pipe].write(data, edit @memory, edit @ledger)
+  proof others_keep_their_bytes(old self, pipe, none, @memory)
+  count
+}
+
 fn Machine.fork(edit self, parent: ProcessId, child: ProcessId) {
   claim passes_on_ends(old self, parent, :fork(child), self)
+  claim keeps_other_data(old self, -1, self)
 
   ends = @ends_held_by(parent)
   for done, held in ends {
@@ -176,12 +232,15 @@ fn Machine.fork(edit self, parent: ProcessId, child: ProcessId) {
           or (process == child and ends[..done].has((pipe, end))))
     }
 
+    invariant keeps_other_data(old self, -1, self)
+
     @open(child, held.0, held.1)
   }
 }
 
 fn Machine.exit(edit self, caller: ProcessId) {
   claim passes_on_ends(old self, caller, :exit, self)
+  claim only_closes(old self, self)
 
   ends = @ends_held_by(caller)
   for done, held in ends {
@@ -190,6 +249,8 @@ fn Machine.exit(edit self, caller: ProcessId) {
         == ((old self).holds(process, pipe, end)
           and not (process == caller and ends[..done].has((pipe, end))))
     }
+
+    invariant only_closes(old self, self)
 
     @close(caller, held.0, held.1)
   }
@@ -212,6 +273,8 @@ fn Machine.open(edit self, process: ProcessId, pipe: PipeId, end: End) {
       == ((old self).holds(who, id, which) or (who == process and id == pipe and which == end))
   }
 
+  claim keeps_other_data(old self, -1, self)
+
   @pipes[pipe].open(process, end)
   @ends[process].add((pipe, end))
   @open_pipes.add(pipe)
@@ -219,6 +282,7 @@ fn Machine.open(edit self, process: ProcessId, pipe: PipeId, end: End) {
 
 fn Machine.close(edit self, process: ProcessId, pipe: PipeId, end: End) {
   claim passes_on_ends(old self, process, :close(pipe, end), self)
+  claim only_closes(old self, self)
 
   @pipes[pipe].close(process, end, edit @memory)
   _ = @ends[process].swap_remove((pipe, end))

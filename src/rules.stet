@@ -1,0 +1,126 @@
+// What a call may do to the data in a whole machine, for the claims on `Machine.attempt`. None of
+// this runs, and it doesn't use the helpers that the machine picks its pipes and files with.
+import ./machine { Machine, Progress }
+import ./pages { overwritten }
+import ./script { Call, Place }
+
+pub spec fn in_pipe(machine: Machine, id: Int) -> [u8] {
+  machine.pipes.get(id)?.contents(machine.memory) else []
+}
+
+pub spec fn in_file(machine: Machine, id: Int) -> [u8] {
+  machine.files.get(id)?.contents(machine.memory) else []
+}
+
+spec fn source_of(call: Call) -> Place? {
+  match call {
+    :read(source, _) => source
+    :splice_from_file(file, offset, _, _) => :file(file, offset)
+    :splice_from_pipe(pipe, _, _) | :tee(pipe, _, _) => :pipe(pipe)
+    else => none
+  }
+}
+
+spec fn target_of(call: Call) -> Place? {
+  match call {
+    :write(target, _) | :splice_from_pipe(_, target, _) => target
+    :splice_from_file(_, _, pipe, _) | :tee(_, pipe, _) => :pipe(pipe)
+    else => none
+  }
+}
+
+// The bytes that a call could pass: its source's, or what's left of a write.
+pub spec fn on_offer(machine: Machine, call: Call, progress: Progress) -> [u8] {
+  match source_of(call) {
+    some(:pipe(pipe)) => in_pipe(machine, pipe)
+    some(:file(file, offset)) => after_first(in_file(machine, file), offset else 0)
+    none => if call is :write(_, _) { after_first(progress.buffer, progress.done) } else { [] }
+  }
+}
+
+spec fn after_first(bytes: [u8], count: Int) -> [u8] { bytes.slice(count, bytes.size) else [] }
+
+// Only a write to a pipe does part of its work before it waits.
+pub spec fn can_attempt(call: Call, progress: Progress) -> Bool {
+  progress.done == 0 or (call is :write(:pipe(_), _) and progress.done <= progress.buffer.size)
+}
+
+// Whether these bytes have left the front of the call's source, unless it's a tee, and have joined
+// the end of its target. All other pipes are as they were, but for one that has been closed.
+pub spec fn changes_pipes(before: Machine, call: Call, passed: [u8], after: Machine) -> Bool {
+  after.pipes.size == before.pipes.size and every id, pipe in after.pipes {
+    was = in_pipe(before, id)
+    now = in_pipe(after, id)
+    if target_of(call) is some(:pipe(target)) and target == id {
+      now == was + passed
+    } else if source_of(call) is some(:pipe(source))
+        and source == id
+        and call is not :tee(_, _, _) {
+      was == passed + now
+    } else {
+      now == was or (pipe.readers.size + pipe.writers.size == 0 and now.size == 0)
+    }
+  }
+}
+
+// Whether these bytes have been written to the call's file, and all other files are as they were.
+pub spec fn changes_files(before: Machine, call: Call, passed: [u8], after: Machine) -> Bool {
+  after.files.size == before.files.size and every id in 0..after.files.size {
+    was = in_file(before, id)
+    now = in_file(after, id)
+    if passed.size > 0 and target_of(call) is some(:file(target, offset)) and target == id {
+      start = offset else was.size
+      start <= was.size and now == overwritten(was, start, passed)
+    } else {
+      now == was
+    }
+  }
+}
+
+// Whether a call has passed the first `count` bytes on offer, and changed no others.
+pub spec fn passes_on_data(
+  before: Machine,
+  call: Call,
+  start: Progress,
+  after: Machine,
+  end: Progress,
+) -> Bool {
+  offered = on_offer(before, call, start)
+  count = end.done - start.done
+  0 <= count <= offered.size
+    and changes_pipes(before, call, offered[..count], after)
+    and changes_files(before, call, offered[..count], after)
+    and if call is :read(_, _) {
+      count == 0 or end.buffer == offered[..count]
+    } else {
+      end.buffer == start.buffer
+    }
+}
+
+// Whether a call takes from a pipe that has no data, and whose write end no process holds.
+pub spec fn is_at_end(machine: Machine, pipe: Size) -> Bool {
+  in_pipe(machine, pipe).size == 0
+    and every process: Size { not machine.holds(process, pipe, :write) }
+}
+
+// Whether all files, and all pipes but this one, have the same bytes as before.
+pub spec fn keeps_other_data(before: Machine, pipe: Int, after: Machine) -> Bool {
+  keeps_files(before, after)
+    and after.pipes.size == before.pipes.size
+    and every id in 0..after.pipes.size { id == pipe or in_pipe(after, id) == in_pipe(before, id) }
+}
+
+// Whether no data has changed, but for what was left in pipes that are now closed at both ends.
+pub spec fn only_closes(before: Machine, after: Machine) -> Bool {
+  keeps_files(before, after)
+    and after.pipes.size == before.pipes.size
+    and every id, pipe in after.pipes {
+      in_pipe(after, id) == in_pipe(before, id)
+        or (pipe.readers.size + pipe.writers.size == 0 and in_pipe(after, id).size == 0)
+    }
+}
+
+spec fn keeps_files(before: Machine, after: Machine) -> Bool {
+  after.files.size == before.files.size
+    and every id in 0..after.files.size { in_file(after, id) == in_file(before, id) }
+}
