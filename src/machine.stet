@@ -7,7 +7,10 @@ import ./holdings { bystanders_are_unharmed, fit, references, spares_others }
 import ./ledger { Ledger }
 import ./pages { Fragment, Memory }
 import ./pipes { End, Obstacle, Pipe }
-import ./rules { can_attempt, in_pipe, keeps_other_data, only_closes, passes_on_data }
+import ./rules {
+  can_attempt, finds_the_end, is_allowed, lacks_room, on_offer, takes_from_pipe, in_file, in_pipe,
+  keeps_other_data, only_closes, passes_on_data,
+}
 import ./script { Call, FileId, PipeId, Place, ProcessId, Script }
 import ./splice
 
@@ -92,6 +95,39 @@ pub fn Machine.attempt(edit self, process: ProcessId, call: Call, edit progress:
     passes_on_data(old self, call, old progress, self, progress)
   }
 
+  // A write of at most a page goes in whole, or not at all.
+  claim if call is :write(_, _) and can_attempt(call, old progress) and succeeds {
+    progress.done == progress.buffer.size
+  }
+
+  claim if call is :write(_, _)
+      and old progress.done == 0
+      and progress.buffer.size <= @memory.page_size
+      and fails {
+    progress.done == 0
+  }
+
+  claim if call is not :write(:pipe(_), _) and old progress.done == 0 and fails {
+    progress.done == 0
+  }
+
+  // A reader sees the end when the writers and the data have all gone, and not before.
+  claim if takes_from_pipe(call) {
+    (fails :end_of_data) == (is_allowed(old self, process, call) and finds_the_end(old self, call))
+  }
+
+  // A call that can pass some data does, and a read gets all that it can.
+  claim if is_allowed(old self, process, call)
+      and not lacks_room(old self, call)
+      and can_attempt(call, old progress)
+      and on_offer(old self, call, old progress).size > 0 {
+    progress.done > old progress.done
+  }
+
+  claim if call is :read(_, limit) and succeeds {
+    progress.done == min(limit, on_offer(old self, call, old progress).size)
+  }
+
   @ledger.begin_step()
   (source, target) = call.pipes()
   if source is some(pipe) { @check_held(process, pipe, :read) }
@@ -112,6 +148,46 @@ fn Machine.perform(edit self, process: ProcessId, call: Call, edit progress: Pro
   claim passes_on_ends(old self, process, call, self)
   claim if can_attempt(call, old progress) {
     passes_on_data(old self, call, old progress, self, progress)
+  }
+
+  claim if call is :write(_, _) and can_attempt(call, old progress) and succeeds {
+    progress.done == progress.buffer.size
+  }
+
+  claim if call is :write(_, _)
+      and old progress.done == 0
+      and progress.buffer.size <= @memory.page_size
+      and fails {
+    progress.done == 0
+  }
+
+  claim if call is not :write(:pipe(_), _) and old progress.done == 0 and fails {
+    progress.done == 0
+  }
+
+  claim if takes_from_pipe(call) and is_allowed(old self, process, call) {
+    (fails Obstacle.end_of_data) == finds_the_end(old self, call)
+  }
+
+  claim if takes_from_pipe(call) { never (fails Stop.end_of_data) }
+  claim if call is :splice_from_pipe(_, :file(file, offset), _)
+      and (offset else 0) > in_file(old self, file).size {
+    fails Stop.past_end(_, _)
+  }
+
+  claim if is_allowed(old self, process, call)
+      and not lacks_room(old self, call)
+      and can_attempt(call, old progress)
+      and on_offer(old self, call, old progress).size > 0 {
+    progress.done > old progress.done
+  }
+
+  claim if call is :read(_, limit) and succeeds {
+    progress.done == min(limit, on_offer(old self, call, old progress).size)
+  }
+
+  proof if call.pipes().0 is some(id) and id < @pipes.size {
+    end_is_no_writers_and_no_fragments(self, call, id)
   }
 
   match call {
@@ -188,6 +264,17 @@ fn Machine.write_to_pipe(edit self, pipe: PipeId, edit progress: Progress) {
         == in_pipe(old self, pipe) + progress.buffer[old progress.done..progress.done]
   }
 
+  claim if succeeds {
+    progress.done >= progress.buffer.size
+  } else {
+    progress.done == old progress.done or progress.buffer.size > @memory.page_size
+  }
+
+  claim if old progress.done < progress.buffer.size
+      and (old @pipes)[pipe].write_obstacle() is none {
+    progress.done > old progress.done
+  }
+
   while progress.done < progress.buffer.size {
     invariant every who: Size, id: Size, end: End {
       @holds(who, id, end) == (old self).holds(who, id, end)
@@ -198,6 +285,12 @@ fn Machine.write_to_pipe(edit self, pipe: PipeId, edit progress: Progress) {
       old progress.done <= progress.done <= progress.buffer.size
         and in_pipe(self, pipe)
           == in_pipe(old self, pipe) + progress.buffer[old progress.done..progress.done]
+    }
+
+    invariant if progress.done == old progress.done {
+      identical(@pipes, old @pipes)
+    } else {
+      progress.done >= min(progress.buffer.size, @memory.page_size)
     }
 
     count = @write_page(pipe, progress.buffer[progress.done..])
@@ -214,6 +307,7 @@ fn Machine.write_page(edit self, pipe: PipeId, data: [u8]) -> Size {
   claim keeps_other_data(old self, pipe, self)
   claim if succeeds { result == min(data.size, @memory.page_size) }
   claim in_pipe(self, pipe) == in_pipe(old self, pipe) + if succeeds { data[..result] } else { [] }
+  claim if (old @pipes)[pipe].write_obstacle() is none { succeeds }
 
   count = @pipes[pipe].write(data, edit @memory, edit @ledger)
   proof others_keep_their_bytes(old self, pipe, none, @memory)

@@ -2,7 +2,8 @@
 //
 // No call here waits. One that can do nothing fails with an Obstacle, and changes nothing.
 import ./holdings {
-  are_counted, joined, joins_in_parts, listed, plays_fair, references, same_pages_give_same_bytes,
+  are_counted, fit, splits_at, joined, joins_in_parts, listed, plays_fair, references,
+  same_pages_give_same_bytes,
 }
 import ./ledger { Action, Ledger }
 import ./pages { Fragment, Memory, keeps_shared_pages }
@@ -23,7 +24,13 @@ pub type Pipe {
 pub spec fn Pipe.fragments(self) -> [Fragment] { @ring.fragments() }
 
 // The bytes that are waiting to be read.
-pub spec fn Pipe.contents(self, memory: Memory) -> [u8] { joined(@fragments(), memory.pages()) }
+pub spec fn Pipe.contents(self, memory: Memory) -> [u8] {
+  claim if fit(@fragments(), memory) { (result.size == 0) == (@ring.count == 0) } by {
+    if @ring.count > 0 { splits_at(@fragments(), 0, memory.pages()) }
+  }
+
+  joined(@fragments(), memory.pages())
+}
 
 // Makes a pipe whose ends are both closed.
 pub fn Pipe.new(capacity: SlotCount) -> Pipe {

@@ -97,10 +97,35 @@ pub spec fn passes_on_data(
     }
 }
 
-// Whether a call takes from a pipe that has no data, and whose write end no process holds.
-pub spec fn is_at_end(machine: Machine, pipe: Size) -> Bool {
-  in_pipe(machine, pipe).size == 0
+// Whether the call takes from a pipe that has no data, and whose write end no process holds.
+pub spec fn finds_the_end(machine: Machine, call: Call) -> Bool {
+  source_of(call) is some(:pipe(pipe))
+    and in_pipe(machine, pipe).size == 0
     and every process: Size { not machine.holds(process, pipe, :write) }
+}
+
+pub spec fn takes_from_pipe(call: Call) -> Bool { source_of(call) is some(:pipe(_)) }
+
+// Whether the caller holds the ends that it passes data through, and a file's offset isn't too far.
+pub spec fn is_allowed(machine: Machine, caller: Size, call: Call) -> Bool {
+  may_take = if source_of(call) is some(:pipe(pipe)) {
+    machine.holds(caller, pipe, :read)
+  } else {
+    true
+  }
+
+  may_take and match target_of(call) {
+    some(:pipe(pipe)) => machine.holds(caller, pipe, :write)
+    some(:file(file, offset)) => (offset else 0) <= in_file(machine, file).size
+    none => true
+  }
+}
+
+// Whether the call's target is a pipe that has no reader, or no free slot.
+pub spec fn lacks_room(machine: Machine, call: Call) -> Bool {
+  target_of(call) is some(:pipe(id))
+    and machine.pipes.get(id) is some(pipe)
+    and (pipe.readers.size == 0 or pipe.ring.count == pipe.ring.capacity())
 }
 
 // Whether all files, and all pipes but this one, have the same bytes as before.

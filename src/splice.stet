@@ -39,7 +39,8 @@ pub fn file_to_pipe(
   claim if fails { identical(target, old target) }
   claim ledger.totals.shared == old ledger.totals.shared + if succeeds { result } else { 0 }
   claim ledger.totals.copied == old ledger.totals.copied and memory.has_same_bytes(old memory)
-  claim succeeds == (offset < file.length(old memory) and (old target).write_obstacle() is none)
+  claim succeeds
+    == (offset < file.contents(old memory).size and (old target).write_obstacle() is none)
   claim plays_fair(old memory, (old target).fragments(), memory, target.fragments())
 
   if offset >= file.length(memory) { fail Obstacle.end_of_data }

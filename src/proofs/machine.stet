@@ -46,3 +46,13 @@ proof fn two_terms<T: Exact>(items: [T], one: Int, other: Int, count: fn(T) -> I
       + (if 0 <= other < items.size and other != one { count(items[other]) } else { 0 })
     <= items.sum(count)
 }
+
+// The rule about the end, in terms of a pipe's own fields.
+proof fn end_is_no_writers_and_no_fragments(machine: Machine, call: Call, id: Size) {
+  require id < machine.pipes.size, call.pipes().0 == id
+
+  spec pipe = machine.pipes[id]
+  claim finds_the_end(machine, call) == (pipe.writers.size == 0 and pipe.ring.count == 0)
+
+  if pipe.writers.size > 0 { prove machine.holds(pipe.writers.key_at(0), id, :write) }
+}
