@@ -8,10 +8,11 @@ import ./ledger { Ledger }
 import ./pages { Fragment, Memory }
 import ./pipes { End, Obstacle, Pipe }
 import ./rules {
-  can_attempt, finds_the_end, is_allowed, lacks_room, on_offer, takes_from_pipe, in_file, in_pipe,
-  keeps_other_data, only_closes, passes_on_data,
+  can_attempt, ends_no_other_wait, must_wait, touches, finds_the_end, is_allowed, has_room,
+  lacks_room, starts_within_file, on_offer, takes_from_pipe, in_file, in_pipe, keeps_other_data,
+  only_closes, passes_on_data,
 }
-import ./script { Call, FileId, PipeId, Place, ProcessId, Script }
+import ./script { ByteCount, Call, FileId, PipeId, Place, ProcessId, Script }
 import ./splice
 
 // Why a call didn't finish in the usual way.
@@ -91,6 +92,7 @@ pub fn Machine.new(script: Script) -> Machine {
 pub fn Machine.attempt(edit self, process: ProcessId, call: Call, edit progress: Progress)
     fails Stop {
   claim passes_on_ends(old self, process, call, self)
+  claim ends_no_other_wait(old self, process, call, self)
   claim if can_attempt(call, old progress) {
     passes_on_data(old self, call, old progress, self, progress)
   }
@@ -128,6 +130,8 @@ pub fn Machine.attempt(edit self, process: ProcessId, call: Call, edit progress:
     progress.done == min(limit, on_offer(old self, call, old progress).size)
   }
 
+  claim if fails :waits(pipe, _) { touches(old self, process, call, pipe) }
+
   @ledger.begin_step()
   (source, target) = call.pipes()
   if source is some(pipe) { @check_held(process, pipe, :read) }
@@ -146,49 +150,18 @@ pub fn Machine.attempt(edit self, process: ProcessId, call: Call, edit progress:
 
 fn Machine.perform(edit self, process: ProcessId, call: Call, edit progress: Progress) {
   claim passes_on_ends(old self, process, call, self)
-  claim if can_attempt(call, old progress) {
-    passes_on_data(old self, call, old progress, self, progress)
-  }
-
-  claim if call is :write(_, _) and can_attempt(call, old progress) and succeeds {
-    progress.done == progress.buffer.size
-  }
-
-  claim if call is :write(_, _)
-      and old progress.done == 0
-      and progress.buffer.size <= @memory.page_size
-      and fails {
-    progress.done == 0
-  }
-
-  claim if call is not :write(:pipe(_), _) and old progress.done == 0 and fails {
-    progress.done == 0
-  }
-
-  claim if takes_from_pipe(call) and is_allowed(old self, process, call) {
-    (fails Obstacle.end_of_data) == finds_the_end(old self, call)
-  }
-
-  claim if takes_from_pipe(call) { never (fails Stop.end_of_data) }
-  claim if call is :splice_from_pipe(_, :file(file, offset), _)
-      and (offset else 0) > in_file(old self, file).size {
-    fails Stop.past_end(_, _)
-  }
-
-  claim if is_allowed(old self, process, call)
-      and not lacks_room(old self, call)
-      and can_attempt(call, old progress)
-      and on_offer(old self, call, old progress).size > 0 {
-    progress.done > old progress.done
-  }
-
-  claim if call is :read(_, limit) and succeeds {
-    progress.done == min(limit, on_offer(old self, call, old progress).size)
-  }
-
-  proof if call.pipes().0 is some(id) and id < @pipes.size {
-    end_is_no_writers_and_no_fragments(self, call, id)
-  }
+  claim ends_no_other_wait(old self, process, call, self)
+  claim does_its_part(
+    old self,
+    call,
+    old progress,
+    self,
+    progress,
+    succeeds,
+    (fails Obstacle.end_of_data),
+  )
+  claim never fails Stop.waits(_, _)
+  claim if takes_from_pipe(call) { never fails Stop.end_of_data }
 
   match call {
     :pipe(pipe) => {
@@ -208,48 +181,144 @@ fn Machine.perform(edit self, process: ProcessId, call: Call, edit progress: Pro
       proof others_keep_their_bytes(old self, none, file, @memory)
       progress.done = progress.buffer.size
     }
-    :read(place, limit) => {
-      progress.buffer = match place {
-        :pipe(pipe) => @pipes[pipe].read(limit, edit @memory, edit @ledger)
-        :file(file, offset) => @files[file].read(offset else 0, limit, edit @memory, edit @ledger)
-      }
-
-      progress.done = progress.buffer.size
-      if progress.done == 0 { fail Stop.end_of_data }
-    }
-    :splice_from_file(file, offset, target, limit) => {
-      progress.done = splice.file_to_pipe(
-        @files[file],
-        offset else 0,
-        edit @pipes[target],
-        limit,
-        edit @memory,
-        edit @ledger,
-      )
-    }
-    :splice_from_pipe(source, :file(file, offset), limit) => {
-      start = @write_offset(file, offset)
-      progress.done = splice.pipe_to_file(
-        edit @pipes[source],
-        edit @files[file],
-        start,
-        limit,
-        edit @memory,
-        edit @ledger,
-      )
-      proof others_keep_their_bytes(old self, source, file, @memory)
-    }
-    :splice_from_pipe(source, :pipe(target), limit) => @pipes.edit_two(
-      source,
-      target,
-      (edit from, edit to) => {
-        progress.done = splice.pipe_to_pipe(edit from, edit to, limit, edit @memory, edit @ledger)
-      },
-    )
-    :tee(source, target, limit) => @pipes.edit_two(source, target, (edit from, edit to) => {
-      progress.done = splice.tee(from, edit to, limit, edit @memory, edit @ledger)
-    })
+    :read(place, limit) => @read(place, limit, edit progress)
+    :splice_from_file(file, offset, target, limit) =>
+      @file_to_pipe(file, offset, target, limit, edit progress)
+    :splice_from_pipe(source, :file(file, offset), limit) =>
+      @pipe_to_file(source, file, offset, limit, edit progress)
+    :splice_from_pipe(source, :pipe(target), limit) =>
+      @pipe_to_pipe(source, target, limit, edit progress)
+    :tee(source, target, limit) => @tee(source, target, limit, edit progress)
   }
+}
+
+fn Machine.read(edit self, place: Place, limit: ByteCount, edit progress: Progress) {
+  claim carries_out(
+    old self,
+    :read(place, limit),
+    old progress,
+    self,
+    progress,
+    succeeds,
+    (fails Obstacle.end_of_data),
+  )
+  claim if place is :pipe(_) { never fails Stop.end_of_data }
+  claim never fails Stop.waits(_, _)
+
+  proof if place is :pipe(pipe) { unpack_the_end(self, :read(place, limit), pipe) }
+  progress.buffer = match place {
+    :pipe(pipe) => @pipes[pipe].read(limit, edit @memory, edit @ledger)
+    :file(file, offset) => @files[file].read(offset else 0, limit, edit @memory, edit @ledger)
+  }
+
+  progress.done = progress.buffer.size
+  if progress.done == 0 { fail Stop.end_of_data }
+}
+
+fn Machine.file_to_pipe(
+  edit self,
+  file: FileId,
+  offset: Size?,
+  target: PipeId,
+  limit: ByteCount,
+  edit progress: Progress,
+) {
+  claim carries_out(
+    old self,
+    :splice_from_file(file, offset, target, limit),
+    old progress,
+    self,
+    progress,
+    succeeds,
+    (fails Obstacle.end_of_data),
+  )
+
+  progress.done = splice.file_to_pipe(
+    @files[file],
+    offset else 0,
+    edit @pipes[target],
+    limit,
+    edit @memory,
+    edit @ledger,
+  )
+}
+
+fn Machine.pipe_to_file(
+  edit self,
+  source: PipeId,
+  file: FileId,
+  offset: Size?,
+  limit: ByteCount,
+  edit progress: Progress,
+) {
+  claim carries_out(
+    old self,
+    :splice_from_pipe(source, :file(file, offset), limit),
+    old progress,
+    self,
+    progress,
+    succeeds,
+    (fails Obstacle.end_of_data),
+  )
+  claim never fails Stop.waits(_, _) | Stop.end_of_data
+
+  proof unpack_the_end(self, :splice_from_pipe(source, :file(file, offset), limit), source)
+  start = @write_offset(file, offset)
+  progress.done = splice.pipe_to_file(
+    edit @pipes[source],
+    edit @files[file],
+    start,
+    limit,
+    edit @memory,
+    edit @ledger,
+  )
+  proof others_keep_their_bytes(old self, source, file, @memory)
+}
+
+fn Machine.pipe_to_pipe(
+  edit self,
+  source: PipeId,
+  target: PipeId,
+  limit: ByteCount,
+  edit progress: Progress,
+) {
+  claim carries_out(
+    old self,
+    :splice_from_pipe(source, :pipe(target), limit),
+    old progress,
+    self,
+    progress,
+    succeeds,
+    (fails Obstacle.end_of_data),
+  )
+
+  proof unpack_the_end(self, :splice_from_pipe(source, :pipe(target), limit), source)
+  @pipes.edit_two(source, target, (edit from, edit to) => {
+    progress.done = splice.pipe_to_pipe(edit from, edit to, limit, edit @memory, edit @ledger)
+  })
+}
+
+fn Machine.tee(
+  edit self,
+  source: PipeId,
+  target: PipeId,
+  limit: ByteCount,
+  edit progress: Progress,
+) {
+  claim carries_out(
+    old self,
+    :tee(source, target, limit),
+    old progress,
+    self,
+    progress,
+    succeeds,
+    (fails Obstacle.end_of_data),
+  )
+
+  proof unpack_the_end(self, :tee(source, target, limit), source)
+  @pipes.edit_two(source, target, (edit from, edit to) => {
+    progress.done = splice.tee(from, edit to, limit, edit @memory, edit @ledger)
+  })
 }
 
 fn Machine.write_to_pipe(edit self, pipe: PipeId, edit progress: Progress) {
@@ -270,9 +339,12 @@ fn Machine.write_to_pipe(edit self, pipe: PipeId, edit progress: Progress) {
     progress.done == old progress.done or progress.buffer.size > @memory.page_size
   }
 
-  claim if old progress.done < progress.buffer.size
-      and (old @pipes)[pipe].write_obstacle() is none {
+  claim if old progress.done < progress.buffer.size and has_room(old self, pipe) {
     progress.done > old progress.done
+  }
+
+  claim every id in 0..old @pipes.size {
+    id == pipe or identical(@pipes.get(id), (old @pipes).get(id))
   }
 
   while progress.done < progress.buffer.size {
@@ -293,6 +365,10 @@ fn Machine.write_to_pipe(edit self, pipe: PipeId, edit progress: Progress) {
       progress.done >= min(progress.buffer.size, @memory.page_size)
     }
 
+    invariant every id in 0..old @pipes.size {
+      id == pipe or identical(@pipes.get(id), (old @pipes).get(id))
+    }
+
     count = @write_page(pipe, progress.buffer[progress.done..])
     progress.done += count
   }
@@ -307,7 +383,7 @@ fn Machine.write_page(edit self, pipe: PipeId, data: [u8]) -> Size {
   claim keeps_other_data(old self, pipe, self)
   claim if succeeds { result == min(data.size, @memory.page_size) }
   claim in_pipe(self, pipe) == in_pipe(old self, pipe) + if succeeds { data[..result] } else { [] }
-  claim if (old @pipes)[pipe].write_obstacle() is none { succeeds }
+  claim if has_room(old self, pipe) { succeeds }
 
   count = @pipes[pipe].write(data, edit @memory, edit @ledger)
   proof others_keep_their_bytes(old self, pipe, none, @memory)
@@ -316,6 +392,7 @@ fn Machine.write_page(edit self, pipe: PipeId, data: [u8]) -> Size {
 
 fn Machine.fork(edit self, parent: ProcessId, child: ProcessId) {
   claim passes_on_ends(old self, parent, :fork(child), self)
+  claim ends_no_other_wait(old self, parent, :fork(child), self)
   claim keeps_other_data(old self, -1, self)
 
   ends = @ends_held_by(parent)
@@ -327,6 +404,7 @@ fn Machine.fork(edit self, parent: ProcessId, child: ProcessId) {
     }
 
     invariant keeps_other_data(old self, -1, self)
+    invariant ends_no_other_wait(old self, parent, :fork(child), self)
 
     @open(child, held.0, held.1)
   }
@@ -334,6 +412,7 @@ fn Machine.fork(edit self, parent: ProcessId, child: ProcessId) {
 
 fn Machine.exit(edit self, caller: ProcessId) {
   claim passes_on_ends(old self, caller, :exit, self)
+  claim ends_no_other_wait(old self, caller, :exit, self)
   claim only_closes(old self, self)
 
   ends = @ends_held_by(caller)
@@ -345,6 +424,7 @@ fn Machine.exit(edit self, caller: ProcessId) {
     }
 
     invariant only_closes(old self, self)
+    invariant ends_no_other_wait(old self, caller, :exit, self)
 
     @close(caller, held.0, held.1)
   }
@@ -368,6 +448,9 @@ fn Machine.open(edit self, process: ProcessId, pipe: PipeId, end: End) {
   }
 
   claim keeps_other_data(old self, -1, self)
+  claim every id: Size, which: End {
+    if must_wait(old self, id, which) { must_wait(self, id, which) }
+  }
 
   @pipes[pipe].open(process, end)
   @ends[process].add((pipe, end))
@@ -376,6 +459,7 @@ fn Machine.open(edit self, process: ProcessId, pipe: PipeId, end: End) {
 
 fn Machine.close(edit self, process: ProcessId, pipe: PipeId, end: End) {
   claim passes_on_ends(old self, process, :close(pipe, end), self)
+  claim ends_no_other_wait(old self, process, :close(pipe, end), self)
   claim only_closes(old self, self)
 
   @pipes[pipe].close(process, end, edit @memory)

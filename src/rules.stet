@@ -2,6 +2,7 @@
 // this runs, and it doesn't use the helpers that the machine picks its pipes and files with.
 import ./machine { Machine, Progress }
 import ./pages { overwritten }
+import ./pipes { End }
 import ./script { Call, Place }
 
 pub spec fn in_pipe(machine: Machine, id: Int) -> [u8] {
@@ -108,24 +109,38 @@ pub spec fn takes_from_pipe(call: Call) -> Bool { source_of(call) is some(:pipe(
 
 // Whether the caller holds the ends that it passes data through, and a file's offset isn't too far.
 pub spec fn is_allowed(machine: Machine, caller: Size, call: Call) -> Bool {
-  may_take = if source_of(call) is some(:pipe(pipe)) {
-    machine.holds(caller, pipe, :read)
+  may_take = if source_of(call) is some(:pipe(id)) {
+    machine.holds(caller, id, :read)
   } else {
     true
   }
 
-  may_take and match target_of(call) {
-    some(:pipe(pipe)) => machine.holds(caller, pipe, :write)
-    some(:file(file, offset)) => (offset else 0) <= in_file(machine, file).size
-    none => true
+  may_add = if target_of(call) is some(:pipe(id)) {
+    machine.holds(caller, id, :write)
+  } else {
+    true
+  }
+
+  may_take and may_add and starts_within_file(machine, call)
+}
+
+pub spec fn starts_within_file(machine: Machine, call: Call) -> Bool {
+  if target_of(call) is some(:file(id, some(offset))) {
+    offset <= in_file(machine, id).size
+  } else {
+    true
   }
 }
 
-// Whether the call's target is a pipe that has no reader, or no free slot.
+// Whether a pipe has a reader and a free slot.
+pub spec fn has_room(machine: Machine, id: Int) -> Bool {
+  machine.pipes.get(id) is some(pipe)
+    and pipe.readers.size > 0
+    and pipe.ring.count < pipe.ring.capacity()
+}
+
 pub spec fn lacks_room(machine: Machine, call: Call) -> Bool {
-  target_of(call) is some(:pipe(id))
-    and machine.pipes.get(id) is some(pipe)
-    and (pipe.readers.size == 0 or pipe.ring.count == pipe.ring.capacity())
+  target_of(call) is some(:pipe(id)) and not has_room(machine, id)
 }
 
 // Whether all files, and all pipes but this one, have the same bytes as before.
@@ -148,4 +163,33 @@ pub spec fn only_closes(before: Machine, after: Machine) -> Bool {
 spec fn keeps_files(before: Machine, after: Machine) -> Bool {
   after.files.size == before.files.size
     and every id in 0..after.files.size { in_file(after, id) == in_file(before, id) }
+}
+
+// Whether what a process waits for at this end has yet to come: data or the end of it, or else a
+// free slot or the last reader's close.
+pub spec fn must_wait(machine: Machine, id: Int, end: End) -> Bool {
+  pipe = machine.pipes.get(id) else return true
+  match end {
+    :read => pipe.ring.count == 0 and pipe.writers.size > 0
+    :write => pipe.ring.count == pipe.ring.capacity() and pipe.readers.size > 0
+  }
+}
+
+// Whether a call passes data through this pipe, or gives up an end of it.
+pub spec fn touches(machine: Machine, caller: Size, call: Call, id: Size) -> Bool {
+  match call {
+    :close(pipe, _) => pipe == id
+    :exit => machine.holds(caller, id, :read) or machine.holds(caller, id, :write)
+    else => (source_of(call) is some(:pipe(source)) and source == id)
+      or (target_of(call) is some(:pipe(target)) and target == id)
+  }
+}
+
+// Whether all who had to wait still have to, at the pipes that a call doesn't touch.
+pub spec fn ends_no_other_wait(before: Machine, caller: Size, call: Call, after: Machine) -> Bool {
+  every id: Size, end: End {
+    if must_wait(before, id, end) {
+      must_wait(after, id, end) or touches(before, caller, call, id)
+    }
+  }
 }

@@ -4,7 +4,8 @@
 // yet, is held until that process can run. The next line is only released once nobody can run.
 import ./machine { Machine, Progress, Stop }
 import ./pipes { End }
-import ./script { Line, PipeId, ProcessId, Script }
+import ./rules { must_wait, touches }
+import ./script { Call, PipeId, ProcessId, Script }
 
 pub type Timing = on_time | held_up | resumed
 
@@ -36,7 +37,31 @@ pub type Scheduler {
   changed: Deque<PipeId>,  // pipes whose waiters may be able to go on
 }
 
+// Whether each waiting process, but for one that's being woken, is in line at its pipe, and that
+// pipe is due to be looked at if the process could go on.
+pub spec fn Scheduler.tracks_waiters(self, woken: ProcessId?) -> Bool {
+  every id, process in @processes {
+    if process.state is :waiting(pipe, end, _) and id != woken {
+      @waiters.get(pipe) is some(waiters)
+        and (if end is :read {
+          waiters.for_data.items().has(id)
+        } else {
+          waiters.for_slot.items().has(id)
+        })
+        and (must_wait(@machine, pipe, end) or @changed.items().has(pipe))
+    }
+  }
+}
+
+pub spec fn Scheduler.overlooks_nobody(self) -> Bool {
+  every process in @processes {
+    if process.state is :waiting(pipe, end, _) { must_wait(@machine, pipe, end) }
+  }
+}
+
 pub fn Scheduler.new(take script: Script) -> Scheduler {
+  claim result.tracks_waiters(none)
+
   machine = Machine(script)
   processes = script.processes.map(plan => Process {
     state: if plan.is_forked { :unborn } else { :ready },
@@ -57,13 +82,25 @@ pub fn Scheduler.new(take script: Script) -> Scheduler {
 
 // Takes one step, or returns none if the script is over and nobody can run.
 pub fn Scheduler.step(edit self) -> Step? {
+  proved require @tracks_waiters(none)
+  claim @tracks_waiters(none)
+  claim if result is none { @overlooks_nobody() and @released >= @script.lines.size }
+
   loop {
+    invariant @tracks_waiters(none)
+
     if (@next_runnable() else @next_to_wake()) is some(process) { return @run(process) }
-    process = (try @script.lines.get(@released)).process
-    @processes[process].backlog.push_back(@released)
-    @released += 1
-    @runnable.push_back(process)
+    @release_line((try @script.lines.get(@released)).process)
   }
+}
+
+fn Scheduler.release_line(edit self, process: ProcessId) {
+  // The script never goes on past a process whose wait is over.
+  proved require @overlooks_nobody()
+
+  @processes[process].backlog.push_back(@released)
+  @released += 1
+  @runnable.push_back(process)
 }
 
 // A process keeps its turn until it waits or runs out of lines.
@@ -78,7 +115,13 @@ fn Scheduler.next_runnable(edit self) -> ProcessId? {
 
 // Wakes one waiter at a time, since it may use up what the others at that end are waiting for.
 fn Scheduler.next_to_wake(edit self) -> ProcessId? {
+  proved require @tracks_waiters(none)
+  claim @tracks_waiters(result)
+  claim if result is none { @overlooks_nobody() }
+
   while @changed.first() is some(id) {
+    invariant @tracks_waiters(none)
+
     pipe = @machine.pipes[id]
     edit waiters = @waiters[id]
     if pipe.read_obstacle() != :empty and waiters.for_data.pop_front() is some(reader) {
@@ -97,6 +140,9 @@ fn Scheduler.next_to_wake(edit self) -> ProcessId? {
 
 // Attempts the first line of a process's backlog.
 fn Scheduler.run(edit self, id: ProcessId) -> Step {
+  proved require @tracks_waiters(id)
+  claim @tracks_waiters(none)
+
   edit process = @processes[id]
   index = process.backlog[0]
   line = @script.lines[index]
@@ -106,7 +152,13 @@ fn Scheduler.run(edit self, id: ProcessId) -> Step {
       (if index + 1 == @released { :on_time } else { :held_up }, Progress.of(line.call))
   }
 
-  for pipe in pipes_changed_by(line, @machine) { @changed.push_back(pipe) }
+  for pipe in pipes_changed_by(id, line.call, @machine) { @changed.push_back(pipe) }
+  prove every pipe: Size {
+    if touches(@machine, id, line.call, pipe) or (old @changed).items().has(pipe) {
+      @changed.items().has(pipe)
+    }
+  }
+
   earlier = progress.done
   var stop: Stop? = none
   @machine.attempt(id, line.call, edit progress) catch e { stop = e }
@@ -142,12 +194,16 @@ fn Scheduler.run(edit self, id: ProcessId) -> Step {
 }
 
 // Ask this before the call, since an exit gives up the ends that it's about.
-fn pipes_changed_by(line: Line, machine: Machine) -> List<PipeId> {
-  match line.call {
+fn pipes_changed_by(caller: ProcessId, call: Call, machine: Machine) -> List<PipeId> {
+  claim every pipe: Size {
+    if touches(machine, caller, call, pipe) { result.has(pipe) }
+  }
+
+  match call {
     :close(pipe, _) => [pipe]
-    :exit => machine.ends_held_by(line.process).map(held => held.0)
+    :exit => machine.ends_held_by(caller).map(held => held.0)
     else => {
-      (source, target) = line.call.pipes()
+      (source, target) = call.pipes()
       [source, target].filter_map(pipe => pipe)
     }
   }

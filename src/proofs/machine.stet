@@ -48,11 +48,58 @@ proof fn two_terms<T: Exact>(items: [T], one: Int, other: Int, count: fn(T) -> I
 }
 
 // The rule about the end, in terms of a pipe's own fields.
-proof fn end_is_no_writers_and_no_fragments(machine: Machine, call: Call, id: Size) {
-  require id < machine.pipes.size, call.pipes().0 == id
+proof fn unpack_the_end(machine: Machine, call: Call, id: Size) {
+  require call.pipes().0 == id
+  claim if machine.pipes.get(id) is some(pipe) {
+    finds_the_end(machine, call) == (pipe.writers.size == 0 and pipe.ring.count == 0)
+  }
 
-  spec pipe = machine.pipes[id]
-  claim finds_the_end(machine, call) == (pipe.writers.size == 0 and pipe.ring.count == 0)
+  if machine.pipes.get(id) is some(pipe) and pipe.writers.size > 0 {
+    prove machine.holds(pipe.writers.key_at(0), id, :write)
+  }
+}
 
-  if pipe.writers.size > 0 { prove machine.holds(pipe.writers.key_at(0), id, :write) }
+// What `Machine.attempt` needs to know about a call's data, once the caller's ends are checked.
+spec fn does_its_part(
+  before: Machine,
+  call: Call,
+  start: Progress,
+  after: Machine,
+  end: Progress,
+  did_finish: Bool,
+  saw_end: Bool,
+) -> Bool {
+  offered = on_offer(before, call, start).size
+  is_small = start.buffer.size <= before.memory.page_size
+  is_clear = starts_within_file(before, call) and not lacks_room(before, call)
+  if takes_from_pipe(call)
+      and saw_end != (starts_within_file(before, call) and finds_the_end(before, call)) {
+    return false
+  }
+
+  if call is :read(_, limit) and did_finish and end.done != min(limit, offered) { return false }
+  if not can_attempt(call, start) { return true }
+  if is_clear and offered > 0 and end.done <= start.done { return false }
+  passes_on_data(before, call, start, after, end)
+    and if did_finish {
+      call is not :write(_, _) or end.done == end.buffer.size
+    } else {
+      end.done == start.done or (call is :write(:pipe(_), _) and not is_small)
+    }
+}
+
+// The same for a read, a splice or a tee, which also leaves each end with those who held it. It
+// makes no difference who the caller is.
+spec fn carries_out(
+  before: Machine,
+  call: Call,
+  start: Progress,
+  after: Machine,
+  end: Progress,
+  did_finish: Bool,
+  saw_end: Bool,
+) -> Bool {
+  does_its_part(before, call, start, after, end, did_finish, saw_end)
+    and passes_on_ends(before, 0, call, after)
+    and ends_no_other_wait(before, 0, call, after)
 }
