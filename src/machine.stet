@@ -91,45 +91,36 @@ pub fn Machine.new(script: Script) -> Machine {
 // Does as much of a call as can be done now, and fails with a Stop if that isn't all of it.
 pub fn Machine.attempt(edit self, process: ProcessId, call: Call, edit progress: Progress)
     fails Stop {
+  proved require can_attempt(call, progress)
+  claim @memory.page_size == old @memory.page_size
   claim passes_on_ends(old self, process, call, self)
-  claim ends_no_other_wait(old self, process, call, self)
-  claim if can_attempt(call, old progress) {
-    passes_on_data(old self, call, old progress, self, progress)
+
+  // The call passes the first of the bytes on offer, and alters no other data in any pipe or file.
+  spec offered = on_offer(old self, call, old progress).size
+  spec may_go = is_allowed(old self, process, call)
+  claim passes_on_data(old self, call, old progress, self, progress)
+
+  // A call that can pass some data does. A read gets all that it can, and a write only finishes
+  // once all of it is in.
+  claim if may_go and offered > 0 and not lacks_room(old self, call) {
+    progress.done > old progress.done
   }
 
-  // A write of at most a page goes in whole, or not at all.
-  claim if call is :write(_, _) and can_attempt(call, old progress) and succeeds {
-    progress.done == progress.buffer.size
-  }
+  claim if call is :read(_, limit) and succeeds { progress.done == min(limit, offered) }
+  claim if call is :write(_, _) and succeeds { progress.done == progress.buffer.size }
 
-  claim if call is :write(_, _)
-      and old progress.done == 0
-      and progress.buffer.size <= @memory.page_size
-      and fails {
-    progress.done == 0
-  }
-
-  claim if call is not :write(:pipe(_), _) and old progress.done == 0 and fails {
-    progress.done == 0
+  // Only a write of more than a page can stop partway.
+  claim if fails and progress.done != old progress.done {
+    call is :write(:pipe(_), _) and progress.buffer.size > @memory.page_size
   }
 
   // A reader sees the end when the writers and the data have all gone, and not before.
   claim if takes_from_pipe(call) {
-    (fails :end_of_data) == (is_allowed(old self, process, call) and finds_the_end(old self, call))
+    (fails :end_of_data) == (may_go and finds_the_end(old self, call))
   }
 
-  // A call that can pass some data does, and a read gets all that it can.
-  claim if is_allowed(old self, process, call)
-      and not lacks_room(old self, call)
-      and can_attempt(call, old progress)
-      and on_offer(old self, call, old progress).size > 0 {
-    progress.done > old progress.done
-  }
-
-  claim if call is :read(_, limit) and succeeds {
-    progress.done == min(limit, on_offer(old self, call, old progress).size)
-  }
-
+  // The scheduler only has to look at the pipes that the call touches.
+  claim ends_no_other_wait(old self, process, call, self)
   claim if fails :waits(pipe, _) { touches(old self, process, call, pipe) }
 
   @ledger.begin_step()

@@ -4,7 +4,7 @@
 // yet, is held until that process can run. The next line is only released once nobody can run.
 import ./machine { Machine, Progress, Stop }
 import ./pipes { End }
-import ./rules { must_wait, touches }
+import ./rules { can_attempt, must_wait, touches }
 import ./script { Call, PipeId, ProcessId, Script }
 
 pub type Timing = on_time | held_up | resumed
@@ -36,6 +36,16 @@ pub type Scheduler {
   runnable: Deque<ProcessId>,
   changed: Deque<PipeId>,  // pipes whose waiters may be able to go on
 }
+  // Nobody waits in the middle of a write of at most a page, so no other can come between its
+  // bytes.
+  claim every process in @processes {
+    if process.state is :waiting(_, _, progress) {
+      process.backlog.items().first() is some(index)
+        and @script.lines.get(index) is some(line)
+        and can_attempt(line.call, progress)
+        and (progress.done == 0 or progress.buffer.size > @machine.memory.page_size)
+    }
+  }
 
 // Whether each waiting process, but for one that's being woken, is in line at its pipe, and that
 // pipe is due to be looked at if the process could go on.
