@@ -96,9 +96,6 @@ pub fn File.read(
   while data.size < limit
       and @share(offset + data.size, limit - data.size, edit memory) is some(part) {
     invariant plays_fair(old memory, [], memory, [])
-    invariant memory.pages() == (old memory).pages()
-    invariant data.size <= limit and (data.size == 0 or appears_at(@contents(memory), data, offset))
-    invariant ledger.totals.copied == old ledger.totals.copied + data.size
 
     data.extend(memory.bytes(part))
     ledger.record(:copy_out, part.page, part.length())
@@ -118,15 +115,11 @@ pub fn File.write(edit self, offset: Size, data: [u8], edit memory: Memory, edit
 
   var done: Size = 0
   while done < data.size {
+    // The parts so far add up to one write.
     invariant done <= data.size
-    invariant plays_fair(old memory, old @fragments, memory, @fragments)
-    invariant are_packed(@fragments, memory.page_size)
-    invariant @contents(memory)
-      == overwritten((old self).contents(old memory), offset, data[..done])
+      and @contents(memory) == overwritten((old self).contents(old memory), offset, data[..done])
 
     part = data[done..].first_items(memory.page_size - (offset + done) % memory.page_size)
-    proof writes_in_parts((old self).contents(old memory), offset, data[..done], part)
-    prove data[..done] + part == data[..done + part.size]
     @write_in_page(offset + done, part, edit memory, edit ledger)
     done += part.size
   }
@@ -154,8 +147,6 @@ fn File.write_in_page(
     ledger.record(:store, fragment.page, part.size)
     prove every other in 0..@fragments.size {
       other == index or (old @fragments)[other].page != @fragments[index].page
-    } by {
-      if other != index { counts_both(old @fragments, index, other) }
     }
   } else {
     fragment = memory.allocate(part)

@@ -70,8 +70,6 @@ pub proof fn bystanders_are_unharmed(
 
   claim joined(bystanders, after.pages()) == joined(bystanders, before.pages())
 
-  prove every fragment in bystanders { references(bystanders, fragment.page) > 0 }
-
   same_pages_give_same_bytes(bystanders, before.pages(), after.pages())
 }
 
@@ -85,9 +83,4 @@ pub proof fn splits_at(fragments: [Fragment], index: Int, pages: [[u8]]) {
     == joined(fragments[..index], pages)
       + fragments[index].bytes_in(pages)
       + joined(fragments[index + 1..], pages)
-
-  prove fragments == fragments[..index] + [fragments[index]] + fragments[index + 1..]
-
-  joins_in_parts(fragments[..index], [fragments[index]], pages)
-  joins_in_parts(fragments[..index] + [fragments[index]], fragments[index + 1..], pages)
 }

@@ -8,9 +8,9 @@ import ./ledger { Ledger }
 import ./pages { Fragment, Memory }
 import ./pipes { End, Obstacle, Pipe }
 import ./rules {
-  can_attempt, ends_no_other_wait, must_wait, touches, finds_the_end, is_allowed, has_room,
-  lacks_room, starts_within_file, on_offer, takes_from_pipe, in_file, in_pipe, keeps_other_data,
-  only_closes, passes_on_data,
+  can_attempt, ends_no_other_wait, finds_the_end, has_room, in_file, in_pipe, is_allowed,
+  keeps_other_data, lacks_room, must_wait, on_offer, only_closes, passes_on_data,
+  starts_within_file, takes_from_pipe, touches,
 }
 import ./script { ByteCount, Call, FileId, PipeId, Place, ProcessId, Script }
 import ./splice
@@ -339,25 +339,10 @@ fn Machine.write_to_pipe(edit self, pipe: PipeId, edit progress: Progress) {
   }
 
   while progress.done < progress.buffer.size {
-    invariant every who: Size, id: Size, end: End {
-      @holds(who, id, end) == (old self).holds(who, id, end)
-    }
-
-    invariant progress.buffer == old progress.buffer and keeps_other_data(old self, pipe, self)
-    invariant if old progress.done <= progress.buffer.size {
-      old progress.done <= progress.done <= progress.buffer.size
-        and in_pipe(self, pipe)
-          == in_pipe(old self, pipe) + progress.buffer[old progress.done..progress.done]
-    }
-
     invariant if progress.done == old progress.done {
       identical(@pipes, old @pipes)
     } else {
       progress.done >= min(progress.buffer.size, @memory.page_size)
-    }
-
-    invariant every id in 0..old @pipes.size {
-      id == pipe or identical(@pipes.get(id), (old @pipes).get(id))
     }
 
     count = @write_page(pipe, progress.buffer[progress.done..])
@@ -394,9 +379,6 @@ fn Machine.fork(edit self, parent: ProcessId, child: ProcessId) {
           or (process == child and ends[..done].has((pipe, end))))
     }
 
-    invariant keeps_other_data(old self, -1, self)
-    invariant ends_no_other_wait(old self, parent, :fork(child), self)
-
     @open(child, held.0, held.1)
   }
 }
@@ -417,7 +399,14 @@ fn Machine.exit(edit self, caller: ProcessId) {
     invariant only_closes(old self, self)
     invariant ends_no_other_wait(old self, caller, :exit, self)
 
+    spec before = self
     @close(caller, held.0, held.1)
+
+    // An earlier close may have emptied a pipe, which this one can't have opened again.
+    prove every id, pipe in @pipes {
+      pipe.readers.size <= before.pipes[id].readers.size
+        and pipe.writers.size <= before.pipes[id].writers.size
+    }
   }
 }
 
@@ -452,6 +441,10 @@ fn Machine.close(edit self, process: ProcessId, pipe: PipeId, end: End) {
   claim passes_on_ends(old self, process, :close(pipe, end), self)
   claim ends_no_other_wait(old self, process, :close(pipe, end), self)
   claim only_closes(old self, self)
+  claim every id, now in @pipes {
+    now.readers.size <= (old @pipes)[id].readers.size
+      and now.writers.size <= (old @pipes)[id].writers.size
+  }
 
   @pipes[pipe].close(process, end, edit @memory)
   _ = @ends[process].swap_remove((pipe, end))

@@ -27,8 +27,6 @@ fn print_run(take script: Script, detail: Detail, print: fn([u8]) fails io.Error
   var run = Scheduler(script), text = ""
   if detail is :rings { drawing.start(run, edit text) }
   while run.step() is some(step) {
-    invariant run.tracks_waiters(none)
-
     if detail is :totals { continue }
     report.step(step, run, edit text)
     if detail is :rings { drawing.after(step, run, edit text) }

@@ -2,8 +2,8 @@
 //
 // No call here waits. One that can do nothing fails with an Obstacle, and changes nothing.
 import ./holdings {
-  are_counted, fit, splits_at, joined, joins_in_parts, listed, plays_fair, references,
-  same_pages_give_same_bytes,
+  are_counted, fit, joined, joins_in_parts, listed, plays_fair, references,
+  same_pages_give_same_bytes, splits_at,
 }
 import ./ledger { Action, Ledger }
 import ./pages { Fragment, Memory, keeps_shared_pages }
@@ -69,6 +69,7 @@ pub fn Pipe.close(edit self, process: Size, end: End, edit memory: Memory) {
         == ((old @writers).has(other) and not (other == process and end is :write))
   }
 
+  claim @readers.size <= old @readers.size and @writers.size <= old @writers.size
   claim plays_fair(old memory, (old self).fragments(), memory, @fragments())
   claim memory.pages() == (old memory).pages()
   claim @fragments() == if @readers.size + @writers.size > 0 { (old self).fragments() } else { [] }
@@ -142,6 +143,8 @@ pub fn Pipe.write(edit self, data: [u8], edit memory: Memory, edit ledger: Ledge
   if action is :join and not @readers.is_empty() and edit @ring.last() is some(last) {
     memory.write(edit last, last.length(), data)
     ledger.record(action, last.page, data.size)
+
+    // The last page has one holder, so no earlier fragment is on it.
     proof {
       kept = had[..had.size - 1]
       was = had[had.size - 1]
@@ -218,6 +221,8 @@ pub fn Pipe.take_front(edit self, limit: Size, edit memory: Memory) -> Fragment?
   if first.length() <= limit { return @ring.pop() }
   front = memory.share(first, 0, limit)
   first.skip(limit)
+
+  // The two parts have the bytes that the whole had.
   proof {
     rest = @fragments()[0]
     prove had == [had[0]] + had[1..]

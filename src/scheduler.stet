@@ -97,8 +97,6 @@ pub fn Scheduler.step(edit self) -> Step? {
   claim if result is none { @overlooks_nobody() and @released >= @script.lines.size }
 
   loop {
-    invariant @tracks_waiters(none)
-
     if (@next_runnable() else @next_to_wake()) is some(process) { return @run(process) }
     @release_line((try @script.lines.get(@released)).process)
   }

@@ -245,13 +245,11 @@ pub fn tee(
     invariant done == limit or done == joined(source.fragments()[..position], memory.pages()).size
     invariant target.contents(memory)
       == (old target).contents(old memory) + source.contents(old memory)[..done]
-    invariant ledger.totals.shared == old ledger.totals.shared + done
 
     original = source.ring.get(position) else break
     fragment = memory.share(original, 0, min(original.length(), limit - done))
     proof splits_at(source.fragments(), position, memory.pages())
     prove source.fragments()[..position + 1] == source.fragments()[..position] + [original]
-    proof joins_in_parts(source.fragments()[..position], [original], memory.pages())
     prove fragment.bytes_in(memory.pages())
       == source.contents(old memory)[done..done + fragment.length()]
     done += fragment.length()

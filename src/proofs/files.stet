@@ -14,11 +14,7 @@ proof fn locate(fragments: [Fragment], index: Int, memory: Memory) {
       + fragments[index].bytes_in(memory.pages())
       + joined(fragments[index + 1..], memory.pages())
 
-  if index > 0 {
-    locate(fragments, index - 1, memory)
-    prove fragments[..index] == fragments[..index - 1] + [fragments[index - 1]]
-    joins_in_parts(fragments[..index - 1], [fragments[index - 1]], memory.pages())
-  }
+  if index > 0 { locate(fragments, index - 1, memory) }
 
   splits_at(fragments, index, memory.pages())
 }
@@ -44,13 +40,6 @@ proof fn find(file: File, offset: Int, memory: Memory) {
   }
 
   if file.fragments.size > 0 { locate(file.fragments, file.fragments.size - 1, memory) }
-}
-
-// Two fragments on one page count twice.
-proof fn counts_both(fragments: [Fragment], one: Int, other: Int) {
-  require 0 <= one < fragments.size, 0 <= other < fragments.size, one != other
-  claim references(fragments, fragments[other].page)
-    >= if fragments[one].page == fragments[other].page { 2 } else { 1 }
 }
 
 // Two writes, one straight after the other, are one write.
@@ -99,24 +88,11 @@ proof fn changes_one_page(
   splits_at(has.fragments, index, after.pages())
   if index < had.fragments.size {
     locate(had.fragments, index, before)
-    back = joined(had.fragments[index + 1..], before.pages())
     flat_map_same(
       has.fragments[index + 1..],
       f => f.bytes_in(after.pages()),
       had.fragments[index + 1..],
       f => f.bytes_in(before.pages()),
     )
-    prove joined(has.fragments[index + 1..], after.pages()) == back
-    prove back.size == 0 or start + part.size <= was.size
-    writes_in_middle(front, was, back, start, part)
-  } else {
-    prove had.fragments[..index] == had.fragments
-    prove offset == front.size
   }
-}
-
-proof fn writes_in_middle(front: [u8], middle: [u8], back: [u8], start: Int, part: [u8]) {
-  require 0 <= start <= middle.size, back.size == 0 or start + part.size <= middle.size
-  claim overwritten(front + middle + back, front.size + start, part)
-    == front + overwritten(middle, start, part) + back
 }

@@ -34,8 +34,6 @@ proof fn others_keep_their_bytes(before: Machine, pipe: Int?, file: Int?, after:
       two_terms(before.pipes, -1, pipe else -1, each => references(each.fragments(), page))
       two_terms(before.files, id, file else -1, each => references(each.fragments, page))
     }
-
-    bystanders_are_unharmed(other.fragments, before.memory, had, after)
   }
 }
 
