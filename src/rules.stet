@@ -41,6 +41,14 @@ pub spec fn on_offer(machine: Machine, call: Call, progress: Progress) -> [u8] {
 
 spec fn after_first(bytes: [u8], count: Int) -> [u8] { bytes.slice(count, bytes.size) else [] }
 
+spec fn limit_of(call: Call) -> Int? {
+  match call {
+    :read(_, limit) | :splice_from_file(_, _, _, limit) => limit
+    :splice_from_pipe(_, _, limit) | :tee(_, _, limit) => limit
+    else => none
+  }
+}
+
 // Only a write to a pipe does part of its work before it waits.
 pub spec fn can_attempt(call: Call, progress: Progress) -> Bool {
   progress.done == 0 or (call is :write(:pipe(_), _) and progress.done <= progress.buffer.size)
@@ -78,7 +86,7 @@ pub spec fn changes_files(before: Machine, call: Call, passed: [u8], after: Mach
   }
 }
 
-// Whether a call has passed the first `count` bytes on offer, and changed no others.
+// Whether a call has passed the first bytes on offer, within its limit, and changed no others.
 pub spec fn passes_on_data(
   before: Machine,
   call: Call,
@@ -89,6 +97,7 @@ pub spec fn passes_on_data(
   offered = on_offer(before, call, start)
   count = end.done - start.done
   0 <= count <= offered.size
+    and count <= (limit_of(call) else count)
     and changes_pipes(before, call, offered[..count], after)
     and changes_files(before, call, offered[..count], after)
     and if call is :read(_, _) {
