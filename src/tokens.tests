@@ -22,3 +22,14 @@ test "any bytes can be written as escapes" (bytes: List<u8>) {
 test "a badly written text is refused" {
   expect quoted(each(`abc`, `"abc`, `"abc\`, `"\q"`, `"\x4"`, `"\xzz"`, "\"a\u{1b}\"")) fails _
 }
+
+test "each mistake in a text says what's wrong" {
+  for (line, message) in [
+    (`abc`, "expected text in double quotes"),
+    (`"abc`, "the text has no closing quote"),
+    (`"\q"`, `the escapes are \n, \t, \\, \" and \x with two hex digits`),
+    ("\"a\u{1b}\"", `write a control character as an escape, such as \t or \x1b`),
+  ] {
+    expect quoted(line) fails Mistake { message: said } and said == message
+  }
+}
