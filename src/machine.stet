@@ -8,8 +8,8 @@ import ./ledger { Ledger }
 import ./pages { Fragment, Memory }
 import ./pipes { End, Obstacle, Pipe }
 import ./rules {
-  can_attempt, ends_no_other_wait, finds_the_end, has_room, in_file, in_pipe, is_allowed,
-  keeps_other_data, lacks_room, must_wait, on_offer, only_closes, passes_on_data,
+  adds_to_totals, can_attempt, ends_no_other_wait, finds_the_end, has_room, in_file, in_pipe,
+  is_allowed, keeps_other_data, lacks_room, must_wait, on_offer, only_closes, passes_on_data,
   starts_within_file, takes_from_pipe, touches,
 }
 import ./script { ByteCount, Call, FileId, PipeId, Place, ProcessId, Script }
@@ -99,6 +99,7 @@ pub fn Machine.attempt(edit self, process: ProcessId, call: Call, edit progress:
   spec offered = on_offer(old self, call, old progress).size
   spec may_go = is_allowed(old self, process, call)
   claim passes_on_data(old self, call, old progress, self, progress)
+  claim adds_to_totals(old self, call, progress.done - old progress.done, self)
 
   // A call that can pass some data does. A read gets all that it can, and a write only finishes
   // once all of it is in.
@@ -318,6 +319,7 @@ fn Machine.write_to_pipe(edit self, pipe: PipeId, edit progress: Progress) {
   }
 
   claim progress.buffer == old progress.buffer and keeps_other_data(old self, pipe, self)
+  claim @ledger.totals.copied - old @ledger.totals.copied == progress.done - old progress.done
   claim if old progress.done <= progress.buffer.size {
     old progress.done <= progress.done <= progress.buffer.size
       and in_pipe(self, pipe)
@@ -360,6 +362,7 @@ fn Machine.write_page(edit self, pipe: PipeId, data: [u8]) -> Size {
   claim if succeeds { result == min(data.size, @memory.page_size) }
   claim in_pipe(self, pipe) == in_pipe(old self, pipe) + if succeeds { data[..result] } else { [] }
   claim if has_room(old self, pipe) { succeeds }
+  claim @ledger.totals.copied == old @ledger.totals.copied + if succeeds { result } else { 0 }
 
   count = @pipes[pipe].write(data, edit @memory, edit @ledger)
   proof others_keep_their_bytes(old self, pipe, none, @memory)

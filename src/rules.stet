@@ -107,6 +107,20 @@ pub spec fn passes_on_data(
     }
 }
 
+// Whether the totals have grown by the bytes that a call passed. This leaves out a call that
+// writes to a file, which may also have to copy a shared page.
+pub spec fn adds_to_totals(before: Machine, call: Call, count: Int, after: Machine) -> Bool {
+  copied = after.ledger.totals.copied - before.ledger.totals.copied
+  moved = after.ledger.totals.moved - before.ledger.totals.moved
+  shared = after.ledger.totals.shared - before.ledger.totals.shared
+  match call {
+    :read(_, _) | :write(:pipe(_), _) => copied == count
+    :tee(_, _, _) | :splice_from_file(_, _, _, _) => copied == 0 and shared == count
+    :splice_from_pipe(_, :pipe(_), _) => copied == 0 and moved + shared == count
+    else => true
+  }
+}
+
 // Whether the call takes from a pipe that has no data, and whose write end no process holds.
 pub spec fn finds_the_end(machine: Machine, call: Call) -> Bool {
   source_of(call) is some(:pipe(pipe))

@@ -77,6 +77,7 @@ spec fn does_its_part(
 
   if call is :read(_, limit) and did_finish and end.done != min(limit, offered) { return false }
   if not can_attempt(call, start) { return true }
+  if not adds_to_totals(before, call, end.done - start.done, after) { return false }
   if is_clear and offered > 0 and end.done <= start.done { return false }
   passes_on_data(before, call, start, after, end)
     and if did_finish {
