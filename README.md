@@ -73,22 +73,44 @@ waits until all of it is in. The other calls take what they can, once that's at 
 
 ## What's proved, and what's tested
 
-Proved, for every call:
-- No append or other write alters a page that's counted as having more than one holder. The compiler
-  keeps a page reference from being forged or copied without being counted.
-- A pipe takes a write of up to a page whole, in one fragment, or else changes nothing. It always
-  takes it if there's a reader and a free slot.
-- A pipe gives a read, a splice or a tee the end exactly when it has no writers and no data.
-- A ring gives back its fragments in the order that they came.
-- A tee, or a splice into a pipe, changes no byte of memory and adds nothing to the bytes copied. A
-  pipe's read or write adds just the number of bytes that it passed.
-- The pages held are those whose count of holders isn't zero.
+The main claims are on `Machine` and `Machine.attempt` in src/machine.stet, in terms that
+src/rules.stet defines, and on `Scheduler` and `Scheduler.step`. They begin with a script that has
+been parsed and a write's text that has been turned into bytes, and they end before anything is
+printed.
 
-Only tested, mostly by comparing random scripts with a plain model after every step:
-- That the counts of holders are exact, so that no page leaks, and that the other totals are right.
-- That data comes out unchanged and in order, and that files hold what was written to them.
-- That a process's whole write reaches the pipe, and that fork, close and exit keep track of who
-  holds each end.
-- Waiting and waking, the script language, and the drawings.
+Proved, for every call in every script:
+- **Shared pages.** A page's count of holders is exactly the number of fragments that refer to it in
+  all the rings and files. The pages held are those with a holder, and no append or other write
+  alters a page that has more than one.
+- **The data.** A call passes the first bytes of its source, or of what's left of a write, and no
+  more than its limit. They leave a source pipe, unless the call is a tee. They go at the end of a
+  target pipe, at the offset in a target file, or to the reader. No other byte in any pipe or file
+  changes, except that a pipe that's closed at both ends loses its data.
+- **Whole writes.** A write of up to a page goes in whole or not at all, and no process ever
+  waits in the middle of one. Any write that succeeds has put in all its bytes.
+- **The end.** A read, a splice or a tee from a pipe sees the end exactly when the pipe has no data
+  and no process holds its write end, unless the call fails with EBADF or EINVAL.
+- **Who holds each end.** A new pipe's ends go to its maker, a fork gives the child its parent's,
+  a close gives up one, and an exit gives up all. Nothing else changes who holds an end.
+- **No needless refusal.** A call passes at least a byte if it has any to pass, its process holds
+  the ends, a target pipe has a reader and a free slot, and an offset to write at is within the
+  file. A read gets all that's there, up to its limit.
+- **Waking.** Whenever the script moves to its next line, and when it ends, each waiting process is
+  still at an empty pipe that has writers, or at a full one that has readers.
+- **Some of the totals.** A read, or a write to a pipe, adds just its bytes to those copied. A tee,
+  or a splice into a pipe, adds nothing to the bytes copied. It adds just its bytes to those shared,
+  or from pipe to pipe, to those moved and shared together.
 
-Ranges and sums that the compiler couldn't prove safe are checked as the program runs.
+Only tested, by running random scripts beside a plain model and comparing after every step:
+- The rest of the totals: what a write or a splice to a file counts, which bytes are moved and which
+  are shared, and the most pages held. Also when a write joins the last page.
+- Which error a refused call gets, and that a call on an end that isn't held does nothing.
+- That each line is run once, with its own text, and a waiting write goes on from where it stopped.
+  The order in which processes run and wake is compared with a plain scheduler's.
+- All that a run prints, word for word, with each `--show`. The model leaves open which free page is
+  used next, and which six of a crowd are named, so those are only checked to be possible choices.
+
+The script language, its messages and the exit codes have example tests.
+
+The proofs are about calls that return. They don't show that a run ends or never panics: ranges,
+sums and indexes that the compiler couldn't prove safe are checked as the program runs.

@@ -33,7 +33,7 @@ test "a woken process runs all its held-up lines before the next one wakes" {
   expect order_of(lines) == [0, 2, 3, 0, 1, 2]
 }
 
-test "a parent runs its held-up lines, then its children in order, and only then does another wake" {
+test "a parent keeps its turn, its children go next in order, and only then does another wake" {
   lines = [
     "bob read p 1",
     "cat read p 1",
