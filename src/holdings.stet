@@ -70,6 +70,7 @@ pub proof fn bystanders_are_unharmed(
 
   claim joined(bystanders, after.pages()) == joined(bystanders, before.pages())
 
+  // Each of their pages has a holder besides the call's fragments, so it was spared.
   same_pages_give_same_bytes(bystanders, before.pages(), after.pages())
 }
 

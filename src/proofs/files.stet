@@ -16,6 +16,7 @@ proof fn locate(fragments: [Fragment], index: Int, memory: Memory) {
 
   if index > 0 { locate(fragments, index - 1, memory) }
 
+  // The contents are what comes before the fragment, its bytes, and what comes after.
   splits_at(fragments, index, memory.pages())
 }
 
