@@ -1,3 +1,4 @@
+import tasks
 import ./helpers { parse }
 
 // The processes ann, bob and cat all hold both ends of the pipes p and q, which have one slot of
@@ -94,4 +95,10 @@ test "a splice that gets its data may then wait for a slot" {
     "cat read q 9",
   ]
   expect order_of(lines) == [0, 1, 2, 1, 3, 1, 4] and reads_of(lines) == "old!new"
+}
+
+test "`yes | head` needs little memory, however long the text that yes would write" {
+  lines = [`bob write p "y\n"*1000000000`, "cat read p 4", "cat read p 2"]
+  expect tasks.isolated(limits: tasks.Limits { memory: 16 << 20 }, () => reads_of(lines))
+    == "y\ny\ny\n"
 }
