@@ -1,5 +1,6 @@
 // Runs random scripts, and compares everything with the model after each step.
 import random
+import tasks
 import ./helpers { parse }
 import ./ledger { Action, Transfer }
 import ./machine { Machine }
@@ -7,7 +8,7 @@ import ./model { Model, Outcome, Piece }
 import ./pages { Fragment, Memory }
 import ./pictures { first_picture, picture_after }
 import ./scheduler { Scheduler }
-import ./script { Script }
+import ./script { Call, Data, Script, max_call_bytes }
 import ./turns { Turn, plain_turns }
 import ./words
 
@@ -241,4 +242,39 @@ test "the random scripts reach every kind of transfer and of stop" {
 
   expect Action.all.all(action => kinds.has(action.name))
   expect ["waits", "end_of_data", "no_readers", "not_held", "past_end"].all(name => kinds.has(name))
+}
+
+fn longest(data: Data) -> Data {
+  Data { ..data, repeats: max_call_bytes / max(data.pattern.size, 1) }
+}
+
+// Asks for as much as a call may. A write to a file would really store it all, so it's given an
+// offset that's refused.
+fn greediest(call: Call) -> Call {
+  match call {
+    :write(:pipe(pipe), data) => :write(:pipe(pipe), longest(data))
+    :write(:file(file, _), data) => :write(:file(file, max_call_bytes), longest(data))
+    :read(source, _) => :read(source, max_call_bytes)
+    :splice_from_file(file, offset, target, _) =>
+      :splice_from_file(file, offset, target, max_call_bytes)
+    :splice_from_pipe(source, target, _) => :splice_from_pipe(source, target, max_call_bytes)
+    :tee(source, target, _) => :tee(source, target, max_call_bytes)
+    :pipe(_) | :fork(_) | :close(_, _) | :exit => call
+  }
+}
+
+fn run_to_the_end(script: Script) {
+  var run = Scheduler(script)
+  while run.step() is not none {}
+}
+
+// The rings are small, so these runs pass few bytes, whatever their calls ask for.
+test "a run costs only as much as the bytes that it passes" (seed: u32) {
+  var rng = random.new(seed), script = parse(random_script(seed))
+  for edit line in script.lines {
+    if rng.below(2) == 0 { line.call = greediest(line.call) }
+  }
+
+  limits = tasks.Limits { cpu: :total(2s), memory: 16 << 20 }
+  expect tasks.isolated(limits, () => run_to_the_end(script)) succeeds
 }
