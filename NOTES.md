@@ -22,6 +22,8 @@
 - Names are ASCII letters, digits, `_` and `-`. Processes, pipes and files can't share one.
 - A count is at least 1, and a count or a text is at most 2,147,479,552 bytes, Linux's limit for a
   call. A control character in a text has to be written as an escape.
+- A call takes time and memory for the bytes that it passes, and not for those that it asks to. So
+  a huge write can stand for a process that never stops writing.
 - A call that fails (EBADF, EPIPE, EINVAL) is a result, and its process carries on. There's no
   SIGPIPE. A write of no bytes succeeds even if the pipe has no readers.
 - Files have no holes, so a write or a splice to an offset beyond the end fails with EINVAL.

@@ -75,8 +75,7 @@ waits until all of it is in. The other calls take what they can, once that's at 
 
 The main claims are on `Machine` and `Machine.attempt` in src/machine.stet, in terms that
 src/rules.stet defines, and on `Scheduler` and `Scheduler.step`. They begin with a script that has
-been parsed and a write's text that has been turned into bytes, and they end before anything is
-printed.
+been parsed, and they end before anything is printed.
 
 Proved, for every call in every script:
 - **Shared pages.** A page's count of holders is exactly the number of fragments that refer to it in
@@ -105,10 +104,13 @@ Only tested, by running random scripts beside a plain model and comparing after 
 - The rest of the totals: what a write or a splice to a file counts, which bytes are moved and which
   are shared, and the most pages held. Also when a write joins the last page.
 - Which error a refused call gets, and that a call on an end that isn't held does nothing.
-- That each line is run once, with its own text, and a waiting write goes on from where it stopped.
-  The order in which processes run and wake is compared with a plain scheduler's.
+- That each line is run once, and a waiting write goes on from where it stopped. The order in which
+  processes run and wake is compared with a plain scheduler's.
 - All that a run prints, word for word, with each `--show`. The model leaves open which free page is
   used next, and which six of a crowd are named, so those are only checked to be possible choices.
+
+Other random runs test that a call costs little time and memory if it passes few bytes, however long
+its text or large its count.
 
 The script language, its messages and the exit codes have example tests.
 

@@ -10,9 +10,9 @@ import ./pipes { End, Obstacle, Pipe }
 import ./rules {
   adds_to_totals, can_attempt, ends_no_other_wait, finds_the_end, has_room, in_file, in_pipe,
   is_allowed, keeps_other_data, lacks_room, must_wait, on_offer, only_closes, passes_on_data,
-  starts_within_file, takes_from_pipe, touches,
+  starts_within_file, takes_from_pipe, text_of, touches,
 }
-import ./script { ByteCount, Call, FileId, PipeId, Place, ProcessId, Script }
+import ./script { ByteCount, Call, Data, FileId, PipeId, Place, ProcessId, Script }
 import ./splice
 
 // Why a call didn't finish in the usual way.
@@ -23,12 +23,8 @@ pub type Stop =
   | not_held(PipeId, End)
   | past_end(FileId, length: Int)
 
-// A call's buffer in its process, and how many bytes the call has passed in all its attempts.
-pub data Progress { buffer: List<u8> = [], done: Size = 0 }
-
-pub fn Progress.of(call: Call) -> Progress {
-  if call is :write(_, data) { Progress { buffer: data.bytes() } } else { Progress {} }
-}
+// How many bytes a call has passed in all its attempts, and what a read got.
+pub data Progress { done: Size = 0, received: List<u8> = [] }
 
 pub type Machine {
   pub readonly memory: Memory,
@@ -108,11 +104,11 @@ pub fn Machine.attempt(edit self, process: ProcessId, call: Call, edit progress:
   }
 
   claim if call is :read(_, limit) and succeeds { progress.done == min(limit, offered) }
-  claim if call is :write(_, _) and succeeds { progress.done == progress.buffer.size }
+  claim if call is :write(_, _) and succeeds { progress.done == text_of(call).size }
 
   // Only a write of more than a page can stop partway.
   claim if fails and progress.done != old progress.done {
-    call is :write(:pipe(_), _) and progress.buffer.size > @memory.page_size
+    call is :write(:pipe(_), _) and text_of(call).size > @memory.page_size
   }
 
   // A reader sees the end when the writers and the data have all gone, and not before.
@@ -166,12 +162,12 @@ fn Machine.perform(edit self, process: ProcessId, call: Call, edit progress: Pro
       @close(process, pipe, end)
     }
     :exit => @exit(process)
-    :write(:pipe(pipe), _) => @write_to_pipe(pipe, edit progress)
-    :write(:file(file, offset), _) => {
+    :write(:pipe(pipe), data) => @write_to_pipe(pipe, data, edit progress)
+    :write(:file(file, offset), data) => {
       start = @write_offset(file, offset)
-      @files[file].write(start, progress.buffer, edit @memory, edit @ledger)
+      @files[file].write(start, data.bytes(), edit @memory, edit @ledger)
       proof others_keep_their_bytes(old self, none, file, @memory)
-      progress.done = progress.buffer.size
+      progress.done = data.length()
     }
     :read(place, limit) => @read(place, limit, edit progress)
     :splice_from_file(file, offset, target, limit) =>
@@ -198,12 +194,12 @@ fn Machine.read(edit self, place: Place, limit: ByteCount, edit progress: Progre
   claim never fails Stop.waits(_, _)
 
   proof if place is :pipe(pipe) { unpack_the_end(self, :read(place, limit), pipe) }
-  progress.buffer = match place {
+  progress.received = match place {
     :pipe(pipe) => @pipes[pipe].read(limit, edit @memory, edit @ledger)
     :file(file, offset) => @files[file].read(offset else 0, limit, edit @memory, edit @ledger)
   }
 
-  progress.done = progress.buffer.size
+  progress.done = progress.received.size
   if progress.done == 0 { fail Stop.end_of_data }
 }
 
@@ -313,26 +309,26 @@ fn Machine.tee(
   })
 }
 
-fn Machine.write_to_pipe(edit self, pipe: PipeId, edit progress: Progress) {
+fn Machine.write_to_pipe(edit self, pipe: PipeId, data: Data, edit progress: Progress) {
+  spec text = data.pattern.repeat(data.repeats)
   claim every who: Size, id: Size, end: End {
     @holds(who, id, end) == (old self).holds(who, id, end)
   }
 
-  claim progress.buffer == old progress.buffer and keeps_other_data(old self, pipe, self)
+  claim keeps_other_data(old self, pipe, self)
   claim @ledger.totals.copied - old @ledger.totals.copied == progress.done - old progress.done
-  claim if old progress.done <= progress.buffer.size {
-    old progress.done <= progress.done <= progress.buffer.size
-      and in_pipe(self, pipe)
-        == in_pipe(old self, pipe) + progress.buffer[old progress.done..progress.done]
+  claim if old progress.done <= text.size {
+    old progress.done <= progress.done <= text.size
+      and in_pipe(self, pipe) == in_pipe(old self, pipe) + text[old progress.done..progress.done]
   }
 
   claim if succeeds {
-    progress.done >= progress.buffer.size
+    progress.done >= text.size
   } else {
-    progress.done == old progress.done or progress.buffer.size > @memory.page_size
+    progress.done == old progress.done or text.size > @memory.page_size
   }
 
-  claim if old progress.done < progress.buffer.size and has_room(old self, pipe) {
+  claim if old progress.done < text.size and has_room(old self, pipe) {
     progress.done > old progress.done
   }
 
@@ -340,14 +336,15 @@ fn Machine.write_to_pipe(edit self, pipe: PipeId, edit progress: Progress) {
     id == pipe or identical(@pipes.get(id), (old @pipes).get(id))
   }
 
-  while progress.done < progress.buffer.size {
+  while progress.done < data.length() {
     invariant if progress.done == old progress.done {
       identical(@pipes, old @pipes)
     } else {
-      progress.done >= min(progress.buffer.size, @memory.page_size)
+      progress.done >= min(text.size, @memory.page_size)
     }
 
-    count = @write_page(pipe, progress.buffer[progress.done..])
+    // The pipe takes a page at most. One more byte tells it that the rest doesn't fit in a page.
+    count = @write_page(pipe, data.part(progress.done, @memory.page_size + 1))
     progress.done += count
   }
 }

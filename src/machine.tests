@@ -5,7 +5,7 @@ fn last_attempt(lines: Str) -> (Size, Stop?) {
   script = parse("pagesize 4\nfile f \"012345\"\nprocess ann\nann pipe p 2\nann pipe q 1\n{lines}")
   var machine = Machine(script), outcome: (Size, Stop?) = (0, none)
   for line in script.lines {
-    var progress = Progress.of(line.call), stop: Stop? = none
+    var progress = Progress {}, stop: Stop? = none
     machine.attempt(line.process, line.call, edit progress) catch e { stop = e }
     outcome = (progress.done, stop)
   }

@@ -30,12 +30,17 @@ spec fn target_of(call: Call) -> Place? {
   }
 }
 
+// All the bytes of a write, as the script gives them. Other calls have none.
+pub spec fn text_of(call: Call) -> [u8] {
+  if call is :write(_, data) { data.pattern.repeat(data.repeats) } else { [] }
+}
+
 // The bytes that a call could pass: its source's, or what's left of a write.
 pub spec fn on_offer(machine: Machine, call: Call, progress: Progress) -> [u8] {
   match source_of(call) {
     some(:pipe(pipe)) => in_pipe(machine, pipe)
     some(:file(file, offset)) => after_first(in_file(machine, file), offset else 0)
-    none => if call is :write(_, _) { after_first(progress.buffer, progress.done) } else { [] }
+    none => after_first(text_of(call), progress.done)
   }
 }
 
@@ -51,7 +56,7 @@ spec fn limit_of(call: Call) -> Int? {
 
 // Only a write to a pipe does part of its work before it waits.
 pub spec fn can_attempt(call: Call, progress: Progress) -> Bool {
-  progress.done == 0 or (call is :write(:pipe(_), _) and progress.done <= progress.buffer.size)
+  progress.done == 0 or (call is :write(:pipe(_), _) and progress.done <= text_of(call).size)
 }
 
 // Whether these bytes have left the front of the call's source, unless it's a tee, and have joined
@@ -100,11 +105,7 @@ pub spec fn passes_on_data(
     and count <= (limit_of(call) else count)
     and changes_pipes(before, call, offered[..count], after)
     and changes_files(before, call, offered[..count], after)
-    and if call is :read(_, _) {
-      count == 0 or end.buffer == offered[..count]
-    } else {
-      end.buffer == start.buffer
-    }
+    and (call is not :read(_, _) or count == 0 or end.received == offered[..count])
 }
 
 // Whether the totals have grown by the bytes that a call passed. This leaves out a call that

@@ -4,7 +4,7 @@
 // yet, is held until that process can run. The next line is only released once nobody can run.
 import ./machine { Machine, Progress, Stop }
 import ./pipes { End }
-import ./rules { can_attempt, must_wait, touches }
+import ./rules { can_attempt, must_wait, text_of, touches }
 import ./script { Call, PipeId, ProcessId, Script }
 
 pub type Timing = on_time | held_up | resumed
@@ -43,7 +43,7 @@ pub type Scheduler {
       process.backlog.items().first() is some(index)
         and @script.lines.get(index) is some(line)
         and can_attempt(line.call, progress)
-        and (progress.done == 0 or progress.buffer.size > @machine.memory.page_size)
+        and (progress.done == 0 or text_of(line.call).size > @machine.memory.page_size)
     }
   }
 
@@ -156,8 +156,7 @@ fn Scheduler.run(edit self, id: ProcessId) -> Step {
   line = @script.lines[index]
   var (timing, progress): (Timing, Progress) = match replace(edit process.state, :ready) {
     :waiting(_, _, saved) => (:resumed, saved)
-    :ready | :unborn =>
-      (if index + 1 == @released { :on_time } else { :held_up }, Progress.of(line.call))
+    :ready | :unborn => (if index + 1 == @released { :on_time } else { :held_up }, Progress {})
   }
 
   for pipe in pipes_changed_by(id, line.call, @machine) { @changed.push_back(pipe) }
@@ -192,7 +191,7 @@ fn Scheduler.run(edit self, id: ProcessId) -> Step {
 
   process.backlog.pop_front()
   if timing is :resumed { @runnable.push_back(id) }
-  if line.call is :read(_, _) { step.received = progress.buffer }
+  step.received = progress.received
   if line.call is :fork(child) {
     @processes[child].state = :ready
     @runnable.push_back(child)

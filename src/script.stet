@@ -23,6 +23,34 @@ pub data Data { pattern: List<u8>, repeats: ByteCount = 1 }
 pub fn Data.length(self) -> Int { @pattern.size * @repeats }
 pub fn Data.bytes(self) -> List<u8> { @pattern.repeat(@repeats) }
 
+// Writes out just the bytes at an offset, as many as there are up to the limit.
+pub fn Data.part(self, offset: Size, limit: Size) -> List<u8> {
+  require offset <= @length()
+  claim result == @pattern.repeat(@repeats)[offset..].first_items(limit)
+
+  count = min(limit, @length() - offset)
+  if count == 0 { return [] }
+
+  // One round of the pattern, from the offset's place in it, is doubled until there's enough.
+  start = offset % @pattern.size
+  var part = copy @pattern[start..].first_items(count)
+  part.extend(@pattern[..start].first_items(count - part.size))
+  while part.size < count {
+    invariant part.size == count or (0 < part.size < count and part.size % @pattern.size == 0)
+    invariant every at, byte in part { byte == @pattern[(offset + at) % @pattern.size] }
+
+    part.extend(copy part.first_items(count - part.size))
+  }
+
+  proof goes_around(@pattern, @repeats)
+  part
+}
+
+proof fn goes_around(pattern: [u8], repeats: Int) {
+  require pattern.size > 0, repeats >= 0
+  claim every at, byte in pattern.repeat(repeats) { byte == pattern[at % pattern.size] }
+}
+
 // Without an offset, a file is read from its start and written at its end.
 pub type Place = pipe(PipeId) | file(FileId, offset: Size?)
 

@@ -35,3 +35,12 @@ awk 'BEGIN {
   for (i = 0; i < 100000; i++) print "a pipe p" i "\na write p" i " \"x\"\nprocess b" i "\nb" i " exit"
 }' | expect_totals steps \
   'bytes: 100,000 copied, 0 moved, 0 shared; pages: 100,000 held, 100,000 at most'
+
+# 1,000 writers wait in the longest text, and are then refused. Writing it out would take 2 GB each.
+awk 'BEGIN {
+  print "process a\na pipe p"
+  for (i = 0; i < 1000; i++) {
+    print "a fork w" i "\nw" i " close p.read\nw" i " write p \"y\"*2147479552"
+  }
+  print "a read p 64\na exit"
+}' | expect_totals steps 'bytes: 192 copied, 0 moved, 0 shared; pages: 4 held, 4 at most'

@@ -68,7 +68,7 @@ spec fn does_its_part(
   saw_end: Bool,
 ) -> Bool {
   offered = on_offer(before, call, start).size
-  is_small = start.buffer.size <= before.memory.page_size
+  is_small = text_of(call).size <= before.memory.page_size
   is_clear = starts_within_file(before, call) and not lacks_room(before, call)
   if takes_from_pipe(call)
       and saw_end != (starts_within_file(before, call) and finds_the_end(before, call)) {
@@ -81,7 +81,7 @@ spec fn does_its_part(
   if is_clear and offered > 0 and end.done <= start.done { return false }
   passes_on_data(before, call, start, after, end)
     and if did_finish {
-      call is not :write(_, _) or end.done == end.buffer.size
+      call is not :write(_, _) or end.done == text_of(call).size
     } else {
       end.done == start.done or (call is :write(:pipe(_), _) and not is_small)
     }
