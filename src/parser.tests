@@ -43,6 +43,12 @@ test "the largest sizes are accepted" {
   expect message_for(`ann write p "ab"*1073739777`) == "a text has at most 2,147,479,552 bytes"
 }
 
+test "a second pagesize is a mistake" {
+  expect parse("pagesize 2\n# A lesson\npagesize 8") fails Mistake {
+    message: "pagesize has to come before everything else",
+  }
+}
+
 test "a line that isn't UTF-8 is a mistake" {
   var parser = Parser()
   expect parser.add_line(['#', 0xff]) fails Mistake { message: "the line isn't UTF-8" }
