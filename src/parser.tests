@@ -90,3 +90,45 @@ test "each mistake says what's wrong" {
     message: "a page has from 1 to 65,536 bytes",
   }
 }
+
+// With only three values, random lines often set the same thing twice.
+type Few = Int where 1 <= it <= 3
+type Setup = blank | comment | page_size(Few) | process(Few) | file(Few, repeats: Few)
+type Setups = List<Setup> where it.size <= 6
+
+fn line_for(setup: Setup) -> Text {
+  match setup {
+    :blank => ""
+    :comment => "# pagesize 9"
+    :page_size(size) => "pagesize {size}"
+    :process(name) => "process n{name}"
+    :file(name, repeats) => "file n{name} \"x\"*{repeats}"
+  }
+}
+
+fn is_obeyed(setup: Setup, script: Script) -> Bool {
+  match setup {
+    :blank | :comment => true
+    :page_size(size) => script.page_size == size
+    :process(name) => script.processes.count(plan => plan.name == "n{name}") == 1
+    :file(name, repeats) => script.files
+        .filter(plan => plan.name == "n{name}")
+        .map(plan => plan.contents.length())
+      == [repeats]
+  }
+}
+
+test "no line that sets up a lab is overruled by another" (setups: Setups) {
+  said = setups.filter(setup => setup is not :blank | :comment)
+  is_in_order = said.find_last_where(setup => setup is :page_size(_)) is none | some(0)
+  names = said.filter_map(setup => if setup is :process(n) | :file(n, _) { n } else { none })
+  is_valid = is_in_order and Set.of(names).size == names.size
+
+  script = parse(setups.map(line_for).join("\n")) catch _ {
+    expect not is_valid
+    return
+  }
+
+  expect setups.all(setup => is_obeyed(setup, script))
+  expect is_valid
+}
