@@ -40,7 +40,7 @@ or an option is wrong, and 3 if output was lost. The files in a script are simul
 
 | Line | What it does |
 |-|-|
-| `pagesize N` | Sets the page size, from 1 to 65,536. It's 16 if you don't. This comes first. |
+| `pagesize N` | Sets the page size, from 1 to 65,536. It's 16 if you don't. This comes first, and only once. |
 | `file F` or `file F TEXT` | Makes a file, which any process may use. |
 | `process A` | Makes a process that holds no pipes. |
 | `A pipe P` or `A pipe P SLOTS` | Makes a pipe of 1 to 256 slots, or else 4. A holds both ends. |
@@ -112,7 +112,8 @@ Only tested, by running random scripts beside a plain model and comparing after 
 Other random runs test that a call costs little time and memory if it passes few bytes, however long
 its text or large its count.
 
-The script language, its messages and the exit codes have example tests.
+The script language, its messages and the exit codes have example tests, and the lines that set up a
+lab have random ones too.
 
 The proofs are about calls that return. They don't show that a run ends or never panics: ranges,
 sums and indexes that the compiler couldn't prove safe are checked as the program runs.

@@ -17,11 +17,12 @@ pub type Parser {
   script: Script,
   names: Map<Text, Named>,
   exited: Set<ProcessId>,
+  has_begun: Bool,                 // whether an earlier line had more than a comment
   pub readonly line_number: Size,  // of the latest line
 }
 
 pub fn Parser.new() -> Parser {
-  Parser { script: Script {}, names: Map(), exited: Set(), line_number: 0 }
+  Parser { script: Script {}, names: Map(), exited: Set(), has_begun: false, line_number: 0 }
 }
 
 pub fn Parser.finish(take self) -> Script { @script }
@@ -35,7 +36,7 @@ pub fn Parser.add_line(edit self, line: [u8]) {
   first = tokens.word("the name of a process")
   match first {
     "pagesize" => {
-      if not @names.is_empty() { fail mistake("pagesize has to come before everything else") }
+      if @has_begun { fail mistake("pagesize has to come before everything else") }
       @script.page_size = PageSize.of(number(edit tokens, "a page size"))
         else fail mistake("a page has from 1 to 65,536 bytes")
     }
@@ -55,6 +56,7 @@ pub fn Parser.add_line(edit self, line: [u8]) {
   }
 
   _ = tokens.finish()
+  @has_begun = true
 }
 
 fn Parser.call(edit self, edit tokens: Tokens) -> Call {
