@@ -96,9 +96,9 @@ Proved, for every call in every script:
   file. A read gets all that's there, up to its limit.
 - **Waking.** Whenever the script moves to its next line, and when it ends, each waiting process is
   still at an empty pipe that has writers, or at a full one that has readers.
-- **Some of the totals.** A read, or a write to a pipe, adds just its bytes to those copied. A tee,
-  or a splice into a pipe, adds nothing to the bytes copied. It adds just its bytes to those shared,
-  or from pipe to pipe, to those moved and shared together.
+- **The byte totals, unless the call writes to a file.** A read, or a write to a pipe, adds its
+  bytes to those copied. A tee, or a splice from a file, adds them to those shared. A splice from
+  pipe to pipe adds them to those moved and shared together. Nothing else is counted.
 
 Only tested, by running random scripts beside a plain model and comparing after every step:
 - The rest of the totals: what a write or a splice to a file counts, which bytes are moved and which

@@ -4,7 +4,7 @@ part proofs/machine
 
 import ./files { File, are_packed }
 import ./holdings { bystanders_are_unharmed, fit, references, spares_others }
-import ./ledger { Ledger }
+import ./ledger { Ledger, Totals }
 import ./pages { Fragment, Memory }
 import ./pipes { End, Obstacle, Pipe }
 import ./rules {
@@ -317,6 +317,7 @@ fn Machine.write_to_pipe(edit self, pipe: PipeId, data: Data, edit progress: Pro
 
   claim keeps_other_data(old self, pipe, self)
   claim @ledger.totals.copied - old @ledger.totals.copied == progress.done - old progress.done
+  claim @ledger.totals == Totals { ..old @ledger.totals, copied: @ledger.totals.copied }
   claim if old progress.done <= text.size {
     old progress.done <= progress.done <= text.size
       and in_pipe(self, pipe) == in_pipe(old self, pipe) + text[old progress.done..progress.done]
@@ -360,6 +361,7 @@ fn Machine.write_page(edit self, pipe: PipeId, data: [u8]) -> Size {
   claim in_pipe(self, pipe) == in_pipe(old self, pipe) + if succeeds { data[..result] } else { [] }
   claim if has_room(old self, pipe) { succeeds }
   claim @ledger.totals.copied == old @ledger.totals.copied + if succeeds { result } else { 0 }
+  claim @ledger.totals == Totals { ..old @ledger.totals, copied: @ledger.totals.copied }
 
   count = @pipes[pipe].write(data, edit @memory, edit @ledger)
   proof others_keep_their_bytes(old self, pipe, none, @memory)

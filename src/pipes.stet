@@ -5,7 +5,7 @@ import ./holdings {
   are_counted, fit, joined, joins_in_parts, listed, plays_fair, references,
   same_pages_give_same_bytes, splits_at,
 }
-import ./ledger { Action, Ledger }
+import ./ledger { Action, Ledger, Totals }
 import ./pages { Fragment, Memory, keeps_shared_pages }
 import ./ring { Ring, SlotCount }
 
@@ -136,6 +136,7 @@ pub fn Pipe.write(edit self, data: [u8], edit memory: Memory, edit ledger: Ledge
   claim if fails { identical(self, old self) and identical(memory, old memory) }
   claim if not @readers.is_empty() and old @ring.count < @ring.capacity() { succeeds }
   claim ledger.totals.copied == old ledger.totals.copied + if succeeds { result } else { 0 }
+  claim ledger.totals == Totals { ..old ledger.totals, copied: ledger.totals.copied }
 
   spec had = @fragments()
   spec pages = memory.pages()
@@ -187,6 +188,7 @@ pub fn Pipe.read(edit self, limit: Size, edit memory: Memory, edit ledger: Ledge
 
   claim if fails { identical(self, old self) and identical(memory, old memory) }
   claim ledger.totals.copied == old ledger.totals.copied + if succeeds { result.size } else { 0 }
+  claim ledger.totals == Totals { ..old ledger.totals, copied: ledger.totals.copied }
   claim plays_fair(old memory, (old self).fragments(), memory, @fragments())
 
   if @read_obstacle() is some(obstacle) { fail obstacle }

@@ -108,17 +108,18 @@ pub spec fn passes_on_data(
     and (call is not :read(_, _) or count == 0 or end.received == offered[..count])
 }
 
-// Whether the totals have grown by the bytes that a call passed. This leaves out a call that
-// writes to a file, which may also have to copy a shared page.
+// Whether the totals have grown by the bytes that a call passed, and by nothing else. This leaves
+// out a call that writes to a file, which may also have to copy a shared page.
 pub spec fn adds_to_totals(before: Machine, call: Call, count: Int, after: Machine) -> Bool {
   copied = after.ledger.totals.copied - before.ledger.totals.copied
   moved = after.ledger.totals.moved - before.ledger.totals.moved
   shared = after.ledger.totals.shared - before.ledger.totals.shared
   match call {
-    :read(_, _) | :write(:pipe(_), _) => copied == count
-    :tee(_, _, _) | :splice_from_file(_, _, _, _) => copied == 0 and shared == count
+    :read(_, _) | :write(:pipe(_), _) => copied == count and moved == 0 and shared == 0
+    :tee(_, _, _) | :splice_from_file(_, _, _, _) => copied == 0 and moved == 0 and shared == count
     :splice_from_pipe(_, :pipe(_), _) => copied == 0 and moved + shared == count
-    else => true
+    :pipe(_) | :fork(_) | :close(_, _) | :exit => copied == 0 and moved == 0 and shared == 0
+    :write(:file(_, _), _) | :splice_from_pipe(_, :file(_, _), _) => true
   }
 }
 
