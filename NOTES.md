@@ -5,8 +5,20 @@
 - **May a write to a file alter a page that a pipe shares?** The spec only speaks of appending.
   Linux lets the pipe see the change. Here the file takes a copy of the page first, so that no
   write of any kind alters a shared page.
-- **Is a page that was once shared safe to append to again?** Here it is, as soon as the pipe is
-  its only holder. Linux would never append to it again.
+- **Is a page that was once shared safe to append to again?** Here it is, as soon as only one
+  slot refers to it. Linux would never append to it again.
+- **Should a waiting writer wake when the last page becomes safe to join?** Here it only wakes for a
+  free slot, or to be refused. So a write of 1 byte can end the script stuck at a page that's drawn
+  with "room for 14 more bytes", and a newer write can join that page ahead of it. It could wake
+  instead, or as on Linux, a page that was once shared could never be joined.
+- **Should a waiting splice or tee watch both its pipes?** Here it watches only the one that it
+  waits at. Waiting for a slot, it doesn't see its source end. Waiting for data, it doesn't see its
+  target lose its readers. Either can end the script stuck, where it could see the end or get EPIPE.
+  A crowd of them on the same two pipes all wake just to wait at the other one, so their steps grow
+  with the square of their number. They could stay asleep until both pipes are ready.
+- **Should there be a limit on what files hold?** There's none, and a file takes real memory: about
+  4 bytes for each of its own with pages of 16 bytes, and 33 with pages of 1. So one line of a
+  script can use up a machine's memory. It could be refused instead.
 
 ## Rules that must always hold
 1. Appending never alters a page that's shared with a file or another pipe.
@@ -34,8 +46,6 @@
   go next, in the order of their forks, and only then does a waiter wake.
 - Pipes wake their waiters in the order that calls used them: a source before its target, and after
   an exit, the pipe that the script names first. At one pipe, readers wake before writers.
-- A waiting writer wakes for a free slot, and not because the last page has become safe to join. A
-  newer write that joins the last page can get ahead of it.
 - A splice or a tee looks at its source first, so it waits for data or sees the end before it would
   notice that its target has no readers.
 - Processes don't exit when the script ends. Those still waiting are listed, and the exit code is 0.

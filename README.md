@@ -32,7 +32,8 @@ is a newline, and `¤` is any other byte that isn't printable ASCII. examples/ h
 
 `--show steps` leaves out the drawings, and `--show totals` prints only the ending. With no script,
 it reads standard input. It exits with 1 for a mistake in the script, 2 if it can't read the script
-or an option is wrong, and 3 if output was lost. The files in a script are simulated too.
+or an option is wrong, 3 if output was lost, and 141 if its output pipe is closed, as by `| head`.
+The files in a script are simulated too.
 
 ## Scripts
 
@@ -88,7 +89,8 @@ Proved, for every call in every script:
 - **Whole writes.** A write of up to a page goes in whole or not at all, and no process ever
   waits in the middle of one. Any write that succeeds has put in all its bytes.
 - **The end.** A read, a splice or a tee from a pipe sees the end exactly when the pipe has no data
-  and no process holds its write end, unless the call fails with EBADF or EINVAL.
+  and no process holds its write end, unless the call fails with EBADF or EINVAL. That's judged
+  when the call is made or wakes, so one that's waiting for a slot doesn't see the end meanwhile.
 - **Who holds each end.** A new pipe's ends go to its maker, a fork gives the child its parent's,
   a close gives up one, and an exit gives up all. Nothing else changes who holds an end.
 - **No needless refusal.** A call passes at least a byte if it has any to pass, its process holds
@@ -103,6 +105,7 @@ Proved, for every call in every script:
 Only tested, by running random scripts beside a plain model and comparing after every step:
 - The rest of the totals: what a write or a splice to a file counts, which bytes are moved and which
   are shared, and the most pages held. Also when a write joins the last page.
+- That a file starts with its text, and that a splice or a tee takes all that it can.
 - Which error a refused call gets, and that a call on an end that isn't held does nothing.
 - That each line is run once, and a waiting write goes on from where it stopped. The order in which
   processes run and wake is compared with a plain scheduler's.
