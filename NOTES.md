@@ -1,21 +1,11 @@
 # Notes
 
 ## Open questions about the spec
-- **What is the guaranteed size?** The spec gives no number. It's one page, as on Linux.
-- **May a write to a file alter a page that a pipe shares?** The spec only speaks of appending.
-  Linux lets the pipe see the change. Here the file takes a copy of the page first, so that no
-  write of any kind alters a shared page.
-- **Is a page that was once shared safe to append to again?** Here it is, as soon as only one
-  slot refers to it. Linux would never append to it again.
 - **Should a waiting writer wake when the last page becomes safe to join?** Here it only wakes for a
   free slot, or to be refused. So a write of 1 byte can end the script stuck at a page that's drawn
   with "room for 14 more bytes", and a newer write can join that page ahead of it. It could wake
   instead, or as on Linux, a page that was once shared could never be joined.
-- **Should a waiting splice or tee watch both its pipes?** Here it watches only the one that it
-  waits at. Waiting for a slot, it doesn't see its source end. Waiting for data, it doesn't see its
-  target lose its readers. Either can end the script stuck, where it could see the end or get EPIPE.
-  A crowd of them on the same two pipes all wake just to wait at the other one, so their steps grow
-  with the square of their number. They could stay asleep until both pipes are ready.
+- **Should a splice or tee that waits for a slot see its source end?** Here it ends the script stuck.
 - **Should there be a limit on what files hold?** There's none, and a file takes real memory: about
   4 bytes for each of its own with pages of 16 bytes, and 33 with pages of 1. So one line of a
   script can use up a machine's memory. It could be refused instead.
@@ -39,6 +29,9 @@
 - A call that fails (EBADF, EPIPE, EINVAL) is a result, and its process carries on. There's no
   SIGPIPE. A write of no bytes succeeds even if the pipe has no readers.
 - Files have no holes, so a write or a splice to an offset beyond the end fails with EINVAL.
+- The guaranteed size is one page.
+- A file copies a shared page before any write to it, so no write of any kind alters a shared page.
+- A page that's no longer shared may be joined, as soon as only one slot refers to it.
 - A write of more than a page goes in a page at a time, and never begins by joining the last page.
 - Waiters at one end of a pipe wake in the order that they came. A large write that has to wait
   again goes to the back. A woken process runs all its held-up lines before the next one wakes.
@@ -47,7 +40,10 @@
 - Pipes wake their waiters in the order that calls used them: a source before its target, and after
   an exit, the pipe that the script names first. At one pipe, readers wake before writers.
 - A splice or a tee looks at its source first, so it waits for data or sees the end before it would
-  notice that its target has no readers.
+  notice that its target has no readers. While it waits for data, it doesn't notice its target
+  losing its readers.
+- A crowd of splices or tees on the same two pipes may each wake just to wait at the other pipe, so
+  their steps can grow with the square of their number.
 - Processes don't exit when the script ends. Those still waiting are listed, and the exit code is 0.
 - A pipe's unread pages are freed when both its ends are closed by everyone.
 - What a file starts with counts as pages held, but not as bytes copied. A page counts once, however
