@@ -204,6 +204,16 @@ test "a script with a mistake doesn't run at all" with scenarios {
   })
 }
 
+test "a script whose lines end in bare carriage returns doesn't run as empty" with scenarios {
+  with_tool(() => {
+    expect run_command("", input: "# lesson\rprocess a\ra pipe p\r") == CommandResult {
+      exit_code: 1,
+      stderr: "pipelab: line 1: a carriage return in a comment hides the rest of the line; "
+        + "end lines with LF or CR LF\n",
+    }
+  })
+}
+
 test "a named script, a missing one and a wrong option" with scenarios {
   with_tool(() => {
     expect run_command("greeting.lab").stdout.contains(`→ read 2 bytes: "hi"`)
