@@ -132,3 +132,32 @@ test "no line that sets up a lab is overruled by another" (setups: Setups) {
   expect setups.all(setup => is_obeyed(setup, script))
   expect is_valid
 }
+
+type Ending = lf | cr_lf | cr
+type Typed = List<(Setup, Bool, Ending)> where it.size <= 6
+
+// Each line has a comment after it or none, and ends in a way of its own.
+test "no line is silently lost, however the lines end" (typed: Typed) {
+  var text = "", plain = ""
+  for (setup, has_comment, ending) in typed {
+    line = line_for(setup) + if has_comment { " # why" } else { "" }
+    plain.add("{line}\n")
+    text.add(
+      line + match ending {
+        :lf => "\n"
+        :cr_lf => "\r\n"
+        :cr => "\r"
+      }
+    )
+  }
+
+  script = parse(text) catch mistake {
+    if typed.all(line => line.2 is not :cr) {
+      expect parse(plain) fails Mistake(same) and same == mistake
+    }
+
+    return
+  }
+
+  expect typed.all(line => is_obeyed(line.0, script))
+}
