@@ -21,6 +21,8 @@
 
 ## Other rules that a user would notice
 - The whole script is checked before any of it runs. A process can have no line after its `exit`.
+- After a carriage return in a comment, more carriage returns count as blanks, since they hide
+  nothing.
 - Names are ASCII letters, digits, `_` and `-`. Processes, pipes and files can't share one.
 - A count is at least 1, and a count or a text is at most 2,147,479,552 bytes, Linux's limit for a
   call. A control character in a text has to be written as an escape.

@@ -37,7 +37,8 @@ The files in a script are simulated too.
 
 ## Scripts
 
-`#` begins a comment. A name has to be made on an earlier line than those that use it.
+`#` begins a comment. A name has to be made on an earlier line than those that use it. Lines
+end with LF or CR LF, and a carriage return in a comment is a mistake if more than blanks follow it.
 
 | Line | What it does |
 |-|-|

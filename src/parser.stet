@@ -31,7 +31,10 @@ pub fn Parser.finish(take self) -> Script { @script }
 pub fn Parser.add_line(edit self, line: [u8]) {
   @line_number += 1
   var tokens = Tokens(line.utf8() else fail mistake("the line isn't UTF-8"))
-  if tokens.is_at_end() { return }
+  if tokens.is_at_end() {
+    _ = tokens.finish()  // A comment can have a mistake too.
+    return
+  }
 
   first = tokens.word("the name of a process")
   match first {

@@ -54,6 +54,12 @@ test "a line that isn't UTF-8 is a mistake" {
   expect parser.add_line(['#', 0xff]) fails Mistake { message: "the line isn't UTF-8" }
 }
 
+test "a carriage return in a comment may only have blanks after it" {
+  line = each("", "process bob ", "file g ", `file g "x"`, "ann pipe r", "ann exit ")
+  expect message_for(line + each("#\rx", "# a\r \t# b", "# a\r\rx\r\n")).contains("carriage return")
+  expect message_for(line + each("# a\r", "# a\r\n", "# a\r \t\n", "# a\r\r\r\n")) == "accepted"
+}
+
 test "each mistake says what's wrong" {
   for (lines, message) in [
     ("pagesize 8", "pagesize has to come before everything else"),

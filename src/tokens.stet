@@ -3,6 +3,7 @@ import codec
 import scan { Scanner }
 
 const blank = ascii_set(" \t")
+const unseen = ascii_set(" \t\r")
 const word_end = ascii_set(" \t#\"")
 const text_end = ascii_set("\"\\")
 
@@ -24,6 +25,12 @@ pub fn Tokens.is_at_end(edit self) -> Bool {
 // Checks that nothing is left, and returns the line without its comment.
 pub fn Tokens.finish(edit self) -> Text {
   if not @is_at_end() { fail mistake("expected the end of the line") }
+  if @scanner.rest.cut('\r').1 is some(hidden) and not hidden.bytes.all(byte => unseen.has(byte)) {
+    fail mistake(
+      "a carriage return in a comment hides the rest of the line; end lines with LF or CR LF"
+    )
+  }
+
   @scanner.text_since(0).trim()
 }
 
