@@ -43,6 +43,8 @@ test "the largest sizes are accepted" {
   expect message_for(`ann write p "ab"*1073739777`) == "a text has at most 2,147,479,552 bytes"
 }
 
+test "a file of 2 GB is a mistake" { expect message_for(`file g "x"*2000000000`).contains("disk") }
+
 test "a second pagesize is a mistake" {
   expect parse("pagesize 2\n# A lesson\npagesize 8") fails Mistake {
     message: "pagesize has to come before everything else",
