@@ -169,3 +169,26 @@ test "no line is silently lost, however the lines end" (typed: Typed) {
 
   expect typed.all(line => is_obeyed(line.0, script))
 }
+
+// The files take some eighths of the disk each, give or take a byte, so they often just fill it.
+type Eighths = Int where 0 <= it <= 9
+type Nudge = Int where -1 <= it <= 1
+type FileSizes = List<(Eighths, Nudge)> where it.size <= 5
+
+test "the first file that doesn't fit on the disk is a mistake" (sizes: FileSizes) {
+  (page_size, disk_pages) =
+    each((1, 1_048_576), (16, 1_048_576), (1024, 1_048_576), (1025, 1_047_552), (65_536, 16_384))
+  var parser = Parser(), pages = 0
+  parser.add_line("pagesize {page_size}")
+  for name, (eighths, nudge) in sizes {
+    length = disk_pages / 8 * eighths * page_size + nudge
+    line = if length > 0 { "file f{name} \"x\"*{length}" } else { "file f{name}" }
+    pages += max(length, 0).ceil_div(page_size)
+    if pages > disk_pages {
+      expect parser.add_line(line) fails Mistake { message } and message.contains("disk")
+      return
+    }
+
+    parser.add_line(line)
+  }
+}

@@ -248,12 +248,10 @@ fn longest(data: Data) -> Data {
   Data { ..data, repeats: max_call_bytes / max(data.pattern.size, 1) }
 }
 
-// Asks for as much as a call may. A write to a file would really store it all, so it's given an
-// offset that's refused.
+// Asks for as much as a call may.
 fn greediest(call: Call) -> Call {
   match call {
-    :write(:pipe(pipe), data) => :write(:pipe(pipe), longest(data))
-    :write(:file(file, _), data) => :write(:file(file, max_call_bytes), longest(data))
+    :write(target, data) => :write(target, longest(data))
     :read(source, _) => :read(source, max_call_bytes)
     :splice_from_file(file, offset, target, _) =>
       :splice_from_file(file, offset, target, max_call_bytes)
@@ -268,7 +266,8 @@ fn run_to_the_end(script: Script) {
   while run.step() is not none {}
 }
 
-// The rings are small, so these runs pass few bytes, whatever their calls ask for.
+// The rings are small and no disk holds the longest text, so these runs pass few bytes, whatever
+// their calls ask for.
 test "a run costs only as much as the bytes that it passes" (seed: u32) {
   var rng = random.new(seed), script = parse(random_script(seed))
   for edit line in script.lines {
