@@ -6,9 +6,6 @@
   with "room for 14 more bytes", and a newer write can join that page ahead of it. It could wake
   instead, or as on Linux, a page that was once shared could never be joined.
 - **Should a splice or tee that waits for a slot see its source end?** Here it ends the script stuck.
-- **Should there be a limit on what files hold?** There's none, and a file takes real memory: about
-  4 bytes for each of its own with pages of 16 bytes, and 33 with pages of 1. So one line of a
-  script can use up a machine's memory. It could be refused instead.
 
 ## Rules that must always hold
 1. Appending never alters a page that's shared with a file or another pipe.
@@ -18,6 +15,7 @@
 5. The totals are true: every byte copied is counted, and a page is held exactly as long as a pipe
    or a file refers to it.
 6. No process is left waiting once what it waits for has come.
+7. The files never have more pages than the disk, and a full disk loses no data.
 
 ## Other rules that a user would notice
 - The whole script is checked before any of it runs. A process can have no line after its `exit`.
@@ -28,9 +26,11 @@
   call. A control character in a text has to be written as an escape.
 - A call takes time and memory for the bytes that it passes, and not for those that it asks to. So
   a huge write can stand for a process that never stops writing.
-- A call that fails (EBADF, EPIPE, EINVAL) is a result, and its process carries on. There's no
-  SIGPIPE. A write of no bytes succeeds even if the pipe has no readers.
+- A call that fails (EBADF, EPIPE, EINVAL, ENOSPC) is a result, and its process carries on. There's
+  no SIGPIPE. A write of no bytes succeeds even if the pipe has no readers.
 - Files have no holes, so a write or a splice to an offset beyond the end fails with EINVAL.
+- ENOSPC is looked at last: after EBADF and EINVAL, and after waiting for data or seeing the end.
+  Overwriting bytes, filling a file's last page and copying a shared page need no room on the disk.
 - The guaranteed size is one page.
 - A file copies a shared page before any write to it, so no write of any kind alters a shared page.
 - A page that's no longer shared may be joined, as soon as only one slot refers to it.

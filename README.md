@@ -61,6 +61,11 @@ A process waits at an empty pipe that still has writers, and at a full one that 
 Its later lines are held up until it goes on, while the others carry on down the script. A write
 waits until all of it is in. The other calls take what they can, once that's at least a byte.
 
+The files share a disk of 1,048,576 pages, or as many as fit in 1 GiB if that's fewer. Each file
+counts all its own pages, even those that are partly filled or shared, and pipes don't count. It's a
+mistake if the files' starting texts don't fit. A write that doesn't all fit changes nothing, and
+fails with ENOSPC. A splice into a file passes the bytes that fit, and fails with ENOSPC if none do.
+
 ## Copied, moved or shared
 
 | Call | What happens |

@@ -22,6 +22,7 @@ pub type Stop =
   | no_readers(PipeId)
   | not_held(PipeId, End)
   | past_end(FileId, length: Int)
+  | disk_full
 
 // How many bytes a call has passed in all its attempts, and what a read got.
 pub data Progress { done: Size = 0, received: List<u8> = [] }
@@ -31,6 +32,8 @@ pub type Machine {
   pub readonly ledger: Ledger,
   pub readonly pipes: List<Pipe>,
   pub readonly files: List<File>,
+  pub readonly disk_pages: Size,
+  file_pages: Size,  // how many of those the files have
   pub readonly open_pipes: Set<PipeId>,
   ends: List<Set<(PipeId, End)>>,  // for each process, so that a fork or an exit needn't search
 }
@@ -81,7 +84,19 @@ pub fn Machine.new(script: Script) -> Machine {
   for plan in script.files { files.push(File(plan.contents.bytes(), edit memory)) }
   pipes = script.pipes.map(plan => Pipe(plan.slots))
   ends = script.processes.map(_ => Set<(PipeId, End)>())
-  Machine { memory, ledger: Ledger(), pipes, files, open_pipes: Set(), ends }
+  disk_pages = script.disk_pages()
+  file_pages = files.sum(file => file.fragments.size)
+  if file_pages > disk_pages { panic("the parser refuses files that don't fit on the disk") }
+  Machine {
+    memory,
+    ledger: Ledger(),
+    pipes,
+    files,
+    disk_pages,
+    file_pages,
+    open_pipes: Set(),
+    ends,
+  }
 }
 
 // Does as much of a call as can be done now, and fails with a Stop if that isn't all of it.
@@ -165,7 +180,10 @@ fn Machine.perform(edit self, process: ProcessId, call: Call, edit progress: Pro
     :write(:pipe(pipe), data) => @write_to_pipe(pipe, data, edit progress)
     :write(:file(file, offset), data) => {
       start = @write_offset(file, offset)
+      if data.length() > @room_on_disk(file, start) { fail Stop.disk_full }
+      had = @files[file].fragments.size
       @files[file].write(start, data.bytes(), edit @memory, edit @ledger)
+      @file_pages += @files[file].fragments.size - had
       proof others_keep_their_bytes(old self, none, file, @memory)
       progress.done = data.length()
     }
@@ -252,14 +270,20 @@ fn Machine.pipe_to_file(
 
   proof unpack_the_end(self, :splice_from_pipe(source, :file(file, offset), limit), source)
   start = @write_offset(file, offset)
+  if @pipes[source].read_obstacle() is some(obstacle) { fail obstacle }
+  room = @room_on_disk(file, start)
+  if room == 0 { fail Stop.disk_full }
+
+  had = @files[file].fragments.size
   progress.done = splice.pipe_to_file(
     edit @pipes[source],
     edit @files[file],
     start,
-    limit,
+    min(limit, room),
     edit @memory,
     edit @ledger,
   )
+  @file_pages += @files[file].fragments.size - had
   proof others_keep_their_bytes(old self, source, file, @memory)
 }
 
@@ -459,4 +483,9 @@ fn Machine.write_offset(self, file: FileId, offset: Size?) -> Size {
   start = offset else length
   if start > length { fail Stop.past_end(file, length) }
   start
+}
+
+// How many bytes fit from an offset, in the pages that the file has and those that no file has.
+fn Machine.room_on_disk(self, file: FileId, offset: Size) -> Size {
+  (@files[file].fragments.size + @disk_pages - @file_pages) * @memory.page_size - offset
 }

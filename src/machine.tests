@@ -1,9 +1,10 @@
 import ./helpers { parse }
 
-// Attempts each line once, with pages of 4 bytes. Returns how the last one went.
+// Attempts each line once, with pages of 4 bytes and a disk of 4 pages. Returns how the last one
+// went.
 fn last_attempt(lines: Str) -> (Size, Stop?) {
   script = parse("pagesize 4\nfile f \"012345\"\nprocess ann\nann pipe p 2\nann pipe q 1\n{lines}")
-  var machine = Machine(script), outcome: (Size, Stop?) = (0, none)
+  var machine = Machine(Script { ..script, max_disk_pages: 4 }), outcome: (Size, Stop?) = (0, none)
   for line in script.lines {
     var progress = Progress {}, stop: Stop? = none
     machine.attempt(line.process, line.call, edit progress) catch e { stop = e }
@@ -45,4 +46,29 @@ test "a file is read from an offset, and written at its end unless told otherwis
   expect last_attempt("ann write f \"x\"\nann read f 9") == (7, none)
   expect last_attempt("ann write f@7 \"x\"") == (0, :past_end(0, 6))
   expect last_attempt("ann splice f q 9\nann splice q f 9\nann read f 99") == (10, none)
+}
+
+test "a file counts its partly filled and shared pages, and a pipe's don't count" {
+  expect last_attempt(`ann write f "x"*10`) == (10, none)
+  expect last_attempt(`ann write f "x"*11`) == (0, :disk_full)
+  expect last_attempt("ann write p \"x\"*8\nann write f \"x\"*10") == (10, none)
+
+  shared = "file g\nann splice f q 4\nann splice q g 4\n"
+  expect last_attempt(shared + `ann write f "x"*6`) == (6, none)
+  expect last_attempt(shared + `ann write f "x"*7`) == (0, :disk_full)
+}
+
+test "on a full disk, ENOSPC is looked at last, and bytes in a file's own pages need no room" {
+  full = "file g \"x\"*8\nfile empty\n"
+  expect last_attempt(full + "ann close p.read\nann splice p g 1") == (0, :not_held(0, :read))
+  expect last_attempt(full + each("ann splice p g@9 1", `ann write g@9 "x"`))
+    == (0, :past_end(1, 8))
+  expect last_attempt(full + "ann splice p g 1") == (0, :waits(0, :read))
+  expect last_attempt(full + "ann close p.write\nann splice p g 1") == (0, :end_of_data)
+  expect last_attempt(full + `ann write empty ""`) == (0, none)
+
+  lent = full + "ann splice f p 9\n"
+  expect last_attempt(lent + "ann splice p empty 9") == (0, :disk_full)
+  expect last_attempt(lent + "ann splice p f 9") == (2, none)
+  expect last_attempt(lent + `ann write f@0 "x"*8`) == (8, none)
 }

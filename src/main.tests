@@ -1,5 +1,6 @@
 // These tests run the real main on a simulated machine.
 import server/scenarios { CommandResult, run_command, start_command }
+import ./helpers { parse }
 import ./runs { compare_with_model, random_large_script, random_script }
 import ./words { without_crowds }
 
@@ -112,7 +113,7 @@ fn expect_output(options: Str, script: Str, expected: Str) {
 }
 
 fn expect_plain_output(script: Str) {
-  found = compare_with_model(script)
+  found = compare_with_model(parse(script))
   with_tool(() => {
     expect_output("--show totals", script, found.ending)
     expect_output("--show steps", script, found.steps + found.ending)
@@ -131,7 +132,7 @@ test "so does one with large pages, rings and crowds" (seed: u32) with scenarios
 test "the large scripts reach each way to shorten the output" {
   var printed = ""
   for seed in 0..40 {
-    found = compare_with_model(random_large_script(u32(seed)))
+    found = compare_with_model(parse(random_large_script(u32(seed))))
     printed.add(found.rings + found.ending)
   }
 
@@ -201,6 +202,77 @@ test "a script with a mistake doesn't run at all" with scenarios {
   with_tool(() => {
     expect run_command("", input: greeting + "\nann read p")
       == CommandResult { exit_code: 1, stderr: "pipelab: line 5: expected a count\n" }
+  })
+}
+
+test "a full disk refuses a write, cuts a splice short and loses no data" with scenarios {
+  script = """
+    pagesize 4
+    file ballast "z"*4194296
+    file f "abc"
+    process sh
+    sh pipe p
+    sh write f "defghi"
+    sh write f "d"
+    sh write p "123456"
+    sh splice p f 99
+    sh splice p f 99
+    sh write f@1 "B"
+    sh write f@9 "x"
+    sh read f 99
+    sh read p 99
+    """
+  expected = """
+    line 5: sh pipe p
+      → holds both ends of p
+    line 6: sh write f "defghi"
+      → fails with ENOSPC: the disk is full
+    line 7: sh write f "d"
+      copied 1 byte into page #1048574
+      → wrote 1 byte
+    line 8: sh write p "123456"
+      copied 4 bytes into new page #1048575
+      copied 2 bytes into new page #1048576, because the last page lacks room
+      → wrote 6 bytes, too many to be guaranteed whole
+    line 9: sh splice p f 99
+      moved page #1048575, with 4 bytes
+      → spliced 4 bytes
+    line 10: sh splice p f 99
+      → fails with ENOSPC: the disk is full
+    line 11: sh write f@1 "B"
+      copied 1 byte into page #1048574
+      → wrote 1 byte
+    line 12: sh write f@9 "x"
+      → fails with EINVAL: f has only 8 bytes
+    line 13: sh read f 99
+      copied 4 bytes out of page #1048574
+      copied 4 bytes out of page #1048575
+      → read 8 bytes: "aBcd1234"
+    line 14: sh read p 99
+      copied 2 bytes out of page #1048576
+      → read 2 bytes: "56"
+    end of script
+      bytes: 18 copied, 4 moved, 0 shared; pages: 1,048,576 held, 1,048,577 at most
+
+    """
+  with_tool(() => {
+    expect run_command("--show steps", input: script) == CommandResult { stdout: expected }
+  })
+}
+
+test "the first line whose file doesn't fit on the disk is named" with scenarios {
+  with_tool(() => {
+    expect run_command("", input: "file a \"x\"*16777200\nfile b \"y\"\nfile c \"z\"\n")
+      == CommandResult {
+        exit_code: 1,
+        stderr: "pipelab: line 3: the files need 1,048,577 pages, and the disk has 1,048,576\n",
+      }
+
+    expect run_command("--show totals", input: "pagesize 65536\nfile big \"x\"*1073741825\n")
+      == CommandResult {
+        exit_code: 1,
+        stderr: "pipelab: line 2: the files need 16,385 pages, and the disk has 16,384\n",
+      }
   })
 }
 

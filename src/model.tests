@@ -9,6 +9,7 @@ pub data Piece { page: Size, start: Int, bytes: List<u8> }
 
 pub data Model {
   page_size: Int,
+  disk_pages: Int,
   slots: List<Int>,
   pipes: List<List<Piece>>,
   files: List<List<Piece>> = [],
@@ -25,6 +26,7 @@ pub data Outcome { passed: Int = 0, received: List<u8> = [], stop: Stop? = none 
 pub fn Model.new(script: Script) -> Model {
   var model = Model {
     page_size: script.page_size,
+    disk_pages: min(script.max_disk_pages, 1_073_741_824 / script.page_size),
     slots: script.pipes.map(plan => Int(plan.slots)),
     pipes: script.pipes.map(_ => List<Piece>()),
     slots_used: script.pipes.map(_ => 0),
@@ -99,7 +101,9 @@ fn Model.perform(edit self, process: Size, call: Call, written: Size, edit outco
           outcome.passed += chunk.size
         }
         :file(file, offset) => {
-          @write_file(file, @write_offset(file, offset), bytes)
+          start = @write_offset(file, offset)
+          if not @fits(file, start + bytes.size) { fail Stop.disk_full }
+          @write_file(file, start, bytes)
           outcome.passed = bytes.size
         }
       }
@@ -130,7 +134,11 @@ fn Model.perform(edit self, process: Size, call: Call, written: Size, edit outco
     :splice_from_pipe(source, :file(file, offset), limit) => {
       @need_end(process, :pipe(source), :read)
       start = @write_offset(file, offset)
-      for piece in first_bytes(@available(:pipe(source)), limit) {
+      pieces = @available(:pipe(source))
+      var count = min(limit, pieces.sum(piece => piece.bytes.size))
+      while not @fits(file, start + count) { count -= 1 }
+      if count == 0 { fail Stop.disk_full }
+      for piece in first_bytes(pieces, count) {
         @receive(file, start + outcome.passed, piece)
         @pipes[source] = after_bytes(@pipes[source], piece.bytes.size)
         outcome.passed += piece.bytes.size
@@ -203,6 +211,13 @@ fn Model.write_offset(self, file: Size, offset: Size?) -> Int {
   length = @contents(file).size
   if offset is some(start) and start > length { fail Stop.past_end(file, length) }
   offset else length
+}
+
+// Whether the disk would hold all the files, if this one were written up to this offset.
+fn Model.fits(self, file: Size, end: Int) -> Bool {
+  var pages = @files.map(pieces => pieces.size)
+  pages[file] = max(pages[file], end.ceil_div(@page_size))
+  pages.sum() <= @disk_pages
 }
 
 fn Model.write_file(edit self, file: Size, offset: Int, bytes: [u8]) {

@@ -17,12 +17,20 @@ pub type Parser {
   script: Script,
   names: Map<Text, Named>,
   exited: Set<ProcessId>,
+  file_pages: Size,                // that the files start with
   has_begun: Bool,                 // whether an earlier line had more than a comment
   pub readonly line_number: Size,  // of the latest line
 }
 
 pub fn Parser.new() -> Parser {
-  Parser { script: Script {}, names: Map(), exited: Set(), has_begun: false, line_number: 0 }
+  Parser {
+    script: Script {},
+    names: Map(),
+    exited: Set(),
+    file_pages: 0,
+    has_begun: false,
+    line_number: 0,
+  }
 }
 
 pub fn Parser.finish(take self) -> Script { @script }
@@ -44,11 +52,7 @@ pub fn Parser.add_line(edit self, line: [u8]) {
         else fail mistake("a page has from 1 to 65,536 bytes")
     }
     "process" => _ = @add_process(edit tokens, is_forked: false)
-    "file" => {
-      name = @declare(edit tokens, :file(@script.files.size))
-      contents = if tokens.is_at_end() { Data { pattern: [] } } else { data(edit tokens) }
-      @script.files.push(FilePlan { name, contents })
-    }
+    "file" => @add_file(edit tokens)
     else => {
       :process(process) = @look_up(first) else fail mistake("{first} isn't a process")
       if @exited.has(process) { fail mistake("{first} has already exited") }
@@ -91,6 +95,20 @@ fn Parser.add_process(edit self, edit tokens: Tokens, is_forked: Bool) -> Proces
   name = @declare(edit tokens, :process(process))
   @script.processes.push(ProcessPlan { name, is_forked })
   process
+}
+
+fn Parser.add_file(edit self, edit tokens: Tokens) {
+  name = @declare(edit tokens, :file(@script.files.size))
+  contents = if tokens.is_at_end() { Data { pattern: [] } } else { data(edit tokens) }
+  @file_pages += contents.length().ceil_div(@script.page_size)
+  if @file_pages > @script.disk_pages() {
+    needed = @file_pages.with_commas()
+    fail mistake(
+      "the files need {needed} pages, and the disk has {@script.disk_pages().with_commas()}"
+    )
+  }
+
+  @script.files.push(FilePlan { name, contents })
 }
 
 fn Parser.add_pipe(edit self, edit tokens: Tokens) -> PipeId {

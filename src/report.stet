@@ -83,6 +83,7 @@ fn explain(stop: Stop, script: Script) -> Text {
     :not_held(pipe, end) => "fails with EBADF: it doesn't hold {script.pipes[pipe].name}.{end.name}"
     :past_end(file, length) =>
       "fails with EINVAL: {script.files[file].name} has only {counted(length, "byte")}"
+    :disk_full => "fails with ENOSPC: the disk is full"
   }
 }
 

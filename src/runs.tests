@@ -183,8 +183,14 @@ pub data Findings {
   ending: Text = "",
 }
 
-pub fn compare_with_model(text: Str) -> Findings {
-  script = parse(text)
+// Leaves only a few pages of the disk free at the start.
+fn on_small_disk(seed: u32) -> Script {
+  script = parse(random_script(seed))
+  used = script.files.sum(plan => plan.contents.length().ceil_div(script.page_size))
+  Script { ..script, max_disk_pages: used + seed % 4 }
+}
+
+pub fn compare_with_model(script: Script) -> Findings {
   var run = Scheduler(script), model = Model(script), found = Findings {}
   var processes = script.processes.map(plan => Seen { lines_left: [], is_born: not plan.is_forked })
   for index, line in script.lines { processes[line.process].lines_left.push(index) }
@@ -225,7 +231,11 @@ pub fn compare_with_model(text: Str) -> Findings {
   found
 }
 
-test "a run matches the plain model" (seed: u32) { _ = compare_with_model(random_script(seed)) }
+test "a run matches the plain model" (seed: u32) {
+  _ = compare_with_model(parse(random_script(seed)))
+}
+
+test "so does one that fills its disk" (seed: u32) { _ = compare_with_model(on_small_disk(seed)) }
 
 test "processes take turns as in the plain scheduler" (seed: u32) {
   script = parse(random_script(seed))
@@ -237,11 +247,14 @@ test "processes take turns as in the plain scheduler" (seed: u32) {
 test "the random scripts reach every kind of transfer and of stop" {
   var kinds = Set<Text>()
   for seed in 0..60 {
-    kinds.add_all(compare_with_model(random_script(u32(seed))).kinds)
+    kinds.add_all(compare_with_model(parse(random_script(u32(seed)))).kinds)
   }
 
   expect Action.all.all(action => kinds.has(action.name))
   expect ["waits", "end_of_data", "no_readers", "not_held", "past_end"].all(name => kinds.has(name))
+  expect [0, 1, 2, 3].any(
+    seed => compare_with_model(on_small_disk(u32(seed))).kinds.has("disk_full")
+  )
 }
 
 fn longest(data: Data) -> Data {

@@ -10,6 +10,8 @@ pub const default_slots = 4
 // The most that Linux passes in one call, which is just under 2 GiB.
 pub const max_call_bytes = 0x7fff_f000
 
+const max_disk_bytes = 1 << 30
+
 pub type ByteCount = Int where 1 <= it <= max_call_bytes
 
 // Each is a position in one of a Script's lists.
@@ -97,8 +99,12 @@ pub data FilePlan { name: Text, contents: Data }
 
 pub data Script {
   page_size: PageSize = default_page_size,
+  max_disk_pages: Size = 1 << 20,  // Only tests change this, to have a disk that's soon full.
   processes: List<ProcessPlan> = [],
   pipes: List<PipePlan> = [],
   files: List<FilePlan> = [],
   lines: List<Line> = [],
 }
+
+// How many pages the files may have between them.
+pub fn Script.disk_pages(self) -> Size { min(@max_disk_pages, max_disk_bytes / @page_size) }

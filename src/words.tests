@@ -108,6 +108,7 @@ fn stop_words(stop: Stop, script: Script) -> Text {
     :not_held(pipe, :write) => "fails with EBADF: it doesn't hold {script.pipes[pipe].name}.write"
     :past_end(file, length) =>
       "fails with EINVAL: {script.files[file].name} has only {some_of(length, "byte")}"
+    :disk_full => "fails with ENOSPC: the disk is full"
   }
 }
 
