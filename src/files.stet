@@ -8,6 +8,10 @@ import ./holdings {
 }
 import ./ledger { Ledger }
 import ./pages { Fragment, Memory, overwritten }
+import ./script { Data }
+
+// A text is written out this many pages at a time, so that a long one isn't in memory twice.
+const pages_at_a_time = 64
 
 pub type File { pub readonly fragments: List<Fragment> }
 
@@ -21,29 +25,14 @@ pub spec fn are_packed(fragments: [Fragment], page_size: Int) -> Bool {
 }
 
 // What a file starts with was never copied by a process, so it isn't in the ledger.
-pub fn File.new(contents: [u8], edit memory: Memory) -> File {
+pub fn File.new(contents: Data, edit memory: Memory) -> File {
   claim plays_fair(old memory, [], memory, result.fragments)
-  claim are_packed(result.fragments, memory.page_size) and result.contents(memory) == contents
+  claim are_packed(result.fragments, memory.page_size)
+  claim result.contents(memory) == contents.pattern.repeat(contents.repeats)
 
-  var fragments = List<Fragment>()
-  for chunk in contents.chunks(memory.page_size) {
-    invariant plays_fair(old memory, [], memory, fragments)
-    invariant are_packed(fragments, memory.page_size)
-    invariant joined(fragments, memory.pages()) + _rest.remaining().flat_map(later => later)
-      == contents
-
-    invariant _rest.remaining().size == 0
-      or every full in fragments { full.end == memory.page_size }
-
-    spec pages = memory.pages()
-    fragment = memory.allocate(chunk)
-    prove references(fragments, fragment.page) == 0
-    proof same_pages_give_same_bytes(fragments, pages, memory.pages())
-    proof joins_in_parts(fragments, [fragment], memory.pages())
-    fragments.push(fragment)
-  }
-
-  File { fragments }
+  var file = File { fragments: [] }, unseen = Ledger()
+  file.write_text(0, contents, edit memory, edit unseen)
+  file
 }
 
 pub fn File.length(self, memory: Memory) -> Int {
@@ -121,6 +110,36 @@ pub fn File.write(edit self, offset: Size, data: [u8], edit memory: Memory, edit
 
     part = data[done..].first_items(memory.page_size - (offset + done) % memory.page_size)
     @write_in_page(offset + done, part, edit memory, edit ledger)
+    done += part.size
+  }
+}
+
+// The same for a script's text. Its parts end where pages do, so the transfers are one write's.
+pub fn File.write_text(
+  edit self,
+  offset: Size,
+  data: Data,
+  edit memory: Memory,
+  edit ledger: Ledger,
+) {
+  spec text = data.pattern.repeat(data.repeats)
+  require offset <= @length(memory)
+  proved require are_packed(@fragments, memory.page_size), are_counted(@fragments, memory)
+  claim plays_fair(old memory, old @fragments, memory, @fragments)
+  claim are_packed(@fragments, memory.page_size)
+  claim @contents(memory) == overwritten((old self).contents(old memory), offset, text)
+
+  var done: Size = 0
+  while done < data.length() {
+    invariant plays_fair(old memory, old @fragments, memory, @fragments)
+    invariant are_packed(@fragments, memory.page_size)
+    invariant done <= text.size
+      and @contents(memory) == overwritten((old self).contents(old memory), offset, text[..done])
+
+    part = data.part(done, pages_at_a_time * memory.page_size - (offset + done) % memory.page_size)
+    prove text[..done] + part == text[..done + part.size]
+    proof writes_in_parts((old self).contents(old memory), offset, text[..done], part)
+    @write(offset + done, part, edit memory, edit ledger)
     done += part.size
   }
 }

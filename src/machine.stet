@@ -81,7 +81,7 @@ pub fn Machine.new(script: Script) -> Machine {
   claim every process: Size, pipe: Size, end: End { not result.holds(process, pipe, end) }
 
   var memory = Memory(script.page_size), files = List<File>()
-  for plan in script.files { files.push(File(plan.contents.bytes(), edit memory)) }
+  for plan in script.files { files.push(File(plan.contents, edit memory)) }
   pipes = script.pipes.map(plan => Pipe(plan.slots))
   ends = script.processes.map(_ => Set<(PipeId, End)>())
   disk_pages = script.disk_pages()
@@ -182,7 +182,7 @@ fn Machine.perform(edit self, process: ProcessId, call: Call, edit progress: Pro
       start = @write_offset(file, offset)
       if data.length() > @room_on_disk(file, start) { fail Stop.disk_full }
       had = @files[file].fragments.size
-      @files[file].write(start, data.bytes(), edit @memory, edit @ledger)
+      @files[file].write_text(start, data, edit @memory, edit @ledger)
       @file_pages += @files[file].fragments.size - had
       proof others_keep_their_bytes(old self, none, file, @memory)
       progress.done = data.length()

@@ -279,6 +279,15 @@ fn run_to_the_end(script: Script) {
   while run.step() is not none {}
 }
 
+test "a file's long text isn't in memory twice" {
+  lines = each("file f \"x\"*16777216", "file f\nprocess a\na write f \"x\"*16777216")
+  script = parse("pagesize 4096\n{lines}")
+  expect tasks.isolated(
+    limits: tasks.Limits { memory: 28 << 20 },
+    () => run_to_the_end(script),
+  ) succeeds
+}
+
 // The rings are small and no disk holds the longest text, so these runs pass few bytes, whatever
 // their calls ask for.
 test "a run costs only as much as the bytes that it passes" (seed: u32) {

@@ -23,7 +23,6 @@ pub type FileId = Size
 pub data Data { pattern: List<u8>, repeats: ByteCount = 1 }
 
 pub fn Data.length(self) -> Int { @pattern.size * @repeats }
-pub fn Data.bytes(self) -> List<u8> { @pattern.repeat(@repeats) }
 
 // Writes out just the bytes at an offset, as many as there are up to the limit.
 pub fn Data.part(self, offset: Size, limit: Size) -> List<u8> {

@@ -1,3 +1,4 @@
+import ./helpers { file_of }
 import ./ledger { Totals }
 
 // Makes a pipe of two slots with both ends open, and writes each text to it.
@@ -14,7 +15,7 @@ fn pipe_of(texts: [Str], edit memory: Memory) -> Pipe {
 
 test "a write after a splice from a file leaves the file alone, unlike Linux's Dirty Pipe bug" {
   var memory = Memory(8), ledger = Ledger()
-  file = File("secret", edit memory)
+  file = file_of("secret", edit memory)
   var pipe = pipe_of([], edit memory)
   expect file_to_pipe(file, 1, edit pipe, 2, edit memory, edit ledger) == 2
   expect ledger.totals == Totals { shared: 2 } and memory.pages_held() == 1
@@ -26,7 +27,7 @@ test "a write after a splice from a file leaves the file alone, unlike Linux's D
 
 test "a splice from a file stops at a full ring, and at the file's end" {
   var memory = Memory(4), ledger = Ledger()
-  file = File("0123456789", edit memory)
+  file = file_of("0123456789", edit memory)
   var pipe = pipe_of([], edit memory)
   expect file_to_pipe(file, 3, edit pipe, 99, edit memory, edit ledger) == 5
   expect file_to_pipe(file, 8, edit pipe, 99, edit memory, edit ledger) fails :full
@@ -60,7 +61,7 @@ test "after a tee, each pipe's writes are its own" {
 
 test "a splice to a file moves a full page and copies the rest" {
   var memory = Memory(4), ledger = Ledger()
-  var source = pipe_of(["abcd", "ef"], edit memory), file = File("", edit memory)
+  var source = pipe_of(["abcd", "ef"], edit memory), file = file_of("", edit memory)
   expect pipe_to_file(edit source, edit file, 0, 99, edit memory, edit ledger) == 6
   expect ledger.totals == Totals { copied: 2, moved: 4 } and memory.pages_held() == 2
   expect file.read(0, 9, edit memory, edit ledger) == "abcdef".bytes

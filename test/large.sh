@@ -44,3 +44,8 @@ awk 'BEGIN {
   }
   print "a read p 64\na exit"
 }' | expect_totals steps 'bytes: 192 copied, 0 moved, 0 shared; pages: 4 held, 4 at most'
+
+# The largest disk is filled, is written over, and then takes no more.
+printf '%s\n' 'pagesize 1024' 'file f "x"*1073741824' 'process a' 'a write f@0 "y"*1073741824' \
+  'a write f "z"' | expect_totals rings \
+  'bytes: 1,073,741,824 copied, 0 moved, 0 shared; pages: 1,048,576 held, 1,048,576 at most'
