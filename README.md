@@ -100,8 +100,11 @@ Proved, for every call in every script:
 - **Who holds each end.** A new pipe's ends go to its maker, a fork gives the child its parent's,
   a close gives up one, and an exit gives up all. Nothing else changes who holds an end.
 - **No needless refusal.** A call passes at least a byte if it has any to pass, its process holds
-  the ends, a target pipe has a reader and a free slot, and an offset to write at is within the
-  file. A read gets all that's there, up to its limit.
+  the ends, a target pipe has a reader and a free slot, an offset to write at is within the file,
+  and the disk has room. A read gets all that's there, up to its limit.
+- **The disk.** No call takes the files beyond the disk's pages. That they start within it is
+  checked as a run begins. A call that would otherwise pass data fails with ENOSPC exactly when a
+  write doesn't all fit, or a splice's first byte doesn't, and then no byte changes anywhere.
 - **Waking.** Whenever the script moves to its next line, and when it ends, each waiting process is
   still at an empty pipe that has writers, or at a full one that has readers.
 - **The byte totals, unless the call writes to a file.** A read, or a write to a pipe, adds its
@@ -111,8 +114,8 @@ Proved, for every call in every script:
 Only tested, by running random scripts beside a plain model and comparing after every step:
 - The rest of the totals: what a write or a splice to a file counts, which bytes are moved and which
   are shared, and the most pages held. Also when a write joins the last page.
-- That a file starts with its text, and that a splice or a tee takes all that it can.
-- Which error a refused call gets, and that a call on an end that isn't held does nothing.
+- That a file starts with its text, and that a splice or a tee takes all that it can, or that fits.
+- Which other error a refused call gets, and that a call on an end that isn't held does nothing.
 - That each line is run once, and a waiting write goes on from where it stopped. The order in which
   processes run and wake is compared with a plain scheduler's.
 - All that a run prints, word for word, with each `--show`. The model leaves open which free page is
@@ -122,7 +125,7 @@ Other random runs test that a call costs little time and memory if it passes few
 its text or large its count.
 
 The script language, its messages and the exit codes have example tests, and the lines that set up a
-lab have random ones too.
+lab have random ones too, which try the size of the disk and each way to end a line.
 
 The proofs are about calls that return. They don't show that a run ends or never panics: ranges,
 sums and indexes that the compiler couldn't prove safe are checked as the program runs.

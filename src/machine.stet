@@ -2,15 +2,15 @@
 // have to wait says so, and it's for the scheduler to try it again.
 part proofs/machine
 
-import ./files { File, are_packed }
+import ./files { File, are_packed, fewest_pages }
 import ./holdings { bystanders_are_unharmed, fit, references, spares_others }
 import ./ledger { Ledger, Totals }
 import ./pages { Fragment, Memory }
 import ./pipes { End, Obstacle, Pipe }
 import ./rules {
   adds_to_totals, can_attempt, ends_no_other_wait, finds_the_end, has_room, in_file, in_pipe,
-  is_allowed, keeps_other_data, lacks_room, must_wait, on_offer, only_closes, passes_on_data,
-  starts_within_file, takes_from_pipe, text_of, touches,
+  is_allowed, keeps_other_data, lacks_disk, lacks_room, must_wait, on_offer, only_closes,
+  passes_on_data, starts_within_file, takes_from_pipe, text_of, touches,
 }
 import ./script { ByteCount, Call, Data, FileId, PipeId, Place, ProcessId, Script }
 import ./splice
@@ -47,6 +47,8 @@ pub type Machine {
   claim every file in @files {
     fit(file.fragments, @memory) and are_packed(file.fragments, @memory.page_size)
   }
+  // The files never have more pages than the disk.
+  claim @file_pages == @files.sum(file => file.fragments.size) and @file_pages <= @disk_pages
   // The two indexes agree with the pipes.
   claim every process: Size, pipe: Size, end: End {
     @holds(process, pipe, end) == (@ends.get(process) is some(held) and held.has((pipe, end)))
@@ -79,6 +81,7 @@ pub spec fn passes_on_ends(before: Machine, caller: ProcessId, call: Call, after
 // The files exist from the start. A pipe's ends are closed until the call that makes it.
 pub fn Machine.new(script: Script) -> Machine {
   claim every process: Size, pipe: Size, end: End { not result.holds(process, pipe, end) }
+  claim result.disk_pages == script.disk_pages()
 
   var memory = Memory(script.page_size), files = List<File>()
   for plan in script.files { files.push(File(plan.contents, edit memory)) }
@@ -103,7 +106,7 @@ pub fn Machine.new(script: Script) -> Machine {
 pub fn Machine.attempt(edit self, process: ProcessId, call: Call, edit progress: Progress)
     fails Stop {
   proved require can_attempt(call, progress)
-  claim @memory.page_size == old @memory.page_size
+  claim @memory.page_size == old @memory.page_size and @disk_pages == old @disk_pages
   claim passes_on_ends(old self, process, call, self)
 
   // The call passes the first of the bytes on offer, and alters no other data in any pipe or file.
@@ -120,6 +123,9 @@ pub fn Machine.attempt(edit self, process: ProcessId, call: Call, edit progress:
 
   claim if call is :read(_, limit) and succeeds { progress.done == min(limit, offered) }
   claim if call is :write(_, _) and succeeds { progress.done == text_of(call).size }
+
+  // ENOSPC is for just the calls that would otherwise pass some data.
+  claim (fails :disk_full) == (may_go and offered > 0 and lacks_disk(old self, call))
 
   // Only a write of more than a page can stop partway.
   claim if fails and progress.done != old progress.done {
@@ -165,6 +171,9 @@ fn Machine.perform(edit self, process: ProcessId, call: Call, edit progress: Pro
   )
   claim never fails Stop.waits(_, _)
   claim if takes_from_pipe(call) { never fails Stop.end_of_data }
+  claim if can_attempt(call, old progress) {
+    (fails Stop.disk_full) == overflows_disk(old self, call, old progress)
+  }
 
   match call {
     :pipe(pipe) => {
@@ -185,6 +194,8 @@ fn Machine.perform(edit self, process: ProcessId, call: Call, edit progress: Pro
       @files[file].write_text(start, data, edit @memory, edit @ledger)
       @file_pages += @files[file].fragments.size - had
       proof others_keep_their_bytes(old self, none, file, @memory)
+      proof fewest_pages((old @files)[file], old @memory, (old @files)[file].fragments.size)
+      proof fewest_pages(@files[file], @memory, had + @disk_pages - old @file_pages)
       progress.done = data.length()
     }
     :read(place, limit) => @read(place, limit, edit progress)
@@ -209,7 +220,7 @@ fn Machine.read(edit self, place: Place, limit: ByteCount, edit progress: Progre
     (fails Obstacle.end_of_data),
   )
   claim if place is :pipe(_) { never fails Stop.end_of_data }
-  claim never fails Stop.waits(_, _)
+  claim never fails Stop.waits(_, _) | Stop.disk_full
 
   proof if place is :pipe(pipe) { unpack_the_end(self, :read(place, limit), pipe) }
   progress.received = match place {
@@ -267,6 +278,8 @@ fn Machine.pipe_to_file(
     (fails Obstacle.end_of_data),
   )
   claim never fails Stop.waits(_, _) | Stop.end_of_data
+  claim (fails Stop.disk_full)
+    == overflows_disk(old self, :splice_from_pipe(source, :file(file, offset), limit), old progress)
 
   proof unpack_the_end(self, :splice_from_pipe(source, :file(file, offset), limit), source)
   start = @write_offset(file, offset)
@@ -285,6 +298,8 @@ fn Machine.pipe_to_file(
   )
   @file_pages += @files[file].fragments.size - had
   proof others_keep_their_bytes(old self, source, file, @memory)
+  proof fewest_pages((old @files)[file], old @memory, (old @files)[file].fragments.size)
+  proof fewest_pages(@files[file], @memory, had + @disk_pages - old @file_pages)
 }
 
 fn Machine.pipe_to_pipe(

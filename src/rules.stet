@@ -164,8 +164,20 @@ pub spec fn has_room(machine: Machine, id: Int) -> Bool {
     and pipe.ring.count < pipe.ring.capacity()
 }
 
+// Whether the call's target is a pipe or a file that can't take its data.
 pub spec fn lacks_room(machine: Machine, call: Call) -> Bool {
-  target_of(call) is some(:pipe(id)) and not has_room(machine, id)
+  (target_of(call) is some(:pipe(id)) and not has_room(machine, id)) or lacks_disk(machine, call)
+}
+
+// Whether the call's file would outgrow the pages that the other files leave, with all of a write
+// or with the first byte of a splice.
+pub spec fn lacks_disk(machine: Machine, call: Call) -> Bool {
+  some(:file(id, offset)) = target_of(call) else return false
+  file = machine.files.get(id) else return false
+  others = machine.files.sum(each => each.fragments.size) - file.fragments.size
+  start = offset else in_file(machine, id).size
+  least = if call is :write(_, _) { text_of(call).size } else { 1 }
+  start + least > (machine.disk_pages - others) * machine.memory.page_size
 }
 
 // Whether all files, and all pipes but this one, have the same bytes as before.

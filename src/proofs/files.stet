@@ -97,3 +97,11 @@ proof fn changes_one_page(
     )
   }
 }
+
+// A file has no more pages than its bytes need.
+pub proof fn fewest_pages(file: File, memory: Memory, pages: Int) {
+  require are_packed(file.fragments, memory.page_size), fit(file.fragments, memory), pages >= 0
+  claim (file.fragments.size <= pages) == (file.contents(memory).size <= pages * memory.page_size)
+
+  if file.fragments.size > 0 { locate(file.fragments, file.fragments.size - 1, memory) }
+}

@@ -102,3 +102,9 @@ spec fn carries_out(
     and passes_on_ends(before, 0, call, after)
     and ends_no_other_wait(before, 0, call, after)
 }
+
+spec fn overflows_disk(machine: Machine, call: Call, progress: Progress) -> Bool {
+  starts_within_file(machine, call)
+    and on_offer(machine, call, progress).size > 0
+    and lacks_disk(machine, call)
+}
