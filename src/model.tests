@@ -82,6 +82,13 @@ pub fn Model.attempt(edit self, process: Size, call: Call, written: Size) -> Out
   outcome
 }
 
+// Tries a call on a copy, to see whether it would only wait.
+pub fn Model.would_wait(self, process: Size, call: Call, written: Size) -> Bool {
+  var trial = copy self
+  outcome = trial.attempt(process, call, written)
+  outcome.stop is some(:waits(_, _)) and outcome.passed == 0
+}
+
 fn Model.perform(edit self, process: Size, call: Call, written: Size, edit outcome: Outcome) {
   match call {
     :pipe(pipe) => @ends.extend([(process, pipe, End.read), (process, pipe, End.write)])

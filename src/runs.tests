@@ -59,6 +59,42 @@ pub fn random_script(seed: u32) -> Text {
   script
 }
 
+// A crowd waits to add to p0 and p1, whose rings are short and whose last pages are often shared.
+// Meanwhile u0 and the feeder take data out, and end the sharing by reads, by changes to the file
+// and by closing p3. Only the feeder writes to p2, so that source can end.
+fn random_crowded_script(seed: u32) -> Text {
+  var rng = random.new(seed)
+  page_size = 3 + rng.below(6)
+  var script = "pagesize {page_size}\nfile f \"AB\"\nprocess u0\n"
+  for pipe in 0..4 { script.add("u0 pipe p{pipe} {1 + rng.below(3) / 2}\n") }
+  script.add("u0 fork feeder\nu0 close p2.write\nu0 close p3.write\n")
+  script.add("feeder splice f p2 1\nfeeder write p3 \"C\"\n")
+  for child in 1..=16 { script.add("u0 fork u{child}\nu{child} close p3.read\n") }
+
+  for _ in 0..60 {
+    process = "u{1 + rng.below(16)}"
+    pipe = rng.below(2)
+    source = [1 - pipe, 2][rng.below(2)]
+    count = 1 + rng.below(page_size)
+    script.add(match rng.below(24) {
+      0..=6 => "{process} write p{pipe} \"x\"*{1 + rng.below(3)}\n"
+      7..=8 => "{process} write p{pipe} \"y\"*{1 + rng.below(2 * page_size)}\n"
+      9..=10 => "{process} tee p{source} p{pipe} {count}\n"
+      11 => "{process} splice p{source} p{pipe} {count}\n"
+      12..=13 => "{process} splice f p{pipe} {1 + rng.below(2)}\n"
+      14..=17 => "feeder read p{rng.below(3)} {count}\n"
+      18 => "u0 read p{rng.below(3)} {count}\n"
+      19 => "u0 write f@0 \"z\"\n"
+      20 => "u0 splice p{pipe} f@0 {page_size}\n"
+      21 => "feeder tee p{pipe} p3 {count}\nu0 read p3 {count}\n"
+      22 => "feeder close p2.write\n"
+      else => ["u0 close p3.read\n", "feeder close p3.read\nfeeder close p3.write\n"][rng.below(2)]
+    })
+  }
+
+  script
+}
+
 // Reaches what's too large for `random_script`: long rings and files, big pages, crowds of
 // processes, counts in the thousands, and bytes that aren't letters.
 pub fn random_large_script(seed: u32) -> Text {
@@ -149,8 +185,12 @@ fn expect_same_state(machine: Machine, model: Model, edit numbers: Map<Size, Siz
 data Seen { lines_left: List<Size>, is_born: Bool, written: Size = 0, last: Outcome = Outcome {} }
 
 // Checks that nobody could have run before this line was released.
-fn expect_nobody_overlooked(processes: [Seen], model: Model, next_line: Size) {
-  for process in processes {
+fn expect_nobody_overlooked(processes: [Seen], model: Model, script: Script, next_line: Size) {
+  for id, process in processes {
+    if process.last.stop is some(:waits(_, _)) {
+      expect model.would_wait(id, script.lines[process.lines_left[0]].call, process.written)
+    }
+
     match process.last.stop {
       some(:waits(pipe, :read)) =>
         expect model.pipes[pipe].is_empty() and model.is_held(pipe, :write)
@@ -199,7 +239,10 @@ pub fn compare_with_model(script: Script) -> Findings {
   expect_same_state(run.machine, model, edit numbers)
   found.rings = first_picture(model, script, numbers)
   while run.step() is some(step) {
-    if step.timing is :on_time { expect_nobody_overlooked(processes, model, step.line) }
+    if step.timing is :on_time {
+      expect_nobody_overlooked(processes, model, script, step.line)
+    }
+
     line = script.lines[step.line]
     edit process = processes[line.process]
     expect process.is_born and process.lines_left.first() == step.line
@@ -226,7 +269,7 @@ pub fn compare_with_model(script: Script) -> Findings {
     if step.stop is some(stop) { found.kinds.add("{stop}".cut('(').0.trim_prefix(":")) }
   }
 
-  expect_nobody_overlooked(processes, model, script.lines.size)
+  expect_nobody_overlooked(processes, model, script, script.lines.size)
   found.ending = ending_words(processes, model, script)
   found
 }
@@ -237,8 +280,12 @@ test "a run matches the plain model" (seed: u32) {
 
 test "so does one that fills its disk" (seed: u32) { _ = compare_with_model(on_small_disk(seed)) }
 
+test "so does one whose writers crowd its pipes" (seed: u32) {
+  _ = compare_with_model(parse(random_crowded_script(seed)))
+}
+
 test "processes take turns as in the plain scheduler" (seed: u32) {
-  script = parse(random_script(seed))
+  script = parse(each(random_script(seed), random_crowded_script(seed)))
   var run = Scheduler(script), taken = List<Turn>()
   while run.step() is some(step) { taken.push(Turn { line: step.line, timing: step.timing }) }
   expect taken == plain_turns(script)

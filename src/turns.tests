@@ -33,6 +33,10 @@ pub fn plain_turns(script: Script) -> List<Turn> {
     if lab.waiters.any(waiter => waiter.process == line.process) { continue }
     lab.run_family(line.process, :on_time, 0)
     lab.wake_all()
+    while lab.waiters.find_where(waiter => not lab.would_wait(waiter)) is some(position) {
+      lab.wake(position)
+      lab.wake_all()
+    }
   }
 
   lab.turns
@@ -41,12 +45,20 @@ pub fn plain_turns(script: Script) -> List<Turn> {
 fn Lab.wake_all(edit self) {
   while @touched.first() is some(pipe) {
     if (@find_waiter(pipe, :read) else @find_waiter(pipe, :write)) is some(position) {
-      waiter = @waiters.remove(position)
-      @run_family(waiter.process, :resumed, waiter.written)
+      @wake(position)
     } else {
       _ = @touched.remove(0)
     }
   }
+}
+
+fn Lab.wake(edit self, position: Size) {
+  waiter = @waiters.remove(position)
+  @run_family(waiter.process, :resumed, waiter.written)
+}
+
+fn Lab.would_wait(self, waiter: Waiter) -> Bool {
+  @model.would_wait(waiter.process, @script.lines[@held_up[waiter.process][0]].call, waiter.written)
 }
 
 // Finds who has waited longest at this end, if what they wait for has come.
