@@ -142,6 +142,7 @@ pub fn Machine.attempt(edit self, process: ProcessId, call: Call, edit progress:
   claim if fails :waits(pipe, _) { touches(old self, process, call, pipe) }
 
   @ledger.begin_step()
+  @memory.begin_step()
   (source, target) = call.pipes()
   if source is some(pipe) { @check_held(process, pipe, :read) }
   if target is some(pipe) { @check_held(process, pipe, :write) }

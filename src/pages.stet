@@ -24,8 +24,9 @@ pub fn Fragment.skip(edit self, count: Size) {
 
 pub type Memory {
   pub readonly page_size: PageSize,
-  pub readonly holders: List<Size>,  // for each page
-  frames: List<u8>,                  // the pages' bytes, end to end
+  pub readonly holders: List<Size>,   // for each page
+  pub readonly unshared: List<Size>,  // pages that went down to one holder in this step
+  frames: List<u8>,                   // the pages' bytes, end to end
   free: List<Size>,
 }
   claim @frames.size == @holders.size * @page_size
@@ -84,7 +85,13 @@ spec fn changes_only(before: Memory, after: Memory, changed: Int) -> Bool {
 }
 
 pub fn Memory.new(page_size: PageSize) -> Memory {
-  Memory { page_size, holders: [], frames: [], free: [] }
+  Memory { page_size, holders: [], unshared: [], frames: [], free: [] }
+}
+
+pub fn Memory.begin_step(edit self) {
+  claim @pages() == (old self).pages()
+
+  @unshared.clear()
 }
 
 pub fn Memory.pages_held(self) -> Int {
@@ -144,6 +151,7 @@ pub fn Memory.release(edit self, take fragment: Fragment) {
   claim @pages() == (old self).pages()
 
   @holders[fragment.page] -= 1
+  if @holders[fragment.page] == 1 { @unshared.push(fragment.page) }
   if @holders[fragment.page] == 0 { @free.push(fragment.page) }
 }
 

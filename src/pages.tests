@@ -24,3 +24,19 @@ test "a write overwrites a fragment and extends it" {
   memory.write(edit fragment, 2, "DEFGH")
   expect memory.bytes(fragment) == "BcDEFGH".bytes
 }
+
+test "a step lists the pages that it leaves with one holder" {
+  var memory = Memory(8)
+  whole = memory.allocate("abc")
+  first = memory.share(whole, 0, 1)
+  second = memory.share(whole, 1, 1)
+  memory.release(first)
+  expect memory.unshared.is_empty()
+
+  memory.release(whole)
+  expect memory.unshared == [second.page]
+
+  memory.begin_step()
+  memory.release(second)
+  expect memory.unshared.is_empty()
+}
