@@ -1,11 +1,8 @@
 # Notes
 
 ## Open questions about the spec
-- **Should a waiting writer wake when the last page becomes safe to join?** Here it only wakes for a
-  free slot, or to be refused. So a write of 1 byte can end the script stuck at a page that's drawn
-  with "room for 14 more bytes", and a newer write can join that page ahead of it. It could wake
-  instead, or as on Linux, a page that was once shared could never be joined.
-- **Should a splice or tee that waits for a slot see its source end?** Here it ends the script stuck.
+- **Should a read have a limit too?** The disk bounds what files hold, but a read keeps and prints
+  all that it gets. One read of a 1 GiB file whose bytes don't fold takes more than 3 GB to print.
 
 ## Rules that must always hold
 1. Appending never alters a page that's shared with a file or another pipe.
@@ -14,7 +11,8 @@
 4. What goes into a pipe comes out once, unchanged and in order, however it's moved or duplicated.
 5. The totals are true: every byte copied is counted, and a page is held exactly as long as a pipe
    or a file refers to it.
-6. No process is left waiting once what it waits for has come.
+6. The script never moves on or ends while a process waits in a call that, tried now, would not
+   wait.
 7. The files never have more pages than the disk, and a full disk loses no data.
 
 ## Other rules that a user would notice
@@ -41,6 +39,11 @@
   go next, in the order of their forks, and only then does a waiter wake.
 - Pipes wake their waiters in the order that calls used them: a source before its target, and after
   an exit, the pipe that the script names first. At one pipe, readers wake before writers.
+- Once nobody else can run or wake, a process that waits for a slot goes on if it no longer needs
+  one: a write whose remaining bytes can all join the last page, or a splice or a tee whose source
+  pipe has no data and no writers. It's never woken like this only to wait again.
+- If several could, at any pipes, the one whose present wait began first goes, even past others in
+  its line, who keep their places. Everyone who can then run or wake does, before the next is chosen.
 - A splice or a tee looks at its source first, so it waits for data or sees the end before it would
   notice that its target has no readers. While it waits for data, it doesn't notice its target
   losing its readers.

@@ -59,7 +59,9 @@ A file is read from its start and written at its end, unless you give an offset,
 
 A process waits at an empty pipe that still has writers, and at a full one that still has readers.
 Its later lines are held up until it goes on, while the others carry on down the script. A write
-waits until all of it is in. The other calls take what they can, once that's at least a byte.
+waits until all of it is in. The other calls take what they can, once that's at least a byte. One
+that waits for a slot also goes on if it no longer needs one, because what's left of its write can
+join the last page, or its source has ended.
 
 The files share a disk of 1,048,576 pages, or as many as fit in 1 GiB if that's fewer. Each file
 counts all its own pages, even those that are partly filled or shared, and pipes don't count. It's a
@@ -95,8 +97,7 @@ Proved, for every call in every script:
 - **Whole writes.** A write of up to a page goes in whole or not at all, and no process ever
   waits in the middle of one. Any write that succeeds has put in all its bytes.
 - **The end.** A read, a splice or a tee from a pipe sees the end exactly when the pipe has no data
-  and no process holds its write end, unless the call fails with EBADF or EINVAL. That's judged
-  when the call is made or wakes, so one that's waiting for a slot doesn't see the end meanwhile.
+  and no process holds its write end, unless the call fails with EBADF or EINVAL.
 - **Who holds each end.** A new pipe's ends go to its maker, a fork gives the child its parent's,
   a close gives up one, and an exit gives up all. Nothing else changes who holds an end.
 - **No needless refusal.** A call passes at least a byte if it has any to pass, its process holds

@@ -2,6 +2,7 @@
 //
 // Lines are released in the script's order. A line whose process is waiting, or hasn't been forked
 // yet, is held until that process can run. The next line is only released once nobody can run.
+import ./bypass { Bypass, Wait }
 import ./machine { Machine, Progress, Stop }
 import ./pipes { End }
 import ./rules { can_attempt, must_wait, text_of, touches }
@@ -22,16 +23,23 @@ pub data Step {
 pub type State = unborn | ready | waiting(PipeId, End, Progress)
 
 // The backlog is the released lines that haven't finished. A waiting process is in the first one.
-pub type Process { pub readonly state: State, pub readonly backlog: Deque<Size> }
+pub type Process {
+  pub readonly state: State,
+  pub readonly backlog: Deque<Size>,
+  slot_wait: Wait?,  // if it's waiting for a slot
+}
 
-// Who is waiting at each end of a pipe, longest first.
-type Waiters { for_data: Deque<ProcessId> = Deque(), for_slot: Deque<ProcessId> = Deque() }
+// Who is waiting at each end of a pipe, longest first. A wait for a slot that ends out of turn
+// stays in line, and is passed over when it comes to the front.
+type Waiters { for_data: Deque<ProcessId> = Deque(), for_slot: Deque<Wait> = Deque() }
 
 pub type Scheduler {
   pub readonly script: Script,
   pub readonly machine: Machine,
   pub readonly processes: List<Process>,
   waiters: List<Waiters>,  // for each pipe
+  bypass: Bypass,
+  waits_begun: Size,  // for a slot
   released: Size,
   runnable: Deque<ProcessId>,
   changed: Deque<PipeId>,  // pipes whose waiters may be able to go on
@@ -56,7 +64,9 @@ pub spec fn Scheduler.tracks_waiters(self, woken: ProcessId?) -> Bool {
         and (if end is :read {
           waiters.for_data.items().has(id)
         } else {
-          waiters.for_slot.items().has(id)
+          process.slot_wait is some(wait)
+            and wait.process == id
+            and waiters.for_slot.items().has(wait)
         })
         and (must_wait(@machine, pipe, end) or @changed.items().has(pipe))
     }
@@ -76,14 +86,18 @@ pub fn Scheduler.new(take script: Script) -> Scheduler {
   processes = script.processes.map(plan => Process {
     state: if plan.is_forked { :unborn } else { :ready },
     backlog: Deque(),
+    slot_wait: none,
   })
 
   waiters = script.pipes.map(_ => Waiters {})
+  bypass = Bypass(script)
   Scheduler {
     script,
     machine,
     processes,
     waiters,
+    bypass,
+    waits_begun: 0,
     released: 0,
     runnable: Deque(),
     changed: Deque(),
@@ -98,6 +112,7 @@ pub fn Scheduler.step(edit self) -> Step? {
 
   loop {
     if (@next_runnable() else @next_to_wake()) is some(process) { return @run(process) }
+    if @bypass.first() is some(wait) { return @run(wait.process) }
     @release_line((try @script.lines.get(@released)).process)
   }
 }
@@ -136,8 +151,9 @@ fn Scheduler.next_to_wake(edit self) -> ProcessId? {
       return reader
     }
 
-    if pipe.write_obstacle() != :full and waiters.for_slot.pop_front() is some(writer) {
-      return writer
+    if pipe.write_obstacle() != :full and waiters.for_slot.pop_front() is some(wait) {
+      if @processes[wait.process].slot_wait == wait { return wait.process }
+      continue
     }
 
     @changed.pop_front()
@@ -159,7 +175,10 @@ fn Scheduler.run(edit self, id: ProcessId) -> Step {
     :ready | :unborn => (if index + 1 == @released { :on_time } else { :held_up }, Progress {})
   }
 
-  for pipe in pipes_changed_by(id, line.call, @machine) { @changed.push_back(pipe) }
+  if process.slot_wait.take() is not none { @bypass.remove(id) }
+
+  touched = pipes_changed_by(id, line.call, @machine)
+  for pipe in touched { @changed.push_back(pipe) }
   prove every pipe: Size {
     if touches(@machine, id, line.call, pipe) or (old @changed).items().has(pipe) {
       @changed.items().has(pipe)
@@ -183,12 +202,20 @@ fn Scheduler.run(edit self, id: ProcessId) -> Step {
     process.state = :waiting(pipe, end, progress)
     match end {
       :read => @waiters[pipe].for_data.push_back(id)
-      :write => @waiters[pipe].for_slot.push_back(id)
+      :write => {
+        wait = Wait { number: @waits_begun, process: id }
+        @waits_begun += 1
+        process.slot_wait = wait
+        @waiters[pipe].for_slot.push_back(wait)
+        @bypass.add(wait, line.call, progress, @machine)
+      }
     }
 
+    @bypass.update(touched, @machine)
     return step
   }
 
+  @bypass.update(touched, @machine)
   process.backlog.pop_front()
   if timing is :resumed { @runnable.push_back(id) }
   step.received = progress.received

@@ -97,6 +97,72 @@ test "a splice that gets its data may then wait for a slot" {
   expect order_of(lines) == [0, 1, 2, 1, 3, 1, 4] and reads_of(lines) == "old!new"
 }
 
+test "a writer that joins the last page goes past others, who keep their places" {
+  writes = [
+    "ann fork dan",
+    `ann write p "0000"`,
+    `ann write p "aa"`,
+    `bob write p "bbb"`,
+    `cat write p "cc"`,
+  ]
+  expect reads_of(writes + List.filled(3, "dan read p 4")) == "0000aaccbbb"
+}
+
+test "the rest of a large write joins the last page, but a large write never begins so" {
+  lines = [
+    "ann fork dan",
+    `ann write p "0000"`,
+    `ann write p "A"*5`,
+    `bob write p "b"`,
+    `cat write p "C"*5`,
+  ]
+  reads = List.filled(4, "dan read p 4")
+  expect steps_of(lines + reads).map(step => step.received.utf8_lossy()).filter(got => got != "")
+    == ["0000", "AAAA", "bA", "CCCC"]
+}
+
+test "a writer joins a page once the other pipe that shared it is closed" {
+  closes = ["bob close q.read", "bob close q.write", "cat exit"]
+  lines = closes[..] + [`ann write p "a"`, "ann tee p q 1", `bob write p "b"`, "ann exit"]
+  expect order_of(lines)[5..] == [5, 6, 5]
+}
+
+test "a splice that waits for a slot sleeps on while its source is only empty" {
+  lines = [`ann write p "a"`, `ann write q "b"`, "bob splice p q 1", "ann read p 1"]
+  expect order_of(lines) == [0, 1, 2, 3]
+}
+
+test "the end of a pipe doesn't wake one who has gone on to splice from another" {
+  lines = [
+    "ann pipe r",
+    "ann fork dan",
+    "dan close r.write",
+    `ann write r "r"`,
+    `ann write p "p"`,
+    `ann write q "q"`,
+    "dan splice r q 1",
+    "ann read q 1",
+    "dan splice p q 1",
+    "ann close r.write",
+  ]
+  expect order_of(lines)[6..] == [6, 7, 6, 8, 9]
+}
+
+test "those who wake by the usual rules go before the next who needs no slot" {
+  lines = [
+    "ann fork dan",
+    "ann fork eve",
+    `ann write p "0000"`,
+    `ann write p "a"`,
+    `bob write p "b"`,
+    `bob write q "!"`,
+    `cat write p "c"`,
+    "dan read q 1",
+    "eve read p 4",
+  ]
+  expect order_of(lines)[7..] == [8, 3, 4, 5, 7, 6]
+}
+
 test "`yes | head` needs little memory, however long the text that yes would write" {
   lines = [`bob write p "y\n"*1000000000`, "cat read p 4", "cat read p 2"]
   expect tasks.isolated(limits: tasks.Limits { memory: 16 << 20 }, () => reads_of(lines))

@@ -29,6 +29,24 @@ awk 'BEGIN {
   for (i = 0; i < 50000; i++) print "a read p 4"
 }' | expect_totals rings 'bytes: 400,000 copied, 0 moved, 0 shared; pages: 0 held, 1 at most'
 
+# 100,000 writers wait whose bytes never fit the last page, and then as many who join it one by one.
+awk 'BEGIN {
+  print "pagesize 8\nprocess a\na pipe p 1"
+  for (i = 0; i < 200000; i++) print "a fork w" i "\nw" i " write p \"x\"*" (i < 100000 ? 7 : 1)
+  for (i = 0; i < 100000; i++) print "a read p 8"
+}' | expect_totals totals 'bytes: 1,600,000 copied, 0 moved, 0 shared; pages: 0 held, 1 at most'
+
+# 100,000 writers wait at as many pipes, each behind a shared page, until the file gives them up.
+awk 'BEGIN {
+  print "pagesize 4\nfile f \"abcd\"*100000\nprocess a"
+  for (i = 0; i < 100000; i++) {
+    print "process w" i "\nw" i " pipe p" i " 1\nw" i " splice f@" 4 * i " p" i " 1"
+    print "w" i " write p" i " \"x\""
+  }
+  print "a write f@0 \"z\"*400000"
+}' | expect_totals totals \
+  'bytes: 900,000 copied, 0 moved, 100,000 shared; pages: 200,000 held, 200,000 at most'
+
 # 100,000 pipes stay open while as many processes exit, so an exit must not search the pipes.
 awk 'BEGIN {
   print "process a"
