@@ -46,9 +46,21 @@ pub spec fn spares_others(before: Memory, had: [Fragment], after: Memory) -> Boo
     }
 }
 
+// Whether each page that was shared, or was listed as no longer so, is still one or the other.
+pub spec fn lists_unshared(before: Memory, after: Memory) -> Bool {
+  every page: Size {
+    if before.holders_of(page) > 1 or before.unshared.has(page) {
+      after.holders_of(page) > 1 or after.unshared.has(page)
+    }
+  }
+}
+
 // What every call owes the pipes and files that it isn't about.
 pub spec fn plays_fair(before: Memory, had: [Fragment], after: Memory, has: [Fragment]) -> Bool {
-  keeps_count(before, had, after, has) and spares_others(before, had, after) and fit(has, after)
+  keeps_count(before, had, after, has)
+    and spares_others(before, had, after)
+    and fit(has, after)
+    and lists_unshared(before, after)
 }
 
 pub proof fn same_pages_give_same_bytes(fragments: [Fragment], before: [[u8]], after: [[u8]]) {

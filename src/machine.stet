@@ -3,7 +3,7 @@
 part proofs/machine
 
 import ./files { File, are_packed, fewest_pages }
-import ./holdings { bystanders_are_unharmed, fit, references, spares_others }
+import ./holdings { bystanders_are_unharmed, fit, lists_unshared, references, spares_others }
 import ./ledger { Ledger, Totals }
 import ./pages { Fragment, Memory }
 import ./pipes { End, Obstacle, Pipe }
@@ -137,8 +137,15 @@ pub fn Machine.attempt(edit self, process: ProcessId, call: Call, edit progress:
     (fails :end_of_data) == (may_go and finds_the_end(old self, call))
   }
 
-  // The scheduler only has to look at the pipes that the call touches.
+  // The scheduler only has to look at the pipes that the call touches, and the pages that it lists
+  // as no longer shared.
   claim ends_no_other_wait(old self, process, call, self)
+  claim every page: Size {
+    if (old @memory).holders_of(page) > 1 {
+      @memory.holders_of(page) > 1 or @memory.unshared.has(page)
+    }
+  }
+
   claim if fails :waits(pipe, _) { touches(old self, process, call, pipe) }
 
   @ledger.begin_step()
@@ -161,6 +168,7 @@ pub fn Machine.attempt(edit self, process: ProcessId, call: Call, edit progress:
 fn Machine.perform(edit self, process: ProcessId, call: Call, edit progress: Progress) {
   claim passes_on_ends(old self, process, call, self)
   claim ends_no_other_wait(old self, process, call, self)
+  claim lists_unshared(old @memory, @memory)
   claim does_its_part(
     old self,
     call,
@@ -355,7 +363,7 @@ fn Machine.write_to_pipe(edit self, pipe: PipeId, data: Data, edit progress: Pro
     @holds(who, id, end) == (old self).holds(who, id, end)
   }
 
-  claim keeps_other_data(old self, pipe, self)
+  claim keeps_other_data(old self, pipe, self) and lists_unshared(old @memory, @memory)
   claim @ledger.totals.copied - old @ledger.totals.copied == progress.done - old progress.done
   claim @ledger.totals == Totals { ..old @ledger.totals, copied: @ledger.totals.copied }
   claim if old progress.done <= text.size {
@@ -396,7 +404,7 @@ fn Machine.write_page(edit self, pipe: PipeId, data: [u8]) -> Size {
     @holds(who, id, end) == (old self).holds(who, id, end)
   }
 
-  claim keeps_other_data(old self, pipe, self)
+  claim keeps_other_data(old self, pipe, self) and lists_unshared(old @memory, @memory)
   claim if succeeds { result == min(data.size, @memory.page_size) }
   claim in_pipe(self, pipe) == in_pipe(old self, pipe) + if succeeds { data[..result] } else { [] }
   claim if has_room(old self, pipe) { succeeds }
@@ -428,7 +436,7 @@ fn Machine.fork(edit self, parent: ProcessId, child: ProcessId) {
 fn Machine.exit(edit self, caller: ProcessId) {
   claim passes_on_ends(old self, caller, :exit, self)
   claim ends_no_other_wait(old self, caller, :exit, self)
-  claim only_closes(old self, self)
+  claim only_closes(old self, self) and lists_unshared(old @memory, @memory)
 
   ends = @ends_held_by(caller)
   for done, held in ends {
@@ -438,7 +446,7 @@ fn Machine.exit(edit self, caller: ProcessId) {
           and not (process == caller and ends[..done].has((pipe, end))))
     }
 
-    invariant only_closes(old self, self)
+    invariant only_closes(old self, self) and lists_unshared(old @memory, @memory)
     invariant ends_no_other_wait(old self, caller, :exit, self)
 
     spec before = self
@@ -482,7 +490,7 @@ fn Machine.open(edit self, process: ProcessId, pipe: PipeId, end: End) {
 fn Machine.close(edit self, process: ProcessId, pipe: PipeId, end: End) {
   claim passes_on_ends(old self, process, :close(pipe, end), self)
   claim ends_no_other_wait(old self, process, :close(pipe, end), self)
-  claim only_closes(old self, self)
+  claim only_closes(old self, self) and lists_unshared(old @memory, @memory)
   claim every id, now in @pipes {
     now.readers.size <= (old @pipes)[id].readers.size
       and now.writers.size <= (old @pipes)[id].writers.size

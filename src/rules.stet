@@ -222,6 +222,14 @@ pub spec fn touches(machine: Machine, caller: Size, call: Call, id: Size) -> Boo
   }
 }
 
+// Whether these pipes have the same ring, and the second has at least the first one's writers.
+pub spec fn only_gains_holders(before: Machine, id: Int, after: Machine) -> Bool {
+  was = before.pipes.get(id) else return after.pipes.get(id) is none
+  after.pipes.get(id) is some(now)
+    and identical(now.ring, was.ring)
+    and now.writers.size >= was.writers.size
+}
+
 // Whether all who had to wait still have to, at the pipes that a call doesn't touch.
 pub spec fn ends_no_other_wait(before: Machine, caller: Size, call: Call, after: Machine) -> Bool {
   every id: Size, end: End {
@@ -229,4 +237,7 @@ pub spec fn ends_no_other_wait(before: Machine, caller: Size, call: Call, after:
       must_wait(after, id, end) or touches(before, caller, call, id)
     }
   }
+    and every id: Size {
+      only_gains_holders(before, id, after) or touches(before, caller, call, id)
+    }
 }

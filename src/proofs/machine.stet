@@ -101,6 +101,7 @@ spec fn carries_out(
   does_its_part(before, call, start, after, end, did_finish, saw_end)
     and passes_on_ends(before, 0, call, after)
     and ends_no_other_wait(before, 0, call, after)
+    and lists_unshared(before.memory, after.memory)
 }
 
 spec fn overflows_disk(machine: Machine, call: Call, progress: Progress) -> Bool {
