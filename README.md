@@ -107,7 +107,9 @@ Proved, for every call in every script:
   checked as a run begins. A call that would otherwise pass data fails with ENOSPC exactly when a
   write doesn't all fit, or a splice's first byte doesn't, and then no byte changes anywhere.
 - **Waking.** Whenever the script moves to its next line, and when it ends, each waiting process is
-  still at an empty pipe that has writers, or at a full one that has readers.
+  still at an empty pipe that has writers, or at a full one that has readers. Of those that wait
+  for a slot, none is in a write whose remaining bytes could join the last page, or in a splice or a
+  tee whose source pipe has no data and no writers.
 - **The byte totals, unless the call writes to a file.** A read, or a write to a pipe, adds its
   bytes to those copied. A tee, or a splice from a file, adds them to those shared. A splice from
   pipe to pipe adds them to those moved and shared together. Nothing else is counted.
@@ -119,11 +121,13 @@ Only tested, by running random scripts beside a plain model and comparing after 
 - Which other error a refused call gets, and that a call on an end that isn't held does nothing.
 - That each line is run once, and a waiting write goes on from where it stopped. The order in which
   processes run and wake is compared with a plain scheduler's.
+- That those are all the ways for a wait to be over: each waiting call is tried on the model before
+  the script goes on. Also that one who no longer needs a slot is never woken only to wait again.
 - All that a run prints, word for word, with each `--show`. The model leaves open which free page is
   used next, and which six of a crowd are named, so those are only checked to be possible choices.
 
 Other random runs test that a call costs little time and memory if it passes few bytes, however long
-its text or large its count.
+its text or large its count. test/large.sh runs a full disk, and crowds of waiting writers.
 
 The script language, its messages and the exit codes have example tests, and the lines that set up a
 lab have random ones too, which try the size of the disk and each way to end a line.

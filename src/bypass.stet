@@ -1,8 +1,11 @@
 // Finds those who wait for a slot but no longer need one: a writer whose bytes can join the last
 // page, and a splice or a tee whose source has ended. It never searches a crowd, or all the pipes.
+part proofs/bypass
+
 import sorted { SortedMap }
 import ./machine { Machine, Progress }
 import ./minima { Minima }
+import ./rules { has_ended, needs_no_slot, only_gains_holders, page_with_room, text_of }
 import ./script { Call, PipeId, ProcessId, Script, max_call_bytes }
 
 // One wait for a slot. They're numbered in the order that they begin.
@@ -34,8 +37,47 @@ pub type Bypass {
   joiners: SortedMap<(Wait, PipeId), ()>,  // each pipe's joiner
   enders: SortedMap<Wait, ()>,  // the takers whose source has ended
 }
+  claim @joiners.is_valid() and @enders.is_valid()
+  claim every pipe, watch in @watches {
+    watch.writers.size == watch.needs.values.size
+      and (watch.joiner is not some(wait) or @joiners.has((wait, pipe)))
+  }
+  claim every process, entry in @entries {
+    match entry {
+      some(:writer(pipe, position)) => @watches.get(pipe)?.writers.get(position)?.process == process
+      some(:taker(pipe, wait)) => wait.process == process
+        and @watches.get(pipe) is some(watch)
+        and (watch.takers.has(process) or @enders.has(wait))
+      none => true
+    }
+  }
+
+// Whether a process is watched for whatever would let this call go on without a slot.
+pub spec fn Bypass.watches_for(
+  self,
+  process: Size,
+  call: Call,
+  progress: Progress,
+  page_size: Int,
+) -> Bool {
+  left = text_of(call).size - progress.done
+  match call {
+    :write(:pipe(pipe), _) => left >= page_size or @need_of(process, pipe) == left
+    :splice_from_pipe(source, _, _) | :tee(source, _, _) => @source_of(process) == source
+    else => true
+  }
+}
+
+// Whether all who could go on have been noticed, but at these pipes, or for these pages' sake.
+pub spec fn Bypass.is_up_to_date(self, machine: Machine, pipes: [PipeId], pages: [Size]) -> Bool {
+  every pipe: Size {
+    pipes.has(pipe) or (@has_joiner(machine, pipe, pages) and @has_released(machine, pipe))
+  }
+}
 
 pub fn Bypass.new(script: Script) -> Bypass {
+  claim every pipe: Size { result.is_idle(pipe) }
+
   Bypass {
     watches: script.pipes.map(_ => Watch {}),
     entries: List.filled<Entry?>(script.processes.size, none),
@@ -54,6 +96,12 @@ pub fn Bypass.first(self) -> Wait? {
 
 // Notes a call that has begun to wait for a slot.
 pub fn Bypass.add(edit self, wait: Wait, call: Call, progress: Progress, machine: Machine) {
+  claim @watches_for(wait.process, call, progress, machine.memory.page_size)
+  claim keeps_others(old self, wait.process, self)
+  claim every pipe: Size {
+    call.pipes().0 == pipe or call.pipes().1 == pipe or has_same_watch(old self, pipe, self)
+  }
+
   match call {
     :write(:pipe(pipe), data) if data.length() - progress.done < machine.memory.page_size => {
       edit watch = @watches[pipe]
@@ -72,6 +120,9 @@ pub fn Bypass.add(edit self, wait: Wait, call: Call, progress: Progress, machine
 
 // Forgets the wait of a process that's about to try its call again.
 pub fn Bypass.remove(edit self, process: ProcessId) {
+  claim keeps_others(old self, process, self)
+  claim only_forgets(old self, self)
+
   match @entries[process].take() {
     some(:writer(pipe, position)) => @watches[pipe].needs.put(position, gone)
     some(:taker(_, wait)) => _ = @enders.remove(wait)
@@ -81,18 +132,52 @@ pub fn Bypass.remove(edit self, process: ProcessId) {
 
 // Catches up after a call, given the pipes that it touched.
 pub fn Bypass.update(edit self, touched: [PipeId], machine: Machine) {
-  for pipe in touched {
+  proved require @is_up_to_date(machine, touched, machine.memory.unshared)
+  claim @is_up_to_date(machine, [], []) and keeps_others(old self, -1, self)
+
+  for done, pipe in touched {
+    invariant @is_up_to_date(machine, touched[done..], machine.memory.unshared)
+    invariant keeps_others(old self, -1, self)
+
     if not @watches[pipe].writers.is_empty() { @find_joiner(pipe, machine) }
     if machine.pipes[pipe].read_obstacle() == :end_of_data { @release_takers(pipe) }
   }
 
-  for page in machine.memory.unshared {
+  for done, page in machine.memory.unshared {
+    invariant @is_up_to_date(machine, [], machine.memory.unshared[done..])
+    invariant keeps_others(old self, -1, self)
+
     pipes = @blocked.swap_remove(page) else continue
-    for pipe in pipes { @find_joiner(pipe, machine) }
+    for pipe in pipes {
+      invariant every id: Size {
+        @has_released(machine, id)
+          and (_rest.has(id) or @has_joiner(machine, id, machine.memory.unshared[done + 1..]))
+      }
+
+      invariant keeps_others(old self, -1, self)
+
+      @find_joiner(pipe, machine)
+    }
   }
 }
 
 fn Bypass.find_joiner(edit self, pipe: PipeId, machine: Machine) {
+  claim @has_joiner(machine, pipe, []) and keeps_others(old self, -1, self)
+  claim @watches.size == old @watches.size and every id, watch in @watches {
+    identical(
+      watch,
+      if id == pipe {
+        Watch { ..(old @watches)[id], joiner: watch.joiner }
+      } else {
+        (old @watches)[id]
+      },
+    )
+  }
+
+  claim every page: Size, id: Size {
+    if (old self).is_blocked(page, id) { @is_blocked(page, id) }
+  }
+
   edit watch = @watches[pipe]
   if watch.joiner.take() is some(wait) { _ = @joiners.remove((wait, pipe)) }
 
@@ -107,7 +192,29 @@ fn Bypass.find_joiner(edit self, pipe: PipeId, machine: Machine) {
 }
 
 fn Bypass.release_takers(edit self, pipe: PipeId) {
-  for process in replace(edit @watches[pipe].takers, Set()) {
+  claim @watches.size == old @watches.size
+    and @watches[pipe].takers.size == 0
+    and every id, watch in @watches {
+      identical(
+        watch,
+        if id == pipe {
+          Watch { ..(old @watches)[id], takers: watch.takers }
+        } else {
+          (old @watches)[id]
+        },
+      )
+    }
+
+  takers = replace(edit @watches[pipe].takers, Set())
+  for process in takers {
+    invariant @enders.is_valid() and every other, entry in @entries {
+      if entry is some(:taker(source, wait)) {
+        @enders.has(wait)
+          or @watches[source].takers.has(other)
+          or (source == pipe and _rest.has(other))
+      }
+    }
+
     if @entries[process] is some(:taker(source, wait)) and source == pipe {
       _ = @enders.put(wait, ())
     }

@@ -222,7 +222,7 @@ pub spec fn touches(machine: Machine, caller: Size, call: Call, id: Size) -> Boo
   }
 }
 
-// Whether these pipes have the same ring, and the second has at least the first one's writers.
+// Whether a pipe still has the same ring, and no fewer writers.
 pub spec fn only_gains_holders(before: Machine, id: Int, after: Machine) -> Bool {
   was = before.pipes.get(id) else return after.pipes.get(id) is none
   after.pipes.get(id) is some(now)
@@ -230,7 +230,8 @@ pub spec fn only_gains_holders(before: Machine, id: Int, after: Machine) -> Bool
     and now.writers.size >= was.writers.size
 }
 
-// Whether all who had to wait still have to, at the pipes that a call doesn't touch.
+// Whether all who had to wait still have to, at the pipes that a call doesn't touch, unless a page
+// has stopped being shared.
 pub spec fn ends_no_other_wait(before: Machine, caller: Size, call: Call, after: Machine) -> Bool {
   every id: Size, end: End {
     if must_wait(before, id, end) {
@@ -240,4 +241,25 @@ pub spec fn ends_no_other_wait(before: Machine, caller: Size, call: Call, after:
     and every id: Size {
       only_gains_holders(before, id, after) or touches(before, caller, call, id)
     }
+}
+
+pub spec fn has_ended(machine: Machine, id: Int) -> Bool {
+  machine.pipes.get(id) is some(pipe) and pipe.ring.count == 0 and pipe.writers.size == 0
+}
+
+// The pipe's last page, if this many bytes fit after those that it has.
+pub spec fn page_with_room(machine: Machine, id: Int, bytes: Int) -> Size? {
+  last = try machine.pipes.get(id)?.ring.last()
+  if last.end + bytes <= machine.memory.page_size { last.page } else { none }
+}
+
+// Whether what's left of a write can join the last page, or a splice or a tee would see the end.
+pub spec fn needs_no_slot(machine: Machine, call: Call, progress: Progress) -> Bool {
+  match call {
+    :write(:pipe(id), _) => page_with_room(machine, id, text_of(call).size - progress.done)
+        is some(page)
+      and machine.memory.holders_of(page) <= 1
+    :splice_from_pipe(source, _, _) | :tee(source, _, _) => has_ended(machine, source)
+    else => false
+  }
 }

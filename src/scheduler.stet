@@ -1,11 +1,12 @@
 // Decides which process runs next.
 //
 // Lines are released in the script's order. A line whose process is waiting, or hasn't been forked
-// yet, is held until that process can run. The next line is only released once nobody can run.
+// yet, is held until that process can run. The next line is only released once nobody can run,
+// nobody can wake in their turn, and nobody who waits for a slot could go on without one.
 import ./bypass { Bypass, Wait }
 import ./machine { Machine, Progress, Stop }
 import ./pipes { End }
-import ./rules { can_attempt, must_wait, text_of, touches }
+import ./rules { can_attempt, must_wait, needs_no_slot, text_of, touches }
 import ./script { Call, PipeId, ProcessId, Script }
 
 pub type Timing = on_time | held_up | resumed
@@ -73,14 +74,36 @@ pub spec fn Scheduler.tracks_waiters(self, woken: ProcessId?) -> Bool {
   }
 }
 
+spec fn Scheduler.call_of(self, process: Process) -> Call {
+  @script.lines.get(process.backlog.items().first() else -1)?.call else :exit
+}
+
+// Whether the bypass is up to date, and knows of all who wait for a slot.
+pub spec fn Scheduler.feeds_bypass(self) -> Bool {
+  @bypass.is_up_to_date(@machine, [], []) and every id, process in @processes {
+    if process.state is :waiting(_, :write, progress) {
+      @bypass.watches_for(id, @call_of(process), progress, @machine.memory.page_size)
+    }
+  }
+}
+
 pub spec fn Scheduler.overlooks_nobody(self) -> Bool {
   every process in @processes {
     if process.state is :waiting(pipe, end, _) { must_wait(@machine, pipe, end) }
   }
 }
 
+// Whether all who wait for a slot still need one.
+pub spec fn Scheduler.strands_nobody(self) -> Bool {
+  every process in @processes {
+    if process.state is :waiting(_, :write, progress) {
+      not needs_no_slot(@machine, @call_of(process), progress)
+    }
+  }
+}
+
 pub fn Scheduler.new(take script: Script) -> Scheduler {
-  claim result.tracks_waiters(none)
+  claim result.tracks_waiters(none) and result.feeds_bypass()
 
   machine = Machine(script)
   processes = script.processes.map(plan => Process {
@@ -106,20 +129,34 @@ pub fn Scheduler.new(take script: Script) -> Scheduler {
 
 // Takes one step, or returns none if the script is over and nobody can run.
 pub fn Scheduler.step(edit self) -> Step? {
-  proved require @tracks_waiters(none)
-  claim @tracks_waiters(none)
-  claim if result is none { @overlooks_nobody() and @released >= @script.lines.size }
+  proved require @tracks_waiters(none), @feeds_bypass()
+  claim @tracks_waiters(none) and @feeds_bypass()
+  claim if result is none {
+    @overlooks_nobody() and @strands_nobody() and @released >= @script.lines.size
+  }
 
   loop {
+    invariant @tracks_waiters(none) and @feeds_bypass()
+
     if (@next_runnable() else @next_to_wake()) is some(process) { return @run(process) }
     if @bypass.first() is some(wait) { return @run(wait.process) }
+    prove every id, process in @processes {
+      if process.state is :waiting(_, :write, progress) {
+        not needs_no_slot(@machine, @call_of(process), progress)
+      }
+    } by {
+      if process.state is :waiting(_, :write, progress) {
+        bypass.finds_everyone(@bypass, @machine, id, @call_of(process), progress)
+      }
+    }
+
     @release_line((try @script.lines.get(@released)).process)
   }
 }
 
 fn Scheduler.release_line(edit self, process: ProcessId) {
   // The script never goes on past a process whose wait is over.
-  proved require @overlooks_nobody()
+  proved require @overlooks_nobody(), @strands_nobody()
 
   @processes[process].backlog.push_back(@released)
   @released += 1
@@ -164,8 +201,8 @@ fn Scheduler.next_to_wake(edit self) -> ProcessId? {
 
 // Attempts the first line of a process's backlog.
 fn Scheduler.run(edit self, id: ProcessId) -> Step {
-  proved require @tracks_waiters(id)
-  claim @tracks_waiters(none)
+  proved require @tracks_waiters(id), @feeds_bypass()
+  claim @tracks_waiters(none) and @feeds_bypass()
 
   edit process = @processes[id]
   index = process.backlog[0]
@@ -188,6 +225,7 @@ fn Scheduler.run(edit self, id: ProcessId) -> Step {
   earlier = progress.done
   var stop: Stop? = none
   @machine.attempt(id, line.call, edit progress) catch e { stop = e }
+  proof bypass.falls_behind(old @bypass, old @machine, touched, @bypass, @machine)
 
   var step = Step {
     line: index,
