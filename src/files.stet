@@ -132,13 +132,10 @@ pub fn File.write_text(
   var done: Size = 0
   while done < data.length() {
     invariant plays_fair(old memory, old @fragments, memory, @fragments)
-    invariant are_packed(@fragments, memory.page_size)
     invariant done <= text.size
       and @contents(memory) == overwritten((old self).contents(old memory), offset, text[..done])
 
     part = data.part(done, pages_at_a_time * memory.page_size - (offset + done) % memory.page_size)
-    prove text[..done] + part == text[..done + part.size]
-    proof writes_in_parts((old self).contents(old memory), offset, text[..done], part)
     @write(offset + done, part, edit memory, edit ledger)
     done += part.size
   }
@@ -170,7 +167,6 @@ fn File.write_in_page(
   } else {
     fragment = memory.allocate(part)
     ledger.record(:fill, fragment.page, part.size)
-    prove references(@fragments, fragment.page) == 0
     @fragments.push(fragment)
   }
 

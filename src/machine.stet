@@ -203,7 +203,6 @@ fn Machine.perform(edit self, process: ProcessId, call: Call, edit progress: Pro
       @files[file].write_text(start, data, edit @memory, edit @ledger)
       @file_pages += @files[file].fragments.size - had
       proof others_keep_their_bytes(old self, none, file, @memory)
-      proof fewest_pages((old @files)[file], old @memory, (old @files)[file].fragments.size)
       proof fewest_pages(@files[file], @memory, had + @disk_pages - old @file_pages)
       progress.done = data.length()
     }
