@@ -6,7 +6,7 @@ import ./holdings {
   are_counted, fit, joined, joins_in_parts, listed, plays_fair, references,
   same_pages_give_same_bytes, splits_at,
 }
-import ./ledger { Ledger }
+import ./ledger { Ledger, Totals }
 import ./pages { Fragment, Memory, overwritten }
 import ./script { Data }
 
@@ -79,6 +79,7 @@ pub fn File.read(
   claim memory.pages() == (old memory).pages()
   claim result == @contents(memory)[min(offset, @contents(memory).size)..].first_items(limit)
   claim ledger.totals.copied == old ledger.totals.copied + result.size
+  claim ledger.totals == Totals { ..old ledger.totals, copied: ledger.totals.copied }
   claim plays_fair(old memory, [], memory, [])
 
   var data = List<u8>()
