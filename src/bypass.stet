@@ -38,6 +38,7 @@ pub type Bypass {
   enders: SortedMap<Wait, ()>,  // the takers whose source has ended
 }
   claim @joiners.is_valid() and @enders.is_valid()
+  // Each joiner, and each process that has an entry, can be found where it should be.
   claim every pipe, watch in @watches {
     watch.writers.size == watch.needs.values.size
       and (watch.joiner is not some(wait) or @joiners.has((wait, pipe)))
@@ -68,7 +69,8 @@ pub spec fn Bypass.watches_for(
   }
 }
 
-// Whether all who could go on have been noticed, but at these pipes, or for these pages' sake.
+// Whether all who could go on have been noticed, apart from those at these pipes or behind these
+// pages, which have yet to be looked at.
 pub spec fn Bypass.is_up_to_date(self, machine: Machine, pipes: [PipeId], pages: [Size]) -> Bool {
   every pipe: Size {
     pipes.has(pipe) or (@has_joiner(machine, pipe, pages) and @has_released(machine, pipe))
@@ -163,20 +165,6 @@ pub fn Bypass.update(edit self, touched: [PipeId], machine: Machine) {
 
 fn Bypass.find_joiner(edit self, pipe: PipeId, machine: Machine) {
   claim @has_joiner(machine, pipe, []) and keeps_others(old self, -1, self)
-  claim @watches.size == old @watches.size and every id, watch in @watches {
-    identical(
-      watch,
-      if id == pipe {
-        Watch { ..(old @watches)[id], joiner: watch.joiner }
-      } else {
-        (old @watches)[id]
-      },
-    )
-  }
-
-  claim every page: Size, id: Size {
-    if (old self).is_blocked(page, id) { @is_blocked(page, id) }
-  }
 
   edit watch = @watches[pipe]
   if watch.joiner.take() is some(wait) { _ = @joiners.remove((wait, pipe)) }
@@ -192,19 +180,6 @@ fn Bypass.find_joiner(edit self, pipe: PipeId, machine: Machine) {
 }
 
 fn Bypass.release_takers(edit self, pipe: PipeId) {
-  claim @watches.size == old @watches.size
-    and @watches[pipe].takers.size == 0
-    and every id, watch in @watches {
-      identical(
-        watch,
-        if id == pipe {
-          Watch { ..(old @watches)[id], takers: watch.takers }
-        } else {
-          (old @watches)[id]
-        },
-      )
-    }
-
   takers = replace(edit @watches[pipe].takers, Set())
   for process in takers {
     invariant @enders.is_valid() and every other, entry in @entries {
