@@ -43,7 +43,8 @@
   one: a write whose remaining bytes can all join the last page, or a splice or a tee whose source
   pipe has no data and no writers. It's never woken like this only to wait again.
 - If several could, at any pipes, the one whose present wait began first goes, even past others in
-  its line, who keep their places. Everyone who can then run or wake does, before the next is chosen.
+  its line, who keep their places. Everyone who can then run or wake by the rules above does, before
+  the next is chosen.
 - A splice or a tee looks at its source first, so it waits for data or sees the end before it would
   notice that its target has no readers. While it waits for data, it doesn't notice its target
   losing its readers.

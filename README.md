@@ -104,8 +104,9 @@ Proved, for every call in every script:
   the ends, a target pipe has a reader and a free slot, an offset to write at is within the file,
   and the disk has room. A read gets all that's there, up to its limit.
 - **The disk.** No call takes the files beyond the disk's pages. That they start within it is
-  checked as a run begins. A call that would otherwise pass data fails with ENOSPC exactly when a
-  write doesn't all fit, or a splice's first byte doesn't, and then no byte changes anywhere.
+  checked as a run begins, and its size is only tested. A call that would otherwise pass data fails
+  with ENOSPC exactly when a write doesn't all fit, or a splice's first byte doesn't, and then no
+  byte changes anywhere.
 - **Waking.** Whenever the script moves to its next line, and when it ends, each waiting process is
   still at an empty pipe that has writers, or at a full one that has readers. Of those that wait
   for a slot, none is in a write whose remaining bytes could join the last page, or in a splice or a
