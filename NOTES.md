@@ -1,8 +1,7 @@
 # Notes
 
 ## Open questions about the spec
-- **Should a read have a limit too?** The disk bounds what files hold, but a read keeps and prints
-  all that it gets. One read of a 1 GiB file whose bytes don't fold takes more than 3 GB to print.
+None.
 
 ## Rules that must always hold
 1. Appending never alters a page that's shared with a file or another pipe.
@@ -14,6 +13,9 @@
 6. The script never moves on or ends while a process waits in a call that, tried now, would not
    wait.
 7. The files never have more pages than the disk, and a full disk loses no data.
+8. Every byte that a relay takes reaches its target once, unchanged and in order, or else is in hand
+   or reported lost. Only EPIPE loses any.
+9. Unfinished relays never form a circle, so every run ends.
 
 ## Other rules that a user would notice
 - The whole script is checked before any of it runs. A process can have no line after its `exit`.
@@ -23,9 +25,10 @@
 - A count is at least 1, and a count or a text is at most 2,147,479,552 bytes, Linux's limit for a
   call. A control character in a text has to be written as an escape.
 - A call takes time and memory for the bytes that it passes, and not for those that it asks to. So
-  a huge write can stand for a process that never stops writing.
-- A call that fails (EBADF, EPIPE, EINVAL, ENOSPC) is a result, and its process carries on. There's
-  no SIGPIPE. A write of no bytes succeeds even if the pipe has no readers.
+  a huge write can stand for a process that never stops writing. A read has no limit of its own.
+- A call that fails (EBADF, EPIPE, EINVAL, ENOSPC) or a relay that's refused is a result, and its
+  process carries on. There's no SIGPIPE. A write of no bytes succeeds even if the pipe has no
+  readers.
 - Files have no holes, so a write or a splice to an offset beyond the end fails with EINVAL.
 - ENOSPC is looked at last: after EBADF and EINVAL, and after waiting for data or seeing the end.
   Overwriting bytes, filling a file's last page and copying a shared page need no room on the disk.
@@ -50,11 +53,17 @@
   losing its readers.
 - A crowd of splices or tees on the same two pipes may each wake just to wait at the other pipe, so
   their steps can grow with the square of their number.
+- A relay's read doesn't look at a target pipe. So if that has no readers, a copy still reads once,
+  and those bytes count as lost, even if they came from a file.
+- A copy into a file looks at the disk when its read finds data, and not when it begins to wait. If
+  that read fails with ENOSPC, the step draws a source file, as any read does, and not the target.
+- A refused relay doesn't count as using its pipes, so it has no effect on the order of waking.
+- `relay`, `by` and `copy` aren't reserved, and can still be names.
 - Processes don't exit when the script ends. Those still waiting are listed, and the exit code is 0.
 - A pipe's unread pages are freed when both its ends are closed by everyone.
 - What a file starts with counts as pages held, but not as bytes copied. A page counts once, however
   many refer to it, and a freed page's number is used again.
 - A step lists its first 16 transfers, a pipe 6 of its readers and of its writers, and a file its
-  first 8 pages. The rest are counted. A file is drawn at the start, and after a step that names it.
+  first 8 pages. The rest are counted. A file is drawn at the start, and after a call that names it.
 - Pages of more than 32 bytes are drawn to scale. In what a read got, a run of more than 32 equal
   bytes is folded, as in `"a"*4096`.

@@ -56,6 +56,7 @@ end with LF or CR LF, and a carriage return in a comment is a mistake if more th
 
 TEXT is `"hello\n"`, or `"ab"*1000` to repeat it. The escapes are `\n`, `\t`, `\\`, `\"` and `\xff`.
 A file is read from its start and written at its end, unless you give an offset, as in `notes@8`.
+A read needs memory for all that it prints, which can be several times the bytes that it gets.
 
 A process waits at an empty pipe that still has writers, and at a full one that still has readers.
 Its later lines are held up until it goes on, while the others carry on down the script. A write
