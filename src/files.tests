@@ -45,7 +45,7 @@ test "a whole page that lines up is moved in, and any other fragment is copied" 
 }
 
 test "a long text is written just as its bytes would be" (page_size: Small, offset: Small) {
-  data = Data { pattern: "abcdefg".bytes, repeats: 100 }
+  data = Data { pattern: Frozen.of(copy "abcdefg".bytes), repeats: 100 }
   var memory = Memory(page_size), ledger = Ledger(), file = file_of("01234", edit memory)
   var plain_memory = Memory(page_size)
   var plain_ledger = Ledger()

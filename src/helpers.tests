@@ -10,5 +10,5 @@ pub fn parse(text: Str) -> Script {
 }
 
 pub fn file_of(contents: [u8], edit memory: Memory) -> File {
-  File(Data { pattern: contents }, edit memory)
+  File(Data { pattern: Frozen.of(copy contents) }, edit memory)
 }

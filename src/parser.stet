@@ -99,7 +99,7 @@ fn Parser.add_process(edit self, edit tokens: Tokens, is_forked: Bool) -> Proces
 
 fn Parser.add_file(edit self, edit tokens: Tokens) {
   name = @declare(edit tokens, :file(@script.files.size))
-  contents = if tokens.is_at_end() { Data { pattern: [] } } else { data(edit tokens) }
+  contents = if tokens.is_at_end() { Data { pattern: Frozen.of([]) } } else { data(edit tokens) }
   @file_pages += contents.length().ceil_div(@script.page_size)
   if @file_pages > @script.disk_pages() {
     needed = @file_pages.with_commas()
@@ -186,5 +186,5 @@ fn data(edit tokens: Tokens) -> Data {
     fail mistake("a text has at most {max_call_bytes.with_commas()} bytes")
   }
 
-  Data { pattern, repeats }
+  Data { pattern: Frozen.of(pattern), repeats }
 }

@@ -18,7 +18,9 @@ test "declarations, comments and blank lines" {
         ProcessPlan { name: "ann", is_forked: false },
         ProcessPlan { name: "bob", is_forked: true },
       ],
-      files: [FilePlan { name: "f", contents: Data { pattern: ['a', 'b'], repeats: 2 } }],
+      files: [
+        FilePlan { name: "f", contents: Data { pattern: Frozen.of(['a', 'b']), repeats: 2 } },
+      ],
       lines: [Line { number: 6, text: "ann fork bob", process: 0, call: :fork(1) }],
     }
 
@@ -28,7 +30,8 @@ test "declarations, comments and blank lines" {
 test "each call" {
   expect call_of("ann close q.write") == :close(1, :write)
   expect call_of("ann exit") == :exit
-  expect call_of(`ann write p "a" * 3`) == :write(:pipe(0), Data { pattern: ['a'], repeats: 3 })
+  expect call_of(`ann write p "a" * 3`)
+    == :write(:pipe(0), Data { pattern: Frozen.of(['a']), repeats: 3 })
   expect call_of("ann read f@2 5") == :read(:file(0, 2), 5)
   expect call_of("ann splice f q 5") == :splice_from_file(0, none, 1, 5)
   expect call_of("ann splice q f@0 5") == :splice_from_pipe(1, :file(0, 0), 5)

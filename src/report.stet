@@ -25,7 +25,7 @@ pub fn step(step: Step, run: Scheduler, edit out: Text) {
     out.add("  and {counted(transfers.unlisted, "more transfer")}\n")
   }
 
-  out.add("  → {outcome(step, line.call, run.script)}\n")
+  out.add("  → {outcome(step, step.call, run.script)}\n")
 }
 
 fn describe(transfer: Transfer) -> Text {

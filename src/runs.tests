@@ -246,7 +246,7 @@ pub fn compare_with_model(script: Script) -> Findings {
     line = script.lines[step.line]
     edit process = processes[line.process]
     expect process.is_born and process.lines_left.first() == step.line
-    expect step.earlier == process.written
+    expect step.call == line.call and step.earlier == process.written
 
     process.last = model.attempt(line.process, line.call, process.written)
     expect Outcome { passed: step.passed, received: step.received, stop: step.stop } == process.last

@@ -14,6 +14,7 @@ pub type Timing = on_time | held_up | resumed
 // One attempt at a line's call.
 pub data Step {
   line: Size,  // a position in the script's lines
+  call: Call,
   timing: Timing,
   earlier: Size,       // bytes that the call passed before it had to wait
   passed: Size,        // bytes that it passed in this step
@@ -229,6 +230,7 @@ fn Scheduler.run(edit self, id: ProcessId) -> Step {
 
   var step = Step {
     line: index,
+    call: line.call,
     timing,
     earlier,
     passed: progress.done - earlier,

@@ -1,5 +1,6 @@
 import tasks
 import ./helpers { parse }
+import ./script { Data }
 
 // The processes ann, bob and cat all hold both ends of the pipes p and q, which have one slot of
 // four bytes.
@@ -82,8 +83,15 @@ test "every waiting reader sees the end when the last writer goes" {
 
 test "a waiting writer is refused when the last reader goes" {
   steps = steps_of(["ann close p.read", `ann write p "a"*6`, "bob exit", "cat close p.read"])
-  expect steps[4]
-    == Step { line: 1, timing: :resumed, earlier: 4, passed: 0, received: [], stop: :no_readers(0) }
+  expect steps[4] == Step {
+    line: 1,
+    call: :write(:pipe(0), Data { pattern: Frozen.of(['a']), repeats: 6 }),
+    timing: :resumed,
+    earlier: 4,
+    passed: 0,
+    received: [],
+    stop: :no_readers(0),
+  }
 }
 
 test "a splice that gets its data may then wait for a slot" {

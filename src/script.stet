@@ -20,7 +20,8 @@ pub type PipeId = Size
 pub type FileId = Size
 
 // Repeats are only written out when they're needed, so a long script of large writes stays small.
-pub data Data { pattern: List<u8>, repeats: ByteCount = 1 }
+// The pattern is shared, so that a call is cheap to copy however often it's attempted.
+pub data Data { pattern: Frozen<List<u8>>, repeats: ByteCount = 1 }
 
 pub fn Data.length(self) -> Int { @pattern.size * @repeats }
 
