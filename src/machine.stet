@@ -207,6 +207,8 @@ fn Machine.perform(edit self, process: ProcessId, call: Call, edit progress: Pro
       progress.done = data.length()
     }
     :read(place, limit) => @read(place, limit, edit progress)
+    :read_for_file(source, file, offset, limit) =>
+      @read_for_file(source, file, offset, limit, edit progress)
     :splice_from_file(file, offset, target, limit) =>
       @file_to_pipe(file, offset, target, limit, edit progress)
     :splice_from_pipe(source, :file(file, offset), limit) =>
@@ -238,6 +240,26 @@ fn Machine.read(edit self, place: Place, limit: ByteCount, edit progress: Progre
 
   progress.done = progress.received.size
   if progress.done == 0 { fail Stop.end_of_data }
+}
+
+// Leaves in the source whatever the disk couldn't take, so that a full disk loses nothing.
+fn Machine.read_for_file(
+  edit self,
+  source: Place,
+  file: FileId,
+  offset: Size?,
+  limit: ByteCount,
+  edit progress: Progress,
+) {
+  start = @write_offset(file, offset)
+  match source {
+    :pipe(pipe) => if @pipes[pipe].read_obstacle() is some(obstacle) { fail obstacle }
+    :file(id, from) => if (from else 0) >= @files[id].length(@memory) { fail Stop.end_of_data }
+  }
+
+  room = @room_on_disk(file, start)
+  if room == 0 { fail Stop.disk_full }
+  @read(source, min(limit, room), edit progress)
 }
 
 fn Machine.file_to_pipe(

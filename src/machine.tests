@@ -1,13 +1,15 @@
 import ./helpers { parse }
 
-// Attempts each line once, with pages of 4 bytes and a disk of 4 pages. Returns how the last one
-// went.
-fn last_attempt(lines: Str) -> (Size, Stop?) {
+// Attempts each line once, and then any further call of ann's, with pages of 4 bytes and a disk of
+// 4 pages. Returns how the last one went.
+fn last_attempt(lines: Str, then: Call? = none) -> (Size, Stop?) {
   script = parse("pagesize 4\nfile f \"012345\"\nprocess ann\nann pipe p 2\nann pipe q 1\n{lines}")
   var machine = Machine(Script { ..script, max_disk_pages: 4 }), outcome: (Size, Stop?) = (0, none)
-  for line in script.lines {
+  var calls = script.lines.map(line => (line.process, line.call))
+  if then is some(call) { calls.push((0, call)) }
+  for (process, call) in calls {
     var progress = Progress {}, stop: Stop? = none
-    machine.attempt(line.process, line.call, edit progress) catch e { stop = e }
+    machine.attempt(process, call, edit progress) catch e { stop = e }
     outcome = (progress.done, stop)
   }
 
@@ -71,4 +73,22 @@ test "on a full disk, ENOSPC is looked at last, and bytes in a file's own pages 
   expect last_attempt(lent + "ann splice p empty 9") == (0, :disk_full)
   expect last_attempt(lent + "ann splice p f 9") == (2, none)
   expect last_attempt(lent + `ann write f@0 "x"*8`) == (8, none)
+}
+
+test "a read for a file takes only what would fit there" {
+  filled = "file g \"x\"*8\nann write p \"x\"*8"
+  expect last_attempt(filled, :read_for_file(:pipe(0), 0, none, 9)) == (2, none)
+  expect last_attempt(filled, :read_for_file(:pipe(0), 0, none, 1)) == (1, none)
+  expect last_attempt(filled, :read_for_file(:pipe(0), 0, 3, 9)) == (5, none)
+  expect last_attempt(filled, :read_for_file(:file(1, 1), 0, 0, 9)) == (7, none)
+}
+
+test "a read for a full file only fails if there's data" {
+  full = "file g \"x\"*8\n"
+  from_pipe = Call.read_for_file(:pipe(0), 1, none, 9)
+  expect last_attempt(full, from_pipe) == (0, :waits(0, :read))
+  expect last_attempt(full + "ann close p.write", from_pipe) == (0, :end_of_data)
+  expect last_attempt(full + `ann write p "x"`, from_pipe) == (0, :disk_full)
+  expect last_attempt(full, :read_for_file(:file(0, 5), 1, none, 9)) == (0, :disk_full)
+  expect last_attempt(full, :read_for_file(:file(0, 6), 1, none, 9)) == (0, :end_of_data)
 }

@@ -124,6 +124,12 @@ fn Model.perform(edit self, process: Size, call: Call, written: Size, edit outco
       for piece in pieces { @note(:copy_out, piece, piece.bytes.size) }
       if source is :pipe(pipe) { @pipes[pipe] = after_bytes(@pipes[pipe], outcome.passed) }
     }
+    :read_for_file(source, file, offset, limit) => {
+      @need_end(process, source, :read)
+      start = @write_offset(file, offset)
+      count = @bytes_that_fit(@available(source), limit, file, start)
+      @perform(process, :read(source, count), 0, edit outcome)
+    }
     :splice_from_file(file, offset, target, limit) => {
       outcome.passed = @lend(process, :file(file, offset), target, limit)
     }
@@ -142,10 +148,7 @@ fn Model.perform(edit self, process: Size, call: Call, written: Size, edit outco
       @need_end(process, :pipe(source), :read)
       start = @write_offset(file, offset)
       pieces = @available(:pipe(source))
-      var count = min(limit, pieces.sum(piece => piece.bytes.size))
-      while not @fits(file, start + count) { count -= 1 }
-      if count == 0 { fail Stop.disk_full }
-      for piece in first_bytes(pieces, count) {
+      for piece in first_bytes(pieces, @bytes_that_fit(pieces, limit, file, start)) {
         @receive(file, start + outcome.passed, piece)
         @pipes[source] = after_bytes(@pipes[source], piece.bytes.size)
         outcome.passed += piece.bytes.size
@@ -225,6 +228,13 @@ fn Model.fits(self, file: Size, end: Int) -> Bool {
   var pages = @files.map(pieces => pieces.size)
   pages[file] = max(pages[file], end.ceil_div(@page_size))
   pages.sum() <= @disk_pages
+}
+
+fn Model.bytes_that_fit(self, pieces: [Piece], limit: Int, file: Size, start: Int) -> Int {
+  var count = min(limit, pieces.sum(piece => piece.bytes.size))
+  while not @fits(file, start + count) { count -= 1 }
+  if count == 0 { fail Stop.disk_full }
+  count
 }
 
 fn Model.write_file(edit self, file: Size, offset: Int, bytes: [u8]) {

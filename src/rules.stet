@@ -15,7 +15,7 @@ pub spec fn in_file(machine: Machine, id: Int) -> [u8] {
 
 spec fn source_of(call: Call) -> Place? {
   match call {
-    :read(source, _) => source
+    :read(source, _) | :read_for_file(source, _, _, _) => source
     :splice_from_file(file, offset, _, _) => :file(file, offset)
     :splice_from_pipe(pipe, _, _) | :tee(pipe, _, _) => :pipe(pipe)
     else => none
@@ -29,6 +29,13 @@ spec fn target_of(call: Call) -> Place? {
     else => none
   }
 }
+
+// Where the call's bytes are going, either now or in the write that a read is made for.
+spec fn destination_of(call: Call) -> Place? {
+  if call is :read_for_file(_, file, offset, _) { :file(file, offset) } else { target_of(call) }
+}
+
+spec fn is_read(call: Call) -> Bool { call is :read(_, _) | :read_for_file(_, _, _, _) }
 
 // All the bytes of a write, as the script gives them. Other calls have none.
 pub spec fn text_of(call: Call) -> [u8] {
@@ -48,7 +55,7 @@ spec fn after_first(bytes: [u8], count: Int) -> [u8] { bytes.slice(count, bytes.
 
 spec fn limit_of(call: Call) -> Int? {
   match call {
-    :read(_, limit) | :splice_from_file(_, _, _, limit) => limit
+    :read(_, limit) | :read_for_file(_, _, _, limit) | :splice_from_file(_, _, _, limit) => limit
     :splice_from_pipe(_, _, limit) | :tee(_, _, limit) => limit
     else => none
   }
@@ -105,7 +112,7 @@ pub spec fn passes_on_data(
     and count <= (limit_of(call) else count)
     and changes_pipes(before, call, offered[..count], after)
     and changes_files(before, call, offered[..count], after)
-    and (call is not :read(_, _) or count == 0 or end.received == offered[..count])
+    and (not is_read(call) or count == 0 or end.received == offered[..count])
 }
 
 // Whether the totals have grown by the bytes that a call passed, and by nothing else. This leaves
@@ -115,7 +122,8 @@ pub spec fn adds_to_totals(before: Machine, call: Call, count: Int, after: Machi
   moved = after.ledger.totals.moved - before.ledger.totals.moved
   shared = after.ledger.totals.shared - before.ledger.totals.shared
   match call {
-    :read(_, _) | :write(:pipe(_), _) => copied == count and moved == 0 and shared == 0
+    :read(_, _) | :read_for_file(_, _, _, _) | :write(:pipe(_), _) =>
+      copied == count and moved == 0 and shared == 0
     :tee(_, _, _) | :splice_from_file(_, _, _, _) => copied == 0 and moved == 0 and shared == count
     :splice_from_pipe(_, :pipe(_), _) => copied == 0 and moved + shared == count
     :pipe(_) | :fork(_) | :close(_, _) | :exit => copied == 0 and moved == 0 and shared == 0
@@ -150,7 +158,7 @@ pub spec fn is_allowed(machine: Machine, caller: Size, call: Call) -> Bool {
 }
 
 pub spec fn starts_within_file(machine: Machine, call: Call) -> Bool {
-  if target_of(call) is some(:file(id, some(offset))) {
+  if destination_of(call) is some(:file(id, some(offset))) {
     offset <= in_file(machine, id).size
   } else {
     true
@@ -170,9 +178,9 @@ pub spec fn lacks_room(machine: Machine, call: Call) -> Bool {
 }
 
 // Whether the call's file would outgrow the pages that the other files leave, with all of a write
-// or with the first byte of a splice.
+// or with the first byte of a splice or a read.
 pub spec fn lacks_disk(machine: Machine, call: Call) -> Bool {
-  some(:file(id, offset)) = target_of(call) else return false
+  some(:file(id, offset)) = destination_of(call) else return false
   file = machine.files.get(id) else return false
   others = machine.files.sum(each => each.fragments.size) - file.fragments.size
   start = offset else in_file(machine, id).size

@@ -67,6 +67,7 @@ pub type Call =
   | exit
   | write(Place, Data)
   | read(Place, ByteCount)
+  | read_for_file(Place, FileId, offset: Size?, ByteCount)  // no more than would fit in that file
   | splice_from_file(FileId, offset: Size?, PipeId, ByteCount)
   | splice_from_pipe(PipeId, Place, ByteCount)
   | tee(PipeId, PipeId, ByteCount)
@@ -76,7 +77,7 @@ pub fn Call.pipes(self) -> (PipeId?, PipeId?) {
   match self {
     :pipe(_) | :fork(_) | :close(_, _) | :exit => (none, none)
     :write(target, _) => (none, target.as_pipe())
-    :read(source, _) => (source.as_pipe(), none)
+    :read(source, _) | :read_for_file(source, _, _, _) => (source.as_pipe(), none)
     :splice_from_file(_, _, target, _) => (none, target)
     :splice_from_pipe(source, target, _) => (source, target.as_pipe())
     :tee(source, target, _) => (source, target)
@@ -86,6 +87,7 @@ pub fn Call.pipes(self) -> (PipeId?, PipeId?) {
 pub fn Call.file(self) -> FileId? {
   match self {
     :write(:file(file, _), _) | :read(:file(file, _), _) => file
+    :read_for_file(:file(file, _), _, _, _) => file
     :splice_from_file(file, _, _, _) | :splice_from_pipe(_, :file(file, _), _) => file
     else => none
   }

@@ -117,6 +117,7 @@ fn Lab.pipes_used_by(self, line: Line) -> List<Size> {
     :splice_from_pipe(source, :pipe(target), _) | :tee(source, target, _) => [source, target]
     :close(pipe, _) | :write(:pipe(pipe), _) | :read(:pipe(pipe), _) => [pipe]
     :splice_from_file(_, _, pipe, _) | :splice_from_pipe(pipe, :file(_, _), _) => [pipe]
+    :read_for_file(source, _, _, _) => if source is :pipe(pipe) { [pipe] } else { [] }
     :pipe(_) | :fork(_) | :write(:file(_, _), _) | :read(:file(_, _), _) => []
   }
 }
