@@ -1,7 +1,7 @@
 import ./files { File }
 import ./pages { Memory }
 import ./parser { Parser }
-import ./script { Data, Script }
+import ./script { Call, Data, Line, Script }
 
 pub fn parse(text: Str) -> Script {
   var parser = Parser()
@@ -11,4 +11,9 @@ pub fn parse(text: Str) -> Script {
 
 pub fn file_of(contents: [u8], edit memory: Memory) -> File {
   File(Data { pattern: Frozen.of(copy contents) }, edit memory)
+}
+
+pub fn call_in(line: Line) -> Call {
+  :call(call) = line.command else panic("the line isn't a relay")
+  call
 }

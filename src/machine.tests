@@ -1,11 +1,11 @@
-import ./helpers { parse }
+import ./helpers { call_in, parse }
 
 // Attempts each line once, and then any further call of ann's, with pages of 4 bytes and a disk of
 // 4 pages. Returns how the last one went.
 fn last_attempt(lines: Str, then: Call? = none) -> (Size, Stop?) {
   script = parse("pagesize 4\nfile f \"012345\"\nprocess ann\nann pipe p 2\nann pipe q 1\n{lines}")
   var machine = Machine(Script { ..script, max_disk_pages: 4 }), outcome: (Size, Stop?) = (0, none)
-  var calls = script.lines.map(line => (line.process, line.call))
+  var calls = script.lines.map(line => (line.process, call_in(line)))
   if then is some(call) { calls.push((0, call)) }
   for (process, call) in calls {
     var progress = Progress {}, stop: Stop? = none

@@ -3,13 +3,15 @@ import ./pages { PageSize }
 import ./pipes { End }
 import ./ring { SlotCount }
 import ./script {
-  ByteCount, Call, Data, FileId, FilePlan, Line, PipeId, PipePlan, Place, ProcessId, ProcessPlan,
-  Script, default_slots, max_call_bytes,
+  ByteCount, Call, Command, Data, FileId, FilePlan, Line, PipeId, PipePlan, Place, ProcessId,
+  ProcessPlan, RelayPlan, Script, Way, default_slots, max_call_bytes,
 }
 import ./tokens { Tokens, mistake }
 
 const keywords: List<Text> = ["pagesize", "process", "file"]
 const name_bytes = ascii_set_where(c => c is 'a'..='z' | 'A'..='Z' | '0'..='9' | '_' | '-')
+const commands = "a call: pipe, fork, close, exit, write, read, splice or tee, or else a relay"
+const splice_needs_pipe = "splice needs a pipe on at least one side"
 
 type Named = process(ProcessId) | pipe(PipeId) | file(FileId)
 
@@ -56,9 +58,9 @@ pub fn Parser.add_line(edit self, line: [u8]) {
     else => {
       :process(process) = @look_up(first) else fail mistake("{first} isn't a process")
       if @exited.has(process) { fail mistake("{first} has already exited") }
-      call = @call(edit tokens)
-      if call is :exit { @exited.add(process) }
-      @script.lines.push(Line { number: @line_number, text: tokens.finish(), process, call })
+      command = @command(edit tokens)
+      if command is :call(:exit) { @exited.add(process) }
+      @script.lines.push(Line { number: @line_number, text: tokens.finish(), process, command })
     }
   }
 
@@ -66,9 +68,13 @@ pub fn Parser.add_line(edit self, line: [u8]) {
   @has_begun = true
 }
 
-fn Parser.call(edit self, edit tokens: Tokens) -> Call {
-  calls = "a call: pipe, fork, close, exit, write, read, splice or tee"
-  match tokens.word(calls) {
+fn Parser.command(edit self, edit tokens: Tokens) -> Command {
+  word = tokens.word(commands)
+  if word == "relay" { :relay(@relay(edit tokens)) } else { :call(@call(word, edit tokens)) }
+}
+
+fn Parser.call(edit self, word: Str, edit tokens: Tokens) -> Call {
+  match word {
     "pipe" => :pipe(@add_pipe(edit tokens))
     "fork" => :fork(@add_process(edit tokens, is_forked: true))
     "close" => @close(edit tokens)
@@ -79,15 +85,30 @@ fn Parser.call(edit self, edit tokens: Tokens) -> Call {
       (:pipe(source), target) => :splice_from_pipe(source, target, byte_count(edit tokens))
       (:file(file, offset), :pipe(target)) =>
         :splice_from_file(file, offset, target, byte_count(edit tokens))
-      (:file(_, _), :file(_, _)) => fail mistake("splice needs a pipe on at least one side")
+      (:file(_, _), :file(_, _)) => fail mistake(splice_needs_pipe)
     }
     "tee" => {
       (:pipe(source), :pipe(target)) =
         @two_places(edit tokens) else fail mistake("tee needs two pipes")
       :tee(source, target, byte_count(edit tokens))
     }
-    else => fail mistake("expected {calls}")
+    else => fail mistake("expected {commands}")
   }
+}
+
+fn Parser.relay(self, edit tokens: Tokens) -> RelayPlan {
+  (source, target) = @two_places(edit tokens)
+  if source.without_offset() == target.without_offset() {
+    fail mistake("a file can't be relayed to itself")
+  }
+
+  limit = byte_count(edit tokens)
+  way = relay_way(edit tokens)
+  if way is :by_splice and source is :file(_, _) and target is :file(_, _) {
+    fail mistake(splice_needs_pipe)
+  }
+
+  RelayPlan { source, target, limit, way }
 }
 
 fn Parser.add_process(edit self, edit tokens: Tokens, is_forked: Bool) -> ProcessId {
@@ -176,6 +197,16 @@ fn number(edit tokens: Tokens, wanted: Str) -> Int {
 fn byte_count(edit tokens: Tokens) -> ByteCount {
   ByteCount.of(number(edit tokens, "a count"))
     else fail mistake("a count is from 1 to {max_call_bytes.with_commas()}")
+}
+
+fn relay_way(edit tokens: Tokens) -> Way {
+  ways = `"by copy" or "by splice"`
+  if tokens.word(ways) != "by" { fail mistake("expected {ways}") }
+  match tokens.word(ways) {
+    "copy" => :by_copy
+    "splice" => :by_splice
+    else => fail mistake("expected {ways}")
+  }
 }
 
 // Reads "TEXT" or "TEXT" * COUNT.

@@ -1,9 +1,9 @@
-import ./helpers { parse }
+import ./helpers { call_in, parse }
 import ./tokens { Mistake }
 
 const declarations = "process ann\nfile f\nann pipe p\nann pipe q 2\n"
 
-fn call_of(line: Str) -> Call { parse(declarations + line).lines[2].call }
+fn call_of(line: Str) -> Call { call_in(parse(declarations + line).lines[2]) }
 
 fn message_for(lines: Str) -> Text {
   _ = parse(declarations + lines) catch e { return e.message }
@@ -21,7 +21,7 @@ test "declarations, comments and blank lines" {
       files: [
         FilePlan { name: "f", contents: Data { pattern: Frozen.of(['a', 'b']), repeats: 2 } },
       ],
-      lines: [Line { number: 6, text: "ann fork bob", process: 0, call: :fork(1) }],
+      lines: [Line { number: 6, text: "ann fork bob", process: 0, command: :call(:fork(1)) }],
     }
 
   expect parse(declarations).pipes.map(pipe => pipe.slots) == [4, 2]
@@ -36,6 +36,14 @@ test "each call" {
   expect call_of("ann splice f q 5") == :splice_from_file(0, none, 1, 5)
   expect call_of("ann splice q f@0 5") == :splice_from_pipe(1, :file(0, 0), 5)
   expect call_of("ann tee p q 5") == :tee(0, 1, 5)
+}
+
+test "each way to relay" {
+  lines = parse(declarations + "ann relay f@2 q 5 by splice\nfile g\nann relay f g 1 by copy").lines
+  expect lines[2..].map(line => line.command) == [
+    :relay(RelayPlan { source: :file(0, 2), target: :pipe(1), limit: 5, way: :by_splice }),
+    :relay(RelayPlan { source: :file(0, none), target: :file(1, none), limit: 1, way: :by_copy }),
+  ]
 }
 
 test "the largest sizes are accepted" {
@@ -73,7 +81,10 @@ test "each mistake says what's wrong" {
     ("ann exit\nann read p 1", "ann has already exited"),
     ("ann exit now", "expected the end of the line"),
     ("process bob now", "expected the end of the line"),
-    ("ann jump", "expected a call: pipe, fork, close, exit, write, read, splice or tee"),
+    (
+      "ann jump",
+      "expected a call: pipe, fork, close, exit, write, read, splice or tee, or else a relay",
+    ),
     ("ann fork p", "the name p is taken"),
     ("ann fork file", "the name file is taken"),
     ("ann fork a.b", "a name may only have ASCII letters, digits, _ and -"),
@@ -93,6 +104,15 @@ test "each mistake says what's wrong" {
     ("ann splice f f 1", "splice needs a pipe on at least one side"),
     ("ann splice p p 1", "a pipe can't be its own target"),
     ("ann tee p f 1", "tee needs two pipes"),
+    ("ann relay p p 1 by copy", "a pipe can't be its own target"),
+    ("ann relay f@1 f@2 1 by copy", "a file can't be relayed to itself"),
+    ("file g\nann relay f g 1 by splice", "splice needs a pipe on at least one side"),
+    ("ann relay p q 0 by copy", "a count is from 1 to 2,147,479,552"),
+    ("ann relay p q 1", `expected "by copy" or "by splice"`),
+    ("ann relay p q 1 by", `expected "by copy" or "by splice"`),
+    ("ann relay p q 1 copy", `expected "by copy" or "by splice"`),
+    ("ann relay p q 1 by tee", `expected "by copy" or "by splice"`),
+    ("ann relay p q 1 by copy now", "expected the end of the line"),
   ] {
     expect message_for(lines) == message
   }

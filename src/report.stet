@@ -16,6 +16,7 @@ pub fn step(step: Step, run: Scheduler, edit out: Text) {
     :on_time => ""
     :held_up => "  (held up until now)"
     :resumed => "  (resumed)"
+    :continued => "  (continued)"
   }
 
   out.add("line {line.number}: {line.text}{note}\n")

@@ -1,7 +1,7 @@
 // Runs random scripts, and compares everything with the model after each step.
 import random
 import tasks
-import ./helpers { parse }
+import ./helpers { call_in, parse }
 import ./ledger { Action, Transfer }
 import ./machine { Machine }
 import ./model { Model, Outcome, Piece }
@@ -188,7 +188,7 @@ data Seen { lines_left: List<Size>, is_born: Bool, written: Size = 0, last: Outc
 fn expect_nobody_overlooked(processes: [Seen], model: Model, script: Script, next_line: Size) {
   for id, process in processes {
     if process.last.stop is some(:waits(_, _)) {
-      expect model.would_wait(id, script.lines[process.lines_left[0]].call, process.written)
+      expect model.would_wait(id, call_in(script.lines[process.lines_left[0]]), process.written)
     }
 
     match process.last.stop {
@@ -246,16 +246,16 @@ pub fn compare_with_model(script: Script) -> Findings {
     line = script.lines[step.line]
     edit process = processes[line.process]
     expect process.is_born and process.lines_left.first() == step.line
-    expect step.call == line.call and step.earlier == process.written
+    expect step.call == call_in(line) and step.earlier == process.written
 
-    process.last = model.attempt(line.process, line.call, process.written)
+    process.last = model.attempt(line.process, call_in(line), process.written)
     expect Outcome { passed: step.passed, received: step.received, stop: step.stop } == process.last
     expect_same_state(run.machine, model, edit numbers)
 
     transfers = numbered_transfers(model, numbers)
     said = words.step_words(line, step.timing, process.written, transfers, process.last, script)
     found.steps.add(said)
-    found.rings.add(said + picture_after(line.call, model, script, numbers))
+    found.rings.add(said + picture_after(call_in(line), model, script, numbers))
 
     if step.stop is some(:waits(_, _)) {
       process.written += step.passed
@@ -264,7 +264,7 @@ pub fn compare_with_model(script: Script) -> Findings {
       _ = process.lines_left.remove(0)
     }
 
-    if line.call is :fork(child) { processes[child].is_born = true }
+    if call_in(line) is :fork(child) { processes[child].is_born = true }
     for transfer in run.machine.ledger.step.listed { found.kinds.add(transfer.action.name) }
     if step.stop is some(stop) { found.kinds.add("{stop}".cut('(').0.trim_prefix(":")) }
   }
@@ -341,7 +341,7 @@ test "a file's long text isn't in memory twice" {
 test "a run costs only as much as the bytes that it passes" (seed: u32) {
   var rng = random.new(seed), script = parse(random_script(seed))
   for edit line in script.lines {
-    if rng.below(2) == 0 { line.call = greediest(line.call) }
+    if rng.below(2) == 0 { line.command = :call(greediest(call_in(line))) }
   }
 
   limits = tasks.Limits { cpu: :total(2s), memory: 16 << 20 }

@@ -6,12 +6,13 @@
 import ./bypass { Bypass, Wait }
 import ./machine { Machine, Progress, Stop }
 import ./pipes { End }
+import ./relays { Relay }
 import ./rules { can_attempt, must_wait, needs_no_slot, text_of, touches }
 import ./script { Call, PipeId, ProcessId, Script }
 
-pub type Timing = on_time | held_up | resumed
+pub type Timing = on_time | held_up | resumed | continued
 
-// One attempt at a line's call.
+// One attempt at a line's call, or at one of a relay's.
 pub data Step {
   line: Size,  // a position in the script's lines
   call: Call,
@@ -28,7 +29,8 @@ pub type State = unborn | ready | waiting(PipeId, End, Progress)
 pub type Process {
   pub readonly state: State,
   pub readonly backlog: Deque<Size>,
-  slot_wait: Wait?,  // if it's waiting for a slot
+  slot_wait: Wait?,    // if it's waiting for a slot
+  relay: Box<Relay>?,  // if that line is a relay that has begun
 }
 
 // Who is waiting at each end of a pipe, longest first. A wait for a slot that ends out of turn
@@ -50,10 +52,9 @@ pub type Scheduler {
   // bytes.
   claim every process in @processes {
     if process.state is :waiting(_, _, progress) {
-      process.backlog.items().first() is some(index)
-        and @script.lines.get(index) is some(line)
-        and can_attempt(line.call, progress)
-        and (progress.done == 0 or text_of(line.call).size > @machine.memory.page_size)
+      call_of(process, @script) is some(call)
+        and can_attempt(call, progress)
+        and (progress.done == 0 or text_of(call).size > @machine.memory.page_size)
     }
   }
 
@@ -75,15 +76,23 @@ pub spec fn Scheduler.tracks_waiters(self, woken: ProcessId?) -> Bool {
   }
 }
 
-spec fn Scheduler.call_of(self, process: Process) -> Call {
-  @script.lines.get(process.backlog.items().first() else -1)?.call else :exit
+// The call that a process is in, or makes next.
+spec fn call_of(process: Process, script: Script) -> Call? {
+  if process.relay is some(relay) { return relay.call }
+  line = try script.lines.get(try process.backlog.items().first())
+  if line.command is :call(call) { call } else { none }
 }
 
 // Whether the bypass is up to date, and knows of all who wait for a slot.
 pub spec fn Scheduler.feeds_bypass(self) -> Bool {
   @bypass.is_up_to_date(@machine, [], []) and every id, process in @processes {
     if process.state is :waiting(_, :write, progress) {
-      @bypass.watches_for(id, @call_of(process), progress, @machine.memory.page_size)
+      @bypass.watches_for(
+        id,
+        call_of(process, @script) else :exit,
+        progress,
+        @machine.memory.page_size,
+      )
     }
   }
 }
@@ -98,7 +107,7 @@ pub spec fn Scheduler.overlooks_nobody(self) -> Bool {
 pub spec fn Scheduler.strands_nobody(self) -> Bool {
   every process in @processes {
     if process.state is :waiting(_, :write, progress) {
-      not needs_no_slot(@machine, @call_of(process), progress)
+      not needs_no_slot(@machine, call_of(process, @script) else :exit, progress)
     }
   }
 }
@@ -111,6 +120,7 @@ pub fn Scheduler.new(take script: Script) -> Scheduler {
     state: if plan.is_forked { :unborn } else { :ready },
     backlog: Deque(),
     slot_wait: none,
+    relay: none,
   })
 
   waiters = script.pipes.map(_ => Waiters {})
@@ -143,11 +153,11 @@ pub fn Scheduler.step(edit self) -> Step? {
     if @bypass.first() is some(wait) { return @run(wait.process) }
     prove every id, process in @processes {
       if process.state is :waiting(_, :write, progress) {
-        not needs_no_slot(@machine, @call_of(process), progress)
+        not needs_no_slot(@machine, call_of(process, @script) else :exit, progress)
       }
     } by {
       if process.state is :waiting(_, :write, progress) {
-        bypass.finds_everyone(@bypass, @machine, id, @call_of(process), progress)
+        bypass.finds_everyone(@bypass, @machine, id, call_of(process, @script) else :exit, progress)
       }
     }
 
@@ -207,30 +217,43 @@ fn Scheduler.run(edit self, id: ProcessId) -> Step {
 
   edit process = @processes[id]
   index = process.backlog[0]
-  line = @script.lines[index]
+  call = match @script.lines[index].command {
+    :call(call) => call
+    :relay(plan) => {
+      if process.relay is none { process.relay = Box.of(Relay(plan)) }
+      process.relay?.call else panic("the relay has begun")
+    }
+  }
+
   var (timing, progress): (Timing, Progress) = match replace(edit process.state, :ready) {
     :waiting(_, _, saved) => (:resumed, saved)
+    :ready if process.relay is some(relay) and relay.tally.calls > 1 => (:continued, Progress {})
     :ready | :unborn => (if index + 1 == @released { :on_time } else { :held_up }, Progress {})
   }
 
   if process.slot_wait.take() is not none { @bypass.remove(id) }
 
-  touched = pipes_changed_by(id, line.call, @machine)
+  touched = pipes_changed_by(id, call, @machine)
   for pipe in touched { @changed.push_back(pipe) }
   prove every pipe: Size {
-    if touches(@machine, id, line.call, pipe) or (old @changed).items().has(pipe) {
+    if touches(@machine, id, call, pipe) or (old @changed).items().has(pipe) {
       @changed.items().has(pipe)
     }
   }
 
   earlier = progress.done
   var stop: Stop? = none
-  @machine.attempt(id, line.call, edit progress) catch e { stop = e }
+  if edit process.relay is some(relay) {
+    stop = relay.attempt(id, edit @machine, edit progress)
+  } else {
+    @machine.attempt(id, call, edit progress) catch e { stop = e }
+  }
+
   proof bypass.falls_behind(old @bypass, old @machine, touched, @bypass, @machine)
 
   var step = Step {
     line: index,
-    call: line.call,
+    call,
     timing,
     earlier,
     passed: progress.done - earlier,
@@ -247,7 +270,7 @@ fn Scheduler.run(edit self, id: ProcessId) -> Step {
         @waits_begun += 1
         process.slot_wait = wait
         @waiters[pipe].for_slot.push_back(wait)
-        @bypass.add(wait, line.call, progress, @machine)
+        @bypass.add(wait, call, progress, @machine)
       }
     }
 
@@ -256,10 +279,11 @@ fn Scheduler.run(edit self, id: ProcessId) -> Step {
   }
 
   @bypass.update(touched, @machine)
-  process.backlog.pop_front()
+  if stop is not none { process.relay = none }
+  if process.relay is none { process.backlog.pop_front() }
   if timing is :resumed { @runnable.push_back(id) }
   step.received = progress.received
-  if line.call is :fork(child) {
+  if call is :fork(child) {
     @processes[child].state = :ready
     @runnable.push_back(child)
   }

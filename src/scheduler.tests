@@ -176,3 +176,27 @@ test "`yes | head` needs little memory, however long the text that yes would wri
   expect tasks.isolated(limits: tasks.Limits { memory: 16 << 20 }, () => reads_of(lines))
     == "y\ny\ny\n"
 }
+
+test "a relay keeps its turn between calls, and holds up its process's later lines" {
+  lines = [`file f "abcdef"`, "cat read p 4", "bob relay f p 4 by copy", "bob exit", "cat read p 4"]
+  steps = steps_of(lines)
+  expect steps.map(step => (step.line, step.timing, step.passed)) == [
+    (0, :on_time, 0),
+    (1, :on_time, 4),
+    (1, :continued, 4),
+    (1, :continued, 2),
+    (1, :continued, 0),
+    (0, :resumed, 4),
+    (1, :resumed, 2),
+    (1, :continued, 0),
+    (2, :on_time, 0),
+    (3, :on_time, 2),
+  ]
+}
+
+test "a relay goes on from its offset in a file, or else writes at the present end" {
+  way = each("copy", "splice")
+  (target, contents) = each(("f", "01ab-cd"), ("f@1", "0abcd"))
+  lines = [`file f "01"`, "bob relay p {target} 1 by {way}", `ann write p "ab"`, `ann write f "-"`]
+  expect reads_of(lines[..] + [`ann write p "cd"`, "ann read f 99"]).ends_with(contents)
+}

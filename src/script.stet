@@ -60,6 +60,10 @@ fn Place.as_pipe(self) -> PipeId? {
   if self is :pipe(pipe) { pipe } else { none }
 }
 
+pub fn Place.without_offset(self) -> Place {
+  if self is :file(file, _) { :file(file, none) } else { self }
+}
+
 pub type Call =
   | pipe(PipeId)
   | fork(ProcessId)
@@ -93,7 +97,13 @@ pub fn Call.file(self) -> FileId? {
   }
 }
 
-pub data Line { number: Size, text: Text, process: ProcessId, call: Call }
+pub type Way = by_copy | by_splice
+pub data RelayPlan { source: Place, target: Place, limit: ByteCount, way: Way }
+
+// A relay makes as many calls as its data needs.
+pub type Command = call(Call) | relay(RelayPlan)
+
+pub data Line { number: Size, text: Text, process: ProcessId, command: Command }
 
 pub data ProcessPlan { name: Text, is_forked: Bool }
 pub data PipePlan { name: Text, slots: SlotCount }

@@ -1,5 +1,6 @@
 // A plain version of the scheduler, written from NOTES.md. It works out a whole run's order with
 // nested loops over lists, and asks only the model how each call comes out.
+import ./helpers { call_in }
 import ./model { Model }
 import ./pipes { End }
 import ./scheduler { Timing }
@@ -58,7 +59,11 @@ fn Lab.wake(edit self, position: Size) {
 }
 
 fn Lab.would_wait(self, waiter: Waiter) -> Bool {
-  @model.would_wait(waiter.process, @script.lines[@held_up[waiter.process][0]].call, waiter.written)
+  @model.would_wait(
+    waiter.process,
+    call_in(@script.lines[@held_up[waiter.process][0]]),
+    waiter.written,
+  )
 }
 
 // Finds who has waited longest at this end, if what they wait for has come.
@@ -92,13 +97,13 @@ fn Lab.run_lines(
     line = @script.lines[index]
     @turns.push(Turn { line: index, timing })
     @touched.append(@pipes_used_by(line))
-    outcome = @model.attempt(process, line.call, written)
+    outcome = @model.attempt(process, call_in(line), written)
     if outcome.stop is some(:waits(pipe, end)) {
       @waiters.push(Waiter { process, pipe, end, written: written + outcome.passed })
       break
     }
 
-    if line.call is :fork(child) {
+    if call_in(line) is :fork(child) {
       @is_born[child] = true
       children.push(child)
     }
@@ -112,7 +117,7 @@ fn Lab.run_lines(
 }
 
 fn Lab.pipes_used_by(self, line: Line) -> List<Size> {
-  match line.call {
+  match call_in(line) {
     :exit => @model.ends.filter(held => held.0 == line.process).map(held => held.1).sorted()
     :splice_from_pipe(source, :pipe(target), _) | :tee(source, target, _) => [source, target]
     :close(pipe, _) | :write(:pipe(pipe), _) | :read(:pipe(pipe), _) => [pipe]

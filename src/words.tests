@@ -1,4 +1,5 @@
 // The words that a run should print, worked out from the model alone. Nothing here calls report.
+import ./helpers { call_in }
 import ./ledger { Transfer }
 import ./machine { Stop }
 import ./model { Model, Outcome }
@@ -71,7 +72,7 @@ fn transfer_words(transfer: Transfer) -> Text {
 
 fn outcome_words(line: Line, earlier: Int, outcome: Outcome, script: Script) -> Text {
   bytes = some_of(outcome.passed, "byte")
-  if line.call is :write(:pipe(_), data) {
+  if call_in(line) is :write(:pipe(_), data) {
     size = data.pattern.size * data.repeats
     written = earlier + outcome.passed
     return match outcome.stop {
@@ -86,7 +87,7 @@ fn outcome_words(line: Line, earlier: Int, outcome: Outcome, script: Script) -> 
   }
 
   if outcome.stop is some(stop) { return stop_words(stop, script) }
-  match line.call {
+  match call_in(line) {
     :pipe(pipe) => "holds both ends of {script.pipes[pipe].name}"
     :fork(child) => "{script.processes[child].name} starts, and holds the same ends"
     :close(_, _) => "closed"
