@@ -31,7 +31,7 @@ pub fn start(run: Scheduler, edit out: Text) {
 // Draws every open pipe, and the file that the step used.
 pub fn after(step: Step, run: Scheduler, edit out: Text) {
   for id in run.machine.open_pipes.keys().sorted() { draw_pipe(id, run, edit out) }
-  if step.call.file() is some(id) { draw_file(id, run, edit out) }
+  if step.call?.file() is some(id) { draw_file(id, run, edit out) }
   out.add("  {report.totals(run)}\n\n")
 }
 

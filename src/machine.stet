@@ -23,6 +23,7 @@ pub type Stop =
   | not_held(PipeId, End)
   | past_end(FileId, length: Int)
   | disk_full
+  | circle(from: Place, to: Place)  // Relays already lead from a new one's target to its source.
 
 // How many bytes a call has passed in all its attempts, and what a read got.
 pub data Progress { done: Size = 0, received: List<u8> = [] }
@@ -486,6 +487,15 @@ pub fn Machine.ends_held_by(self, process: ProcessId) -> List<(PipeId, End)> {
 
   // The set's own order depends on what was removed from it.
   @ends[process].keys().sorted_by(held => (held.0, Int(held.1)))
+}
+
+// Fails as a call between these two places would, if the process can't use them at all.
+pub fn Machine.check_places(self, process: ProcessId, source: Place, target: Place) fails Stop {
+  if source is :pipe(pipe) { @check_held(process, pipe, :read) }
+  match target {
+    :pipe(pipe) => @check_held(process, pipe, :write)
+    :file(file, offset) => _ = @write_offset(file, offset)
+  }
 }
 
 fn Machine.check_held(self, process: ProcessId, pipe: PipeId, end: End) {

@@ -4,7 +4,7 @@ import ./ledger { Transfer }
 import ./machine { Stop }
 import ./pipes { End }
 import ./scheduler { Scheduler, Step }
-import ./script { Call, PipeId, ProcessId, Script }
+import ./script { Call, PipeId, Place, ProcessId, Script }
 
 const longest_plain_run = 32
 const max_names = 6
@@ -20,13 +20,19 @@ pub fn step(step: Step, run: Scheduler, edit out: Text) {
   }
 
   out.add("line {line.number}: {line.text}{note}\n")
+  call = step.call else {
+    refusal = step.stop else panic("a step with no call is a refusal")
+    out.add("  → {explain(refusal, run.script)}\n")
+    return
+  }
+
   transfers = run.machine.ledger.step
   for transfer in transfers.listed { out.add("  {describe(transfer)}\n") }
   if transfers.unlisted > 0 {
     out.add("  and {counted(transfers.unlisted, "more transfer")}\n")
   }
 
-  out.add("  → {outcome(step, step.call, run.script)}\n")
+  out.add("  → {outcome(step, call, run.script)}\n")
 }
 
 fn describe(transfer: Transfer) -> Text {
@@ -85,6 +91,15 @@ fn explain(stop: Stop, script: Script) -> Text {
     :past_end(file, length) =>
       "fails with EINVAL: {script.files[file].name} has only {counted(length, "byte")}"
     :disk_full => "fails with ENOSPC: the disk is full"
+    :circle(from, to) =>
+      "fails with ELOOP: relays already lead from {name_of(from, script)} to {name_of(to, script)}"
+  }
+}
+
+fn name_of(place: Place, script: Script) -> Str {
+  match place {
+    :pipe(pipe) => script.pipes[pipe].name
+    :file(file, _) => script.files[file].name
   }
 }
 

@@ -7,15 +7,16 @@ import ./bypass { Bypass, Wait }
 import ./machine { Machine, Progress, Stop }
 import ./pipes { End }
 import ./relays { Relay }
+import ./routes { Routes }
 import ./rules { can_attempt, must_wait, needs_no_slot, text_of, touches }
-import ./script { Call, PipeId, ProcessId, Script }
+import ./script { Call, PipeId, ProcessId, RelayPlan, Script }
 
 pub type Timing = on_time | held_up | resumed | continued
 
 // One attempt at a line's call, or at one of a relay's.
 pub data Step {
-  line: Size,  // a position in the script's lines
-  call: Call,
+  line: Size,   // a position in the script's lines
+  call: Call?,  // A relay that's refused makes none.
   timing: Timing,
   earlier: Size,       // bytes that the call passed before it had to wait
   passed: Size,        // bytes that it passed in this step
@@ -43,6 +44,7 @@ pub type Scheduler {
   pub readonly processes: List<Process>,
   waiters: List<Waiters>,  // for each pipe
   bypass: Bypass,
+  routes: Routes,     // of the relays that have begun and not finished
   waits_begun: Size,  // for a slot
   released: Size,
   runnable: Deque<ProcessId>,
@@ -52,7 +54,7 @@ pub type Scheduler {
   // bytes.
   claim every process in @processes {
     if process.state is :waiting(_, _, progress) {
-      call_of(process, @script) is some(call)
+      process.call(@script) is some(call)
         and can_attempt(call, progress)
         and (progress.done == 0 or text_of(call).size > @machine.memory.page_size)
     }
@@ -77,9 +79,9 @@ pub spec fn Scheduler.tracks_waiters(self, woken: ProcessId?) -> Bool {
 }
 
 // The call that a process is in, or makes next.
-spec fn call_of(process: Process, script: Script) -> Call? {
-  if process.relay is some(relay) { return relay.call }
-  line = try script.lines.get(try process.backlog.items().first())
+fn Process.call(self, script: Script) -> Call? {
+  if @relay is some(relay) { return relay.call }
+  line = try script.lines.get(try @backlog.first())
   if line.command is :call(call) { call } else { none }
 }
 
@@ -87,12 +89,7 @@ spec fn call_of(process: Process, script: Script) -> Call? {
 pub spec fn Scheduler.feeds_bypass(self) -> Bool {
   @bypass.is_up_to_date(@machine, [], []) and every id, process in @processes {
     if process.state is :waiting(_, :write, progress) {
-      @bypass.watches_for(
-        id,
-        call_of(process, @script) else :exit,
-        progress,
-        @machine.memory.page_size,
-      )
+      @bypass.watches_for(id, process.call(@script) else :exit, progress, @machine.memory.page_size)
     }
   }
 }
@@ -107,7 +104,7 @@ pub spec fn Scheduler.overlooks_nobody(self) -> Bool {
 pub spec fn Scheduler.strands_nobody(self) -> Bool {
   every process in @processes {
     if process.state is :waiting(_, :write, progress) {
-      not needs_no_slot(@machine, call_of(process, @script) else :exit, progress)
+      not needs_no_slot(@machine, process.call(@script) else :exit, progress)
     }
   }
 }
@@ -131,6 +128,7 @@ pub fn Scheduler.new(take script: Script) -> Scheduler {
     processes,
     waiters,
     bypass,
+    routes: Routes(),
     waits_begun: 0,
     released: 0,
     runnable: Deque(),
@@ -153,11 +151,11 @@ pub fn Scheduler.step(edit self) -> Step? {
     if @bypass.first() is some(wait) { return @run(wait.process) }
     prove every id, process in @processes {
       if process.state is :waiting(_, :write, progress) {
-        not needs_no_slot(@machine, call_of(process, @script) else :exit, progress)
+        not needs_no_slot(@machine, process.call(@script) else :exit, progress)
       }
     } by {
       if process.state is :waiting(_, :write, progress) {
-        bypass.finds_everyone(@bypass, @machine, id, call_of(process, @script) else :exit, progress)
+        bypass.finds_everyone(@bypass, @machine, id, process.call(@script) else :exit, progress)
       }
     }
 
@@ -210,25 +208,57 @@ fn Scheduler.next_to_wake(edit self) -> ProcessId? {
   none
 }
 
-// Attempts the first line of a process's backlog.
+// Takes a step in the first line of a process's backlog.
 fn Scheduler.run(edit self, id: ProcessId) -> Step {
   proved require @tracks_waiters(id), @feeds_bypass()
   claim @tracks_waiters(none) and @feeds_bypass()
 
-  edit process = @processes[id]
-  index = process.backlog[0]
-  call = match @script.lines[index].command {
-    :call(call) => call
-    :relay(plan) => {
-      if process.relay is none { process.relay = Box.of(Relay(plan)) }
-      process.relay?.call else panic("the relay has begun")
+  index = @processes[id].backlog[0]
+  if @script.lines[index].command is :relay(plan) and @processes[id].relay is none {
+    @begin_relay(id, plan) catch refusal {
+      @processes[id].backlog.pop_front()
+      timing = @first_timing(index)
+      return Step {
+        line: index,
+        call: none,
+        timing,
+        earlier: 0,
+        passed: 0,
+        received: [],
+        stop: refusal,
+      }
     }
   }
+
+  @attempt(id)
+}
+
+fn Scheduler.first_timing(self, line: Size) -> Timing {
+  if line + 1 == @released { :on_time } else { :held_up }
+}
+
+// A relay that's refused changes nothing.
+fn Scheduler.begin_relay(edit self, id: ProcessId, plan: RelayPlan) fails Stop {
+  @machine.check_places(id, plan.source, plan.target)
+  (source, target) = plan.route()
+  if not @routes.add(source, target) { fail Stop.circle(target, source) }
+  @processes[id].relay = Box.of(Relay(plan))
+}
+
+// Attempts the call that a process is in, or makes next.
+fn Scheduler.attempt(edit self, id: ProcessId) -> Step {
+  proved require @tracks_waiters(id), @feeds_bypass()
+  claim @tracks_waiters(none) and @feeds_bypass()
+
+  index = @processes[id].backlog[0]
+  first_timing = @first_timing(index)
+  edit process = @processes[id]
+  call = process.call(@script) else panic("a relay begins before it makes a call")
 
   var (timing, progress): (Timing, Progress) = match replace(edit process.state, :ready) {
     :waiting(_, _, saved) => (:resumed, saved)
     :ready if process.relay is some(relay) and relay.tally.calls > 1 => (:continued, Progress {})
-    :ready | :unborn => (if index + 1 == @released { :on_time } else { :held_up }, Progress {})
+    :ready | :unborn => (first_timing, Progress {})
   }
 
   if process.slot_wait.take() is not none { @bypass.remove(id) }
@@ -279,7 +309,11 @@ fn Scheduler.run(edit self, id: ProcessId) -> Step {
   }
 
   @bypass.update(touched, @machine)
-  if stop is not none { process.relay = none }
+  if stop is not none and process.relay.take() is some(relay) {
+    (source, target) = relay.plan.route()
+    @routes.remove(source, target)
+  }
+
   if process.relay is none { process.backlog.pop_front() }
   if timing is :resumed { @runnable.push_back(id) }
   step.received = progress.received

@@ -200,3 +200,32 @@ test "a relay goes on from its offset in a file, or else writes at the present e
   lines = [`file f "01"`, "bob relay p {target} 1 by {way}", `ann write p "ab"`, `ann write f "-"`]
   expect reads_of(lines[..] + [`ann write p "cd"`, "ann read f 99"]).ends_with(contents)
 }
+
+fn refusals_of(lines: [Str]) -> List<Stop> {
+  steps_of(lines).filter(step => step.call is none).filter_map(step => step.stop)
+}
+
+test "a relay is refused for its source, its target, its offset and a circle, in that order" {
+  begun: List<Str> = ["file f", "bob relay p q 1 by copy", "cat relay q f 1 by copy"]
+  for (lines, stop) in [
+    ("ann close q.read\nann close p.write\nann relay q p 1 by copy", Stop.not_held(1, :read)),
+    ("ann close p.write\nann relay q p 1 by splice", :not_held(0, :write)),
+    ("ann close p.read\nann relay p f@1 1 by copy", :not_held(0, :read)),
+    ("file g\nann fork dan\ndan relay q g 1 by copy\nann relay g f@1 1 by copy", :past_end(0, 0)),
+    ("ann relay q p 1 by splice", :circle(:pipe(0), :pipe(1))),
+    ("ann relay f@7 p 1 by copy", :circle(:pipe(0), :file(0, none))),
+  ] {
+    expect refusals_of(begun + [lines]) == [stop]
+  }
+}
+
+test "a relay that has finished, or is held up, is no part of a circle" {
+  back = "cat relay q p 1 by copy"
+  expect refusals_of(["file f", "bob relay f p 1 by copy", "cat relay p f 1 by copy"]).is_empty()
+  expect refusals_of(["bob read p 1", "bob relay p q 1 by copy", back]).is_empty()
+
+  // It's checked when its turn comes, and then its process carries on.
+  lines = ["bob read p 1", "bob relay p q 1 by copy", "bob exit", back, `ann write p "a"`]
+  expect steps_of(lines)[4..].map(step => (step.line, step.timing, step.stop))
+    == [(1, :held_up, :circle(:pipe(1), :pipe(0))), (2, :held_up, none)]
+}

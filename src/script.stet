@@ -100,6 +100,11 @@ pub fn Call.file(self) -> FileId? {
 pub type Way = by_copy | by_splice
 pub data RelayPlan { source: Place, target: Place, limit: ByteCount, way: Way }
 
+// The source and the target, as places in a route.
+pub fn RelayPlan.route(self) -> (Place, Place) {
+  (@source.without_offset(), @target.without_offset())
+}
+
 // A relay makes as many calls as its data needs.
 pub type Command = call(Call) | relay(RelayPlan)
 

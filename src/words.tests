@@ -5,7 +5,7 @@ import ./machine { Stop }
 import ./model { Model, Outcome }
 import ./pipes { End }
 import ./scheduler { Timing }
-import ./script { Line, Script }
+import ./script { Line, Place, Script }
 
 pub fn some_of(count: Int, noun: Str) -> Text {
   if count == 1 { "1 {noun}" } else { "{count.with_commas()} {noun}s" }
@@ -110,6 +110,14 @@ fn stop_words(stop: Stop, script: Script) -> Text {
     :past_end(file, length) =>
       "fails with EINVAL: {script.files[file].name} has only {some_of(length, "byte")}"
     :disk_full => "fails with ENOSPC: the disk is full"
+    :circle(from, to) => "fails with ELOOP: relays already lead from {bare_name(from, script)} to {bare_name(to, script)}"
+  }
+}
+
+fn bare_name(place: Place, script: Script) -> Text {
+  match place {
+    :pipe(pipe) => script.pipes[pipe].name
+    :file(file, _) => script.files[file].name
   }
 }
 
