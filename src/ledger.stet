@@ -22,6 +22,12 @@ pub data Transfer { action: Action, page: Size, bytes: Size }
 // Each is a number of bytes.
 pub data Totals { copied: Int = 0, moved: Int = 0, shared: Int = 0 }
 
+pub fn Totals.add_growth(edit self, before: Totals, after: Totals) {
+  @copied += after.copied - before.copied
+  @moved += after.moved - before.moved
+  @shared += after.shared - before.shared
+}
+
 // A step's first transfers, and how many more it made.
 pub data Transfers { listed: List<Transfer> = [], unlisted: Size = 0 }
 

@@ -577,3 +577,162 @@ test "a reader that goes away ends the tool with 141" with scenarios {
     expect process.wait_for_exit(1m) == 141
   })
 }
+
+test "the ending compares relays by copy with relays by splice" with scenarios {
+  script = """
+    file book "0123456789"*100
+    file one
+    file two
+    process a
+    a pipe p
+    a fork b
+    b close p.write
+    b relay p one 16 by copy
+    a relay book p 16 by copy
+    a exit
+    process c
+    c pipe q
+    c fork d
+    d close q.write
+    d relay q two 64 by splice
+    c relay book q 64 by splice
+    c exit
+    """
+  expected = """
+    end of script
+      line 8: b relayed 1,000 bytes in 127 calls: 2,000 copied, 0 moved, 0 shared
+      line 9: a relayed 1,000 bytes in 127 calls: 2,000 copied, 0 moved, 0 shared
+      line 15: d relayed 1,000 bytes in 17 calls: 8 copied, 992 moved, 0 shared
+      line 16: c relayed 1,000 bytes in 17 calls: 0 copied, 0 moved, 1,000 shared
+      bytes: 4,008 copied, 992 moved, 1,000 shared; pages: 127 held, 127 at most
+
+    """
+  with_tool(() => expect_output("--show totals", script, expected))
+}
+
+test "a relay's large write can be interleaved, and one that's stuck has bytes in hand"
+    with scenarios {
+  script = """
+    pagesize 4
+    file f "a"*12
+    file g "b"*12
+    process r
+    r pipe p 1
+    r fork a
+    r fork b
+    a relay f p 12 by copy
+    b relay g p 4 by copy
+    r read p 4
+    r read p 4
+    r read p 4
+    """
+  expected = """
+    line 5: r pipe p 1
+      → holds both ends of p
+    line 6: r fork a
+      → a starts, and holds the same ends
+    line 7: r fork b
+      → b starts, and holds the same ends
+    line 8: a relay f p 12 by copy
+      copied 4 bytes out of page #0
+      copied 4 bytes out of page #1
+      copied 4 bytes out of page #2
+      → read 12 bytes: "aaaaaaaaaaaa"
+    line 8: a relay f p 12 by copy  (continued)
+      copied 4 bytes into new page #6
+      → has written 4 of 12 bytes, and waits for a free slot in p
+    line 9: b relay g p 4 by copy
+      copied 4 bytes out of page #3
+      → read 4 bytes: "bbbb"
+    line 9: b relay g p 4 by copy  (continued)
+      → waits for a free slot in p
+    line 10: r read p 4
+      copied 4 bytes out of page #6
+      → read 4 bytes: "aaaa"
+    line 8: a relay f p 12 by copy  (resumed)
+      copied 4 bytes into new page #6
+      → has written 8 of 12 bytes, and waits for a free slot in p
+    line 11: r read p 4
+      copied 4 bytes out of page #6
+      → read 4 bytes: "aaaa"
+    line 9: b relay g p 4 by copy  (resumed)
+      copied 4 bytes into new page #6
+      → wrote 4 bytes, guaranteed whole
+    line 9: b relay g p 4 by copy  (continued)
+      copied 4 bytes out of page #4
+      → read 4 bytes: "bbbb"
+    line 9: b relay g p 4 by copy  (continued)
+      → waits for a free slot in p
+    line 12: r read p 4
+      copied 4 bytes out of page #6
+      → read 4 bytes: "bbbb"
+    line 8: a relay f p 12 by copy  (resumed)
+      copied 4 bytes into new page #6
+      → wrote the last 4 of 12 bytes
+    line 8: a relay f p 12 by copy  (continued)
+      → sees the end of the data
+    end of script
+      b is stuck at line 9, waiting for a free slot in p (readers: r, a, b)
+      line 8: a relayed 12 bytes in 3 calls: 24 copied, 0 moved, 0 shared
+      line 9: b relayed 4 bytes in 4 calls: 12 copied, 0 moved, 0 shared; 4 in hand
+      bytes: 48 copied, 0 moved, 0 shared; pages: 7 held, 7 at most
+
+    """
+  with_tool(() => expect_output("--show steps", script, expected))
+}
+
+test "EPIPE loses a copy's bytes in hand, and none of a splice's" with scenarios {
+  script = """
+    pagesize 4
+    process a
+    a pipe p
+    a pipe q 1
+    a write p "abcdefghijklmn"
+    a fork b
+    b close q.read
+    b relay p q 6 by copy
+    b relay p q 6 by splice
+    a close q.read
+    a read p 99
+    """
+  expected = """
+    line 3: a pipe p
+      → holds both ends of p
+    line 4: a pipe q 1
+      → holds both ends of q
+    line 5: a write p "abcdefghijklmn"
+      copied 4 bytes into new page #0
+      copied 4 bytes into new page #1
+      copied 4 bytes into new page #2
+      copied 2 bytes into new page #3, because the last page lacks room
+      → wrote 14 bytes, too many to be guaranteed whole
+    line 6: a fork b
+      → b starts, and holds the same ends
+    line 7: b close q.read
+      → closed
+    line 8: b relay p q 6 by copy
+      copied 4 bytes out of page #0
+      copied 2 bytes out of page #1
+      → read 6 bytes: "abcdef"
+    line 8: b relay p q 6 by copy  (continued)
+      copied 4 bytes into new page #0
+      → has written 4 of 6 bytes, and waits for a free slot in q
+    line 10: a close q.read
+      → closed
+    line 8: b relay p q 6 by copy  (resumed)
+      → has written 4 of 6 bytes, and fails with EPIPE: q has no readers
+    line 9: b relay p q 6 by splice  (held up until now)
+      → fails with EPIPE: q has no readers
+    line 11: a read p 99
+      copied 2 bytes out of page #1
+      copied 4 bytes out of page #2
+      copied 2 bytes out of page #3
+      → read 8 bytes: "ghijklmn"
+    end of script
+      line 8: b relayed 4 bytes in 2 calls: 10 copied, 0 moved, 0 shared; 2 lost
+      line 9: b relayed 0 bytes in 1 call: 0 copied, 0 moved, 0 shared
+      bytes: 32 copied, 0 moved, 0 shared; pages: 1 held, 4 at most
+
+    """
+  with_tool(() => expect_output("--show steps", script, expected))
+}

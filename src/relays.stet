@@ -1,4 +1,5 @@
 // A relay passes data until its source ends, by making one ordinary call after another.
+import ./ledger { Totals }
 import ./machine { Machine, Progress, Stop }
 import ./script { Call, Data, Place, ProcessId, RelayPlan }
 
@@ -6,6 +7,9 @@ import ./script { Call, Data, Place, ProcessId, RelayPlan }
 pub data Tally {
   calls: Size = 1,    // including the one that it's in, or is about to make
   relayed: Size = 0,  // bytes that have reached the target
+  in_hand: Size = 0,  // bytes that were read and aren't yet written
+  lost: Size = 0,
+  totals: Totals = Totals {},  // what its steps have added to the run's
 }
 
 pub type Relay {
@@ -27,14 +31,36 @@ pub fn Relay.attempt(
   edit progress: Progress,
 ) -> Stop? {
   earlier = progress.done
+  totals = machine.ledger.totals
   var stop: Stop? = none
   machine.attempt(process, @call, edit progress) catch e { stop = e }
-  is_read = @call is :read(_, _) | :read_for_file(_, _, _, _)
-  if not is_read { @tally.relayed += progress.done - earlier }
-  if stop is not none { return stop }
+  @tally.totals.add_growth(totals, machine.ledger.totals)
+
+  passed = progress.done - earlier
+  match @call {
+    :read(_, _) | :read_for_file(_, _, _, _) => @tally.in_hand += passed
+    :write(_, _) => {
+      @tally.in_hand -= passed
+      @tally.relayed += passed
+    }
+    else => @tally.relayed += passed
+  }
+
+  match stop {
+    none => {}
+    some(:waits(_, _)) => return stop
+    some(:no_readers(_)) => {
+      @tally.lost += replace(edit @tally.in_hand, 0)
+      return stop
+    }
+    some(_) => {
+      if @tally.in_hand > 0 { panic("only EPIPE can stop a relay's write") }
+      return stop
+    }
+  }
 
   @tally.calls += 1
-  @call = if is_read {
+  @call = if @tally.in_hand > 0 {
     :write(further(@plan.target, @tally.relayed), Data { pattern: Frozen.of(progress.received) })
   } else {
     call_to_take(@plan, @tally.relayed)

@@ -1,10 +1,11 @@
 // Puts each step into words, and sums up a run.
 import codec
-import ./ledger { Transfer }
+import ./ledger { Totals, Transfer }
 import ./machine { Stop }
 import ./pipes { End }
+import ./relays { Tally }
 import ./scheduler { Scheduler, Step }
-import ./script { Call, PipeId, Place, ProcessId, Script }
+import ./script { Call, Line, PipeId, Place, ProcessId, Script }
 
 const longest_plain_run = 32
 const max_names = 6
@@ -110,7 +111,7 @@ fn awaited(pipe: PipeId, end: End, script: Script) -> Text {
   }
 }
 
-// Says who never finished and why, and then gives the totals.
+// Says who never finished and why, and what each relay did, and then gives the totals.
 pub fn summary(run: Scheduler, edit out: Text) {
   out.add("end of script\n")
   var never_ran = 0
@@ -129,14 +130,29 @@ pub fn summary(run: Scheduler, edit out: Text) {
   }
 
   if never_ran > 0 { out.add("  {counted(never_ran, "line")} never ran\n") }
+  for (index, tally) in run.tallies() {
+    out.add("  {relay_summary(run.script.lines[index], tally, run.script)}\n")
+  }
+
   out.add("  {totals(run)}\n")
 }
 
+fn relay_summary(line: Line, tally: Tally, script: Script) -> Text {
+  var text = "line {line.number}: {script.processes[line.process].name} relayed "
+    + "{counted(tally.relayed, "byte")} in {counted(tally.calls, "call")}: {by_method(tally.totals)}"
+  if tally.lost > 0 { text.add("; {tally.lost.with_commas()} lost") }
+  if tally.in_hand > 0 { text.add("; {tally.in_hand.with_commas()} in hand") }
+  text
+}
+
+fn by_method(bytes: Totals) -> Text {
+  "{bytes.copied.with_commas()} copied, {bytes.moved.with_commas()} moved, "
+    + "{bytes.shared.with_commas()} shared"
+}
+
 pub fn totals(run: Scheduler) -> Text {
-  bytes = run.machine.ledger.totals
   memory = run.machine.memory
-  "bytes: {bytes.copied.with_commas()} copied, {bytes.moved.with_commas()} moved, "
-    + "{bytes.shared.with_commas()} shared; pages: {memory.pages_held().with_commas()} held, "
+  "bytes: {by_method(run.machine.ledger.totals)}; pages: {memory.pages_held().with_commas()} held, "
     + "{memory.peak_pages_held().with_commas()} at most"
 }
 

@@ -6,7 +6,7 @@
 import ./bypass { Bypass, Wait }
 import ./machine { Machine, Progress, Stop }
 import ./pipes { End }
-import ./relays { Relay }
+import ./relays { Relay, Tally }
 import ./routes { Routes }
 import ./rules { can_attempt, must_wait, needs_no_slot, text_of, touches }
 import ./script { Call, PipeId, ProcessId, RelayPlan, Script }
@@ -44,8 +44,9 @@ pub type Scheduler {
   pub readonly processes: List<Process>,
   waiters: List<Waiters>,  // for each pipe
   bypass: Bypass,
-  routes: Routes,     // of the relays that have begun and not finished
-  waits_begun: Size,  // for a slot
+  routes: Routes,                 // of the relays that have begun and not finished
+  finished: List<(Size, Tally)>,  // each relay that has, by its position in the script's lines
+  waits_begun: Size,              // for a slot
   released: Size,
   runnable: Deque<ProcessId>,
   changed: Deque<PipeId>,  // pipes whose waiters may be able to go on
@@ -129,6 +130,7 @@ pub fn Scheduler.new(take script: Script) -> Scheduler {
     waiters,
     bypass,
     routes: Routes(),
+    finished: [],
     waits_begun: 0,
     released: 0,
     runnable: Deque(),
@@ -161,6 +163,17 @@ pub fn Scheduler.step(edit self) -> Step? {
 
     @release_line((try @script.lines.get(@released)).process)
   }
+}
+
+// What each relay that has begun has done, with its position in the script's lines, in that order.
+pub fn Scheduler.tallies(self) -> List<(Size, Tally)> {
+  var tallies = @finished
+  for process in @processes {
+    if process.relay is some(relay) { tallies.push((process.backlog[0], relay.tally)) }
+  }
+
+  tallies.sort_by_int(entry => entry.0)
+  tallies
 }
 
 fn Scheduler.release_line(edit self, process: ProcessId) {
@@ -312,6 +325,7 @@ fn Scheduler.attempt(edit self, id: ProcessId) -> Step {
   if stop is not none and process.relay.take() is some(relay) {
     (source, target) = relay.plan.route()
     @routes.remove(source, target)
+    @finished.push((index, relay.tally))
   }
 
   if process.relay is none { process.backlog.pop_front() }
