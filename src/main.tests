@@ -736,3 +736,275 @@ test "EPIPE loses a copy's bytes in hand, and none of a splice's" with scenarios
     """
   with_tool(() => expect_output("--show steps", script, expected))
 }
+
+test "each of a relay's calls is a step" with scenarios {
+  script = """
+    pagesize 4
+    file f "abcdefghij"
+    file g
+    process a
+    a pipe p 1
+    a fork b
+    b close p.write
+    a relay f p 4 by copy
+    a exit
+    b relay p g 8 by splice
+    b read g 99
+    """
+  expected = """
+    line 5: a pipe p 1
+      → holds both ends of p
+    line 6: a fork b
+      → b starts, and holds the same ends
+    line 7: b close p.write
+      → closed
+    line 8: a relay f p 4 by copy
+      copied 4 bytes out of page #0
+      → read 4 bytes: "abcd"
+    line 8: a relay f p 4 by copy  (continued)
+      copied 4 bytes into new page #3
+      → wrote 4 bytes, guaranteed whole
+    line 8: a relay f p 4 by copy  (continued)
+      copied 4 bytes out of page #1
+      → read 4 bytes: "efgh"
+    line 8: a relay f p 4 by copy  (continued)
+      → waits for a free slot in p
+    line 10: b relay p g 8 by splice
+      moved page #3, with 4 bytes
+      → spliced 4 bytes
+    line 10: b relay p g 8 by splice  (continued)
+      → waits for data in p
+    line 8: a relay f p 4 by copy  (resumed)
+      copied 4 bytes into new page #4
+      → wrote 4 bytes, guaranteed whole
+    line 8: a relay f p 4 by copy  (continued)
+      copied 2 bytes out of page #2
+      → read 2 bytes: "ij"
+    line 8: a relay f p 4 by copy  (continued)
+      → waits for a free slot in p
+    line 10: b relay p g 8 by splice  (resumed)
+      moved page #4, with 4 bytes
+      → spliced 4 bytes
+    line 10: b relay p g 8 by splice  (continued)
+      → waits for data in p
+    line 8: a relay f p 4 by copy  (resumed)
+      copied 2 bytes into new page #5
+      → wrote 2 bytes, guaranteed whole
+    line 8: a relay f p 4 by copy  (continued)
+      → sees the end of the data
+    line 9: a exit  (held up until now)
+      → exited, which closes its ends
+    line 10: b relay p g 8 by splice  (resumed)
+      copied 2 bytes into new page #6
+      → spliced 2 bytes
+    line 10: b relay p g 8 by splice  (continued)
+      → sees the end of the data
+    line 11: b read g 99
+      copied 4 bytes out of page #3
+      copied 4 bytes out of page #4
+      copied 2 bytes out of page #6
+      → read 10 bytes: "abcdefghij"
+    end of script
+      line 8: a relayed 10 bytes in 7 calls: 20 copied, 0 moved, 0 shared
+      line 10: b relayed 10 bytes in 4 calls: 2 copied, 8 moved, 0 shared
+      bytes: 32 copied, 8 moved, 0 shared; pages: 6 held, 7 at most
+
+    """
+  with_tool(() => expect_output("--show steps", script, expected))
+}
+
+test "a relay between files goes on from both offsets, and draws each call's file" with scenarios {
+  script = """
+    pagesize 4
+    file f "abcdef"
+    file g "01234"
+    process a
+    a relay f@2 g@1 3 by copy
+    """
+  expected = """
+    start: a page has 4 bytes, which is the guaranteed size
+      file f: 6 bytes
+             #0 │abcd│
+             #1 │ef··│
+      file g: 5 bytes
+             #2 │0123│
+             #3 │4···│
+
+    line 5: a relay f@2 g@1 3 by copy
+      copied 2 bytes out of page #0
+      copied 1 byte out of page #1
+      → read 3 bytes: "cde"
+      file f: 6 bytes
+             #0 │abcd│
+             #1 │ef··│
+      bytes: 3 copied, 0 moved, 0 shared; pages: 4 held, 4 at most
+
+    line 5: a relay f@2 g@1 3 by copy  (continued)
+      copied 3 bytes into page #2
+      → wrote 3 bytes
+      file g: 5 bytes
+             #2 │0cde│
+             #3 │4···│
+      bytes: 6 copied, 0 moved, 0 shared; pages: 4 held, 4 at most
+
+    line 5: a relay f@2 g@1 3 by copy  (continued)
+      copied 1 byte out of page #1
+      → read 1 byte: "f"
+      file f: 6 bytes
+             #0 │abcd│
+             #1 │ef··│
+      bytes: 7 copied, 0 moved, 0 shared; pages: 4 held, 4 at most
+
+    line 5: a relay f@2 g@1 3 by copy  (continued)
+      copied 1 byte into page #3
+      → wrote 1 byte
+      file g: 5 bytes
+             #2 │0cde│
+             #3 │f···│
+      bytes: 8 copied, 0 moved, 0 shared; pages: 4 held, 4 at most
+
+    line 5: a relay f@2 g@1 3 by copy  (continued)
+      → sees the end of the data
+      file f: 6 bytes
+             #0 │abcd│
+             #1 │ef··│
+      bytes: 8 copied, 0 moved, 0 shared; pages: 4 held, 4 at most
+
+    end of script
+      line 5: a relayed 4 bytes in 5 calls: 8 copied, 0 moved, 0 shared
+      bytes: 8 copied, 0 moved, 0 shared; pages: 4 held, 4 at most
+
+    """
+  with_tool(() => expect_output("--show rings", script, expected))
+}
+
+test "a copy into a file reads only what fits on the disk" with scenarios {
+  script = """
+    pagesize 2
+    file ballast "z"*2097148
+    file g "0"
+    process a
+    a pipe p
+    a write p "abcde"
+    a relay p g 2 by copy
+    a relay p g 9 by splice
+    a read p 9
+    a read g 9
+    """
+  expected = """
+    line 5: a pipe p
+      → holds both ends of p
+    line 6: a write p "abcde"
+      copied 2 bytes into new page #1048575
+      copied 2 bytes into new page #1048576
+      copied 1 byte into new page #1048577, because the last page lacks room
+      → wrote 5 bytes, too many to be guaranteed whole
+    line 7: a relay p g 2 by copy
+      copied 2 bytes out of page #1048575
+      → read 2 bytes: "ab"
+    line 7: a relay p g 2 by copy  (continued)
+      copied 1 byte into page #1048574
+      copied 1 byte into new page #1048575
+      → wrote 2 bytes
+    line 7: a relay p g 2 by copy  (continued)
+      copied 1 byte out of page #1048576
+      → read 1 byte: "c"
+    line 7: a relay p g 2 by copy  (continued)
+      copied 1 byte into page #1048575
+      → wrote 1 byte
+    line 7: a relay p g 2 by copy  (continued)
+      → fails with ENOSPC: the disk is full
+    line 8: a relay p g 9 by splice
+      → fails with ENOSPC: the disk is full
+    line 9: a read p 9
+      copied 1 byte out of page #1048576
+      copied 1 byte out of page #1048577
+      → read 2 bytes: "de"
+    line 10: a read g 9
+      copied 2 bytes out of page #1048574
+      copied 2 bytes out of page #1048575
+      → read 4 bytes: "0abc"
+    end of script
+      line 7: a relayed 3 bytes in 5 calls: 6 copied, 0 moved, 0 shared
+      line 8: a relayed 0 bytes in 1 call: 0 copied, 0 moved, 0 shared
+      bytes: 17 copied, 0 moved, 0 shared; pages: 1,048,576 held, 1,048,578 at most
+
+    """
+  with_tool(() => expect_output("--show steps", script, expected))
+}
+
+test "a relay that's refused takes one step, and has no line in the ending" with scenarios {
+  script = """
+    file f "abc"
+    process a
+    process x
+    a pipe p
+    a pipe q
+    a fork b
+    a fork c
+    b relay p q 9 by splice
+    c relay q f 9 by copy
+    x relay p f@4 9 by copy
+    a relay q f@4 9 by copy
+    a relay f p 9 by splice
+    a write p "de"
+    a read f 9
+    """
+  expected = """
+    line 4: a pipe p
+      → holds both ends of p
+    line 5: a pipe q
+      → holds both ends of q
+    line 6: a fork b
+      → b starts, and holds the same ends
+    line 7: a fork c
+      → c starts, and holds the same ends
+    line 8: b relay p q 9 by splice
+      → waits for data in p
+    line 9: c relay q f 9 by copy
+      → waits for data in q
+    line 10: x relay p f@4 9 by copy
+      → fails with EBADF: it doesn't hold p.read
+    line 11: a relay q f@4 9 by copy
+      → fails with EINVAL: f has only 3 bytes
+    line 12: a relay f p 9 by splice
+      → fails with ELOOP: relays already lead from p to f
+    line 13: a write p "de"
+      copied 2 bytes into new page #1
+      → wrote 2 bytes, guaranteed whole
+    line 8: b relay p q 9 by splice  (resumed)
+      moved page #1, with 2 bytes
+      → spliced 2 bytes
+    line 8: b relay p q 9 by splice  (continued)
+      → waits for data in p
+    line 9: c relay q f 9 by copy  (resumed)
+      copied 2 bytes out of page #1
+      → read 2 bytes: "de"
+    line 9: c relay q f 9 by copy  (continued)
+      copied 2 bytes into page #0
+      → wrote 2 bytes
+    line 9: c relay q f 9 by copy  (continued)
+      → waits for data in q
+    line 14: a read f 9
+      copied 5 bytes out of page #0
+      → read 5 bytes: "abcde"
+    end of script
+      b is stuck at line 8, waiting for data in p (writers: a, b, c)
+      c is stuck at line 9, waiting for data in q (writers: a, b, c)
+      line 8: b relayed 2 bytes in 2 calls: 0 copied, 2 moved, 0 shared
+      line 9: c relayed 2 bytes in 3 calls: 4 copied, 0 moved, 0 shared
+      bytes: 11 copied, 2 moved, 0 shared; pages: 1 held, 2 at most
+
+    """
+  with_tool(() => expect_output("--show steps", script, expected))
+}
+
+test "a file can't be relayed to itself, even at another offset" with scenarios {
+  with_tool(() => {
+    expect run_command("", input: "file f \"abc\"\nprocess a\na relay f f@3 8 by copy\n")
+      == CommandResult {
+        exit_code: 1,
+        stderr: "pipelab: line 3: a file can't be relayed to itself\n",
+      }
+  })
+}
