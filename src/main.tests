@@ -1,7 +1,7 @@
 // These tests run the real main on a simulated machine.
 import server/scenarios { CommandResult, run_command, start_command }
 import ./helpers { parse }
-import ./runs { compare_with_model, random_large_script, random_script }
+import ./runs { compare_with_model, random_large_script, random_relay_script, random_script }
 import ./words { without_crowds }
 
 const greeting = """
@@ -127,6 +127,10 @@ test "a random run prints just what the model says" (seed: u32) with scenarios {
 
 test "so does one with large pages, rings and crowds" (seed: u32) with scenarios {
   expect_plain_output(random_large_script(seed))
+}
+
+test "so does one with relays" (seed: u32) with scenarios {
+  expect_plain_output(random_relay_script(seed))
 }
 
 test "the large scripts reach each way to shorten the output" {

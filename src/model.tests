@@ -58,7 +58,7 @@ pub fn Model.is_held(self, pipe: Size, end: End) -> Bool {
 fn Model.is_shared(self, piece: Piece) -> Bool { @holders(piece) > 1 }
 
 pub fn Model.is_full(self, pipe: Size) -> Bool { @pipes[pipe].size == @slots[pipe] }
-fn Model.contents(self, file: Size) -> List<u8> { @files[file].flat_map(piece => piece.bytes) }
+pub fn Model.contents(self, file: Size) -> List<u8> { @files[file].flat_map(piece => piece.bytes) }
 
 fn Model.new_page(edit self, bytes: [u8]) -> Piece {
   @peak_pages = max(@peak_pages, @pages_held() + 1)
@@ -80,13 +80,6 @@ pub fn Model.attempt(edit self, process: Size, call: Call, written: Size) -> Out
   }
 
   outcome
-}
-
-// Tries a call on a copy, to see whether it would only wait.
-pub fn Model.would_wait(self, process: Size, call: Call, written: Size) -> Bool {
-  var trial = copy self
-  outcome = trial.attempt(process, call, written)
-  outcome.stop is some(:waits(_, _)) and outcome.passed == 0
 }
 
 fn Model.perform(edit self, process: Size, call: Call, written: Size, edit outcome: Outcome) {

@@ -10,7 +10,7 @@ pub fn first_picture(model: Model, script: Script, numbers: Map<Size, Size>) -> 
   text + "\n"
 }
 
-pub fn picture_after(call: Call, model: Model, script: Script, numbers: Map<Size, Size>) -> Text {
+pub fn picture_after(call: Call?, model: Model, script: Script, numbers: Map<Size, Size>) -> Text {
   var text = ""
   for pipe in 0..script.pipes.size {
     if model.is_held(pipe, :read) or model.is_held(pipe, :write) {
@@ -18,7 +18,7 @@ pub fn picture_after(call: Call, model: Model, script: Script, numbers: Map<Size
     }
   }
 
-  match call {
+  match call else :exit {
     :write(:file(file, _), _)
       | :read(:file(file, _), _)
       | :read_for_file(:file(file, _), _, _, _)

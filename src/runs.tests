@@ -3,6 +3,7 @@ import random
 import tasks
 import ./helpers { call_in, parse }
 import ./ledger { Action, Transfer }
+import ./lines { PlainRelay, plain_step, would_wait }
 import ./machine { Machine }
 import ./model { Model, Outcome, Piece }
 import ./pages { Fragment, Memory }
@@ -134,6 +135,65 @@ pub fn random_large_script(seed: u32) -> Text {
   script
 }
 
+// Relays run among three pipes and three files, beside ordinary calls. Most processes keep only the
+// ends of one route, and the others exit early, so that sources end and targets lose their readers.
+pub fn random_relay_script(seed: u32) -> Text {
+  var rng = random.new(seed)
+  var script = "pagesize {1 + rng.below(6)}\nfile f0 \"ABCDEFGHI\"\nfile f1\nfile f2 \"JK\"\n"
+  script.add("process sh\n")
+  for pipe in 0..3 { script.add("sh pipe p{pipe} {1 + rng.below(3)}\n") }
+
+  var living = List<(Text, (Int, Int)?)>()
+  roamers = rng.below(4)
+  for child in 0..9 {
+    route: (Int, Int)? = if child < roamers { none } else { random_route(edit rng) }
+    living.push(("u{child}", route))
+    script.add("sh fork u{child}\n")
+    (source, target) = route else continue
+    for pipe in 0..3 {
+      if pipe != source { script.add("u{child} close p{pipe}.read\n") }
+      if pipe != target { script.add("u{child} close p{pipe}.write\n") }
+    }
+  }
+
+  script.add("sh exit\n")
+  for _ in 0..50 {
+    if living.is_empty() { break }
+    index = rng.below(living.size)
+    (name, route) = living[index]
+    command = match (rng.below(10), route) {
+      (0, _) => "exit"
+      (1..=2, some((source, _))) if source < 3 => "read p{source} {1 + rng.below(9)}"
+      (1..=8, some(own)) => random_relay(own, edit rng)
+      (1..=6, none) => random_call(edit rng)
+      else => random_relay(random_route(edit rng), edit rng)
+    }
+
+    script.add("{name} {command}\n")
+    if command == "exit" { _ = living.remove(index) }
+  }
+
+  for (name, _) in living { script.add("{name} exit\n") }
+  script
+}
+
+// Places 0 to 2 are the pipes, and the rest are the files.
+fn random_route(edit rng: random.Rng) -> (Int, Int) {
+  source = rng.below(6)
+  (source, (source + 1 + rng.below(5)) % 6)
+}
+
+fn random_relay(route: (Int, Int), edit rng: random.Rng) -> Text {
+  way = if min(route.0, route.1) >= 3 or rng.below(2) == 0 { "copy" } else { "splice" }
+  places = "{random_place(route.0, edit rng)} {random_place(route.1, edit rng)}"
+  "relay {places} {1 + rng.below(9)} by {way}"
+}
+
+fn random_place(place: Int, edit rng: random.Rng) -> Text {
+  if place < 3 { return "p{place}" }
+  "f{place - 3}" + if rng.below(2) == 0 { "@{rng.below(6)}" } else { "" }
+}
+
 // `numbers` has the number of the real page that each of the model's labels stands for. NOTES.md
 // doesn't say which free page is used next, so that's learned when a label is first seen.
 fn expect_same_piece(
@@ -175,7 +235,9 @@ fn expect_same_state(machine: Machine, model: Model, edit numbers: Map<Size, Siz
   expect machine.memory.peak_pages_held() == model.peak_pages
   expect Set.of(references.map(label => numbers[label])).size == model.pages_held()
   expect references.all(label => numbers[label] < model.peak_pages)
+}
 
+fn expect_same_transfers(machine: Machine, model: Model, numbers: Map<Size, Size>) {
   transfers = numbered_transfers(model, numbers)
   expect machine.ledger.step.listed == transfers.first_items(16)
   expect machine.ledger.step.unlisted == max(transfers.size - 16, 0)
@@ -185,10 +247,16 @@ fn expect_same_state(machine: Machine, model: Model, edit numbers: Map<Size, Siz
 data Seen { lines_left: List<Size>, is_born: Bool, written: Size = 0, last: Outcome = Outcome {} }
 
 // Checks that nobody could have run before this line was released.
-fn expect_nobody_overlooked(processes: [Seen], model: Model, script: Script, next_line: Size) {
-  for id, process in processes {
+fn expect_nobody_overlooked(
+  processes: [Seen],
+  model: Model,
+  relays: [PlainRelay],
+  script: Script,
+  next_line: Size,
+) {
+  for process in processes {
     if process.last.stop is some(:waits(_, _)) {
-      expect model.would_wait(id, call_in(script.lines[process.lines_left[0]]), process.written)
+      expect would_wait(script.lines[process.lines_left[0]], process.written, model, relays)
     }
 
     match process.last.stop {
@@ -200,7 +268,7 @@ fn expect_nobody_overlooked(processes: [Seen], model: Model, script: Script, nex
   }
 }
 
-fn ending_words(processes: [Seen], model: Model, script: Script) -> Text {
+fn ending_words(processes: [Seen], model: Model, relays: [PlainRelay], script: Script) -> Text {
   var text = "end of script\n", never_ran = 0
   for process in processes {
     if process.last.stop is some(:waits(pipe, end)) {
@@ -212,6 +280,10 @@ fn ending_words(processes: [Seen], model: Model, script: Script) -> Text {
   }
 
   if never_ran > 0 { text.add("  {words.some_of(never_ran, "line")} never ran\n") }
+  for relay in relays.sorted_by(relay => relay.line.number) {
+    text.add(words.relay_words(relay, script))
+  }
+
   text + words.totals_words(model)
 }
 
@@ -224,8 +296,8 @@ pub data Findings {
 }
 
 // Leaves only a few pages of the disk free at the start.
-fn on_small_disk(seed: u32) -> Script {
-  script = parse(random_script(seed))
+pub fn on_small_disk(text: Str, seed: u32) -> Script {
+  script = parse(text)
   used = script.files.sum(plan => plan.contents.length().ceil_div(script.page_size))
   Script { ..script, max_disk_pages: used + seed % 4 }
 }
@@ -235,42 +307,46 @@ pub fn compare_with_model(script: Script) -> Findings {
   var processes = script.processes.map(plan => Seen { lines_left: [], is_born: not plan.is_forked })
   for index, line in script.lines { processes[line.process].lines_left.push(index) }
 
-  var numbers = Map<Size, Size>()
+  var numbers = Map<Size, Size>(), relays = List<PlainRelay>()
   expect_same_state(run.machine, model, edit numbers)
+  expect_same_transfers(run.machine, model, numbers)
   found.rings = first_picture(model, script, numbers)
   while run.step() is some(step) {
     if step.timing is :on_time {
-      expect_nobody_overlooked(processes, model, script, step.line)
+      expect_nobody_overlooked(processes, model, relays, script, step.line)
     }
 
     line = script.lines[step.line]
     edit process = processes[line.process]
     expect process.is_born and process.lines_left.first() == step.line
-    expect step.call == call_in(line) and step.earlier == process.written
+    expect step.earlier == process.written
 
-    process.last = model.attempt(line.process, call_in(line), process.written)
+    plain = plain_step(line, process.written, edit model, edit relays)
+    process.last = plain.outcome
+    expect step.call == plain.call
     expect Outcome { passed: step.passed, received: step.received, stop: step.stop } == process.last
     expect_same_state(run.machine, model, edit numbers)
+    if plain.call is not none { expect_same_transfers(run.machine, model, numbers) }
 
     transfers = numbered_transfers(model, numbers)
-    said = words.step_words(line, step.timing, process.written, transfers, process.last, script)
+    said = words.step_words(line, step.timing, process.written, transfers, plain, script)
     found.steps.add(said)
-    found.rings.add(said + picture_after(call_in(line), model, script, numbers))
+    found.rings.add(said + picture_after(plain.call, model, script, numbers))
 
     if step.stop is some(:waits(_, _)) {
       process.written += step.passed
     } else {
       process.written = 0
-      _ = process.lines_left.remove(0)
     }
 
-    if call_in(line) is :fork(child) { processes[child].is_born = true }
+    if plain.ends_line { _ = process.lines_left.remove(0) }
+    if plain.call is some(:fork(child)) { processes[child].is_born = true }
     for transfer in run.machine.ledger.step.listed { found.kinds.add(transfer.action.name) }
     if step.stop is some(stop) { found.kinds.add("{stop}".cut('(').0.trim_prefix(":")) }
   }
 
-  expect_nobody_overlooked(processes, model, script, script.lines.size)
-  found.ending = ending_words(processes, model, script)
+  expect_nobody_overlooked(processes, model, relays, script, script.lines.size)
+  found.ending = ending_words(processes, model, relays, script)
   found
 }
 
@@ -278,14 +354,25 @@ test "a run matches the plain model" (seed: u32) {
   _ = compare_with_model(parse(random_script(seed)))
 }
 
-test "so does one that fills its disk" (seed: u32) { _ = compare_with_model(on_small_disk(seed)) }
+test "so does one that fills its disk" (seed: u32) {
+  _ = compare_with_model(on_small_disk(random_script(seed), seed))
+}
 
 test "so does one whose writers crowd its pipes" (seed: u32) {
   _ = compare_with_model(parse(random_crowded_script(seed)))
 }
 
+// A disk is what keeps these runs short, since each relay between files may double the data.
+pub fn relays_on_disk(seed: u32) -> Script {
+  script = on_small_disk(random_relay_script(seed), seed)
+  Script { ..script, max_disk_pages: script.max_disk_pages + [0, 8, 60][seed % 3] }
+}
+
+test "so does one with relays" (seed: u32) { _ = compare_with_model(relays_on_disk(seed)) }
+
 test "processes take turns as in the plain scheduler" (seed: u32) {
-  script = parse(each(random_script(seed), random_crowded_script(seed)))
+  script =
+    each(parse(random_script(seed)), parse(random_crowded_script(seed)), relays_on_disk(seed))
   var run = Scheduler(script), taken = List<Turn>()
   while run.step() is some(step) { taken.push(Turn { line: step.line, timing: step.timing }) }
   expect taken == plain_turns(script)
@@ -300,7 +387,35 @@ test "the random scripts reach every kind of transfer and of stop" {
   expect Action.all.all(action => kinds.has(action.name))
   expect ["waits", "end_of_data", "no_readers", "not_held", "past_end"].all(name => kinds.has(name))
   expect [0, 1, 2, 3].any(
-    seed => compare_with_model(on_small_disk(u32(seed))).kinds.has("disk_full")
+    seed => compare_with_model(on_small_disk(random_script(u32(seed)), u32(seed))).kinds
+      .has("disk_full")
+  )
+}
+
+test "the random relays reach each refusal, each failure and each way to end" {
+  var printed = ""
+  for seed in 0..300 {
+    found = compare_with_model(relays_on_disk(u32(seed)))
+    printed.add(found.steps + found.ending)
+  }
+
+  for way in ["copy", "splice"] {
+    for mark in [
+      "\n  → fails with EBADF",
+      "\n  → fails with EINVAL",
+      "\n  → fails with ELOOP",
+      "  (held up until now)\n  → fails with ELOOP",
+      "  (resumed)\n  → fails with EPIPE",
+      "  (resumed)\n  → fails with ENOSPC",
+      "  (continued)\n  → fails with ENOSPC",
+      "  (resumed)\n  → sees the end",
+    ] {
+      expect printed.contains("by {way}{mark}")
+    }
+  }
+
+  expect ["copy  (resumed)\n  → has written", " lost\n", " in hand\n"].all(
+    mark => printed.contains(mark)
   )
 }
 

@@ -1,10 +1,10 @@
 // A plain version of the scheduler, written from NOTES.md. It works out a whole run's order with
 // nested loops over lists, and asks only the model how each call comes out.
-import ./helpers { call_in }
+import ./lines { PlainRelay, plain_step, would_wait }
 import ./model { Model }
 import ./pipes { End }
 import ./scheduler { Timing }
-import ./script { Line, Script }
+import ./script { Call, Script }
 
 pub data Turn { line: Size, timing: Timing }
 
@@ -13,6 +13,7 @@ data Waiter { process: Size, pipe: Size, end: End, written: Size }
 data Lab {
   script: Script,
   model: Model,
+  relays: List<PlainRelay> = [],
   is_born: List<Bool>,
   held_up: List<List<Size>>,   // for each process
   waiters: List<Waiter> = [],  // in the order that they came
@@ -59,11 +60,7 @@ fn Lab.wake(edit self, position: Size) {
 }
 
 fn Lab.would_wait(self, waiter: Waiter) -> Bool {
-  @model.would_wait(
-    waiter.process,
-    call_in(@script.lines[@held_up[waiter.process][0]]),
-    waiter.written,
-  )
+  would_wait(@script.lines[@held_up[waiter.process][0]], waiter.written, @model, @relays)
 }
 
 // Finds who has waited longest at this end, if what they wait for has come.
@@ -96,29 +93,32 @@ fn Lab.run_lines(
   while @held_up[process].first() is some(index) {
     line = @script.lines[index]
     @turns.push(Turn { line: index, timing })
-    @touched.append(@pipes_used_by(line))
-    outcome = @model.attempt(process, call_in(line), written)
+    held = @model.ends.filter(end => end.0 == process).map(end => end.1).sorted()
+    step = plain_step(line, written, edit @model, edit @relays)
+    if step.call is some(call) { @touched.append(pipes_used_by(call, held)) }
+    outcome = step.outcome
     if outcome.stop is some(:waits(pipe, end)) {
       @waiters.push(Waiter { process, pipe, end, written: written + outcome.passed })
       break
     }
 
-    if call_in(line) is :fork(child) {
+    if step.call is some(:fork(child)) {
       @is_born[child] = true
       children.push(child)
     }
 
-    _ = @held_up[process].remove(0)
-    timing = :held_up
+    if step.ends_line { _ = @held_up[process].remove(0) }
+    timing = if step.ends_line { :held_up } else { :continued }
     written = 0
   }
 
   children
 }
 
-fn Lab.pipes_used_by(self, line: Line) -> List<Size> {
-  match call_in(line) {
-    :exit => @model.ends.filter(held => held.0 == line.process).map(held => held.1).sorted()
+// `held` is the pipes whose ends the caller held.
+fn pipes_used_by(call: Call, held: [Size]) -> List<Size> {
+  match call {
+    :exit => held
     :splice_from_pipe(source, :pipe(target), _) | :tee(source, target, _) => [source, target]
     :close(pipe, _) | :write(:pipe(pipe), _) | :read(:pipe(pipe), _) => [pipe]
     :splice_from_file(_, _, pipe, _) | :splice_from_pipe(pipe, :file(_, _), _) => [pipe]

@@ -1,11 +1,11 @@
 // The words that a run should print, worked out from the model alone. Nothing here calls report.
-import ./helpers { call_in }
 import ./ledger { Transfer }
+import ./lines { PlainRelay, PlainStep }
 import ./machine { Stop }
 import ./model { Model, Outcome }
 import ./pipes { End }
 import ./scheduler { Timing }
-import ./script { Line, Place, Script }
+import ./script { Call, Line, Place, Script }
 
 pub fn some_of(count: Int, noun: Str) -> Text {
   if count == 1 { "1 {noun}" } else { "{count.with_commas()} {noun}s" }
@@ -40,18 +40,19 @@ pub fn step_words(
   timing: Timing,
   earlier: Int,
   transfers: [Transfer],
-  outcome: Outcome,
+  step: PlainStep,
   script: Script,
 ) -> Text {
   var text = "line {line.number}: {line.text}"
   if timing is :held_up { text.add("  (held up until now)") }
   if timing is :resumed { text.add("  (resumed)") }
+  if timing is :continued { text.add("  (continued)") }
   for transfer in transfers.first_items(16) { text.add("\n  {transfer_words(transfer)}") }
   if transfers.size > 16 {
     text.add("\n  and {some_of(transfers.size - 16, "more transfer")}")
   }
 
-  "{text}\n  → {outcome_words(line, earlier, outcome, script)}\n"
+  "{text}\n  → {outcome_words(step.call, earlier, step.outcome, script)}\n"
 }
 
 fn transfer_words(transfer: Transfer) -> Text {
@@ -70,9 +71,9 @@ fn transfer_words(transfer: Transfer) -> Text {
   pattern.replace("B", some_of(transfer.bytes, "byte")).replace("P", "page #{transfer.page}")
 }
 
-fn outcome_words(line: Line, earlier: Int, outcome: Outcome, script: Script) -> Text {
+fn outcome_words(call: Call?, earlier: Int, outcome: Outcome, script: Script) -> Text {
   bytes = some_of(outcome.passed, "byte")
-  if call_in(line) is :write(:pipe(_), data) {
+  if call is some(:write(:pipe(_), data)) {
     size = data.pattern.size * data.repeats
     written = earlier + outcome.passed
     return match outcome.stop {
@@ -87,7 +88,7 @@ fn outcome_words(line: Line, earlier: Int, outcome: Outcome, script: Script) -> 
   }
 
   if outcome.stop is some(stop) { return stop_words(stop, script) }
-  match call_in(line) {
+  match call else panic("a refusal has a stop") {
     :pipe(pipe) => "holds both ends of {script.pipes[pipe].name}"
     :fork(child) => "{script.processes[child].name} starts, and holds the same ends"
     :close(_, _) => "closed"
@@ -159,4 +160,15 @@ pub fn stuck_words(line: Line, pipe: Size, end: End, model: Model, script: Scrip
   awaited = stop_words(:waits(pipe, end), script).replace("waits for", "waiting for")
   others = holders_of(pipe, if end is :read { :write } else { :read }, model, script)
   "  {script.processes[line.process].name} is stuck at line {line.number}, {awaited} ({others})\n"
+}
+
+pub fn relay_words(relay: PlainRelay, script: Script) -> Text {
+  name = script.processes[relay.line.process].name
+  copied = relay.totals.copied.with_commas()
+  moved = relay.totals.moved.with_commas()
+  shared = relay.totals.shared.with_commas()
+  fate = if relay.is_finished { "lost" } else { "in hand" }
+  rest = if relay.hand.is_empty() { "" } else { "; {relay.hand.size.with_commas()} {fate}" }
+  "  line {relay.line.number}: {name} relayed {some_of(relay.relayed, "byte")} "
+    + "in {some_of(relay.calls, "call")}: {copied} copied, {moved} moved, {shared} shared{rest}\n"
 }
