@@ -3,6 +3,7 @@
 import random
 import ./helpers { parse }
 import ./scheduler { Scheduler }
+import ./script { Script }
 
 const writers = "abc"
 
@@ -65,4 +66,53 @@ test "records arrive whole, in order and before the end, through a tee and a spl
   }
 
   expect run.machine.memory.pages_held() == 0
+}
+
+// A file goes down a line of relays, which begin in any order, to another on a disk that may fill.
+// The last process then reads what's left in its pipe, if it doesn't exit first.
+test "what relays take from a file arrives once and in order, or is reported lost" (seed: u32) {
+  var rng = random.new(seed)
+  page_size = 1 + rng.below(8)
+  pipes = 1 + rng.below(4)
+  book = List.filled_by(1 + rng.below(60), at => "{at},").join("")
+  var text = "pagesize {page_size}\nfile book \"{book}\"\nfile out\nprocess sh\n"
+  for pipe in 0..pipes { text.add("sh pipe p{pipe} {1 + rng.below(3)}\n") }
+
+  var stages = List<Text>()
+  is_drained = rng.below(2) == 0
+  for stage in 0..=pipes {
+    text.add("sh fork u{stage}\n")
+    for pipe in 0..pipes {
+      if pipe != stage - 1 { text.add("u{stage} close p{pipe}.read\n") }
+      if pipe != stage { text.add("u{stage} close p{pipe}.write\n") }
+    }
+
+    source = if stage == 0 { "book" } else { "p{stage - 1}" }
+    target = if stage == pipes { "out" } else { "p{stage}" }
+    way = ["copy", "splice"][rng.below(2)]
+    var lines = "u{stage} relay {source} {target} {1 + rng.below(20)} by {way}\n"
+    if stage == pipes {
+      lines.add("u{stage} read out 999\n")
+      if is_drained { lines.add("u{stage} read {source} 999\n".repeat(book.size)) }
+    }
+
+    stages.push(lines + "u{stage} exit\n")
+  }
+
+  stages.push("sh exit\n")
+  rng.shuffle(edit stages)
+  book_pages = book.size.ceil_div(page_size)
+  room = rng.below(2 * book_pages)
+  var run = Scheduler(Script { ..parse(text + stages.join("")), max_disk_pages: book_pages + room })
+  var arrived = List<u8>(), broken_pipes = Set<Size>()
+  while run.step() is some(step) {
+    if run.script.lines[step.line].command is :call(_) { arrived.extend(step.received) }
+    if step.stop is some(:no_readers(_)) { broken_pipes.add(step.line) }
+  }
+
+  expect arrived == book.first_bytes(if is_drained { book.size } else { room * page_size }).bytes
+  expect run.tallies().size == pipes + 1
+  for (line, tally) in run.tallies() {
+    expect tally.in_hand == 0 and (tally.lost == 0 or broken_pipes.has(line))
+  }
 }
