@@ -277,7 +277,11 @@ fn Scheduler.attempt(edit self, id: ProcessId) -> Step {
   if process.slot_wait.take() is not none { @bypass.remove(id) }
 
   touched = pipes_changed_by(id, call, @machine)
-  for pipe in touched { @changed.push_back(pipe) }
+  for pipe in touched {
+    // A second look straight after the first would find nobody, and a relay may ask for millions.
+    if @changed.last() != pipe { @changed.push_back(pipe) }
+  }
+
   prove every pipe: Size {
     if touches(@machine, id, call, pipe) or (old @changed).items().has(pipe) {
       @changed.items().has(pipe)

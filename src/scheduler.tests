@@ -229,3 +229,15 @@ test "a relay that has finished, or is held up, is no part of a circle" {
   expect steps_of(lines)[4..].map(step => (step.line, step.timing, step.stop))
     == [(1, :held_up, :circle(:pipe(1), :pipe(0))), (2, :held_up, none)]
 }
+
+test "a relay's calls on one pipe take no memory once they're over" {
+  lines = "file f \"x\"*500000\nfile g\nprocess a\na pipe p\na fork b\nb relay p g 1 by copy\n"
+  script = parse("pagesize 4096\n{lines}a relay f p 1 by copy")
+  relayed = tasks.isolated(limits: tasks.Limits { memory: 8 << 20 }, () => {
+    var run = Scheduler(script)
+    while run.step() is not none {}
+    run.tallies().map(entry => entry.1.relayed)
+  })
+
+  expect relayed == [500_000, 500_000]
+}
