@@ -48,7 +48,7 @@ test "records arrive whole, in order and before the end, through a tee and a spl
     line = run.script.lines[step.line]
     if step.call is not some(:read(_, _)) { continue }
     reader = run.script.processes[line.process].name
-    received.get_or_insert(reader, "").add(step.received.utf8_lossy())
+    received.get_or_insert(reader, "").add(step.bytes_read().utf8_lossy())
     if step.stop is some(:end_of_data) {
       expect received[reader].size == total
       saw_end.add(reader)
@@ -106,7 +106,7 @@ test "what relays take from a file arrives once and in order, or is reported los
   var run = Scheduler(Script { ..parse(text + stages.join("")), max_disk_pages: book_pages + room })
   var arrived = List<u8>(), broken_pipes = Set<Size>()
   while run.step() is some(step) {
-    if run.script.lines[step.line].command is :call(_) { arrived.extend(step.received) }
+    if run.script.lines[step.line].command is :call(_) { arrived.extend(step.bytes_read()) }
     if step.stop is some(:no_readers(_)) { broken_pipes.add(step.line) }
   }
 

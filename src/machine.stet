@@ -25,8 +25,9 @@ pub type Stop =
   | disk_full
   | circle(from: Place, to: Place)  // Relays already lead from a new one's target to its source.
 
-// How many bytes a call has passed in all its attempts, and what a read got.
-pub data Progress { done: Size = 0, received: List<u8> = [] }
+// How many bytes a call has passed in all its attempts, and what a read got. A relay's next write
+// shares those bytes, so that they aren't in memory twice.
+pub data Progress { done: Size = 0, received: Frozen<List<u8>>? = none }
 
 pub type Machine {
   pub readonly memory: Memory,
@@ -234,12 +235,13 @@ fn Machine.read(edit self, place: Place, limit: ByteCount, edit progress: Progre
   claim never fails Stop.waits(_, _) | Stop.disk_full
 
   proof if place is :pipe(pipe) { unpack_the_end(self, :read(place, limit), pipe) }
-  progress.received = match place {
+  received = match place {
     :pipe(pipe) => @pipes[pipe].read(limit, edit @memory, edit @ledger)
     :file(file, offset) => @files[file].read(offset else 0, limit, edit @memory, edit @ledger)
   }
 
-  progress.done = progress.received.size
+  progress.done = received.size
+  progress.received = Frozen.of(received)
   if progress.done == 0 { fail Stop.end_of_data }
 }
 

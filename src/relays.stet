@@ -60,8 +60,8 @@ pub fn Relay.attempt(
   }
 
   @tally.calls += 1
-  @call = if @tally.in_hand > 0 {
-    :write(further(@plan.target, @tally.relayed), Data { pattern: Frozen.of(progress.received) })
+  @call = if progress.received is some(pattern) {
+    :write(further(@plan.target, @tally.relayed), Data { pattern })
   } else {
     call_to_take(@plan, @tally.relayed)
   }

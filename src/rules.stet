@@ -112,7 +112,9 @@ pub spec fn passes_on_data(
     and count <= (limit_of(call) else count)
     and changes_pipes(before, call, offered[..count], after)
     and changes_files(before, call, offered[..count], after)
-    and (not is_read(call) or count == 0 or end.received == offered[..count])
+    and (not is_read(call)
+      or count == 0
+      or (end.received is some(got) and got.value == offered[..count]))
 }
 
 // Whether the totals have grown by the bytes that a call passed, and by nothing else. This leaves

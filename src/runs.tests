@@ -324,7 +324,8 @@ pub fn compare_with_model(script: Script) -> Findings {
     plain = plain_step(line, process.written, edit model, edit relays)
     process.last = plain.outcome
     expect step.call == plain.call
-    expect Outcome { passed: step.passed, received: step.received, stop: step.stop } == process.last
+    expect Outcome { passed: step.passed, received: step.bytes_read(), stop: step.stop }
+      == process.last
     expect_same_state(run.machine, model, edit numbers)
     if plain.call is not none { expect_same_transfers(run.machine, model, numbers) }
 

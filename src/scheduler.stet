@@ -18,10 +18,14 @@ pub data Step {
   line: Size,   // a position in the script's lines
   call: Call?,  // A relay that's refused makes none.
   timing: Timing,
-  earlier: Size,       // bytes that the call passed before it had to wait
-  passed: Size,        // bytes that it passed in this step
-  received: List<u8>,  // what a read got
+  earlier: Size,                // bytes that the call passed before it had to wait
+  passed: Size,                 // bytes that it passed in this step
+  received: Frozen<List<u8>>?,  // what a read got
   stop: Stop?,
+}
+
+pub fn Step.bytes_read(self) -> [u8] {
+  if @received is some(bytes) { bytes.value } else { [] }
 }
 
 pub type State = unborn | ready | waiting(PipeId, End, Progress)
@@ -237,7 +241,7 @@ fn Scheduler.run(edit self, id: ProcessId) -> Step {
         timing,
         earlier: 0,
         passed: 0,
-        received: [],
+        received: none,
         stop: refusal,
       }
     }
@@ -304,7 +308,7 @@ fn Scheduler.attempt(edit self, id: ProcessId) -> Step {
     timing,
     earlier,
     passed: progress.done - earlier,
-    received: [],
+    received: none,
     stop,
   }
 

@@ -17,11 +17,13 @@ fn steps_of(lines: [Str]) -> List<Step> {
 
 fn order_of(lines: [Str]) -> List<Size> { steps_of(lines).map(step => step.line) }
 
-fn reads_of(lines: [Str]) -> Text { steps_of(lines).flat_map(step => step.received).utf8_lossy() }
+fn reads_of(lines: [Str]) -> Text {
+  steps_of(lines).flat_map(step => copy step.bytes_read()).utf8_lossy()
+}
 
 test "a waiting reader goes on when data comes, and then runs the lines that it held up" {
   steps = steps_of(["bob read p 2", "bob read p 2", `ann write p "abc"`])
-  expect steps.map(step => (step.line, step.timing, step.received.utf8_lossy()))
+  expect steps.map(step => (step.line, step.timing, step.bytes_read().utf8_lossy()))
     == [(0, :on_time, ""), (2, :on_time, ""), (0, :resumed, "ab"), (1, :held_up, "c")]
 }
 
@@ -89,7 +91,7 @@ test "a waiting writer is refused when the last reader goes" {
     timing: :resumed,
     earlier: 4,
     passed: 0,
-    received: [],
+    received: none,
     stop: :no_readers(0),
   }
 }
@@ -125,7 +127,9 @@ test "the rest of a large write joins the last page, but a large write never beg
     `cat write p "C"*5`,
   ]
   reads = List.filled(4, "dan read p 4")
-  expect steps_of(lines + reads).map(step => step.received.utf8_lossy()).filter(got => got != "")
+  expect steps_of(lines + reads)
+      .map(step => step.bytes_read().utf8_lossy())
+      .filter(got => got != "")
     == ["0000", "AAAA", "bA", "CCCC"]
 }
 
@@ -240,4 +244,15 @@ test "a relay's calls on one pipe take no memory once they're over" {
   })
 
   expect relayed == [500_000, 500_000]
+}
+
+test "the bytes in a relay's hand aren't in memory twice" {
+  lines = "pagesize 4096\nfile f \"x\"*16777216\nprocess a\na pipe p\na relay f p 16777216 by copy"
+  in_hand = tasks.isolated(limits: tasks.Limits { memory: 44 << 20 }, () => {
+    var run = Scheduler(parse(lines))
+    while run.step() is not none {}
+    run.tallies()[0].1.in_hand
+  })
+
+  expect in_hand == 16_777_216 - 4 * 4096
 }
