@@ -18,9 +18,9 @@ pub data Step {
   line: Size,   // a position in the script's lines
   call: Call?,  // A relay that's refused makes none.
   timing: Timing,
-  earlier: Size,                // bytes that the call passed before it had to wait
-  passed: Size,                 // bytes that it passed in this step
-  received: Frozen<List<u8>>?,  // what a read got
+  earlier: Size = 0,                   // bytes that the call passed before it had to wait
+  passed: Size = 0,                    // bytes that it passed in this step
+  received: Frozen<List<u8>>? = none,  // what a read got
   stop: Stop?,
 }
 
@@ -234,16 +234,7 @@ fn Scheduler.run(edit self, id: ProcessId) -> Step {
   if @script.lines[index].command is :relay(plan) and @processes[id].relay is none {
     @begin_relay(id, plan) catch refusal {
       @processes[id].backlog.pop_front()
-      timing = @first_timing(index)
-      return Step {
-        line: index,
-        call: none,
-        timing,
-        earlier: 0,
-        passed: 0,
-        received: none,
-        stop: refusal,
-      }
+      return Step { line: index, call: none, timing: @first_timing(index), stop: refusal }
     }
   }
 
@@ -302,16 +293,7 @@ fn Scheduler.attempt(edit self, id: ProcessId) -> Step {
 
   proof bypass.falls_behind(old @bypass, old @machine, touched, @bypass, @machine)
 
-  var step = Step {
-    line: index,
-    call,
-    timing,
-    earlier,
-    passed: progress.done - earlier,
-    received: none,
-    stop,
-  }
-
+  passed = progress.done - earlier
   if stop is some(:waits(pipe, end)) {
     process.state = :waiting(pipe, end, progress)
     match end {
@@ -326,7 +308,7 @@ fn Scheduler.attempt(edit self, id: ProcessId) -> Step {
     }
 
     @bypass.update(touched, @machine)
-    return step
+    return Step { line: index, call, timing, earlier, passed, stop }
   }
 
   @bypass.update(touched, @machine)
@@ -338,13 +320,12 @@ fn Scheduler.attempt(edit self, id: ProcessId) -> Step {
 
   if process.relay is none { process.backlog.pop_front() }
   if timing is :resumed { @runnable.push_back(id) }
-  step.received = progress.received
   if call is :fork(child) {
     @processes[child].state = :ready
     @runnable.push_back(child)
   }
 
-  step
+  Step { line: index, call, timing, earlier, passed, received: progress.received, stop }
 }
 
 // Ask this before the call, since an exit gives up the ends that it's about.
