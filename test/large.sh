@@ -67,3 +67,41 @@ awk 'BEGIN {
 printf '%s\n' 'pagesize 1024' 'file f "x"*1073741824' 'process a' 'a write f@0 "y"*1073741824' \
   'a write f "z"' | expect_totals rings \
   'bytes: 1,073,741,824 copied, 0 moved, 0 shared; pages: 1,048,576 held, 1,048,576 at most'
+
+# Prints a script in which five relays pass 4 MiB along, with this count and in this way.
+five_relays() {
+  awk -v count="$1" -v way="$2" 'BEGIN {
+    print "file p0 \"0123456789abcdef\"*262144\nfile p5"
+    print "process u0"
+    for (i = 1; i < 5; i++) {
+      print "u" i - 1 " pipe p" i "\nu" i - 1 " fork u" i "\nu" i " close p" i ".write"
+      if (i > 1) print "u" i " close p" i - 1 ".read"
+    }
+    for (i = 0; i < 5; i++) print "u" i " relay p" i " p" i + 1 " " count " by " way "\nu" i " exit"
+  }'
+}
+
+# With the largest count, 4 MiB wait in a hand, which mustn't be copied each time the write resumes.
+for count in 16 2147479552; do
+  five_relays $count copy | expect_totals totals \
+    'bytes: 41,943,040 copied, 0 moved, 0 shared; pages: 524,288 held, 524,288 at most'
+  five_relays $count splice | expect_totals totals \
+    'bytes: 0 copied, 16,777,216 moved, 4,194,304 shared; pages: 262,144 held, 262,144 at most'
+done
+
+# 100,000 relays form a chain from its far end, and a byte goes down it. It can't be made a circle.
+awk 'BEGIN {
+  print "process u0"
+  for (i = 0; i <= 100000; i++) {
+    print "u" i " pipe p" i "\nu" i " fork u" i + 1
+    if (i > 0) print "u" i + 1 " close p" i - 1 ".read\nu" i + 1 " close p" i - 1 ".write"
+  }
+  for (i = 100000; i > 0; i--) print "u" i " relay p" i - 1 " p" i " 9 by splice"
+  print "file f\nu100001 relay p100000 f 9 by copy\nu0 relay f p0 9 by copy\nu0 write p0 \"x\""
+}' | expect_totals totals 'bytes: 3 copied, 100,000 moved, 0 shared; pages: 1 held, 1 at most'
+grep -q 'u0 relayed' out && { echo "a relay closed the circle"; exit 1; }
+
+# Half of the largest disk is copied in one call, which fills it.
+printf '%s\n' 'pagesize 1024' 'file f "x"*536870912' 'file g' 'process a' \
+  'a relay f g 2147479552 by copy' 'a relay f g 2147479552 by copy' | expect_totals totals \
+  'bytes: 1,073,741,824 copied, 0 moved, 0 shared; pages: 1,048,576 held, 1,048,576 at most'
