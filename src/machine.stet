@@ -9,8 +9,9 @@ import ./pages { Fragment, Memory }
 import ./pipes { End, Obstacle, Pipe }
 import ./rules {
   adds_to_totals, can_attempt, ends_no_other_wait, finds_the_end, has_room, in_file, in_pipe,
-  is_allowed, keeps_other_data, lacks_disk, lacks_room, must_wait, on_offer, only_closes,
-  passes_on_data, starts_within_file, takes_from_pipe, text_of, touches,
+  is_allowed, keeps_other_data, lacks_disk, lacks_room, must_wait, notes_unshared, on_offer,
+  only_closes, passes_on_data, reads_what_fits, starts_within_file, takes_from_pipe, text_of,
+  touches,
 }
 import ./script { ByteCount, Call, Data, FileId, PipeId, Place, ProcessId, Script }
 import ./splice
@@ -124,6 +125,7 @@ pub fn Machine.attempt(edit self, process: ProcessId, call: Call, edit progress:
   }
 
   claim if call is :read(_, limit) and succeeds { progress.done == min(limit, offered) }
+  claim if succeeds { reads_what_fits(old self, call, progress.done, self) }
   claim if call is :write(_, _) and succeeds { progress.done == text_of(call).size }
 
   // ENOSPC is for just the calls that would otherwise pass some data.
@@ -131,7 +133,9 @@ pub fn Machine.attempt(edit self, process: ProcessId, call: Call, edit progress:
 
   // Only a write of more than a page can stop partway.
   claim if fails and progress.done != old progress.done {
-    call is :write(:pipe(_), _) and text_of(call).size > @memory.page_size
+    call is :write(:pipe(_), _)
+      and text_of(call).size > @memory.page_size
+      and progress.done < text_of(call).size
   }
 
   // A reader sees the end when the writers and the data have all gone, and not before.
@@ -141,13 +145,7 @@ pub fn Machine.attempt(edit self, process: ProcessId, call: Call, edit progress:
 
   // The scheduler only has to look at the pipes that the call touches, and the pages that it lists
   // as no longer shared.
-  claim ends_no_other_wait(old self, process, call, self)
-  claim every page: Size {
-    if (old @memory).holders_of(page) > 1 {
-      @memory.holders_of(page) > 1 or @memory.unshared.has(page)
-    }
-  }
-
+  claim ends_no_other_wait(old self, process, call, self) and notes_unshared(old self, self)
   claim if fails :waits(pipe, _) { touches(old self, process, call, pipe) }
 
   @ledger.begin_step()
@@ -254,6 +252,21 @@ fn Machine.read_for_file(
   limit: ByteCount,
   edit progress: Progress,
 ) {
+  spec call = Call.read_for_file(source, file, offset, limit)
+  claim carries_out(
+    old self,
+    call,
+    old progress,
+    self,
+    progress,
+    succeeds,
+    (fails Obstacle.end_of_data),
+  )
+  claim if source is :pipe(_) { never fails Stop.end_of_data }
+  claim never fails Stop.waits(_, _)
+  claim (fails Stop.disk_full) == overflows_disk(old self, call, old progress)
+
+  proof if source is :pipe(pipe) { unpack_the_end(self, call, pipe) }
   start = @write_offset(file, offset)
   match source {
     :pipe(pipe) => if @pipes[pipe].read_obstacle() is some(obstacle) { fail obstacle }
@@ -398,7 +411,8 @@ fn Machine.write_to_pipe(edit self, pipe: PipeId, data: Data, edit progress: Pro
   claim if succeeds {
     progress.done >= text.size
   } else {
-    progress.done == old progress.done or text.size > @memory.page_size
+    progress.done < text.size
+      and (progress.done == old progress.done or text.size > @memory.page_size)
   }
 
   claim if old progress.done < text.size and has_room(old self, pipe) {

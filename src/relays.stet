@@ -1,6 +1,12 @@
 // A relay passes data until its source ends, by making one ordinary call after another.
+part proofs/relays
+
 import ./ledger { Totals }
 import ./machine { Machine, Progress, Stop }
+import ./pages { overwritten }
+import ./rules {
+  after_first, ends_no_other_wait, in_file, in_pipe, lacks_disk, notes_unshared, text_of, touches,
+}
 import ./script { Call, Data, Place, ProcessId, RelayPlan }
 
 // What a relay has done so far.
@@ -19,6 +25,8 @@ pub type Relay {
 }
 
 pub fn Relay.new(plan: RelayPlan) -> Relay {
+  claim result.is_at(0) and result.plan == plan and result.tally.taken() == 0
+
   Relay { plan, call: call_to_take(plan, 0), tally: Tally {} }
 }
 
@@ -30,6 +38,28 @@ pub fn Relay.attempt(
   edit machine: Machine,
   edit progress: Progress,
 ) -> Stop? {
+  proved require @is_at(progress.done)
+  claim @plan == old @plan
+  claim if result is none { @is_at(0) }
+  claim if result is some(:waits(_, _)) { @is_at(progress.done) and @call == old @call }
+
+  // No byte goes astray. Only EPIPE loses any, and a relay that has finished has none in hand.
+  claim carries_data(old self, old machine, self, machine)
+  claim @tally.lost == 0 or result is some(:no_readers(_))
+  claim @tally.in_hand == 0 or result is none | some(:waits(_, _))
+
+  // What it has just read for a file fits on the disk.
+  claim if result is none and @tally.in_hand > 0 { not lacks_disk(machine, @call) }
+
+  // The scheduler can treat it as it does any other call.
+  claim machine.memory.page_size == old machine.memory.page_size
+  claim ends_no_other_wait(old machine, process, old @call, machine)
+    and notes_unshared(old machine, machine)
+  claim if result is some(:waits(pipe, _)) {
+    touches(old machine, process, @call, pipe)
+      and (progress.done == old progress.done or text_of(@call).size > machine.memory.page_size)
+  }
+
   earlier = progress.done
   totals = machine.ledger.totals
   var stop: Stop? = none
@@ -60,7 +90,8 @@ pub fn Relay.attempt(
   }
 
   @tally.calls += 1
-  @call = if progress.received is some(pattern) {
+  @call = if @tally.in_hand > 0 {
+    pattern = progress.received else panic("the bytes in hand were just read")
     :write(further(@plan.target, @tally.relayed), Data { pattern })
   } else {
     call_to_take(@plan, @tally.relayed)
@@ -71,6 +102,8 @@ pub fn Relay.attempt(
 
 // The read or the splice that takes the source's next bytes, once this many have been relayed.
 fn call_to_take(plan: RelayPlan, relayed: Size) -> Call {
+  claim takes_next(plan, relayed, result)
+
   source: Place = match plan.source {
     :pipe(pipe) => :pipe(pipe)
     :file(file, offset) => :file(file, (offset else 0) + relayed)

@@ -27,6 +27,8 @@ pub fn Routes.add(edit self, source: Place, target: Place) -> Bool {
       == (old self).count(from, to) + if result and from == source and to == target { 1 } else { 0 }
   }
 
+  claim result or identical(self, old self)
+
   side = @divide(source, target) else return false
   @ahead.add(source, target)
   @behind.add(target, source)

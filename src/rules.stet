@@ -51,7 +51,7 @@ pub spec fn on_offer(machine: Machine, call: Call, progress: Progress) -> [u8] {
   }
 }
 
-spec fn after_first(bytes: [u8], count: Int) -> [u8] { bytes.slice(count, bytes.size) else [] }
+pub spec fn after_first(bytes: [u8], count: Int) -> [u8] { bytes.slice(count, bytes.size) else [] }
 
 spec fn limit_of(call: Call) -> Int? {
   match call {
@@ -140,6 +140,15 @@ pub spec fn finds_the_end(machine: Machine, call: Call) -> Bool {
     and every process: Size { not machine.holds(process, pipe, :write) }
 }
 
+// Whether a read for a file got all that was there, within its limit and the disk, and left that
+// room.
+pub spec fn reads_what_fits(before: Machine, call: Call, count: Int, after: Machine) -> Bool {
+  :read_for_file(_, file, offset, limit) = call else return true
+  room = room_in_file(before, file, offset)
+  count == min(min(limit, room), on_offer(before, call, Progress {}).size)
+    and room_in_file(after, file, offset) == room
+}
+
 pub spec fn takes_from_pipe(call: Call) -> Bool { source_of(call) is some(:pipe(_)) }
 
 // Whether the caller holds the ends that it passes data through, and a file's offset isn't too far.
@@ -179,15 +188,20 @@ pub spec fn lacks_room(machine: Machine, call: Call) -> Bool {
   (target_of(call) is some(:pipe(id)) and not has_room(machine, id)) or lacks_disk(machine, call)
 }
 
+// How many bytes a file could take from an offset, in the pages that the other files leave.
+pub spec fn room_in_file(machine: Machine, id: Int, offset: Size?) -> Int {
+  file = machine.files.get(id) else return 0
+  others = machine.files.sum(each => each.fragments.size) - file.fragments.size
+  start = offset else in_file(machine, id).size
+  (machine.disk_pages - others) * machine.memory.page_size - start
+}
+
 // Whether the call's file would outgrow the pages that the other files leave, with all of a write
 // or with the first byte of a splice or a read.
 pub spec fn lacks_disk(machine: Machine, call: Call) -> Bool {
   some(:file(id, offset)) = destination_of(call) else return false
-  file = machine.files.get(id) else return false
-  others = machine.files.sum(each => each.fragments.size) - file.fragments.size
-  start = offset else in_file(machine, id).size
   least = if call is :write(_, _) { text_of(call).size } else { 1 }
-  start + least > (machine.disk_pages - others) * machine.memory.page_size
+  id < machine.files.size and least > room_in_file(machine, id, offset)
 }
 
 // Whether all files, and all pipes but this one, have the same bytes as before.
@@ -251,6 +265,15 @@ pub spec fn ends_no_other_wait(before: Machine, caller: Size, call: Call, after:
     and every id: Size {
       only_gains_holders(before, id, after) or touches(before, caller, call, id)
     }
+}
+
+// Whether each page that was shared still is, or is listed as no longer shared.
+pub spec fn notes_unshared(before: Machine, after: Machine) -> Bool {
+  every page: Size {
+    if before.memory.holders_of(page) > 1 {
+      after.memory.holders_of(page) > 1 or after.memory.unshared.has(page)
+    }
+  }
 }
 
 pub spec fn has_ended(machine: Machine, id: Int) -> Bool {

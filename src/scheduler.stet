@@ -9,7 +9,7 @@ import ./pipes { End }
 import ./relays { Relay, Tally }
 import ./routes { Routes }
 import ./rules { can_attempt, must_wait, needs_no_slot, text_of, touches }
-import ./script { Call, PipeId, ProcessId, RelayPlan, Script }
+import ./script { Call, PipeId, Place, ProcessId, RelayPlan, Script }
 
 pub type Timing = on_time | held_up | resumed | continued
 
@@ -63,6 +63,17 @@ pub type Scheduler {
         and can_attempt(call, progress)
         and (progress.done == 0 or text_of(call).size > @machine.memory.page_size)
     }
+  }
+  // Each relay goes on from where its last step left it.
+  claim every process in @processes {
+    if process.relay is some(relay) {
+      relay.is_at(if process.state is :waiting(_, _, progress) { progress.done } else { 0 })
+    }
+  }
+  // The routes, which never form a circle, are those of the unfinished relays.
+  claim every from: Place, to: Place {
+    @routes.count(from, to)
+      == @processes.count(process => process.relay?.plan.route() == (from, to))
   }
 
 // Whether each waiting process, but for one that's being woken, is in line at its pipe, and that
@@ -247,6 +258,11 @@ fn Scheduler.first_timing(self, line: Size) -> Timing {
 
 // A relay that's refused changes nothing.
 fn Scheduler.begin_relay(edit self, id: ProcessId, plan: RelayPlan) fails Stop {
+  proved require @processes.get(id) is some(process)
+    and process.relay is none
+    and process.state is not :waiting(_, _, _)
+  claim if fails { identical(self, old self) }
+
   @machine.check_places(id, plan.source, plan.target)
   (source, target) = plan.route()
   if not @routes.add(source, target) { fail Stop.circle(target, source) }
@@ -308,6 +324,17 @@ fn Scheduler.attempt(edit self, id: ProcessId) -> Step {
     }
 
     @bypass.update(touched, @machine)
+    prove @processes[id].call(@script) == call
+    prove if end is :write {
+      @bypass.watches_for(id, call, progress, @machine.memory.page_size)
+    }
+
+    prove bypass.keeps_others(old @bypass, id, @bypass)
+    prove every other, each in @processes {
+      other == id or identical(each, (old @processes)[other])
+    }
+
+    prove @feeds_bypass()
     return Step { line: index, call, timing, earlier, passed, stop }
   }
 
@@ -321,10 +348,17 @@ fn Scheduler.attempt(edit self, id: ProcessId) -> Step {
   if process.relay is none { process.backlog.pop_front() }
   if timing is :resumed { @runnable.push_back(id) }
   if call is :fork(child) {
+    if @processes[child].state is not :unborn { panic("a process is only forked once") }
     @processes[child].state = :ready
     @runnable.push_back(child)
   }
 
+  prove bypass.keeps_others(old @bypass, id, @bypass)
+  prove every other, each in @processes {
+    if each.state is :waiting(_, _, _) { other != id and identical(each, (old @processes)[other]) }
+  }
+
+  prove @feeds_bypass()
   Step { line: index, call, timing, earlier, passed, received: progress.received, stop }
 }
 

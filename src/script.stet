@@ -98,7 +98,9 @@ pub fn Call.file(self) -> FileId? {
 }
 
 pub type Way = by_copy | by_splice
+
 pub data RelayPlan { source: Place, target: Place, limit: ByteCount, way: Way }
+  where source != target
 
 // The source and the target, as places in a route.
 pub fn RelayPlan.route(self) -> (Place, Place) {

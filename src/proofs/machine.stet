@@ -76,6 +76,7 @@ spec fn does_its_part(
   }
 
   if call is :read(_, limit) and did_finish and end.done != min(limit, offered) { return false }
+  if did_finish and not reads_what_fits(before, call, end.done, after) { return false }
   if not can_attempt(call, start) { return true }
   if not adds_to_totals(before, call, end.done - start.done, after) { return false }
   if is_clear and offered > 0 and end.done <= start.done { return false }
@@ -83,7 +84,8 @@ spec fn does_its_part(
     and if did_finish {
       call is not :write(_, _) or end.done == text_of(call).size
     } else {
-      end.done == start.done or (call is :write(:pipe(_), _) and not is_small)
+      end.done == start.done
+        or (call is :write(:pipe(_), _) and not is_small and end.done < text_of(call).size)
     }
 }
 
