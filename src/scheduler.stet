@@ -324,17 +324,7 @@ fn Scheduler.attempt(edit self, id: ProcessId) -> Step {
     }
 
     @bypass.update(touched, @machine)
-    prove @processes[id].call(@script) == call
-    prove if end is :write {
-      @bypass.watches_for(id, call, progress, @machine.memory.page_size)
-    }
-
     prove bypass.keeps_others(old @bypass, id, @bypass)
-    prove every other, each in @processes {
-      other == id or identical(each, (old @processes)[other])
-    }
-
-    prove @feeds_bypass()
     return Step { line: index, call, timing, earlier, passed, stop }
   }
 
@@ -354,11 +344,6 @@ fn Scheduler.attempt(edit self, id: ProcessId) -> Step {
   }
 
   prove bypass.keeps_others(old @bypass, id, @bypass)
-  prove every other, each in @processes {
-    if each.state is :waiting(_, _, _) { other != id and identical(each, (old @processes)[other]) }
-  }
-
-  prove @feeds_bypass()
   Step { line: index, call, timing, earlier, passed, received: progress.received, stop }
 }
 

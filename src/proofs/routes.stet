@@ -66,7 +66,6 @@ proof fn closes_no_circle(
   require side.has(source) != is_far, side.has(target) == is_far
   claim after.has_no_circle()
 
-  prove after.is_cut(side, is_far)
   prove every walk: [Place] {
     if walk.size > 1 and after.can_walk(walk) { walk[0] != walk[walk.size - 1] }
   } by {
@@ -75,8 +74,6 @@ proof fn closes_no_circle(
         never_comes_back(after, side, is_far, walk, 0, at - 1)
         never_comes_back(after, side, is_far, walk, at, walk.size - 1)
       }
-
-      prove before.can_walk(walk)
     }
   }
 }
