@@ -1,9 +1,9 @@
 # pipelab
 
 A teaching command that shows how pipes pass data without copying it. It runs a script of simulated
-processes that write, read, splice and tee among pipes and files. Each pipe is a short ring of page
-fragments. After each step, it says what was copied, moved or shared, draws the rings, and totals
-the bytes and pages.
+processes that write, read, splice, tee and relay among pipes and files. Each pipe is a short ring of
+page fragments. After each step, it says what was copied, moved or shared, draws the rings, and
+totals the bytes and pages.
 
     stet build -o tmp/pipelab
     tmp/pipelab examples/3-dirty-pipe.lab
@@ -28,7 +28,7 @@ There's room in the page, but the write mustn't join it:
       bytes: 1 copied, 0 moved, 5 shared; pages: 2 held, 2 at most
 
 Each row is a slot, with the page that it refers to. `·` is a byte outside the slot's fragment, `↵`
-is a newline, and `¤` is any other byte that isn't printable ASCII. examples/ has five lessons.
+is a newline, and `¤` is any other byte that isn't printable ASCII. examples/ has six lessons.
 
 `--show steps` leaves out the drawings, and `--show totals` prints only the ending. With no script,
 it reads standard input. It exits with 1 for a mistake in the script, 2 if it can't read the script
@@ -53,6 +53,8 @@ end with LF or CR LF, and a carriage return in a comment is a mistake if more th
 | `A read FROM N` | Copies out up to N bytes. |
 | `A splice FROM TO N` | Passes up to N bytes. At least one side is a pipe. |
 | `A tee P Q N` | Duplicates up to N bytes of pipe P into pipe Q, and leaves them in P. |
+| `A relay FROM TO N by copy` | Reads up to N bytes, writes just those in one call, and repeats. |
+| `A relay FROM TO N by splice` | Repeats a splice of up to N bytes. At least one side is a pipe. |
 
 TEXT is `"hello\n"`, or `"ab"*1000` to repeat it. The escapes are `\n`, `\t`, `\\`, `\"` and `\xff`.
 A file is read from its start and written at its end, unless you give an offset, as in `notes@8`.
@@ -69,6 +71,32 @@ counts all its own pages, even those that are partly filled or shared, and pipes
 mistake if the files' starting texts don't fit. A write that doesn't all fit changes nothing, and
 fails with ENOSPC. A splice into a file passes the bytes that fit, and fails with ENOSPC if none do.
 
+## Relays
+
+A relay finishes when one of its calls sees the end or fails, and it closes nothing. Its two sides
+can't be the same pipe or file. In a file it goes on from where it got to, except that a target with
+no offset is always written at its present end. Its process keeps its turn between calls, and its
+later lines are held up until it finishes. Each call is a step, and those after the first are marked
+`(continued)`, or `(resumed)` after a wait.
+
+When its turn first comes, a relay is refused with EBADF for its source, EBADF for its target,
+EINVAL for its target's offset, or ELOOP, in that order. ELOOP means that unfinished relays already
+lead from its target to its source. A refused relay makes no call and changes nothing.
+
+Bytes that were read and aren't yet written are "in hand", in no page. If the write fails with
+EPIPE, they're lost, as with `cat`. A splice loses none. A copy into a file reads only as many bytes
+as will fit on the disk. If there's data and none fits, that read fails with ENOSPC, and the data
+stays.
+
+The ending has a line for each relay that made a call. These are from examples/6-copy-or-splice.lab:
+
+    line 12: saver relayed 70 bytes in 7 calls: 140 copied, 0 moved, 0 shared
+    line 20: keeper relayed 70 bytes in 4 calls: 6 copied, 64 moved, 0 shared
+
+The bytes are those that reached the target. Each call counts once, however often it waits, even if
+it saw the end, failed or still waits. The last three numbers are what the relay added to the
+totals. They're followed by `; 4 lost` or `; 4 in hand` if there are any.
+
 ## Copied, moved or shared
 
 | Call | What happens |
@@ -84,8 +112,8 @@ fails with ENOSPC. A splice into a file passes the bytes that fit, and fails wit
 ## What's proved, and what's tested
 
 The main claims are on `Machine` and `Machine.attempt` in src/machine.stet, in terms that
-src/rules.stet defines, and on `Scheduler` and `Scheduler.step`. They begin with a script that has
-been parsed, and they end before anything is printed.
+src/rules.stet defines, and on `Scheduler`, `Scheduler.step`, `Relay.attempt` and `Routes`. They
+begin with a script that has been parsed, and they end before anything is printed.
 
 Proved, for every call in every script:
 - **Shared pages.** A page's count of holders is exactly the number of fragments that refer to it in
@@ -103,11 +131,12 @@ Proved, for every call in every script:
   a close gives up one, and an exit gives up all. Nothing else changes who holds an end.
 - **No needless refusal.** A call passes at least a byte if it has any to pass, its process holds
   the ends, a target pipe has a reader and a free slot, an offset to write at is within the file,
-  and the disk has room. A read gets all that's there, up to its limit.
+  and the disk has room. A read gets all that's there, up to its limit, and for a relay into a file,
+  up to what fits on the disk.
 - **The disk.** No call takes the files beyond the disk's pages. That they start within it is
   checked as a run begins, and its size is only tested. A call that would otherwise pass data fails
-  with ENOSPC exactly when a write doesn't all fit, or a splice's first byte doesn't, and then no
-  byte changes anywhere.
+  with ENOSPC exactly when a write doesn't all fit, or the first byte of a splice or of a relay's
+  read for a file doesn't, and then no byte changes anywhere.
 - **Waking.** Whenever the script moves to its next line, and when it ends, each waiting process is
   still at an empty pipe that has writers, or at a full one that has readers. Of those that wait
   for a slot, none is in a write whose remaining bytes could join the last page, or in a splice or a
@@ -115,6 +144,11 @@ Proved, for every call in every script:
 - **The byte totals, unless the call writes to a file.** A read, or a write to a pipe, adds its
   bytes to those copied. A tee, or a splice from a file, adds them to those shared. A splice from
   pipe to pipe adds them to those moved and shared together. Nothing else is counted.
+- **A relay's data.** Each step takes the next bytes of the source, if any, and gives the target the
+  first of those that are in hand or just taken, at the right place. The rest stay in hand or are
+  counted as lost, and only EPIPE loses any. What's read for a file fits on the disk at that moment.
+  That no other error stops a write with bytes in hand is checked on every call.
+- **No circles.** The relays that have begun and not finished never form a circle.
 
 Only tested, by running random scripts beside a plain model and comparing after every step:
 - The rest of the totals: what a write or a splice to a file counts, which bytes are moved and which
@@ -125,11 +159,15 @@ Only tested, by running random scripts beside a plain model and comparing after 
   processes run and wake is compared with a plain scheduler's.
 - That those are all the ways for a wait to be over: each waiting call is tried on the model before
   the script goes on. Also that one who no longer needs a slot is never woken only to wait again.
+- Which refusal a relay gets, and that ELOOP is only for a real circle. That a relay passes data in
+  its line's way and with its count, keeps its turn, and goes on to the end. Its count of calls, and
+  its part of the totals.
 - All that a run prints, word for word, with each `--show`. The model leaves open which free page is
   used next, and which six of a crowd are named, so those are only checked to be possible choices.
 
 Other random runs test that a call costs little time and memory if it passes few bytes, however long
-its text or large its count. test/large.sh runs a full disk, and crowds of waiting writers.
+its text or large its count. test/large.sh runs a full disk, crowds of waiting writers, 4 MiB through five
+relays, and a chain of 100,000.
 
 The script language, its messages and the exit codes have example tests, and the lines that set up a
 lab have random ones too, which try the size of the disk and each way to end a line.
