@@ -2,6 +2,7 @@
 import server/scenarios { CommandResult, run_command, start_command }
 import ./helpers { parse }
 import ./runs { compare_with_model, random_large_script, random_relay_script, random_script }
+import ./scheduler { Scheduler }
 import ./words { without_crowds }
 
 const greeting = """
@@ -129,8 +130,16 @@ test "so does one with large pages, rings and crowds" (seed: u32) with scenarios
   expect_plain_output(random_large_script(seed))
 }
 
+// Relays between files can double the data again and again, and the model is slow on many pages.
+fn first_lines_within(script: Str, max_pages: Int) -> Text {
+  var run = Scheduler(parse(script))
+  while run.step() is not none {}
+  if run.machine.memory.peak_pages_held() <= max_pages { return script }
+  first_lines_within(script.cut_last('\n').0, max_pages)
+}
+
 test "so does one with relays" (seed: u32) with scenarios {
-  expect_plain_output(random_relay_script(seed))
+  expect_plain_output(first_lines_within(random_relay_script(seed), 100))
 }
 
 test "the large scripts reach each way to shorten the output" {
