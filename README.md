@@ -1,8 +1,8 @@
 # pipelab
 
 A teaching command that shows how pipes pass data without copying it. It runs a script of simulated
-processes that write, read, splice, tee and relay among pipes and files. Each pipe is a short ring of
-page fragments. After each step, it says what was copied, moved or shared, draws the rings, and
+processes that write, read, splice, tee and relay among pipes and files. Each pipe is a short ring
+of page fragments. After each step, it says what was copied, moved or shared, draws the rings, and
 totals the bytes and pages.
 
     stet build -o tmp/pipelab
@@ -166,8 +166,8 @@ Only tested, by running random scripts beside a plain model and comparing after 
   used next, and which six of a crowd are named, so those are only checked to be possible choices.
 
 Other random runs test that a call costs little time and memory if it passes few bytes, however long
-its text or large its count. test/large.sh runs a full disk, crowds of waiting writers, 4 MiB through five
-relays, and a chain of 100,000.
+its text or large its count. test/large.sh runs a full disk, crowds of waiting writers, 4 MiB
+through five relays, and a chain of 100,000.
 
 The script language, its messages and the exit codes have example tests, and the lines that set up a
 lab have random ones too, which try the size of the disk and each way to end a line.
