@@ -1,7 +1,11 @@
 # Notes
 
 ## Open questions about the spec
-None.
+- What should a `nowait` relay by copy do with data that its target pipe has no room for? Read word
+  for word, the ticket has it read the bytes, meet EAGAIN in its write, and finish. Nobody could ever
+  write those bytes, which breaks rule 8. So for now it reads only the bytes that its write would put
+  in, and the rest stay in the source. If that's none, it's the read that fails with EAGAIN. The
+  target gets the same bytes either way. To show such a loss instead, rule 8 would have to allow it.
 
 ## Rules that must always hold
 1. Appending never alters a page that's shared with a file or another pipe.
@@ -16,6 +20,8 @@ None.
 8. Every byte that a relay takes reaches its target once, unchanged and in order, or else is in hand
    or reported lost. Only EPIPE loses any.
 9. Unfinished relays never form a circle, so every run ends.
+10. No process ever waits in a line that is marked `nowait`.
+11. A call that fails with EAGAIN changes no pipe, file or total.
 
 ## Other rules that a user would notice
 - The whole script is checked before any of it runs. A process can have no line after its `exit`.
@@ -26,9 +32,9 @@ None.
   call. A control character in a text has to be written as an escape.
 - A call takes time and memory for the bytes that it passes, and not for those that it asks to. So
   a huge write can stand for a process that never stops writing. A read has no limit of its own.
-- A call that fails (EBADF, EPIPE, EINVAL, ENOSPC) or a relay that's refused is a result, and its
-  process carries on. There's no SIGPIPE. A write of no bytes succeeds even if the pipe has no
-  readers.
+- A call that fails (EBADF, EPIPE, EINVAL, ENOSPC, EAGAIN) or a relay that's refused is a result,
+  and its process carries on. There's no SIGPIPE. A write of no bytes succeeds even if the pipe has
+  no readers.
 - Files have no holes, so a write or a splice to an offset beyond the end fails with EINVAL.
 - ENOSPC is looked at last: after EBADF and EINVAL, and after waiting for data or seeing the end.
   Overwriting bytes, filling a file's last page and copying a shared page need no room on the disk.
@@ -53,12 +59,16 @@ None.
   losing its readers.
 - A crowd of splices or tees on the same two pipes may each wake just to wait at the other pipe, so
   their steps can grow with the square of their number.
-- A relay's read doesn't look at a target pipe. So if that has no readers, a copy still reads once,
-  and those bytes count as lost, even if they came from a file.
+- A relay's read doesn't notice that a target pipe has no readers, even with `nowait`. So a copy
+  still reads once, and those bytes count as lost, even if they came from a file.
+- A `nowait` copy looks for room in its target pipe only when its read finds data. A last page that
+  the read itself would stop sharing counts as one that can be joined.
 - A copy into a file looks at the disk when its read finds data, and not when it begins to wait. If
   that read fails with ENOSPC, the step draws a source file, as any read does, and not the target.
 - A refused relay doesn't count as using its pipes, so it has no effect on the order of waking.
-- `relay`, `by` and `copy` aren't reserved, and can still be names.
+- For the order of waking, a call that fails with EAGAIN has used its pipes, as one that waits has.
+  A relay's read uses only its source.
+- `relay`, `by`, `copy` and `nowait` aren't reserved, and can still be names.
 - Processes don't exit when the script ends. Those still waiting are listed, and the exit code is 0.
 - A pipe's unread pages are freed when both its ends are closed by everyone.
 - What a file starts with counts as pages held, but not as bytes copied. A page counts once, however
