@@ -32,7 +32,7 @@ pub fn plain_step(
   plan = match line.command {
     :relay(plan) => plan
     :call(call) => {
-      outcome = model.attempt(line.process, call, written)
+      outcome = attempt_in(line, call, written, edit model)
       return PlainStep { call, outcome, ends_line: outcome.stop is not some(:waits(_, _)) }
     }
   }
@@ -48,6 +48,16 @@ pub fn plain_step(
 
   edit relay = relays.first_where(relay => relay.line == line) else panic("it has begun")
   relay.step(written, edit model)
+}
+
+// Where a nowait line would wait, it fails.
+fn attempt_in(line: Line, call: Call, written: Size, edit model: Model) -> Outcome {
+  var outcome = model.attempt(line.process, call, written)
+  if line.is_nowait and outcome.stop is some(:waits(pipe, end)) {
+    outcome.stop = :would_wait(pipe, end)
+  }
+
+  outcome
 }
 
 // Tries a step on a copy, to see whether it would only wait.

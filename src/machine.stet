@@ -18,7 +18,8 @@ import ./splice
 
 // Why a call didn't finish in the usual way.
 pub type Stop =
-  | waits(PipeId, End)  // for data at the read end, or for a slot at the write end
+  | waits(PipeId, End)       // for data at the read end, or for a slot at the write end
+  | would_wait(PipeId, End)  // the same in a nowait line, whose call is then over
   | end_of_data
   | no_readers(PipeId)
   | not_held(PipeId, End)
@@ -106,8 +107,13 @@ pub fn Machine.new(script: Script) -> Machine {
 }
 
 // Does as much of a call as can be done now, and fails with a Stop if that isn't all of it.
-pub fn Machine.attempt(edit self, process: ProcessId, call: Call, edit progress: Progress)
-    fails Stop {
+pub fn Machine.attempt(
+  edit self,
+  process: ProcessId,
+  call: Call,
+  edit progress: Progress,
+  is_nowait: Bool = false,
+) fails Stop {
   proved require can_attempt(call, progress)
   claim @memory.page_size == old @memory.page_size and @disk_pages == old @disk_pages
   claim passes_on_ends(old self, process, call, self)
@@ -157,6 +163,8 @@ pub fn Machine.attempt(edit self, process: ProcessId, call: Call, edit progress:
   @perform(process, call, edit progress) catch Obstacle(obstacle) {
     fail match (obstacle, source, target) {
       (:end_of_data, _, _) => Stop.end_of_data
+      (:empty, some(pipe), _) if is_nowait => Stop.would_wait(pipe, :read)
+      (:full, _, some(pipe)) if is_nowait => Stop.would_wait(pipe, :write)
       (:empty, some(pipe), _) => Stop.waits(pipe, :read)
       (:full, _, some(pipe)) => Stop.waits(pipe, :write)
       (:no_readers, _, some(pipe)) => Stop.no_readers(pipe)

@@ -60,7 +60,9 @@ pub fn Parser.add_line(edit self, line: [u8]) {
       if @exited.has(process) { fail mistake("{first} has already exited") }
       command = @command(edit tokens)
       if command is :call(:exit) { @exited.add(process) }
-      @script.lines.push(Line { number: @line_number, text: tokens.finish(), process, command })
+      is_nowait = passes_data(command) and tokens.eat_word("nowait")
+      text = tokens.finish()
+      @script.lines.push(Line { number: @line_number, text, process, command, is_nowait })
     }
   }
 
@@ -188,6 +190,10 @@ fn Parser.two_places(self, edit tokens: Tokens) -> (Place, Place) {
   target = @place(edit tokens)
   if source is :pipe(_) and source == target { fail mistake("a pipe can't be its own target") }
   (source, target)
+}
+
+fn passes_data(command: Command) -> Bool {
+  command is :call(call) and call is not :pipe(_) | :fork(_) | :close(_, _) | :exit
 }
 
 fn number(edit tokens: Tokens, wanted: Str) -> Int {

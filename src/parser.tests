@@ -46,6 +46,35 @@ test "each way to relay" {
   ]
 }
 
+test "a line that passes data may end with nowait" {
+  line = "ann " + each(`write p "x"`, `write f "x"*2`, "read p 1", "splice f p 1", "tee p q 1")
+  plain = parse(declarations + line).lines[2]
+  expect not plain.is_nowait
+  expect parse("{declarations}{line} nowait{each("", " ", "# why")}").lines[2]
+    == Line { ..plain, text: "{line} nowait", is_nowait: true }
+  expect message_for(line + each(" nowait nowait", " nowaits", " nowait 1", " NOWAIT"))
+    == "expected the end of the line"
+}
+
+test "no other line may" {
+  line = each(
+    "process bob",
+    `file g "x"`,
+    "ann pipe r 2",
+    "ann fork bob",
+    "ann close p.read",
+    "ann exit",
+  )
+  expect message_for("{line} nowait") == "expected the end of the line"
+  expect parse(each("pagesize 4", "file f", "process a\na pipe p") + " nowait") fails _
+}
+
+test "nowait can be a name" {
+  made = each("ann pipe nowait", "file nowait")
+  expect not parse("{declarations}{made}").lines.any(line => line.is_nowait)
+  expect parse("{declarations}{made}\nann read nowait 1 nowait").lines.last()?.is_nowait == true
+}
+
 test "the largest sizes are accepted" {
   expect parse("pagesize 65536").page_size == 65_536
   expect parse(declarations + "ann pipe r 256").pipes[2].slots == 256

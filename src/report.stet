@@ -58,6 +58,10 @@ fn outcome(step: Step, call: Call, script: Script) -> Text {
     written = step.earlier + step.passed
     if call is :write(_, data) and written > 0 {
       whole = counted(data.length(), "byte")
+      if stop is :would_wait(pipe, end) {
+        return "wrote only {written.with_commas()} of {whole}: {shortage(pipe, end, script)}"
+      }
+
       return "has written {written.with_commas()} of {whole}, and {explain(stop, script)}"
     }
 
@@ -86,6 +90,7 @@ fn outcome(step: Step, call: Call, script: Script) -> Text {
 fn explain(stop: Stop, script: Script) -> Text {
   match stop {
     :waits(pipe, end) => "waits for {awaited(pipe, end, script)}"
+    :would_wait(pipe, end) => "fails with EAGAIN: {shortage(pipe, end, script)}"
     :end_of_data => "sees the end of the data"
     :no_readers(pipe) => "fails with EPIPE: {script.pipes[pipe].name} has no readers"
     :not_held(pipe, end) => "fails with EBADF: it doesn't hold {script.pipes[pipe].name}.{end.name}"
@@ -108,6 +113,13 @@ fn awaited(pipe: PipeId, end: End, script: Script) -> Text {
   match end {
     :read => "data in {script.pipes[pipe].name}"
     :write => "a free slot in {script.pipes[pipe].name}"
+  }
+}
+
+fn shortage(pipe: PipeId, end: End, script: Script) -> Text {
+  match end {
+    :read => "{script.pipes[pipe].name} is empty"
+    :write => "{script.pipes[pipe].name} has no free slot"
   }
 }
 

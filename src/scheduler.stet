@@ -304,7 +304,7 @@ fn Scheduler.attempt(edit self, id: ProcessId) -> Step {
   if edit process.relay is some(relay) {
     stop = relay.attempt(id, edit @machine, edit progress)
   } else {
-    @machine.attempt(id, call, edit progress) catch e { stop = e }
+    @machine.attempt(id, call, edit progress, @script.lines[index].is_nowait) catch e { stop = e }
   }
 
   proof bypass.falls_behind(old @bypass, old @machine, touched, @bypass, @machine)

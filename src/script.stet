@@ -110,7 +110,13 @@ pub fn RelayPlan.route(self) -> (Place, Place) {
 // A relay makes as many calls as its data needs.
 pub type Command = call(Call) | relay(RelayPlan)
 
-pub data Line { number: Size, text: Text, process: ProcessId, command: Command }
+pub data Line {
+  number: Size,
+  text: Text,
+  process: ProcessId,
+  command: Command,
+  is_nowait: Bool = false,  // whether it fails with EAGAIN where it would wait
+}
 
 pub data ProcessPlan { name: Text, is_forked: Bool }
 pub data PipePlan { name: Text, slots: SlotCount }

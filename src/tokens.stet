@@ -47,6 +47,13 @@ pub fn Tokens.eat(edit self, symbol: Str) -> Bool {
   @scanner.eat(symbol)
 }
 
+// Takes the next word only if it's this one.
+pub fn Tokens.eat_word(edit self, word: Str) -> Bool {
+  @scanner.skip_while(blank)
+  var ahead = copy @scanner
+  ahead.eat_until_one_of(word_end) == word and @scanner.eat(word)
+}
+
 pub fn Tokens.quoted(edit self) -> List<u8> {
   if not @eat("\"") { fail mistake("expected text in double quotes") }
   var bytes = List<u8>()

@@ -78,6 +78,8 @@ fn outcome_words(call: Call?, earlier: Int, outcome: Outcome, script: Script) ->
     written = earlier + outcome.passed
     return match outcome.stop {
       some(stop) if written == 0 => stop_words(stop, script)
+      some(:would_wait(pipe, _)) => "wrote only {written.with_commas()} of "
+        + "{some_of(size, "byte")}: {script.pipes[pipe].name} has no free slot"
       some(stop) => "has written {written.with_commas()} of {some_of(size, "byte")}, and "
         + stop_words(stop, script)
       none if earlier > 0 =>
@@ -104,6 +106,8 @@ fn stop_words(stop: Stop, script: Script) -> Text {
   match stop {
     :waits(pipe, :read) => "waits for data in {script.pipes[pipe].name}"
     :waits(pipe, :write) => "waits for a free slot in {script.pipes[pipe].name}"
+    :would_wait(pipe, :read) => "fails with EAGAIN: {script.pipes[pipe].name} is empty"
+    :would_wait(pipe, :write) => "fails with EAGAIN: {script.pipes[pipe].name} has no free slot"
     :end_of_data => "sees the end of the data"
     :no_readers(pipe) => "fails with EPIPE: {script.pipes[pipe].name} has no readers"
     :not_held(pipe, :read) => "fails with EBADF: it doesn't hold {script.pipes[pipe].name}.read"
