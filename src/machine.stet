@@ -217,6 +217,7 @@ fn Machine.perform(edit self, process: ProcessId, call: Call, edit progress: Pro
     :read(place, limit) => @read(place, limit, edit progress)
     :read_for_file(source, file, offset, limit) =>
       @read_for_file(source, file, offset, limit, edit progress)
+    :read_for_pipe(source, target, limit) => @read_for_pipe(source, target, limit, edit progress)
     :splice_from_file(file, offset, target, limit) =>
       @file_to_pipe(file, offset, target, limit, edit progress)
     :splice_from_pipe(source, :file(file, offset), limit) =>
@@ -276,14 +277,42 @@ fn Machine.read_for_file(
 
   proof if source is :pipe(pipe) { unpack_the_end(self, call, pipe) }
   start = @write_offset(file, offset)
-  match source {
-    :pipe(pipe) => if @pipes[pipe].read_obstacle() is some(obstacle) { fail obstacle }
-    :file(id, from) => if (from else 0) >= @files[id].length(@memory) { fail Stop.end_of_data }
-  }
-
+  @check_has_data(source)
   room = @room_on_disk(file, start)
   if room == 0 { fail Stop.disk_full }
   @read(source, min(limit, room), edit progress)
+}
+
+// Leaves in the source whatever a write to the pipe would have to wait with, so that EAGAIN loses
+// nothing.
+fn Machine.read_for_pipe(
+  edit self,
+  source: Place,
+  target: PipeId,
+  limit: ByteCount,
+  edit progress: Progress,
+) {
+  @check_has_data(source)
+  ring = @pipes[target].ring
+  most = match @pipes[target].write_obstacle() {
+    none => min(limit, (ring.capacity() - ring.count) * @memory.page_size)
+    some(:full) if not @would_join(source, target, limit) => fail Stop.would_wait(target, :write)
+    some(_) => limit  // The write will join the last page, or else fail with EPIPE.
+  }
+
+  @read(source, most, edit progress)
+}
+
+// Whether all that a read would get could then join a pipe's last page. The read itself may be what
+// stops that page being shared.
+fn Machine.would_join(self, source: Place, target: PipeId, limit: ByteCount) -> Bool {
+  last = @pipes[target].ring.last() else return false
+  (count, released): (Int, Int) = match source {
+    :pipe(pipe) => @pipes[pipe].preview_read(limit, last.page)
+    :file(file, offset) => (min(limit, @files[file].length(@memory) - (offset else 0)), 0)
+  }
+
+  count <= @memory.page_size - last.end and @memory.holders[last.page] - released <= 1
 }
 
 fn Machine.file_to_pipe(
@@ -524,6 +553,14 @@ pub fn Machine.check_places(self, process: ProcessId, source: Place, target: Pla
 
 fn Machine.check_held(self, process: ProcessId, pipe: PipeId, end: End) {
   if not @pipes[pipe].is_held_by(process, end) { fail Stop.not_held(pipe, end) }
+}
+
+// Fails as a read would, if there's nothing to take.
+fn Machine.check_has_data(self, source: Place) {
+  match source {
+    :pipe(pipe) => if @pipes[pipe].read_obstacle() is some(obstacle) { fail obstacle }
+    :file(id, from) => if (from else 0) >= @files[id].length(@memory) { fail Stop.end_of_data }
+  }
 }
 
 fn Machine.open(edit self, process: ProcessId, pipe: PipeId, end: End) {

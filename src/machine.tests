@@ -92,3 +92,42 @@ test "a read for a full file only fails if there's data" {
   expect last_attempt(full, :read_for_file(:file(0, 5), 1, none, 9)) == (0, :disk_full)
   expect last_attempt(full, :read_for_file(:file(0, 6), 1, none, 9)) == (0, :end_of_data)
 }
+
+test "a read for a pipe takes only what its free slots would hold" {
+  expect last_attempt("", :read_for_pipe(:file(0, 0), 0, 9)) == (6, none)
+  expect last_attempt("", :read_for_pipe(:file(0, 0), 1, 9)) == (4, none)
+  expect last_attempt("", :read_for_pipe(:file(0, 0), 1, 3)) == (3, none)
+  expect last_attempt(`ann write p "x"`, :read_for_pipe(:file(0, 0), 0, 9)) == (4, none)
+}
+
+test "a read for a full pipe takes what would join its last page whole, or else nothing" {
+  full = "ann write q \"xx\"\n"
+  expect last_attempt(full, :read_for_pipe(:file(0, 0), 1, 2)) == (2, none)
+  expect last_attempt(full, :read_for_pipe(:file(0, 4), 1, 9)) == (2, none)
+  expect last_attempt(full, :read_for_pipe(:file(0, 3), 1, 9)) == (0, :would_wait(1, :write))
+  expect last_attempt(full + `ann write p "ab"`, :read_for_pipe(:pipe(0), 1, 9)) == (2, none)
+  expect last_attempt(full + `ann write p "abc"`, :read_for_pipe(:pipe(0), 1, 9))
+    == (0, :would_wait(1, :write))
+}
+
+test "that page may be shared, but only with fragments that the read uses up" {
+  cut = "ann write p \"abc\"\nann splice p q 1"
+  expect last_attempt(cut, :read_for_pipe(:pipe(0), 1, 2)) == (2, none)
+  expect last_attempt(cut, :read_for_pipe(:pipe(0), 1, 1)) == (0, :would_wait(1, :write))
+  expect last_attempt(cut, :read_for_pipe(:file(0, 0), 1, 1)) == (0, :would_wait(1, :write))
+
+  twice = "ann write q \"a\"\nann tee q p 1\nann tee q p 1"
+  expect last_attempt(twice, :read_for_pipe(:pipe(0), 1, 2)) == (2, none)
+  expect last_attempt(twice, :read_for_pipe(:pipe(0), 1, 1)) == (0, :would_wait(1, :write))
+  expect last_attempt("ann splice f p 1\nann tee p q 1", :read_for_pipe(:pipe(0), 1, 1))
+    == (0, :would_wait(1, :write))
+}
+
+test "a read for a full pipe looks at its source first, and doesn't notice a lack of readers" {
+  full = "ann write q \"xxxx\"\n"
+  expect last_attempt(full, :read_for_pipe(:pipe(0), 1, 9)) == (0, :waits(0, :read))
+  expect last_attempt(full + "ann close p.write", :read_for_pipe(:pipe(0), 1, 9))
+    == (0, :end_of_data)
+  expect last_attempt(full, :read_for_pipe(:file(0, 6), 1, 9)) == (0, :end_of_data)
+  expect last_attempt(full + "ann close q.read", :read_for_pipe(:file(0, 0), 1, 9)) == (6, none)
+}

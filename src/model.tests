@@ -3,7 +3,7 @@
 import ./ledger { Action, Totals, Transfer }
 import ./machine { Stop }
 import ./pipes { End }
-import ./script { Call, Place, Script }
+import ./script { Call, Data, Place, Script }
 
 pub data Piece { page: Size, start: Int, bytes: List<u8> }
 
@@ -121,6 +121,16 @@ fn Model.perform(edit self, process: Size, call: Call, written: Size, edit outco
       @need_end(process, source, :read)
       start = @write_offset(file, offset)
       count = @bytes_that_fit(@available(source), limit, file, start)
+      @perform(process, :read(source, count), 0, edit outcome)
+    }
+    :read_for_pipe(source, target, limit) => {
+      // An ordinary read and its write are tried on a copy, to see how far they get without a wait.
+      var trial = copy self, got = Outcome {}
+      trial.perform(process, :read(source, limit), 0, edit got)
+      data = Data { pattern: Frozen.of(got.received) }
+      put = trial.attempt(process, :write(:pipe(target), data), 0)
+      count = if put.stop is some(:waits(_, _)) { put.passed } else { got.passed }
+      if count == 0 { fail Stop.would_wait(target, :write) }
       @perform(process, :read(source, count), 0, edit outcome)
     }
     :splice_from_file(file, offset, target, limit) => {

@@ -206,6 +206,19 @@ pub fn Pipe.read(edit self, limit: Size, edit memory: Memory, edit ledger: Ledge
   data
 }
 
+// Says how many bytes a read would get, and how many references to a page it would give up.
+pub fn Pipe.preview_read(self, limit: Size, page: Size) -> (Size, Size) {
+  var count: Size = 0, released: Size = 0, position: Size = 0
+  while @ring.get(position) is some(fragment) {
+    if fragment.length() > limit - count { return (limit, released) }
+    count += fragment.length()
+    if fragment.page == page { released += 1 }
+    position += 1
+  }
+
+  (count, released)
+}
+
 // Removes the oldest fragment. If that's longer than the limit, it's split, and both parts then
 // refer to its page.
 pub fn Pipe.take_front(edit self, limit: Size, edit memory: Memory) -> Fragment? {

@@ -68,7 +68,7 @@ pub fn Relay.attempt(
 
   passed = progress.done - earlier
   match @call {
-    :read(_, _) | :read_for_file(_, _, _, _) => @tally.in_hand += passed
+    :read(_, _) | :read_for_file(_, _, _, _) | :read_for_pipe(_, _, _) => @tally.in_hand += passed
     :write(_, _) => {
       @tally.in_hand -= passed
       @tally.relayed += passed

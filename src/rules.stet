@@ -15,7 +15,7 @@ pub spec fn in_file(machine: Machine, id: Int) -> [u8] {
 
 spec fn source_of(call: Call) -> Place? {
   match call {
-    :read(source, _) | :read_for_file(source, _, _, _) => source
+    :read(source, _) | :read_for_file(source, _, _, _) | :read_for_pipe(source, _, _) => source
     :splice_from_file(file, offset, _, _) => :file(file, offset)
     :splice_from_pipe(pipe, _, _) | :tee(pipe, _, _) => :pipe(pipe)
     else => none
@@ -35,7 +35,9 @@ spec fn destination_of(call: Call) -> Place? {
   if call is :read_for_file(_, file, offset, _) { :file(file, offset) } else { target_of(call) }
 }
 
-spec fn is_read(call: Call) -> Bool { call is :read(_, _) | :read_for_file(_, _, _, _) }
+spec fn is_read(call: Call) -> Bool {
+  call is :read(_, _) | :read_for_file(_, _, _, _) | :read_for_pipe(_, _, _)
+}
 
 // All the bytes of a write, as the script gives them. Other calls have none.
 pub spec fn text_of(call: Call) -> [u8] {
@@ -55,8 +57,8 @@ pub spec fn after_first(bytes: [u8], count: Int) -> [u8] { bytes.slice(count, by
 
 spec fn limit_of(call: Call) -> Int? {
   match call {
-    :read(_, limit) | :read_for_file(_, _, _, limit) | :splice_from_file(_, _, _, limit) => limit
-    :splice_from_pipe(_, _, limit) | :tee(_, _, limit) => limit
+    :read(_, limit) | :read_for_file(_, _, _, limit) | :read_for_pipe(_, _, limit) => limit
+    :splice_from_file(_, _, _, limit) | :splice_from_pipe(_, _, limit) | :tee(_, _, limit) => limit
     else => none
   }
 }
@@ -124,7 +126,7 @@ pub spec fn adds_to_totals(before: Machine, call: Call, count: Int, after: Machi
   moved = after.ledger.totals.moved - before.ledger.totals.moved
   shared = after.ledger.totals.shared - before.ledger.totals.shared
   match call {
-    :read(_, _) | :read_for_file(_, _, _, _) | :write(:pipe(_), _) =>
+    :read(_, _) | :read_for_file(_, _, _, _) | :read_for_pipe(_, _, _) | :write(:pipe(_), _) =>
       copied == count and moved == 0 and shared == 0
     :tee(_, _, _) | :splice_from_file(_, _, _, _) => copied == 0 and moved == 0 and shared == count
     :splice_from_pipe(_, :pipe(_), _) => copied == 0 and moved + shared == count

@@ -430,6 +430,7 @@ fn greediest(call: Call) -> Call {
     :write(target, data) => :write(target, longest(data))
     :read(source, _) => :read(source, max_call_bytes)
     :read_for_file(source, file, offset, _) => :read_for_file(source, file, offset, max_call_bytes)
+    :read_for_pipe(source, target, _) => :read_for_pipe(source, target, max_call_bytes)
     :splice_from_file(file, offset, target, _) =>
       :splice_from_file(file, offset, target, max_call_bytes)
     :splice_from_pipe(source, target, _) => :splice_from_pipe(source, target, max_call_bytes)

@@ -72,6 +72,7 @@ pub type Call =
   | write(Place, Data)
   | read(Place, ByteCount)
   | read_for_file(Place, FileId, offset: Size?, ByteCount)  // no more than would fit in that file
+  | read_for_pipe(Place, PipeId, ByteCount)  // no more than that pipe would take without a wait
   | splice_from_file(FileId, offset: Size?, PipeId, ByteCount)
   | splice_from_pipe(PipeId, Place, ByteCount)
   | tee(PipeId, PipeId, ByteCount)
@@ -81,7 +82,8 @@ pub fn Call.pipes(self) -> (PipeId?, PipeId?) {
   match self {
     :pipe(_) | :fork(_) | :close(_, _) | :exit => (none, none)
     :write(target, _) => (none, target.as_pipe())
-    :read(source, _) | :read_for_file(source, _, _, _) => (source.as_pipe(), none)
+    :read(source, _) | :read_for_file(source, _, _, _) | :read_for_pipe(source, _, _) =>
+      (source.as_pipe(), none)
     :splice_from_file(_, _, target, _) => (none, target)
     :splice_from_pipe(source, target, _) => (source, target.as_pipe())
     :tee(source, target, _) => (source, target)
@@ -91,7 +93,7 @@ pub fn Call.pipes(self) -> (PipeId?, PipeId?) {
 pub fn Call.file(self) -> FileId? {
   match self {
     :write(:file(file, _), _) | :read(:file(file, _), _) => file
-    :read_for_file(:file(file, _), _, _, _) => file
+    :read_for_file(:file(file, _), _, _, _) | :read_for_pipe(:file(file, _), _, _) => file
     :splice_from_file(file, _, _, _) | :splice_from_pipe(_, :file(file, _), _) => file
     else => none
   }
