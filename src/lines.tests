@@ -106,6 +106,7 @@ fn PlainRelay.next_call(self) -> Call {
 
   match (@plan.way, source, @plan.target) {
     (:by_copy, _, :file(file, offset)) => :read_for_file(source, file, offset, @plan.limit)
+    (:by_copy, _, :pipe(pipe)) if @line.is_nowait => :read_for_pipe(source, pipe, @plan.limit)
     (:by_copy, _, _) => :read(source, @plan.limit)
     (_, :file(file, offset), :pipe(pipe)) => :splice_from_file(file, offset, pipe, @plan.limit)
     (_, :pipe(pipe), target) => :splice_from_pipe(pipe, target, @plan.limit)
@@ -116,7 +117,7 @@ fn PlainRelay.next_call(self) -> Call {
 fn PlainRelay.step(edit self, written: Size, edit model: Model) -> PlainStep {
   call = @next_call()
   before = model.totals
-  outcome = model.attempt(@line.process, call, written)
+  outcome = attempt_in(@line, call, written, edit model)
   @totals = Totals {
     copied: @totals.copied + model.totals.copied - before.copied,
     moved: @totals.moved + model.totals.moved - before.moved,

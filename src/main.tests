@@ -1248,3 +1248,102 @@ test "nowait is a mistake after a close, or if it's given twice" with scenarios 
     }
   })
 }
+
+test "a nowait relay finishes at EAGAIN, and that call counts" with scenarios {
+  script = """
+    pagesize 4
+    file f "abcdefghij"
+    file log
+    process a
+    a pipe p 2
+    a relay f p 4 by splice nowait
+    a relay p log 5 by copy nowait
+    a read log 99 nowait
+    """
+  expected = """
+    line 5: a pipe p 2
+      → holds both ends of p
+    line 6: a relay f p 4 by splice nowait
+      shared 4 bytes of page #0
+      → spliced 4 bytes
+    line 6: a relay f p 4 by splice nowait  (continued)
+      shared 4 bytes of page #1
+      → spliced 4 bytes
+    line 6: a relay f p 4 by splice nowait  (continued)
+      → fails with EAGAIN: p has no free slot
+    line 7: a relay p log 5 by copy nowait
+      copied 4 bytes out of page #0
+      copied 1 byte out of page #1
+      → read 5 bytes: "abcde"
+    line 7: a relay p log 5 by copy nowait  (continued)
+      copied 4 bytes into new page #3
+      copied 1 byte into new page #4
+      → wrote 5 bytes
+    line 7: a relay p log 5 by copy nowait  (continued)
+      copied 3 bytes out of page #1
+      → read 3 bytes: "fgh"
+    line 7: a relay p log 5 by copy nowait  (continued)
+      copied 3 bytes into page #4
+      → wrote 3 bytes
+    line 7: a relay p log 5 by copy nowait  (continued)
+      → fails with EAGAIN: p is empty
+    line 8: a read log 99 nowait
+      copied 4 bytes out of page #3
+      copied 4 bytes out of page #4
+      → read 8 bytes: "abcdefgh"
+    end of script
+      line 6: a relayed 8 bytes in 3 calls: 0 copied, 0 moved, 8 shared
+      line 7: a relayed 8 bytes in 5 calls: 16 copied, 0 moved, 0 shared
+      bytes: 24 copied, 0 moved, 8 shared; pages: 5 held, 5 at most
+
+    """
+  with_tool(() => expect_output("--show steps", script, expected))
+}
+
+test "a nowait copy leaves in its source what its target pipe has no room for" with scenarios {
+  script = """
+    pagesize 4
+    process a
+    a pipe p
+    a pipe q 1
+    a write p "abcdef"
+    a relay p q 9 by copy nowait
+    a read q 9
+    a relay p q 9 by copy nowait
+    """
+  expected = """
+    line 3: a pipe p
+      → holds both ends of p
+    line 4: a pipe q 1
+      → holds both ends of q
+    line 5: a write p "abcdef"
+      copied 4 bytes into new page #0
+      copied 2 bytes into new page #1, because the last page lacks room
+      → wrote 6 bytes, too many to be guaranteed whole
+    line 6: a relay p q 9 by copy nowait
+      copied 4 bytes out of page #0
+      → read 4 bytes: "abcd"
+    line 6: a relay p q 9 by copy nowait  (continued)
+      copied 4 bytes into new page #0
+      → wrote 4 bytes, guaranteed whole
+    line 6: a relay p q 9 by copy nowait  (continued)
+      → fails with EAGAIN: q has no free slot
+    line 7: a read q 9
+      copied 4 bytes out of page #0
+      → read 4 bytes: "abcd"
+    line 8: a relay p q 9 by copy nowait
+      copied 2 bytes out of page #1
+      → read 2 bytes: "ef"
+    line 8: a relay p q 9 by copy nowait  (continued)
+      copied 2 bytes into new page #1
+      → wrote 2 bytes, guaranteed whole
+    line 8: a relay p q 9 by copy nowait  (continued)
+      → fails with EAGAIN: p is empty
+    end of script
+      line 6: a relayed 4 bytes in 3 calls: 8 copied, 0 moved, 0 shared
+      line 8: a relayed 2 bytes in 3 calls: 4 copied, 0 moved, 0 shared
+      bytes: 22 copied, 0 moved, 0 shared; pages: 1 held, 2 at most
+
+    """
+  with_tool(() => expect_output("--show steps", script, expected))
+}

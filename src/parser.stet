@@ -193,7 +193,7 @@ fn Parser.two_places(self, edit tokens: Tokens) -> (Place, Place) {
 }
 
 fn passes_data(command: Command) -> Bool {
-  command is :call(call) and call is not :pipe(_) | :fork(_) | :close(_, _) | :exit
+  command is not :call(:pipe(_) | :fork(_) | :close(_, _) | :exit)
 }
 
 fn number(edit tokens: Tokens, wanted: Str) -> Int {

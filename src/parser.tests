@@ -47,7 +47,15 @@ test "each way to relay" {
 }
 
 test "a line that passes data may end with nowait" {
-  line = "ann " + each(`write p "x"`, `write f "x"*2`, "read p 1", "splice f p 1", "tee p q 1")
+  line = "ann " + each(
+    `write p "x"`,
+    `write f "x"*2`,
+    "read p 1",
+    "splice f p 1",
+    "tee p q 1",
+    "relay p f 1 by copy",
+    "relay p q 1 by splice",
+  )
   plain = parse(declarations + line).lines[2]
   expect not plain.is_nowait
   expect parse("{declarations}{line} nowait{each("", " ", "# why")}").lines[2]

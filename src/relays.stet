@@ -20,14 +20,15 @@ pub data Tally {
 
 pub type Relay {
   pub readonly plan: RelayPlan,
+  pub readonly is_nowait: Bool,
   pub readonly call: Call,  // the one that it's in, or is about to make
   pub readonly tally: Tally,
 }
 
-pub fn Relay.new(plan: RelayPlan) -> Relay {
+pub fn Relay.new(plan: RelayPlan, is_nowait: Bool) -> Relay {
   claim result.is_at(0) and result.plan == plan and result.tally.taken() == 0
 
-  Relay { plan, call: call_to_take(plan, 0), tally: Tally {} }
+  Relay { plan, is_nowait, call: call_to_take(plan, is_nowait, 0), tally: Tally {} }
 }
 
 // Attempts the relay's call. If that succeeds, it moves on to the next, and returns none. Any Stop
@@ -63,7 +64,7 @@ pub fn Relay.attempt(
   earlier = progress.done
   totals = machine.ledger.totals
   var stop: Stop? = none
-  machine.attempt(process, @call, edit progress) catch e { stop = e }
+  machine.attempt(process, @call, edit progress, @is_nowait) catch e { stop = e }
   @tally.totals.add_growth(totals, machine.ledger.totals)
 
   passed = progress.done - earlier
@@ -94,14 +95,14 @@ pub fn Relay.attempt(
     pattern = progress.received else panic("the bytes in hand were just read")
     :write(further(@plan.target, @tally.relayed), Data { pattern })
   } else {
-    call_to_take(@plan, @tally.relayed)
+    call_to_take(@plan, @is_nowait, @tally.relayed)
   }
 
   none
 }
 
 // The read or the splice that takes the source's next bytes, once this many have been relayed.
-fn call_to_take(plan: RelayPlan, relayed: Size) -> Call {
+fn call_to_take(plan: RelayPlan, is_nowait: Bool, relayed: Size) -> Call {
   claim takes_next(plan, relayed, result)
 
   source: Place = match plan.source {
@@ -110,6 +111,7 @@ fn call_to_take(plan: RelayPlan, relayed: Size) -> Call {
   }
 
   match (plan.way, source, further(plan.target, relayed)) {
+    (:by_copy, _, :pipe(pipe)) if is_nowait => :read_for_pipe(source, pipe, plan.limit)
     (:by_copy, _, :pipe(_)) => :read(source, plan.limit)
     (:by_copy, _, :file(file, offset)) => :read_for_file(source, file, offset, plan.limit)
     (:by_splice, :pipe(pipe), target) => :splice_from_pipe(pipe, target, plan.limit)

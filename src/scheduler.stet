@@ -243,7 +243,7 @@ fn Scheduler.run(edit self, id: ProcessId) -> Step {
 
   index = @processes[id].backlog[0]
   if @script.lines[index].command is :relay(plan) and @processes[id].relay is none {
-    @begin_relay(id, plan) catch refusal {
+    @begin_relay(id, plan, @script.lines[index].is_nowait) catch refusal {
       @processes[id].backlog.pop_front()
       return Step { line: index, call: none, timing: @first_timing(index), stop: refusal }
     }
@@ -257,7 +257,7 @@ fn Scheduler.first_timing(self, line: Size) -> Timing {
 }
 
 // A relay that's refused changes nothing.
-fn Scheduler.begin_relay(edit self, id: ProcessId, plan: RelayPlan) fails Stop {
+fn Scheduler.begin_relay(edit self, id: ProcessId, plan: RelayPlan, is_nowait: Bool) fails Stop {
   proved require @processes.get(id) is some(process)
     and process.relay is none
     and process.state is not :waiting(_, _, _)
@@ -266,7 +266,7 @@ fn Scheduler.begin_relay(edit self, id: ProcessId, plan: RelayPlan) fails Stop {
   @machine.check_places(id, plan.source, plan.target)
   (source, target) = plan.route()
   if not @routes.add(source, target) { fail Stop.circle(target, source) }
-  @processes[id].relay = Box.of(Relay(plan))
+  @processes[id].relay = Box.of(Relay(plan, is_nowait))
 }
 
 // Attempts the call that a process is in, or makes next.

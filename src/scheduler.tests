@@ -256,3 +256,9 @@ test "the bytes in a relay's hand aren't in memory twice" {
 
   expect in_hand == 16_777_216 - 4 * 4096
 }
+
+test "a nowait relay is refused for a circle, and is no part of one after EAGAIN" {
+  expect refusals_of(["bob relay p q 1 by copy", "cat relay q p 1 by copy nowait"])
+    == [:circle(:pipe(0), :pipe(1))]
+  expect refusals_of(["bob relay p q 1 by copy nowait", "cat relay q p 1 by copy"]).is_empty()
+}
