@@ -116,3 +116,38 @@ test "what relays take from a file arrives once and in order, or is reported los
     expect tally.in_hand == 0 and (tally.lost == 0 or broken_pipes.has(line))
   }
 }
+
+// One process feeds a line of pipes a little at a time, and tries its relays in any order.
+test "relays that won't wait leave no gap in the data, however often they're tried" (seed: u32) {
+  var rng = random.new(seed)
+  pipes = 2 + rng.below(3)
+  var text = "pagesize {1 + rng.below(8)}\nprocess a\n"
+  for pipe in 0..pipes { text.add("a pipe p{pipe} {1 + rng.below(3)}\n") }
+  for turn in 0..100 {
+    pipe = rng.below(pipes)
+    count = 1 + rng.below(20)
+    way = ["copy", "splice"][rng.below(2)]
+    text.add("a write p0 \"{turn},\"*{1 + rng.below(3)} nowait\n")
+    text.add(
+      if pipe == pipes - 1 {
+        "a read p{pipe} {count} nowait\n"
+      } else {
+        "a relay p{pipe} p{pipe + 1} {count} by {way} nowait\n"
+      }
+    )
+  }
+
+  for pipe in reverse 0..pipes { text.add("a read p{pipe} 99 nowait\n") }
+  var run = Scheduler(parse(text)), sent = List<u8>(), arrived = List<u8>()
+  while run.step() is some(step) {
+    expect step.stop is none | some(:would_wait(_, _))
+    match run.script.lines[step.line].command {
+      :call(:write(_, data)) => sent.extend(data.pattern.repeat(data.repeats)[..step.passed])
+      :call(_) => arrived.extend(step.bytes_read())
+      :relay(_) => {}
+    }
+  }
+
+  expect sent.size > 0 and arrived == sent
+  expect run.tallies().all(entry => entry.1.in_hand == 0 and entry.1.lost == 0)
+}

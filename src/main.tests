@@ -1,7 +1,9 @@
 // These tests run the real main on a simulated machine.
 import server/scenarios { CommandResult, run_command, start_command }
 import ./helpers { parse }
-import ./runs { compare_with_model, random_large_script, random_relay_script, random_script }
+import ./runs {
+  compare_with_model, random_large_script, random_relay_script, random_script, with_some_nowait,
+}
 import ./scheduler { Scheduler }
 import ./words { without_crowds }
 
@@ -140,6 +142,11 @@ fn first_lines_within(script: Str, max_pages: Int) -> Text {
 
 test "so does one with relays" (seed: u32) with scenarios {
   expect_plain_output(first_lines_within(random_relay_script(seed), 100))
+}
+
+test "so does one with lines that won't wait" (seed: u32) with scenarios {
+  script = each(random_large_script(seed), random_relay_script(seed))
+  expect_plain_output(first_lines_within(with_some_nowait(script, seed), 100))
 }
 
 test "the large scripts reach each way to shorten the output" {

@@ -2,13 +2,13 @@
 import random
 import tasks
 import ./helpers { call_in, parse }
-import ./ledger { Action, Transfer }
+import ./ledger { Action, Transfer, Transfers }
 import ./lines { PlainRelay, plain_step, would_wait }
 import ./machine { Machine }
 import ./model { Model, Outcome, Piece }
 import ./pages { Fragment, Memory }
 import ./pictures { first_picture, picture_after }
-import ./scheduler { Scheduler }
+import ./scheduler { Scheduler, Step }
 import ./script { Call, Data, Script, max_call_bytes }
 import ./turns { Turn, plain_turns }
 import ./words
@@ -194,6 +194,42 @@ fn random_place(place: Int, edit rng: random.Rng) -> Text {
   "f{place - 3}" + if rng.below(2) == 0 { "@{rng.below(6)}" } else { "" }
 }
 
+// One process hands a few bytes at a time among short rings. So a relay often meets a full one,
+// whose last page may be shared with the relay's own source.
+fn random_polling_script(seed: u32) -> Text {
+  var rng = random.new(seed)
+  var script = "pagesize {2 + rng.below(7)}\nfile f \"ABC\"\nprocess a\n"
+  for pipe in 0..3 { script.add("a pipe p{pipe} {1 + rng.below(2)}\n") }
+  for _ in 0..60 {
+    pipe = rng.below(3)
+    pipes = "p{pipe} p{(pipe + 1 + rng.below(2)) % 3}"
+    count = 1 + rng.below(9)
+    call = match rng.below(10) {
+      0..=1 => "write p{pipe} \"{"abcd".first_bytes(1 + rng.below(4))}\""
+      2..=3 => "read p{pipe} {count}"
+      4 => "tee {pipes} {1 + rng.below(2)}"
+      5 => "splice {pipes} 1"
+      6 => "relay f@{rng.below(4)} p{pipe} {count} by copy"
+      else => "relay {pipes} {count} by copy"
+    }
+
+    script.add("a {call} nowait\n")
+  }
+
+  script
+}
+
+// Marks about half of the lines that pass data.
+pub fn with_some_nowait(script: Str, seed: u32) -> Text {
+  var rng = random.new(~seed), marked = ""
+  for line in script.lines() {
+    passes_data = line.words().get(1) is some("write" | "read" | "splice" | "tee" | "relay")
+    marked.add(if passes_data and rng.below(2) == 0 { "{line} nowait\n" } else { "{line}\n" })
+  }
+
+  marked
+}
+
 // `numbers` has the number of the real page that each of the model's labels stands for. NOTES.md
 // doesn't say which free page is used next, so that's learned when a label is first seen.
 fn expect_same_piece(
@@ -371,12 +407,68 @@ pub fn relays_on_disk(seed: u32) -> Script {
 
 test "so does one with relays" (seed: u32) { _ = compare_with_model(relays_on_disk(seed)) }
 
+fn nowait_scripts(seed: u32) -> List<Script> {
+  marked = [random_script(seed), random_crowded_script(seed), random_relay_script(seed)].map(
+    text => on_small_disk(with_some_nowait(text, seed), seed)
+  )
+  marked + [parse(random_polling_script(seed))]
+}
+
+test "so does one with lines that won't wait" (seed: u32) {
+  for script in nowait_scripts(seed) { _ = compare_with_model(script) }
+}
+
+fn turns_taken(script: Script) -> List<Turn> {
+  var run = Scheduler(script), taken = List<Turn>()
+  while run.step() is some(step) { taken.push(Turn { line: step.line, timing: step.timing }) }
+  taken
+}
+
 test "processes take turns as in the plain scheduler" (seed: u32) {
   script =
     each(parse(random_script(seed)), parse(random_crowded_script(seed)), relays_on_disk(seed))
-  var run = Scheduler(script), taken = List<Turn>()
-  while run.step() is some(step) { taken.push(Turn { line: step.line, timing: step.timing }) }
-  expect taken == plain_turns(script)
+  expect turns_taken(script) == plain_turns(script)
+}
+
+test "so do those with lines that won't wait" (seed: u32) {
+  for script in nowait_scripts(seed) { expect turns_taken(script) == plain_turns(script) }
+}
+
+// All that a run's steps did, leaving out which call made each.
+fn effects_of(script: Script) -> List<(Step, Transfers)> {
+  var run = Scheduler(script), effects = List<(Step, Transfers)>()
+  while run.step() is some(step) {
+    received = Frozen.of(copy step.bytes_read())  // Reading none can be recorded in two ways.
+    effects.push((Step { ..step, call: none, received }, run.machine.ledger.step))
+  }
+
+  effects
+}
+
+// This doesn't use the model. The lines that fail with EAGAIN stay marked, to keep the run going.
+test "nowait changes nothing on a line that doesn't wait" (seed: u32) {
+  for script in nowait_scripts(seed) {
+    effects = effects_of(script)
+    var flipped = copy script
+    for index, edit line in flipped.lines {
+      stops = effects.filter(effect => effect.0.line == index).filter_map(effect => effect.0.stop)
+      if not stops.any(stop => stop is :waits(_, _) | :would_wait(_, _)) {
+        line.is_nowait = not line.is_nowait
+      }
+    }
+
+    expect effects_of(flipped) == effects
+  }
+}
+
+test "a nowait line first fails just where it would have waited" (seed: u32) {
+  script = parse(random_polling_script(seed))
+  for (step, _) in effects_of(script) {
+    some(:would_wait(pipe, end)) = step.stop else continue
+    var unmarked = Script { ..script, lines: script.lines[..step.line + 1] }
+    unmarked.lines[step.line].is_nowait = false
+    expect effects_of(unmarked).last()?.0.stop == :waits(pipe, end)
+  }
 }
 
 test "the random scripts reach every kind of transfer and of stop" {
@@ -418,6 +510,26 @@ test "the random relays reach each refusal, each failure and each way to end" {
   expect ["copy  (resumed)\n  → has written", " lost\n", " in hand\n"].all(
     mark => printed.contains(mark)
   )
+}
+
+test "the random nowait lines reach each way to end" {
+  var printed = ""
+  for seed in 0..30 {
+    for script in nowait_scripts(u32(seed)) { printed.add(compare_with_model(script).steps) }
+  }
+
+  for mark in [
+    "nowait  (held up until now)\n  → fails with EAGAIN",
+    "by splice nowait  (continued)\n  → fails with EAGAIN",
+    "by copy nowait  (continued)\n  → fails with EAGAIN",
+    "by copy nowait  (continued)\n  → fails with EPIPE",
+    "by copy nowait  (continued)\n  → fails with ENOSPC",
+    "by copy nowait  (continued)\n  → sees the end",
+    "nowait\n  → fails with ELOOP",
+    "→ wrote only",
+  ] {
+    expect printed.contains(mark)
+  }
 }
 
 fn longest(data: Data) -> Data {
