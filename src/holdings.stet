@@ -14,6 +14,16 @@ pub spec fn keeps_count(before: Memory, had: [Fragment], after: Memory, has: [Fr
   }
 }
 
+// How many references to a page lie wholly within the fragments' first bytes.
+pub spec fn used_up(fragments: [Fragment], bytes: Int, page: Int) -> Int {
+  claim result >= 0
+
+  first = fragments.first() else return 0
+  if first.end - first.start > bytes { return 0 }
+  rest = used_up(fragments[1..], bytes - (first.end - first.start), page)
+  if first.page == page { rest + 1 } else { rest }
+}
+
 pub spec fn listed(fragment: Fragment?) -> [Fragment] {
   if fragment is some(it) { [it] } else { [] }
 }
@@ -96,4 +106,15 @@ pub proof fn splits_at(fragments: [Fragment], index: Int, pages: [[u8]]) {
     == joined(fragments[..index], pages)
       + fragments[index].bytes_in(pages)
       + joined(fragments[index + 1..], pages)
+}
+
+pub proof fn adds_up(fragments: [Fragment], memory: Memory) {
+  require fit(fragments, memory)
+  claim joined(fragments, memory.pages()).size
+    == fragments.sum(fragment => fragment.end - fragment.start)
+
+  if fragments.size > 0 {
+    splits_at(fragments, 0, memory.pages())
+    adds_up(fragments[1..], memory)
+  }
 }

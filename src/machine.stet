@@ -3,15 +3,17 @@
 part proofs/machine
 
 import ./files { File, are_packed, fewest_pages }
-import ./holdings { bystanders_are_unharmed, fit, lists_unshared, references, spares_others }
+import ./holdings {
+  adds_up, bystanders_are_unharmed, fit, lists_unshared, references, spares_others, used_up,
+}
 import ./ledger { Ledger, Totals }
 import ./pages { Fragment, Memory }
 import ./pipes { End, Obstacle, Pipe }
 import ./rules {
-  adds_to_totals, can_attempt, ends_no_other_wait, finds_the_end, has_room, in_file, in_pipe,
-  is_allowed, keeps_other_data, lacks_disk, lacks_room, must_wait, notes_unshared, on_offer,
-  only_closes, passes_on_data, reads_what_fits, starts_within_file, takes_from_pipe, text_of,
-  touches,
+  adds_to_totals, can_attempt, changes_nothing, ends_no_other_wait, finds_the_end, has_room,
+  in_file, in_pipe, is_allowed, keeps_other_data, lacks_disk, lacks_room, must_wait, notes_unshared,
+  on_offer, only_closes, page_with_room, passes_on_data, reads_what_fits, starts_within_file,
+  takes_at_once, takes_from_pipe, text_of, touches,
 }
 import ./script { ByteCount, Call, Data, FileId, PipeId, Place, ProcessId, Script }
 import ./splice
@@ -137,6 +139,11 @@ pub fn Machine.attempt(
   // ENOSPC is for just the calls that would otherwise pass some data.
   claim (fails :disk_full) == (may_go and offered > 0 and lacks_disk(old self, call))
 
+  // A nowait call never waits. EAGAIN changes nothing, and nor does any other call that stops
+  // before it has passed a byte.
+  claim if is_nowait { never fails :waits(_, _) }
+  claim if fails and progress.done == old progress.done { changes_nothing(old self, self) }
+
   // Only a write of more than a page can stop partway.
   claim if fails and progress.done != old progress.done {
     call is :write(:pipe(_), _)
@@ -238,6 +245,18 @@ fn Machine.read(edit self, place: Place, limit: ByteCount, edit progress: Progre
     succeeds,
     (fails Obstacle.end_of_data),
   )
+  claim if succeeds and place is :pipe(id) {
+    every page: Size {
+      @memory.holders_of(page)
+        == (old @memory).holders_of(page) - used_up((old @pipes)[id].fragments(), limit, page)
+    }
+  }
+
+  claim every id in 0..old @pipes.size {
+    place == :pipe(id) or identical(@pipes.get(id), (old @pipes).get(id))
+  }
+
+  claim if place is :file(_, _) { @memory.holders == old @memory.holders }
   claim if place is :pipe(_) { never fails Stop.end_of_data }
   claim never fails Stop.waits(_, _) | Stop.disk_full
 
@@ -292,6 +311,21 @@ fn Machine.read_for_pipe(
   limit: ByteCount,
   edit progress: Progress,
 ) {
+  require source != :pipe(target)
+  spec call = Call.read_for_pipe(source, target, limit)
+  claim carries_out(
+    old self,
+    call,
+    old progress,
+    self,
+    progress,
+    succeeds,
+    (fails Obstacle.end_of_data),
+  )
+  claim if source is :pipe(_) { never fails Stop.end_of_data }
+  claim never fails Stop.waits(_, _) | Stop.disk_full
+
+  proof if source is :pipe(pipe) { unpack_the_end(self, call, pipe) }
   @check_has_data(source)
   ring = @pipes[target].ring
   most = match @pipes[target].write_obstacle() {
@@ -306,6 +340,10 @@ fn Machine.read_for_pipe(
 // Whether all that a read would get could then join a pipe's last page. The read itself may be what
 // stops that page being shared.
 fn Machine.would_join(self, source: Place, target: PipeId, limit: ByteCount) -> Bool {
+  proved require on_offer(self, :read(source, limit), Progress {}).size > 0
+  claim if result { joins_after_read(self, source, target, limit) }
+
+  proof if source is :pipe(pipe) { adds_up(@pipes[pipe].fragments(), @memory) }
   last = @pipes[target].ring.last() else return false
   (count, released): (Int, Int) = match source {
     :pipe(pipe) => @pipes[pipe].preview_read(limit, last.page)
@@ -452,6 +490,7 @@ fn Machine.write_to_pipe(edit self, pipe: PipeId, data: Data, edit progress: Pro
       and (progress.done == old progress.done or text.size > @memory.page_size)
   }
 
+  claim if progress.done == old progress.done { changes_nothing(old self, self) }
   claim if old progress.done < text.size and has_room(old self, pipe) {
     progress.done > old progress.done
   }
@@ -462,7 +501,7 @@ fn Machine.write_to_pipe(edit self, pipe: PipeId, data: Data, edit progress: Pro
 
   while progress.done < data.length() {
     invariant if progress.done == old progress.done {
-      identical(@pipes, old @pipes)
+      changes_nothing(old self, self)
     } else {
       progress.done >= min(text.size, @memory.page_size)
     }
@@ -483,6 +522,7 @@ fn Machine.write_page(edit self, pipe: PipeId, data: [u8]) -> Size {
   claim if succeeds { result == min(data.size, @memory.page_size) }
   claim in_pipe(self, pipe) == in_pipe(old self, pipe) + if succeeds { data[..result] } else { [] }
   claim if has_room(old self, pipe) { succeeds }
+  claim if fails { changes_nothing(old self, self) }
   claim @ledger.totals.copied == old @ledger.totals.copied + if succeeds { result } else { 0 }
   claim @ledger.totals == Totals { ..old @ledger.totals, copied: @ledger.totals.copied }
 

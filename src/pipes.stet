@@ -3,7 +3,7 @@
 // No call here waits. One that can do nothing fails with an Obstacle, and changes nothing.
 import ./holdings {
   are_counted, fit, joined, joins_in_parts, listed, plays_fair, references,
-  same_pages_give_same_bytes, splits_at,
+  same_pages_give_same_bytes, splits_at, used_up,
 }
 import ./ledger { Action, Ledger, Totals }
 import ./pages { Fragment, Memory, keeps_shared_pages }
@@ -190,6 +190,10 @@ pub fn Pipe.read(edit self, limit: Size, edit memory: Memory, edit ledger: Ledge
   claim ledger.totals.copied == old ledger.totals.copied + if succeeds { result.size } else { 0 }
   claim ledger.totals == Totals { ..old ledger.totals, copied: ledger.totals.copied }
   claim plays_fair(old memory, (old self).fragments(), memory, @fragments())
+  claim every page: Size {
+    memory.holders_of(page)
+      == (old memory).holders_of(page) - used_up((old self).fragments(), limit, page)
+  }
 
   if @read_obstacle() is some(obstacle) { fail obstacle }
   var data = List<u8>()
@@ -197,6 +201,10 @@ pub fn Pipe.read(edit self, limit: Size, edit memory: Memory, edit ledger: Ledge
     invariant plays_fair(old memory, (old self).fragments(), memory, @fragments())
     invariant memory.pages() == (old memory).pages()
     invariant data + @contents(memory) == (old self).contents(old memory)
+    invariant every page: Size {
+      memory.holders_of(page) - used_up(@fragments(), limit - data.size, page)
+        == (old memory).holders_of(page) - used_up((old self).fragments(), limit, page)
+    }
 
     data.extend(memory.bytes(fragment))
     ledger.record(:copy_out, fragment.page, fragment.length())
@@ -208,8 +216,16 @@ pub fn Pipe.read(edit self, limit: Size, edit memory: Memory, edit ledger: Ledge
 
 // Says how many bytes a read would get, and how many references to a page it would give up.
 pub fn Pipe.preview_read(self, limit: Size, page: Size) -> (Size, Size) {
+  claim result.1 == used_up(@fragments(), limit, page)
+  claim result.0 == min(limit, @fragments().sum(fragment => fragment.end - fragment.start))
+
   var count: Size = 0, released: Size = 0, position: Size = 0
   while @ring.get(position) is some(fragment) {
+    invariant position <= @ring.count and count <= limit
+    invariant count == @fragments()[..position].sum(each => each.end - each.start)
+    invariant released + used_up(@fragments()[position..], limit - count, page)
+      == used_up(@fragments(), limit, page)
+
     if fragment.length() > limit - count { return (limit, released) }
     count += fragment.length()
     if fragment.page == page { released += 1 }
@@ -227,6 +243,15 @@ pub fn Pipe.take_front(edit self, limit: Size, edit memory: Memory) -> Fragment?
   claim memory.pages() == (old memory).pages()
   claim (result is none) == (old @ring.count == 0)
   claim if result is some(front) { front.length() <= limit }
+  claim if result is some(front) {
+    every page: Size {
+      memory.holders_of(page) - used_up(@fragments(), limit - front.length(), page)
+        == (old memory).holders_of(page)
+          - used_up((old self).fragments(), limit, page)
+          + if page == front.page { 1 } else { 0 }
+    }
+  }
+
   claim joined(listed(result), memory.pages()) + @contents(memory)
     == (old self).contents(old memory)
   claim plays_fair(old memory, (old self).fragments(), memory, listed(result) + @fragments())

@@ -5,7 +5,8 @@ import ./ledger { Totals }
 import ./machine { Machine, Progress, Stop }
 import ./pages { overwritten }
 import ./rules {
-  after_first, ends_no_other_wait, in_file, in_pipe, lacks_disk, notes_unshared, text_of, touches,
+  after_first, changes_nothing, ends_no_other_wait, in_file, in_pipe, lacks_disk, notes_unshared,
+  takes_at_once, text_of, touches,
 }
 import ./script { Call, Data, Place, ProcessId, RelayPlan }
 
@@ -27,6 +28,7 @@ pub type Relay {
 
 pub fn Relay.new(plan: RelayPlan, is_nowait: Bool) -> Relay {
   claim result.is_at(0) and result.plan == plan and result.tally.taken() == 0
+  claim result.is_nowait == is_nowait
 
   Relay { plan, is_nowait, call: call_to_take(plan, is_nowait, 0), tally: Tally {} }
 }
@@ -40,7 +42,7 @@ pub fn Relay.attempt(
   edit progress: Progress,
 ) -> Stop? {
   proved require @is_at(progress.done)
-  claim @plan == old @plan
+  claim @plan == old @plan and @is_nowait == old @is_nowait
   claim if result is none { @is_at(0) }
   claim if result is some(:waits(_, _)) { @is_at(progress.done) and @call == old @call }
 
@@ -49,8 +51,15 @@ pub fn Relay.attempt(
   claim @tally.lost == 0 or result is some(:no_readers(_))
   claim @tally.in_hand == 0 or result is none | some(:waits(_, _))
 
-  // What it has just read for a file fits on the disk.
+  // What it has just read for a file fits on the disk, and with nowait, a pipe can take it at once.
   claim if result is none and @tally.in_hand > 0 { not lacks_disk(machine, @call) }
+  claim if result is none and @tally.in_hand > 0 and @is_nowait and @plan.target is :pipe(pipe) {
+    takes_at_once(machine, pipe, @tally.in_hand)
+  }
+
+  // With nowait it never waits, and EAGAIN changes nothing.
+  claim if @is_nowait { result is not some(:waits(_, _)) }
+  claim if result is some(:would_wait(_, _)) { changes_nothing(old machine, machine) }
 
   // The scheduler can treat it as it does any other call.
   claim machine.memory.page_size == old machine.memory.page_size
@@ -103,7 +112,7 @@ pub fn Relay.attempt(
 
 // The read or the splice that takes the source's next bytes, once this many have been relayed.
 fn call_to_take(plan: RelayPlan, is_nowait: Bool, relayed: Size) -> Call {
-  claim takes_next(plan, relayed, result)
+  claim takes_next(plan, relayed, result) and not (is_nowait and result is :read(_, _))
 
   source: Place = match plan.source {
     :pipe(pipe) => :pipe(pipe)

@@ -143,8 +143,9 @@ pub spec fn finds_the_end(machine: Machine, call: Call) -> Bool {
 }
 
 // Whether a read for a file got all that was there, within its limit and the disk, and left that
-// room.
+// room. A read for a pipe got no more than that pipe can now take.
 pub spec fn reads_what_fits(before: Machine, call: Call, count: Int, after: Machine) -> Bool {
+  if call is :read_for_pipe(_, pipe, _) { return takes_at_once(after, pipe, count) }
   :read_for_file(_, file, offset, limit) = call else return true
   room = room_in_file(before, file, offset)
   count == min(min(limit, room), on_offer(before, call, Progress {}).size)
@@ -185,8 +186,18 @@ pub spec fn has_room(machine: Machine, id: Int) -> Bool {
     and pipe.ring.count < pipe.ring.capacity()
 }
 
+// Whether a write of this many bytes to a pipe would be over without a wait: they fit in its free
+// slots, or can join its last page, or it has no readers.
+pub spec fn takes_at_once(machine: Machine, id: Int, bytes: Int) -> Bool {
+  pipe = machine.pipes.get(id) else return false
+  pipe.readers.size == 0
+    or bytes <= (pipe.ring.capacity() - pipe.ring.count) * machine.memory.page_size
+    or (page_with_room(machine, id, bytes) is some(page) and machine.memory.holders_of(page) <= 1)
+}
+
 // Whether the call's target is a pipe or a file that can't take its data.
 pub spec fn lacks_room(machine: Machine, call: Call) -> Bool {
+  if call is :read_for_pipe(_, id, _) { return must_wait(machine, id, :write) }
   (target_of(call) is some(:pipe(id)) and not has_room(machine, id)) or lacks_disk(machine, call)
 }
 
@@ -204,6 +215,15 @@ pub spec fn lacks_disk(machine: Machine, call: Call) -> Bool {
   some(:file(id, offset)) = destination_of(call) else return false
   least = if call is :write(_, _) { text_of(call).size } else { 1 }
   id < machine.files.size and least > room_in_file(machine, id, offset)
+}
+
+// Whether every pipe, file, page and total is just as it was.
+pub spec fn changes_nothing(before: Machine, after: Machine) -> Bool {
+  identical(after.pipes, before.pipes)
+    and identical(after.files, before.files)
+    and after.memory.holders == before.memory.holders
+    and after.memory.has_same_bytes(before.memory)
+    and after.ledger.totals == before.ledger.totals
 }
 
 // Whether all files, and all pipes but this one, have the same bytes as before.

@@ -8,8 +8,8 @@ import ./machine { Machine, Progress, Stop }
 import ./pipes { End }
 import ./relays { Relay, Tally }
 import ./routes { Routes }
-import ./rules { can_attempt, must_wait, needs_no_slot, text_of, touches }
-import ./script { Call, PipeId, Place, ProcessId, RelayPlan, Script }
+import ./rules { can_attempt, changes_nothing, must_wait, needs_no_slot, text_of, touches }
+import ./script { Call, Line, PipeId, Place, ProcessId, RelayPlan, Script }
 
 pub type Timing = on_time | held_up | resumed | continued
 
@@ -26,6 +26,11 @@ pub data Step {
 
 pub fn Step.bytes_read(self) -> [u8] {
   if @received is some(bytes) { bytes.value } else { [] }
+}
+
+// A large write that put in some of its bytes is cut short, and doesn't fail.
+pub spec fn Step.fails_with_eagain(self) -> Bool {
+  @stop is some(:would_wait(_, _)) and @passed == 0
 }
 
 pub type State = unborn | ready | waiting(PipeId, End, Progress)
@@ -64,6 +69,13 @@ pub type Scheduler {
         and (progress.done == 0 or text_of(call).size > @machine.memory.page_size)
     }
   }
+  // No process ever waits in a line that is marked nowait.
+  claim every process in @processes {
+    if process.state is :waiting(_, _, _) { process.line(@script)?.is_nowait == false }
+  }
+  claim every process in @processes {
+    if process.relay is some(relay) { process.line(@script)?.is_nowait == relay.is_nowait }
+  }
   // Each relay goes on from where its last step left it.
   claim every process in @processes {
     if process.relay is some(relay) {
@@ -93,6 +105,9 @@ pub spec fn Scheduler.tracks_waiters(self, woken: ProcessId?) -> Bool {
     }
   }
 }
+
+// The line that a process is in, or runs next.
+spec fn Process.line(self, script: Script) -> Line? { script.lines.get(try @backlog.first()) }
 
 // The call that a process is in, or makes next.
 fn Process.call(self, script: Script) -> Call? {
@@ -159,6 +174,10 @@ pub fn Scheduler.step(edit self) -> Step? {
   claim @tracks_waiters(none) and @feeds_bypass()
   claim if result is none {
     @overlooks_nobody() and @strands_nobody() and @released >= @script.lines.size
+  }
+
+  claim if result is some(step) and step.fails_with_eagain() {
+    changes_nothing(old @machine, @machine)
   }
 
   loop {
@@ -240,6 +259,7 @@ fn Scheduler.next_to_wake(edit self) -> ProcessId? {
 fn Scheduler.run(edit self, id: ProcessId) -> Step {
   proved require @tracks_waiters(id), @feeds_bypass()
   claim @tracks_waiters(none) and @feeds_bypass()
+  claim if result.fails_with_eagain() { changes_nothing(old @machine, @machine) }
 
   index = @processes[id].backlog[0]
   if @script.lines[index].command is :relay(plan) and @processes[id].relay is none {
@@ -261,6 +281,7 @@ fn Scheduler.begin_relay(edit self, id: ProcessId, plan: RelayPlan, is_nowait: B
   proved require @processes.get(id) is some(process)
     and process.relay is none
     and process.state is not :waiting(_, _, _)
+    and process.line(@script)?.is_nowait == is_nowait
   claim if fails { identical(self, old self) }
 
   @machine.check_places(id, plan.source, plan.target)
@@ -273,6 +294,7 @@ fn Scheduler.begin_relay(edit self, id: ProcessId, plan: RelayPlan, is_nowait: B
 fn Scheduler.attempt(edit self, id: ProcessId) -> Step {
   proved require @tracks_waiters(id), @feeds_bypass()
   claim @tracks_waiters(none) and @feeds_bypass()
+  claim if result.fails_with_eagain() { changes_nothing(old @machine, @machine) }
 
   index = @processes[id].backlog[0]
   first_timing = @first_timing(index)

@@ -85,7 +85,9 @@ pub fn pipe_to_pipe(
   }
 
   claim if fails {
-    identical(source, old source) and identical(target, old target)
+    identical(source, old source)
+      and identical(target, old target)
+      and ledger.totals == old ledger.totals
   }
 
   claim ledger.totals.moved + ledger.totals.shared

@@ -78,6 +78,10 @@ spec fn does_its_part(
   if call is :read(_, limit) and did_finish and end.done != min(limit, offered) { return false }
   if did_finish and not reads_what_fits(before, call, end.done, after) { return false }
   if not can_attempt(call, start) { return true }
+  if not did_finish and end.done == start.done and not changes_nothing(before, after) {
+    return false
+  }
+
   if not adds_to_totals(before, call, end.done - start.done, after) { return false }
   if is_clear and offered > 0 and end.done <= start.done { return false }
   passes_on_data(before, call, start, after, end)
@@ -110,4 +114,12 @@ spec fn overflows_disk(machine: Machine, call: Call, progress: Progress) -> Bool
   starts_within_file(machine, call)
     and on_offer(machine, call, progress).size > 0
     and lacks_disk(machine, call)
+}
+
+// Whether a read's bytes fit in a pipe's last page, and the read leaves that page with one holder.
+spec fn joins_after_read(machine: Machine, source: Place, target: Int, limit: ByteCount) -> Bool {
+  count = min(limit, on_offer(machine, :read(source, limit), Progress {}).size)
+  page = page_with_room(machine, target, count) else return false
+  read_from = owned(machine, if source is :pipe(pipe) { pipe } else { none }, none)
+  machine.memory.holders_of(page) - used_up(read_from, limit, page) <= 1
 }
