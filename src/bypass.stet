@@ -139,7 +139,6 @@ pub fn Bypass.update(edit self, touched: [PipeId], machine: Machine) {
 
   for done, pipe in touched {
     invariant @is_up_to_date(machine, touched[done..], machine.memory.unshared)
-    invariant keeps_others(old self, -1, self)
 
     if not @watches[pipe].writers.is_empty() { @find_joiner(pipe, machine) }
     if machine.pipes[pipe].read_obstacle() == :end_of_data { @release_takers(pipe) }
@@ -147,7 +146,6 @@ pub fn Bypass.update(edit self, touched: [PipeId], machine: Machine) {
 
   for done, page in machine.memory.unshared {
     invariant @is_up_to_date(machine, [], machine.memory.unshared[done..])
-    invariant keeps_others(old self, -1, self)
 
     pipes = @blocked.swap_remove(page) else continue
     for pipe in pipes {
@@ -155,8 +153,6 @@ pub fn Bypass.update(edit self, touched: [PipeId], machine: Machine) {
         @has_released(machine, id)
           and (_rest.has(id) or @has_joiner(machine, id, machine.memory.unshared[done + 1..]))
       }
-
-      invariant keeps_others(old self, -1, self)
 
       @find_joiner(pipe, machine)
     }

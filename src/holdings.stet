@@ -113,8 +113,5 @@ pub proof fn adds_up(fragments: [Fragment], memory: Memory) {
   claim joined(fragments, memory.pages()).size
     == fragments.sum(fragment => fragment.end - fragment.start)
 
-  if fragments.size > 0 {
-    splits_at(fragments, 0, memory.pages())
-    adds_up(fragments[1..], memory)
-  }
+  if fragments.size > 0 { adds_up(fragments[1..], memory) }
 }

@@ -221,8 +221,6 @@ pub fn Pipe.preview_read(self, limit: Size, page: Size) -> (Size, Size) {
 
   var count: Size = 0, released: Size = 0, position: Size = 0
   while @ring.get(position) is some(fragment) {
-    invariant position <= @ring.count and count <= limit
-    invariant count == @fragments()[..position].sum(each => each.end - each.start)
     invariant released + used_up(@fragments()[position..], limit - count, page)
       == used_up(@fragments(), limit, page)
 
