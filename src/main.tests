@@ -205,6 +205,7 @@ const dirty_pipe_output: [u8] = embed "../test/dirty-pipe.out"
 const interleave: [u8] = embed "../examples/4-interleave.lab"
 const forgotten_close: [u8] = embed "../examples/5-forgotten-close.lab"
 const copy_or_splice: [u8] = embed "../examples/6-copy-or-splice.lab"
+const nowait: [u8] = embed "../examples/7-nowait.lab"
 
 fn output_of(script: [u8]) -> Text { run_command("", input: script.utf8_lossy()).stdout }
 
@@ -216,6 +217,8 @@ test "the examples show what they say they do" with scenarios {
     expect output_of(interleave).contains(`read 8 bytes: "AAAAbbbb"`)
     expect output_of(forgotten_close).contains("wc is stuck at line 10")
     expect output_of(concat([forgotten_close, "sh close p.write"])).contains("sees the end")
+    expect output_of(nowait).count("EAGAIN") == 4
+    expect output_of(nowait).contains(`read 10 bytes: "abcdefghij"`)
     expect output_of(copy_or_splice).ends_with("""
       end of script
         line 12: saver relayed 70 bytes in 7 calls: 140 copied, 0 moved, 0 shared

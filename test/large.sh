@@ -105,3 +105,15 @@ grep -q 'u0 relayed' out && { echo "a relay closed the circle"; exit 1; }
 printf '%s\n' 'pagesize 1024' 'file f "x"*536870912' 'file g' 'process a' \
   'a relay f g 2147479552 by copy' 'a relay f g 2147479552 by copy' | expect_totals totals \
   'bytes: 1,073,741,824 copied, 0 moved, 0 shared; pages: 1,048,576 held, 1,048,576 at most'
+
+# The longest text fills the largest ring, and a relay hands that on to another. Then 300,000 lines
+# that ask for as much fail with EAGAIN, which mustn't cost what they ask for.
+awk 'BEGIN {
+  most = "2147479552"
+  print "pagesize 65536\nfile f \"x\"*268435456\nprocess a\na pipe p 256\na pipe q 256"
+  write = "a write p \"y\"*" most " nowait"
+  relay = "a relay p q " most " by copy nowait"
+  print write "\n" relay "\n" write
+  for (i = 0; i < 100000; i++) print write "\n" relay "\na relay f q " most " by copy nowait"
+}' | expect_totals steps 'bytes: 67,108,864 copied, 0 moved, 0 shared; pages: 4,608 held, 4,608 at most'
+[ "$(grep -c 'fails with EAGAIN' out)" = 300001 ] || { echo "expected 300,001 EAGAINs"; exit 1; }
