@@ -2,10 +2,11 @@
 
 ## Open questions about the spec
 - What should a `nowait` relay by copy do with data that its target pipe has no room for? Read word
-  for word, the ticket has it read the bytes, meet EAGAIN in its write, and finish. Nobody could ever
-  write those bytes, which breaks rule 8. So for now it reads only the bytes that its write would put
-  in, and the rest stay in the source. If that's none, it's the read that fails with EAGAIN. The
-  target gets the same bytes either way. To show such a loss instead, rule 8 would have to allow it.
+  for word, the ticket has it read the bytes, meet EAGAIN in its write, and finish. Nobody could
+  ever write those bytes, which breaks rule 8. So for now it reads only the bytes that its write
+  would put in, and the rest stay in the source. If that's none, it's the read that fails with
+  EAGAIN. The target gets the same bytes either way. To show such a loss instead, rule 8 would have
+  to allow it.
 
 ## Rules that must always hold
 1. Appending never alters a page that's shared with a file or another pipe.

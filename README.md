@@ -28,7 +28,7 @@ There's room in the page, but the write mustn't join it:
       bytes: 1 copied, 0 moved, 5 shared; pages: 2 held, 2 at most
 
 Each row is a slot, with the page that it refers to. `·` is a byte outside the slot's fragment, `↵`
-is a newline, and `¤` is any other byte that isn't printable ASCII. examples/ has six lessons.
+is a newline, and `¤` is any other byte that isn't printable ASCII. examples/ has seven lessons.
 
 `--show steps` leaves out the drawings, and `--show totals` prints only the ending. With no script,
 it reads standard input. It exits with 1 for a mistake in the script, 2 if it can't read the script
@@ -97,6 +97,33 @@ The bytes are those that reached the target. Each call counts once, however ofte
 it saw the end, failed or still waits. The last three numbers are what the relay added to the
 totals. They're followed by `; 4 lost` or `; 4 in hand` if there are any.
 
+## Lines that won't wait
+
+A write, read, splice, tee or relay line may end with `nowait`. It's a mistake after any other line,
+or twice, but it can still be a name. Where the line would wait, it fails, and its process carries
+on. These are from examples/7-nowait.lab:
+
+    line 7: a read p 4 nowait
+      → fails with EAGAIN: p is empty
+    line 8: a write p "abcdefghij" nowait
+      copied 4 bytes into new page #0
+      copied 4 bytes into new page #1
+      → wrote only 8 of 10 bytes: p has no free slot
+    line 9: a write p "ij" nowait
+      → fails with EAGAIN: p has no free slot
+
+EAGAIN only takes the place of a wait, and changes nothing. The other errors and the end of the data
+come as they do without the word, so it has no effect on a line that names only files. The line is
+still held up while its process waits on an earlier one.
+
+A write of up to a page goes in whole or fails, and may still join the last page of a full ring. A
+larger one puts in what it would have before waiting, and is then over. If that's nothing, it fails.
+
+A relay finishes at EAGAIN, and that call counts in the ending. So `a relay p log 16 by copy nowait`
+saves what's in p now. A copy into a pipe reads only the bytes that its write will put in without a
+wait. If there's data and none would go in, that read fails with EAGAIN, and the data stays. So a
+relay from a pipe can be tried again, and leaves no gap.
+
 ## Copied, moved or shared
 
 | Call | What happens |
@@ -123,8 +150,9 @@ Proved, for every call in every script:
   more than its limit. They leave a source pipe, unless the call is a tee. They go at the end of a
   target pipe, at the offset in a target file, or to the reader. No other byte in any pipe or file
   changes, except that a pipe that's closed at both ends loses its data.
-- **Whole writes.** A write of up to a page goes in whole or not at all, and no process ever
-  waits in the middle of one. Any write that succeeds has put in all its bytes.
+- **Whole writes.** A write of up to a page goes in whole or not at all, and no process ever waits
+  in the middle of one. Any write that succeeds, and isn't cut short by `nowait`, has put in all its
+  bytes.
 - **The end.** A read, a splice or a tee from a pipe sees the end exactly when the pipe has no data
   and no process holds its write end, unless the call fails with EBADF or EINVAL.
 - **Who holds each end.** A new pipe's ends go to its maker, a fork gives the child its parent's,
@@ -132,7 +160,8 @@ Proved, for every call in every script:
 - **No needless refusal.** A call passes at least a byte if it has any to pass, its process holds
   the ends, a target pipe has a reader and a free slot, an offset to write at is within the file,
   and the disk has room. A read gets all that's there, up to its limit, and for a relay into a file,
-  up to what fits on the disk.
+  up to what fits on the disk. The exception is a `nowait` relay's read for a pipe. That gets at
+  least a byte of any data unless the pipe is full, and how many more is only tested.
 - **The disk.** No call takes the files beyond the disk's pages. That they start within it is
   checked as a run begins, and its size is only tested. A call that would otherwise pass data fails
   with ENOSPC exactly when a write doesn't all fit, or the first byte of a splice or of a relay's
@@ -147,7 +176,10 @@ Proved, for every call in every script:
 - **A relay's data.** Each step takes the next bytes of the source, if any, and gives the target the
   first of those that are in hand or just taken, at the right place. The rest stay in hand or are
   counted as lost, and only EPIPE loses any. What's read for a file fits on the disk at that moment.
-  That no other error stops a write with bytes in hand is checked on every call.
+  What a `nowait` relay reads for a pipe could go in without a wait at that moment. That no other
+  error, such as EAGAIN, stops a write with bytes in hand is checked on every call.
+- **`nowait`.** No process ever waits in a line that is marked `nowait`. A call that fails with
+  EAGAIN changes no pipe, file, page or total.
 - **No circles.** The relays that have begun and not finished never form a circle.
 
 Only tested, by running random scripts beside a plain model and comparing after every step:
@@ -162,12 +194,14 @@ Only tested, by running random scripts beside a plain model and comparing after 
 - Which refusal a relay gets, and that ELOOP is only for a real circle. That a relay passes data in
   its line's way and with its count, keeps its turn, and goes on to the end. Its count of calls, and
   its part of the totals.
+- That EAGAIN comes just where a line would have waited, and that `nowait` changes nothing else. The
+  same scripts are also run with and without the word.
 - All that a run prints, word for word, with each `--show`. The model leaves open which free page is
   used next, and which six of a crowd are named, so those are only checked to be possible choices.
 
 Other random runs test that a call costs little time and memory if it passes few bytes, however long
 its text or large its count. test/large.sh runs a full disk, crowds of waiting writers, 4 MiB
-through five relays, and a chain of 100,000.
+through five relays, a chain of 100,000, and the largest `nowait` calls.
 
 The script language, its messages and the exit codes have example tests, and the lines that set up a
 lab have random ones too, which try the size of the disk and each way to end a line.
