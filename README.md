@@ -112,9 +112,10 @@ on. These are from examples/7-nowait.lab:
     line 9: a write p "ij" nowait
       → fails with EAGAIN: p has no free slot
 
-EAGAIN only takes the place of a wait, and changes nothing. The other errors and the end of the data
-come as they do without the word, so it has no effect on a line that names only files. The line is
-still held up while its process waits on an earlier one.
+EAGAIN only takes the place of a wait. It changes no pipe, file or total, though it can affect which
+waiting process wakes first. The other errors and the end of the data come as they do without the
+word, so it has no effect on a line that names only files. The line is still held up while its
+process waits on an earlier one.
 
 A write of up to a page goes in whole or fails, and may still join the last page of a full ring. A
 larger one puts in what it would have before waiting, and is then over. If that's nothing, it fails.
@@ -138,64 +139,67 @@ relay from a pipe can be tried again, and leaves no gap.
 
 ## What's proved, and what's tested
 
-The main claims are on `Machine` and `Machine.attempt` in src/machine.stet, in terms that
-src/rules.stet defines, and on `Scheduler`, `Scheduler.step`, `Relay.attempt` and `Routes`. They
-begin with a script that has been parsed, and they end before anything is printed.
+The proofs cover a script from after it's parsed to before anything is printed. They don't show that
+a run ends or never panics: ranges, sums and indexes that the compiler couldn't prove safe are
+checked as the program runs. The main claims are on `Machine` and `Machine.attempt` in
+src/machine.stet, in terms that src/rules.stet defines, and on `Scheduler`, `Scheduler.step`,
+`Relay.attempt` and `Routes`.
 
 Proved, for every call in every script:
-- **Shared pages.** A page's count of holders is exactly the number of fragments that refer to it in
-  all the rings and files. The pages held are those with a holder, and no append or other write
-  alters a page that has more than one.
+- **Shared pages.** No append or other write alters a shared page. A page's count of holders is
+  exactly the number of fragments that refer to it in all the rings and files, and the pages held
+  are those with a holder.
 - **The data.** A call passes the first bytes of its source, or of what's left of a write, and no
-  more than its limit. They leave a source pipe, unless the call is a tee. They go at the end of a
+  more than its count. They leave a source pipe, unless the call is a tee. They go at the end of a
   target pipe, at the offset in a target file, or to the reader. No other byte in any pipe or file
   changes, except that a pipe that's closed at both ends loses its data.
 - **Whole writes.** A write of up to a page goes in whole or not at all, and no process ever waits
-  in the middle of one. Any write that succeeds, and isn't cut short by `nowait`, has put in all its
-  bytes.
+  in the middle of one. A write of any size that reports full success has put in all its bytes.
 - **The end.** A read, a splice or a tee from a pipe sees the end exactly when the pipe has no data
   and no process holds its write end, unless the call fails with EBADF or EINVAL.
 - **Who holds each end.** A new pipe's ends go to its maker, a fork gives the child its parent's,
   a close gives up one, and an exit gives up all. Nothing else changes who holds an end.
-- **No needless refusal.** A call passes at least a byte if it has any to pass, its process holds
-  the ends, a target pipe has a reader and a free slot, an offset to write at is within the file,
-  and the disk has room. A read gets all that's there, up to its limit, and for a relay into a file,
-  up to what fits on the disk. The exception is a `nowait` relay's read for a pipe. That gets at
-  least a byte of any data unless the pipe is full, and how many more is only tested.
-- **The disk.** No call takes the files beyond the disk's pages. That they start within it is
-  checked as a run begins, and its size is only tested. A call that would otherwise pass data fails
-  with ENOSPC exactly when a write doesn't all fit, or the first byte of a splice or of a relay's
-  read for a file doesn't, and then no byte changes anywhere.
-- **Waking.** Whenever the script moves to its next line, and when it ends, each waiting process is
-  still at an empty pipe that has writers, or at a full one that has readers. Of those that wait
-  for a slot, none is in a write whose remaining bytes could join the last page, or in a splice or a
-  tee whose source pipe has no data and no writers.
+- **A call that can pass data does.** It passes at least a byte if it has any to pass, its process
+  holds the ends, and its target can take it. A pipe can if it has a reader and a free slot. A file
+  can if the offset is within it and the disk has room.
+- **How much a read gets.** It gets all that's there, up to its count. If a relay reads for a file,
+  it stops at what fits on the disk. If a `nowait` relay reads for a pipe, it gets no more than could
+  go in without a wait, and at least a byte of any data unless that pipe is full.
+- **The disk.** No call takes the files beyond the disk's pages. A call that would otherwise pass
+  data fails with ENOSPC exactly when there's too little room, and then no byte changes anywhere. A
+  write needs room for all its bytes. A splice, or a relay's read for a file, needs room for one.
+- **Waking.** The script never moves to its next line, or ends, while a process waits for something
+  that has come. Each one that waits is still at an empty pipe that has writers, or at a full one
+  that has readers. None waits for a slot when the rest of its write could join the last page, or
+  when the source pipe of its splice or tee has ended.
 - **The byte totals, unless the call writes to a file.** A read, or a write to a pipe, adds its
   bytes to those copied. A tee, or a splice from a file, adds them to those shared. A splice from
   pipe to pipe adds them to those moved and shared together. Nothing else is counted.
-- **A relay's data.** Each step takes the next bytes of the source, if any, and gives the target the
-  first of those that are in hand or just taken, at the right place. The rest stay in hand or are
-  counted as lost, and only EPIPE loses any. What's read for a file fits on the disk at that moment.
-  What a `nowait` relay reads for a pipe could go in without a wait at that moment. That no other
-  error, such as EAGAIN, stops a write with bytes in hand is checked on every call.
+- **A relay's data.** A relay takes its source's bytes in order. Each one has reached the right
+  place in the target, is in hand, or is counted as lost to EPIPE.
 - **`nowait`.** No process ever waits in a line that is marked `nowait`. A call that fails with
   EAGAIN changes no pipe, file, page or total.
-- **No circles.** The relays that have begun and not finished never form a circle.
+- **No circles.** The relays that have begun and not finished never form a circle. That a file is
+  the same place in a circle whatever its offset is only tested.
 
-Only tested, by running random scripts beside a plain model and comparing after every step:
+Two rules are checked as the program runs, and it panics if one is broken: the files fit on the disk
+at the start, and no error but EPIPE stops a relay that has bytes in hand.
+
+Only tested, mostly by running random scripts beside a plain model and comparing after every step:
 - The rest of the totals: what a write or a splice to a file counts, which bytes are moved and which
   are shared, and the most pages held. Also when a write joins the last page.
-- That a file starts with its text, and that a splice or a tee takes all that it can, or that fits.
-- Which other error a refused call gets, and that a call on an end that isn't held does nothing.
-- That each line is run once, and a waiting write goes on from where it stopped. The order in which
-  processes run and wake is compared with a plain scheduler's.
-- That those are all the ways for a wait to be over: each waiting call is tried on the model before
-  the script goes on. Also that one who no longer needs a slot is never woken only to wait again.
-- Which refusal a relay gets, and that ELOOP is only for a real circle. That a relay passes data in
-  its line's way and with its count, keeps its turn, and goes on to the end. Its count of calls, and
-  its part of the totals.
-- That EAGAIN comes just where a line would have waited, and that `nowait` changes nothing else. The
-  same scripts are also run with and without the word.
+- The size of the disk, and that a file starts with its text.
+- That a splice, a tee or a `nowait` relay's read for a pipe takes all that it can.
+- Which other error a failed call gets, and that a call on an end that isn't held does nothing.
+- That each line is run once, that a waiting write goes on from where it stopped, and the order in
+  which processes run and wake.
+- That a wait can't be over in any way but those under "Waking". Also that a process that no longer
+  needs a slot is never woken only to wait again.
+- That a relay is refused only when it should be, and with which error. That it passes data in its
+  line's way and with its count, keeps its turn, and goes on to the end. Its count of calls, and its
+  part of the totals.
+- That only a `nowait` line fails with EAGAIN or has its write cut short for lack of a slot. That
+  this happens just where the line would have waited, and that the word changes nothing else.
 - All that a run prints, word for word, with each `--show`. The model leaves open which free page is
   used next, and which six of a crowd are named, so those are only checked to be possible choices.
 
@@ -205,6 +209,3 @@ through five relays, a chain of 100,000, and the largest `nowait` calls.
 
 The script language, its messages and the exit codes have example tests, and the lines that set up a
 lab have random ones too, which try the size of the disk and each way to end a line.
-
-The proofs are about calls that return. They don't show that a run ends or never panics: ranges,
-sums and indexes that the compiler couldn't prove safe are checked as the program runs.
