@@ -593,6 +593,30 @@ test "a script whose lines end in bare carriage returns doesn't run as empty" wi
   })
 }
 
+test "nor does one whose lines end in U+2028" with scenarios {
+  with_tool(() => {
+    expect run_command("", input: "# lesson\u{2028}process a\u{2028}a pipe p\u{2028}")
+      == CommandResult {
+        exit_code: 1,
+        stderr: "pipelab: line 1: a line separator (U+2028) in a comment hides the rest of the line; "
+          + "end lines with LF or CR LF\n",
+      }
+  })
+}
+
+test "the line whose comment hides something is named, and not one that hides nothing"
+    with scenarios {
+  script = "# this hides nothing\u{c} \u{2029}\u{b}\u{2028}\r\nprocess a\n"
+    + "a pipe p # but this does\u{85} a write p \"hi\"\n"
+  with_tool(() => {
+    expect run_command("", input: script) == CommandResult {
+      exit_code: 1,
+      stderr: "pipelab: line 3: a next-line character (U+0085) in a comment hides the rest of the "
+        + "line; end lines with LF or CR LF\n",
+    }
+  })
+}
+
 test "a named script, a missing one and a wrong option" with scenarios {
   with_tool(() => {
     expect run_command("greeting.lab").stdout.contains(`→ read 2 bytes: "hi"`)
