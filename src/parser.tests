@@ -201,7 +201,18 @@ test "no line that sets up a lab is overruled by another" (setups: Setups) {
   expect is_valid
 }
 
-type Ending = lf | cr_lf | cr
+// Each way that Unicode has to end a line, and what a message calls those that a script can't use.
+table Ending          | text: Str  | called: Str? {
+  lf                  | "\n"       | none
+  cr_lf               | "\r\n"     | none
+  cr                  | "\r"       | "carriage return"
+  vertical_tab        | "\u{b}"    | "U+000B"
+  form_feed           | "\u{c}"    | "U+000C"
+  next_line           | "\u{85}"   | "U+0085"
+  line_separator      | "\u{2028}" | "U+2028"
+  paragraph_separator | "\u{2029}" | "U+2029"
+}
+
 type Typed = List<(Setup, Bool, Ending)> where it.size <= 6
 
 // Each line has a comment after it or none, and ends in a way of its own.
@@ -210,17 +221,11 @@ test "no line is silently lost, however the lines end" (typed: Typed) {
   for (setup, has_comment, ending) in typed {
     line = line_for(setup) + if has_comment { " # why" } else { "" }
     plain.add("{line}\n")
-    text.add(
-      line + match ending {
-        :lf => "\n"
-        :cr_lf => "\r\n"
-        :cr => "\r"
-      }
-    )
+    text.add(line + ending.text)
   }
 
   script = parse(text) catch mistake {
-    if typed.all(line => line.2 is not :cr) {
+    if typed.all(line => line.2 is :lf | :cr_lf) {
       expect parse(plain) fails Mistake(same) and same == mistake
     }
 
@@ -228,6 +233,24 @@ test "no line is silently lost, however the lines end" (typed: Typed) {
   }
 
   expect typed.all(line => is_obeyed(line.0, script))
+}
+
+test "a comment's line ending is a mistake, by its own name, just when it hides something" {
+  (first, second) = (each(Ending.all), each(Ending.all))
+  name = first.called else return
+  comment = "ann exit # é\u{a0}\u{2027}{first.text} \t{second.text}"
+  expect message_for(comment) == "accepted"
+  expect message_for(comment + "# more")
+    .contains(if second is :lf | :cr_lf { "accepted" } else { name })
+
+  // Other spaces aren't blanks.
+  expect message_for("#{first.text}\u{a0}").contains(name)
+}
+
+test "outside a comment, only LF and CR LF end a line" {
+  ending = each(Ending.all)
+  line = each("", "process bob", "ann exit ", `ann write p "a"`)
+  expect (message_for("{line}{ending.text} # why") == "accepted") == (ending is :lf | :cr_lf)
 }
 
 // The files take some eighths of the disk each, give or take a byte, so they often just fill it.
