@@ -23,11 +23,12 @@
 9. Unfinished relays never form a circle, so every run ends.
 10. No process ever waits in a line that is marked `nowait`.
 11. A call that fails with EAGAIN changes no pipe, file or total.
+12. A comment never silently hides a later line, whether the lines end with a carriage return,
+    U+000B, U+000C, U+0085, U+2028 or U+2029.
 
 ## Other rules that a user would notice
 - The whole script is checked before any of it runs. A process can have no line after its `exit`.
-- After a carriage return in a comment, more carriage returns count as blanks, since they hide
-  nothing.
+- If a comment hides something behind several line breaks, the message names the first of them.
 - Names are ASCII letters, digits, `_` and `-`. Processes, pipes and files can't share one.
 - A count is at least 1, and a count or a text is at most 2,147,479,552 bytes, Linux's limit for a
   call. A control character in a text has to be written as an escape.

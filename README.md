@@ -38,7 +38,8 @@ The files in a script are simulated too.
 ## Scripts
 
 `#` begins a comment. A name has to be made on an earlier line than those that use it. Lines
-end with LF or CR LF, and a carriage return in a comment is a mistake if more than blanks follow it.
+end with LF or CR LF. In a comment, a carriage return, U+000B, U+000C, U+0085, U+2028 or U+2029 is a
+mistake if anything follows it but blanks and more of those six.
 
 | Line | What it does |
 |-|-|

@@ -3,7 +3,6 @@ import codec
 import scan { Scanner }
 
 const blank = ascii_set(" \t")
-const unseen = ascii_set(" \t\r")
 const word_end = ascii_set(" \t#\"")
 const text_end = ascii_set("\"\\")
 
@@ -25,13 +24,31 @@ pub fn Tokens.is_at_end(edit self) -> Bool {
 // Checks that nothing is left, and returns the line without its comment.
 pub fn Tokens.finish(edit self) -> Text {
   if not @is_at_end() { fail mistake("expected the end of the line") }
-  if @scanner.rest.cut('\r').1 is some(hidden) and not hidden.bytes.all(byte => unseen.has(byte)) {
-    fail mistake(
-      "a carriage return in a comment hides the rest of the line; end lines with LF or CR LF"
-    )
-  }
-
+  check_comment(@scanner.rest)
   @scanner.text_since(0).trim()
+}
+
+// An editor may show a new line after any of these, though the script's line goes on.
+table line_break_name(char: Char) -> Str? {
+  '\r'       => "a carriage return"
+  '\u{b}'    => "a vertical tab (U+000B)"
+  '\u{c}'    => "a form feed (U+000C)"
+  '\u{85}'   => "a next-line character (U+0085)"
+  '\u{2028}' => "a line separator (U+2028)"
+  '\u{2029}' => "a paragraph separator (U+2029)"
+  else       => none
+}
+
+// Fails if the comment would hide what looks like a later line.
+fn check_comment(comment: Str) {
+  var first_break: Str? = none
+  for char in comment.chars {
+    if line_break_name(char) is some(name) {
+      first_break = first_break else name
+    } else if first_break is some(name) and char is not ' ' | '\t' {
+      fail mistake("{name} in a comment hides the rest of the line; end lines with LF or CR LF")
+    }
+  }
 }
 
 // `wanted` describes the word, for the message if there's none.
