@@ -1381,3 +1381,74 @@ test "a nowait copy leaves in its source what its target pipe has no room for" w
     """
   with_tool(() => expect_output("--show steps", script, expected))
 }
+
+test "a resumed step shows only the first 80 characters of a longer line" with scenarios {
+  script = """
+    pagesize 64
+    process a
+    a pipe p 1
+    a fork b
+      b write p "é012345678901234567890123456789012345678901234567890123456789abcdefg"  # exactly eighty
+    b write p "é012345678901234567890123456789012345678901234567890123456789abcdefgh"
+    a read p 1000
+    a read p 1000
+    a read p 1000
+    """
+  expected = """
+    line 3: a pipe p 1
+      → holds both ends of p
+    line 4: a fork b
+      → b starts, and holds the same ends
+    line 5: b write p "é012345678901234567890123456789012345678901234567890123456789abcdefg"
+      copied 64 bytes into new page #0
+      → has written 64 of 69 bytes, and waits for a free slot in p
+    line 7: a read p 1000
+      copied 64 bytes out of page #0
+      → read 64 bytes: "\\xc3\\xa9012345678901234567890123456789012345678901234567890123456789ab"
+    line 5: b write p "é012345678901234567890123456789012345678901234567890123456789abcdefg"  (resumed)
+      copied 5 bytes into new page #0
+      → wrote the last 5 of 69 bytes
+    line 6: b write p "é012345678901234567890123456789012345678901234567890123456789abcdefgh"  (held up until now)
+      → waits for a free slot in p
+    line 8: a read p 1000
+      copied 5 bytes out of page #0
+      → read 5 bytes: "cdefg"
+    line 6: b write p "é012345678901234567890123456789012345678901234567890123456789abcdefgh…  (resumed)
+      copied 64 bytes into new page #0
+      → has written 64 of 70 bytes, and waits for a free slot in p
+    line 9: a read p 1000
+      copied 64 bytes out of page #0
+      → read 64 bytes: "\\xc3\\xa9012345678901234567890123456789012345678901234567890123456789ab"
+    line 6: b write p "é012345678901234567890123456789012345678901234567890123456789abcdefgh…  (resumed)
+      copied 6 bytes into new page #0
+      → wrote the last 6 of 70 bytes
+    end of script
+      bytes: 272 copied, 0 moved, 0 shared; pages: 1 held, 1 at most
+
+    """
+  with_tool(() => expect_output("--show steps", script, expected))
+}
+
+test "so does a continued one" with scenarios {
+  script = """
+    file the-file-that-we-read-from-in-this-lesson "ab"
+    file the-file-that-we-write-to-in-this-lesson
+    process a
+    a relay the-file-that-we-read-from-in-this-lesson the-file-that-we-write-to-in-this-lesson 9 by copy
+    """
+  expected = """
+    line 4: a relay the-file-that-we-read-from-in-this-lesson the-file-that-we-write-to-in-this-lesson 9 by copy
+      copied 2 bytes out of page #0
+      → read 2 bytes: "ab"
+    line 4: a relay the-file-that-we-read-from-in-this-lesson the-file-that-we-write-to-in-t…  (continued)
+      copied 2 bytes into new page #1
+      → wrote 2 bytes
+    line 4: a relay the-file-that-we-read-from-in-this-lesson the-file-that-we-write-to-in-t…  (continued)
+      → sees the end of the data
+    end of script
+      line 4: a relayed 2 bytes in 3 calls: 4 copied, 0 moved, 0 shared
+      bytes: 4 copied, 0 moved, 0 shared; pages: 2 held, 2 at most
+
+    """
+  with_tool(() => expect_output("--show steps", script, expected))
+}
