@@ -1,4 +1,5 @@
 // These tests run the real main on a simulated machine.
+import random
 import server/scenarios { CommandResult, run_command, start_command }
 import ./helpers { parse }
 import ./runs {
@@ -147,6 +148,35 @@ test "so does one with relays" (seed: u32) with scenarios {
 test "so does one with lines that won't wait" (seed: u32) with scenarios {
   script = each(random_large_script(seed), random_relay_script(seed))
   expect_plain_output(first_lines_within(with_some_nowait(script, seed), 100))
+}
+
+// Spreads each line to about 80 characters, and gives its text characters of two to four bytes.
+fn with_long_lines(script: Str, seed: u32) -> Text {
+  var rng = random.new(seed), widened = ""
+  for line in script.lines() {
+    wide = line.replace("c\"", "é€😀\"").replace("\"x", "\"é€😀")
+    gap = " ".repeat(78 + rng.below(12) - wide.char_count())
+    widened.add("\t{wide.replace_first(" ", gap)} # a comment\n")
+  }
+
+  widened
+}
+
+test "so does one with long lines" (seed: u32) with scenarios {
+  script = each(random_large_script(seed), random_relay_script(seed))
+  expect_plain_output(first_lines_within(with_long_lines(script, seed), 100))
+}
+
+test "a line that takes many steps is only spelled out once" with scenarios {
+  long = "0123456789".repeat(100)
+  line =
+    each("a write p \"{long}\"", "a relay {long} p 99 by copy", "a relay {long} p 99 by splice")
+  script = "file {long} \"x\"*1000\nfile g\nprocess a\na pipe p\na fork b\n{line}\n"
+    + "b relay p g 99 by copy"
+  with_tool(() => {
+    printed = run_command("--show steps", input: script).stdout
+    expect printed.count("line 6: a ") > 10 and printed.count(long) == 1
+  })
 }
 
 test "the large scripts reach each way to shorten the output" {

@@ -43,7 +43,16 @@ pub fn step_words(
   step: PlainStep,
   script: Script,
 ) -> Text {
-  var text = "line {line.number}: {line.text}"
+  var text = "line {line.number}: "
+  for count, char in line.text.char_list() {
+    if count == 80 and timing is :resumed | :continued {
+      text.add("…")
+      break
+    }
+
+    text.push_char(char)
+  }
+
   if timing is :held_up { text.add("  (held up until now)") }
   if timing is :resumed { text.add("  (resumed)") }
   if timing is :continued { text.add("  (continued)") }
