@@ -67,6 +67,9 @@ waits until all of it is in. The other calls take what they can, once that's at 
 that waits for a slot also goes on if it no longer needs one, because what's left of its write can
 join the last page, or its source has ended.
 
+A step that's marked `(resumed)` or `(continued)` shows only the first 80 characters of a longer
+line, and then `…`. Those are Unicode code points, not counting the line's number or its comment.
+
 The files share a disk of 1,048,576 pages, or as many as fit in 1 GiB if that's fewer. Each file
 counts all its own pages, even those that are partly filled or shared, and pipes don't count. It's a
 mistake if the files' starting texts don't fit. A write that doesn't all fit changes nothing, and

@@ -9,18 +9,18 @@ import ./script { Call, Line, PipeId, Place, ProcessId, Script }
 
 const longest_plain_run = 32
 const max_names = 6
+const max_repeated_chars = 80
 
 // Gives the step's line, what became of each page, and how the call came out.
 pub fn step(step: Step, run: Scheduler, edit out: Text) {
   line = run.script.lines[step.line]
-  note = match step.timing {
-    :on_time => ""
-    :held_up => "  (held up until now)"
-    :resumed => "  (resumed)"
-    :continued => "  (continued)"
-  }
+  out.add(match step.timing {
+    :on_time => "line {line.number}: {line.text}\n"
+    :held_up => "line {line.number}: {line.text}  (held up until now)\n"
+    :resumed => "line {line.number}: {shortened(line.text)}  (resumed)\n"
+    :continued => "line {line.number}: {shortened(line.text)}  (continued)\n"
+  })
 
-  out.add("line {line.number}: {line.text}{note}\n")
   call = step.call else {
     refusal = step.stop else panic("a step with no call is a refusal")
     out.add("  → {explain(refusal, run.script)}\n")
@@ -34,6 +34,12 @@ pub fn step(step: Step, run: Scheduler, edit out: Text) {
   }
 
   out.add("  → {outcome(step, call, run.script)}\n")
+}
+
+// A line may be shown again millions of times, so this mustn't look at the rest of a long one.
+fn shortened(text: Str) -> Text {
+  start = text.first_chars(max_repeated_chars)
+  if start.size < text.size { "{start}…" } else { text }
 }
 
 fn describe(transfer: Transfer) -> Text {
