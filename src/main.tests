@@ -1482,3 +1482,85 @@ test "so does a continued one" with scenarios {
     """
   with_tool(() => expect_output("--show steps", script, expected))
 }
+
+test "a pipe that was used twice while in line has no second place to wake from" with scenarios {
+  script = """
+    process a
+    a pipe p
+    a pipe q
+    a pipe r
+    a pipe go
+    a fork b
+    a fork c
+    a fork d
+    a fork e
+    c read p 1
+    d read q 1
+    e read r 1
+    e write q "1"
+    e write p "2"
+    b read go 1
+    b write p ""
+    b write r "!"
+    b write p ""
+    a write go "!"
+    """
+  expected = """
+    line 2: a pipe p
+      → holds both ends of p
+    line 3: a pipe q
+      → holds both ends of q
+    line 4: a pipe r
+      → holds both ends of r
+    line 5: a pipe go
+      → holds both ends of go
+    line 6: a fork b
+      → b starts, and holds the same ends
+    line 7: a fork c
+      → c starts, and holds the same ends
+    line 8: a fork d
+      → d starts, and holds the same ends
+    line 9: a fork e
+      → e starts, and holds the same ends
+    line 10: c read p 1
+      → waits for data in p
+    line 11: d read q 1
+      → waits for data in q
+    line 12: e read r 1
+      → waits for data in r
+    line 15: b read go 1
+      → waits for data in go
+    line 19: a write go "!"
+      copied 1 byte into new page #0
+      → wrote 1 byte, guaranteed whole
+    line 15: b read go 1  (resumed)
+      copied 1 byte out of page #0
+      → read 1 byte: "!"
+    line 16: b write p ""  (held up until now)
+      → wrote 0 bytes, guaranteed whole
+    line 17: b write r "!"  (held up until now)
+      copied 1 byte into new page #0
+      → wrote 1 byte, guaranteed whole
+    line 18: b write p ""  (held up until now)
+      → wrote 0 bytes, guaranteed whole
+    line 12: e read r 1  (resumed)
+      copied 1 byte out of page #0
+      → read 1 byte: "!"
+    line 13: e write q "1"  (held up until now)
+      copied 1 byte into new page #0
+      → wrote 1 byte, guaranteed whole
+    line 14: e write p "2"  (held up until now)
+      copied 1 byte into new page #1
+      → wrote 1 byte, guaranteed whole
+    line 11: d read q 1  (resumed)
+      copied 1 byte out of page #0
+      → read 1 byte: "1"
+    line 10: c read p 1  (resumed)
+      copied 1 byte out of page #1
+      → read 1 byte: "2"
+    end of script
+      bytes: 8 copied, 0 moved, 0 shared; pages: 0 held, 2 at most
+
+    """
+  with_tool(() => expect_output("--show steps", script, expected))
+}
