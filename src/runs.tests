@@ -219,6 +219,35 @@ fn random_polling_script(seed: u32) -> Text {
   script
 }
 
+// Each process waits at one of a few pipes with lines held up, which then use the pipes in any
+// order. So one write sets off a cascade, in which many pipes stand in line and are used again.
+fn random_cascade_script(seed: u32) -> Text {
+  var rng = random.new(seed), script = "pagesize 2\nprocess u0\n"
+  for pipe in 0..5 { script.add("u0 pipe p{pipe} {1 + rng.below(3)}\n") }
+  for child in 1..=12 {
+    script.add("u0 fork u{child}\nu{child} read p{rng.below(5)} 1\n")
+    for _ in 0..rng.below(7) {
+      pipe = rng.below(5)
+      pipes = "p{pipe} p{(pipe + 1 + rng.below(4)) % 5}"
+      call = match rng.below(10) {
+        0..=3 => "write p{pipe} \"x\""
+        4..=5 => "write p{pipe} \"\""
+        6 => "read p{pipe} 1"
+        7 => "splice {pipes} 1 nowait"
+        8 => "tee {pipes} 1"
+        else => "close p{pipe}.read"
+      }
+
+      script.add("u{child} {call}\n")
+    }
+
+    if rng.below(3) == 0 { script.add("u{child} exit\n") }
+  }
+
+  for pipe in 0..5 { script.add("u0 write p{pipe} \"!\"\n") }
+  script
+}
+
 // Marks about half of the lines that pass data.
 pub fn with_some_nowait(script: Str, seed: u32) -> Text {
   var rng = random.new(~seed), marked = ""
@@ -432,6 +461,11 @@ test "processes take turns as in the plain scheduler" (seed: u32) {
 
 test "so do those with lines that won't wait" (seed: u32) {
   for script in nowait_scripts(seed) { expect turns_taken(script) == plain_turns(script) }
+}
+
+test "so do those that wake one another in a cascade" (seed: u32) {
+  script = parse(random_cascade_script(seed))
+  expect turns_taken(script) == plain_turns(script)
 }
 
 // All that a run's steps did, leaving out which call made each.

@@ -17,7 +17,7 @@ data Lab {
   is_born: List<Bool>,
   held_up: List<List<Size>>,   // for each process
   waiters: List<Waiter> = [],  // in the order that they came
-  touched: List<Size> = [],    // pipes, in the order that calls used them
+  touched: List<Size> = [],    // the line of pipes that may have someone to wake
   turns: List<Turn> = [],
 }
 
@@ -95,7 +95,10 @@ fn Lab.run_lines(
     @turns.push(Turn { line: index, timing })
     held = @model.ends.filter(end => end.0 == process).map(end => end.1).sorted()
     step = plain_step(line, written, edit @model, edit @relays)
-    if step.call is some(call) { @touched.append(pipes_used_by(call, held)) }
+    if step.call is some(call) {
+      for pipe in pipes_used_by(call, held) { @touched.push_unique(pipe) }
+    }
+
     outcome = step.outcome
     if outcome.stop is some(:waits(pipe, end)) {
       @waiters.push(Waiter { process, pipe, end, written: written + outcome.passed })
