@@ -48,8 +48,11 @@
   again goes to the back. A woken process runs all its held-up lines before the next one wakes.
 - A process keeps its turn until it waits or has no lines left to run. The children that it forked
   go next, in the order of their forks, and only then does a waiter wake.
-- Pipes wake their waiters in the order that calls used them: a source before its target, and after
-  an exit, the pipe that the script names first. At one pipe, readers wake before writers.
+- The pipes that may have someone to wake stand in a line. A call sends each pipe that it uses to
+  the back: a source before its target, and after an exit, the pipe that the script names first. A
+  pipe that's already in line keeps its place, and gets no second one.
+- When nobody can run, the front pipe wakes its next waiter who can go on in turn, readers before
+  writers, and stays at the front. If it has none, it leaves the line.
 - Once nobody else can run or wake, a process that waits for a slot goes on if it no longer needs
   one: a write whose remaining bytes can all join the last page, or a splice or a tee whose source
   pipe has no data and no writers. It's never woken like this only to wait again.

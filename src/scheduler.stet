@@ -4,6 +4,7 @@
 // yet, is held until that process can run. The next line is only released once nobody can run,
 // nobody can wake in their turn, and nobody who waits for a slot could go on without one.
 import ./bypass { Bypass, Wait }
+import ./lineup { Lineup }
 import ./machine { Machine, Progress, Stop }
 import ./pipes { End }
 import ./relays { Relay, Tally }
@@ -58,7 +59,7 @@ pub type Scheduler {
   waits_begun: Size,              // for a slot
   released: Size,
   runnable: Deque<ProcessId>,
-  changed: Deque<PipeId>,  // pipes whose waiters may be able to go on
+  changed: Lineup,  // pipes whose waiters may be able to go on
 }
   // Nobody waits in the middle of a write of at most a page, so no other can come between its
   // bytes.
@@ -101,7 +102,7 @@ pub spec fn Scheduler.tracks_waiters(self, woken: ProcessId?) -> Bool {
             and wait.process == id
             and waiters.for_slot.items().has(wait)
         })
-        and (must_wait(@machine, pipe, end) or @changed.items().has(pipe))
+        and (must_wait(@machine, pipe, end) or @changed.pipes.items().has(pipe))
     }
   }
 }
@@ -153,6 +154,7 @@ pub fn Scheduler.new(take script: Script) -> Scheduler {
 
   waiters = script.pipes.map(_ => Waiters {})
   bypass = Bypass(script)
+  changed = Lineup(script.pipes.size)
   Scheduler {
     script,
     machine,
@@ -164,7 +166,7 @@ pub fn Scheduler.new(take script: Script) -> Scheduler {
     waits_begun: 0,
     released: 0,
     runnable: Deque(),
-    changed: Deque(),
+    changed,
   }
 }
 
@@ -235,7 +237,7 @@ fn Scheduler.next_to_wake(edit self) -> ProcessId? {
   claim @tracks_waiters(result)
   claim if result is none { @overlooks_nobody() }
 
-  while @changed.first() is some(id) {
+  while @changed.pipes.first() is some(id) {
     invariant @tracks_waiters(none)
 
     pipe = @machine.pipes[id]
@@ -249,7 +251,7 @@ fn Scheduler.next_to_wake(edit self) -> ProcessId? {
       continue
     }
 
-    @changed.pop_front()
+    @changed.remove_first()
   }
 
   none
@@ -310,14 +312,11 @@ fn Scheduler.attempt(edit self, id: ProcessId) -> Step {
   if process.slot_wait.take() is not none { @bypass.remove(id) }
 
   touched = pipes_changed_by(id, call, @machine)
-  for pipe in touched {
-    // A second look straight after the first would find nobody, and a relay may ask for millions.
-    if @changed.last() != pipe { @changed.push_back(pipe) }
-  }
+  for pipe in touched { @changed.add(pipe) }
 
   prove every pipe: Size {
-    if touches(@machine, id, call, pipe) or (old @changed).items().has(pipe) {
-      @changed.items().has(pipe)
+    if touches(@machine, id, call, pipe) or (old @changed).pipes.items().has(pipe) {
+      @changed.pipes.items().has(pipe)
     }
   }
 
