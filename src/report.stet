@@ -14,13 +14,16 @@ const max_repeated_chars = 80
 // Gives the step's line, what became of each page, and how the call came out.
 pub fn step(step: Step, run: Scheduler, edit out: Text) {
   line = run.script.lines[step.line]
-  out.add(match step.timing {
-    :on_time => "line {line.number}: {line.text}\n"
-    :held_up => "line {line.number}: {line.text}  (held up until now)\n"
-    :resumed => "line {line.number}: {shortened(line.text)}  (resumed)\n"
-    :continued => "line {line.number}: {shortened(line.text)}  (continued)\n"
-  })
+  (shown, note): (Str, Str) = match step.timing {
+    :on_time => (line.text, "")
+    :held_up => (line.text, "  (held up until now)")
+    :resumed => (shortened(line.text), "  (resumed)")
+    :continued => (shortened(line.text), "  (continued)")
+  }
 
+  out.add("line {line.number}: {shown}")
+  if shown.size < line.text.size { out.add("…") }
+  out.add("{note}\n")
   call = step.call else {
     refusal = step.stop else panic("a step with no call is a refusal")
     out.add("  → {explain(refusal, run.script)}\n")
@@ -37,9 +40,8 @@ pub fn step(step: Step, run: Scheduler, edit out: Text) {
 }
 
 // A line may be shown again millions of times, so this mustn't look at the rest of a long one.
-fn shortened(text: Str) -> Text {
-  start = text.first_chars(max_repeated_chars)
-  if start.size < text.size { "{start}…" } else { text }
+fn shortened(text: Str) -> Str {
+  if text.size <= max_repeated_chars { text } else { text.first_chars(max_repeated_chars) }
 }
 
 fn describe(transfer: Transfer) -> Text {

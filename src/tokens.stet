@@ -3,6 +3,7 @@ import codec
 import scan { Scanner }
 
 const blank = ascii_set(" \t")
+const printable = ascii_set_where(c => c is ' '..='~')
 const word_end = ascii_set(" \t#\"")
 const text_end = ascii_set("\"\\")
 
@@ -42,7 +43,7 @@ table line_break_name(char: Char) -> Str? {
 // Fails if the comment would hide what looks like a later line.
 fn check_comment(comment: Str) {
   var first_break: Str? = none
-  for char in comment.chars {
+  for char in comment[comment.skip(0, printable)..].chars {
     if line_break_name(char) is some(name) {
       first_break = first_break else name
     } else if first_break is some(name) and char is not ' ' | '\t' {
