@@ -1,4 +1,5 @@
 // A run needs memory for its script, its pages and its bytes in hand, and none for what's over.
+import random
 import tasks
 import ./helpers { parse }
 import ./scheduler { Scheduler }
@@ -74,4 +75,41 @@ test "nor do the bytes that a waiting relay has already written" {
     + "\naN read pN 16384".repeat(15)
   script = "pagesize 16384\nfile f \"x\"*262145\n" + numbered(40, lane)
   expect_to_run_within(3 << 20, script)
+}
+
+const network_file_pages = 1500
+
+// A file flows down a long line of pipes. Each has a few relays that take from it, and some have
+// one that feeds it from the file too, so that writes meet full rings and shared pages.
+fn random_network(seed: u32) -> Text {
+  var rng = random.new(seed)
+  page_size = 2 + rng.below(7)
+  pipes = 10 + rng.below(20)
+  var script =
+    "pagesize {page_size}\nfile f \"x\"*{network_file_pages * page_size}\nfile g\nprocess a\n"
+      + numbered(pipes, "a pipe pN {1 + rng.below(2)}")
+  var routes: List<Text> = ["f p0", "p{pipes - 1} g"]
+  for pipe in 1..pipes {
+    for _ in 0..=rng.below(2) { routes.push("p{pipe - 1} p{pipe}") }
+    if rng.below(20) == 0 { routes.push("f p{pipe}") }
+  }
+
+  rng.shuffle(edit routes)
+  copies = rng.below(5)
+  for at, route in routes {
+    way = if rng.below(4) < copies { "copy" } else { "splice" }
+    script.add("a fork u{at}\nu{at} relay {route} {1 + rng.below(2 * page_size)} by {way}\n")
+  }
+
+  script
+}
+
+// The allowance has nothing for calls or waits, of which these runs make 100,000 or more. Every
+// process holds every pipe, g gets a copy of f from each feed, and no hand has more than 16 bytes.
+test "a network of relays needs memory only for its script and its pages" (seed: u32) {
+  text = random_network(seed)
+  script = parse(text)
+  pages = network_file_pages * (1 + text.count("relay f "))
+  held_pipes = script.pipes.size * script.processes.size
+  expect_to_run_within(1000 * script.lines.size + 400 * held_pipes + 150 * pages, text)
 }
