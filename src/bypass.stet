@@ -16,9 +16,13 @@ Wait is Ordered
 // No page has this much room, so it stands for a writer that has gone.
 const gone = max_call_bytes
 
+// Sweeping out fewer writers than this isn't worth the new lists.
+const least_sweep = 16
+
 // Those whom a change to one pipe could let go on.
 type Watch {
-  writers: List<Wait> = [],  // all that have waited here with less than a page left, in order
+  writers: List<Wait> = [],  // those that wait here with less than a page left, in order
+  departed: Size = 0,        // how many of them have gone, and are yet to be swept out
   needs: Minima = Minima(),  // the bytes that each of them has left
   joiner: Wait? = none,      // the first that could join the last page now
 
@@ -106,6 +110,7 @@ pub fn Bypass.add(edit self, wait: Wait, call: Call, progress: Progress, machine
 
   match call {
     :write(:pipe(pipe), data) if data.length() - progress.done < machine.memory.page_size => {
+      @sweep_writers(pipe)
       edit watch = @watches[pipe]
       position = watch.writers.size
       watch.writers.push(wait)
@@ -120,13 +125,31 @@ pub fn Bypass.add(edit self, wait: Wait, call: Call, progress: Progress, machine
   }
 }
 
+// Drops the writers that have gone, once they're the greater part, so each pays for its own sweep.
+fn Bypass.sweep_writers(edit self, pipe: PipeId) {
+  edit watch = @watches[pipe]
+  if watch.departed < max(least_sweep, watch.writers.size / 2) { return }
+  writers = replace(edit watch.writers, [])
+  needs = replace(edit watch.needs, Minima())
+  watch.departed = 0
+  for position, wait in writers {
+    if @entries[wait.process] != :writer(pipe, position) { continue }
+    @entries[wait.process] = :writer(pipe, watch.writers.size)
+    watch.needs.put(watch.writers.size, needs.values[position])
+    watch.writers.push(wait)
+  }
+}
+
 // Forgets the wait of a process that's about to try its call again.
 pub fn Bypass.remove(edit self, process: ProcessId) {
   claim keeps_others(old self, process, self)
   claim only_forgets(old self, self)
 
   match @entries[process].take() {
-    some(:writer(pipe, position)) => @watches[pipe].needs.put(position, gone)
+    some(:writer(pipe, position)) => {
+      @watches[pipe].needs.put(position, gone)
+      @watches[pipe].departed += 1
+    }
     some(:taker(_, wait)) => _ = @enders.remove(wait)
     none => {}
   }

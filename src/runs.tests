@@ -468,6 +468,19 @@ test "so do those that wake one another in a cascade" (seed: u32) {
   expect turns_taken(script) == plain_turns(script)
 }
 
+// So many small writes wait and go, in turn and out of it, that their lines are swept several
+// times.
+test "so do crowds of small writers that wait over and over" (seed: u32) {
+  var rng = random.new(seed), text = "pagesize 8\nprocess a\na pipe p 1\n"
+  for child in 0..12 { text.add("a fork u{child}\n") }
+  for _ in 0..100 {
+    text.add("u{rng.below(12)} write p \"x\"*{1 + rng.below(9)}\n")
+  }
+
+  script = parse(text + "a read p 8\n".repeat(100))
+  expect turns_taken(script) == plain_turns(script)
+}
+
 // All that a run's steps did, leaving out which call made each.
 fn effects_of(script: Script) -> List<(Step, Transfers)> {
   var run = Scheduler(script), effects = List<(Step, Transfers)>()
