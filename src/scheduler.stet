@@ -45,8 +45,12 @@ pub type Process {
 }
 
 // Who is waiting at each end of a pipe, longest first. A wait for a slot that ends out of turn
-// stays in line, and is passed over when it comes to the front.
-type Waiters { for_data: Deque<ProcessId> = Deque(), for_slot: Deque<Wait> = Deque() }
+// stays in line until it's swept out, or is passed over at the front.
+type Waiters {
+  for_data: Deque<ProcessId> = Deque(),
+  for_slot: Deque<Wait> = Deque(),
+  out_of_turn: Size = 0,  // how many waits have ended so since the last sweep
+}
 
 pub type Scheduler {
   pub readonly script: Script,
@@ -186,7 +190,11 @@ pub fn Scheduler.step(edit self) -> Step? {
     invariant @tracks_waiters(none) and @feeds_bypass()
 
     if (@next_runnable() else @next_to_wake()) is some(process) { return @run(process) }
-    if @bypass.first() is some(wait) { return @run(wait.process) }
+    if @bypass.first() is some(wait) {
+      @note_out_of_turn(wait.process)
+      return @run(wait.process)
+    }
+
     prove every id, process in @processes {
       if process.state is :waiting(_, :write, progress) {
         not needs_no_slot(@machine, process.call(@script) else :exit, progress)
@@ -255,6 +263,17 @@ fn Scheduler.next_to_wake(edit self) -> ProcessId? {
   }
 
   none
+}
+
+// Sweeps a line once half of its waits may be over, so each pays for its own sweep.
+fn Scheduler.note_out_of_turn(edit self, id: ProcessId) {
+  :waiting(pipe, _, _) = @processes[id].state else panic("the bypass only knows of waiters")
+  edit waiters = @waiters[pipe]
+  waiters.out_of_turn += 1
+  if waiters.out_of_turn > waiters.for_slot.size / 2 {
+    waiters.for_slot.retain(wait => @processes[wait.process].slot_wait == wait)
+    waiters.out_of_turn = 0
+  }
 }
 
 // Takes a step in the first line of a process's backlog.
