@@ -25,6 +25,7 @@ type Watch {
   departed: Size = 0,        // how many of them have gone, and are yet to be swept out
   needs: Minima = Minima(),  // the bytes that each of them has left
   joiner: Wait? = none,      // the first that could join the last page now
+  blocker: Size? = none,     // the last page, if one would fit in it but it's shared
 
   // Those who have waited to splice or tee from here. A crowd of them wait over and over, so they
   // stay in this set when they wake, and are only put in order when the pipe ends.
@@ -35,13 +36,13 @@ type Watch {
 type Entry = writer(PipeId, position: Size) | taker(PipeId, Wait)
 
 pub type Bypass {
-  watches: List<Watch>,  // for each pipe
-  entries: List<Entry?>,  // for each process
-  blocked: Map<Size, Set<PipeId>>,  // for a shared page, the pipes where a writer would fit in it
+  watches: List<Watch>,                    // for each pipe
+  entries: List<Entry?>,                   // for each process
+  blocked: SortedMap<(Size, PipeId), ()>,  // each pipe's blocker
   joiners: SortedMap<(Wait, PipeId), ()>,  // each pipe's joiner
-  enders: SortedMap<Wait, ()>,  // the takers whose source has ended
+  enders: SortedMap<Wait, ()>,             // the takers whose source has ended
 }
-  claim @joiners.is_valid() and @enders.is_valid()
+  claim @blocked.is_valid() and @joiners.is_valid() and @enders.is_valid()
   // Each joiner, and each process that has an entry, can be found where it should be.
   claim every pipe, watch in @watches {
     watch.writers.size == watch.needs.values.size
@@ -87,7 +88,7 @@ pub fn Bypass.new(script: Script) -> Bypass {
   Bypass {
     watches: script.pipes.map(_ => Watch {}),
     entries: List.filled<Entry?>(script.processes.size, none),
-    blocked: Map(),
+    blocked: SortedMap(),
     joiners: SortedMap(),
     enders: SortedMap(),
   }
@@ -167,14 +168,15 @@ pub fn Bypass.update(edit self, touched: [PipeId], machine: Machine) {
     if machine.pipes[pipe].read_obstacle() == :end_of_data { @release_takers(pipe) }
   }
 
+  if @blocked.is_empty() { return }
   for done, page in machine.memory.unshared {
     invariant @is_up_to_date(machine, [], machine.memory.unshared[done..])
 
-    pipes = @blocked.swap_remove(page) else continue
-    for pipe in pipes {
+    pipes = @blocked_by(page)
+    for at, pipe in pipes {
       invariant every id: Size {
         @has_released(machine, id)
-          and (_rest.has(id) or @has_joiner(machine, id, machine.memory.unshared[done + 1..]))
+          and (pipes[at..].has(id) or @has_joiner(machine, id, machine.memory.unshared[done + 1..]))
       }
 
       @find_joiner(pipe, machine)
@@ -182,16 +184,22 @@ pub fn Bypass.update(edit self, touched: [PipeId], machine: Machine) {
   }
 }
 
+fn Bypass.blocked_by(self, page: Size) -> List<PipeId> {
+  @blocked.iter().at_least((page, 0)).less_than((page + 1, 0)).map((key, _) => key.1)
+}
+
 fn Bypass.find_joiner(edit self, pipe: PipeId, machine: Machine) {
   claim @has_joiner(machine, pipe, []) and keeps_others(old self, -1, self)
 
   edit watch = @watches[pipe]
   if watch.joiner.take() is some(wait) { _ = @joiners.remove((wait, pipe)) }
+  if watch.blocker.take() is some(page) { _ = @blocked.remove((page, pipe)) }
 
   last = machine.pipes[pipe].ring.last() else return
   position = watch.needs.first_within(machine.memory.page_size - last.end) else return
   if machine.memory.is_shared(last) {
-    @blocked.get_or_insert(last.page, Set()).add(pipe)
+    watch.blocker = last.page
+    _ = @blocked.put((last.page, pipe), ())
   } else {
     watch.joiner = watch.writers[position]
     _ = @joiners.put((watch.writers[position], pipe), ())

@@ -24,9 +24,7 @@ pub spec fn Bypass.is_idle(self, pipe: Size) -> Bool {
   @watches.get(pipe) is not some(watch) or (watch.needs.values.size == 0 and watch.takers.size == 0)
 }
 
-spec fn Bypass.is_blocked(self, page: Size, pipe: Size) -> Bool {
-  @blocked.get(page) is some(pipes) and pipes.has(pipe)
-}
+spec fn Bypass.is_blocked(self, page: Size, pipe: Size) -> Bool { @blocked.has((page, pipe)) }
 
 // If a writer fits in the pipe's last page, the pipe has a joiner, or is noted under that page,
 // which is shared or is among those still to be looked at.
