@@ -573,6 +573,8 @@ fn Machine.exit(edit self, caller: ProcessId) {
         and pipe.writers.size <= before.pipes[id].writers.size
     }
   }
+
+  @ends[caller].shrink_to_fit()
 }
 
 pub fn Machine.ends_held_by(self, process: ProcessId) -> List<(PipeId, End)> {

@@ -9,6 +9,9 @@ import ./ledger { Action, Ledger, Totals }
 import ./pages { Fragment, Memory, keeps_shared_pages }
 import ./ring { Ring, SlotCount }
 
+// Room for fewer holders than this isn't worth giving back.
+const least_crowd = 16
+
 pub type End = read | write
 
 // `empty` and `full` may pass, so they're worth waiting for. The other two are final.
@@ -19,6 +22,7 @@ pub type Pipe {
   pub readonly ring: Ring,
   pub readonly readers: Set<Size>,
   pub readonly writers: Set<Size>,
+  closes: Size,  // since those sets were last shrunk
 }
 
 pub spec fn Pipe.fragments(self) -> [Fragment] { @ring.fragments() }
@@ -36,7 +40,7 @@ pub spec fn Pipe.contents(self, memory: Memory) -> [u8] {
 pub fn Pipe.new(capacity: SlotCount) -> Pipe {
   claim result.readers.size == 0 and result.writers.size == 0 and result.ring.count == 0
 
-  Pipe { ring: Ring(capacity), readers: Set(), writers: Set() }
+  Pipe { ring: Ring(capacity), readers: Set(), writers: Set(), closes: 0 }
 }
 
 pub fn Pipe.is_open(self) -> Bool { not (@readers.is_empty() and @writers.is_empty()) }
@@ -77,6 +81,14 @@ pub fn Pipe.close(edit self, process: Size, end: End, edit memory: Memory) {
   match end {
     :read => _ = @readers.swap_remove(process)
     :write => _ = @writers.swap_remove(process)
+  }
+
+  // Give back the room of a crowd that has gone, but seldom enough that it costs each close little.
+  @closes += 1
+  if @closes > max(least_crowd, @readers.size + @writers.size) {
+    @readers.shrink_to_fit()
+    @writers.shrink_to_fit()
+    @closes = 0
   }
 
   if @is_open() { return }
