@@ -110,6 +110,20 @@ pub fn Relay.attempt(
   none
 }
 
+// Cuts from a waiting write the bytes that have gone in, so that memory is for those in hand.
+// What's left goes in just as it would have. That's copied, so this waits until it's only a
+// quarter.
+pub fn Relay.drop_written(edit self, edit progress: Progress) {
+  proved require @is_at(progress.done)
+  claim @is_at(progress.done) and @unwritten() == (old self).unwritten()
+  claim @plan == old @plan and @is_nowait == old @is_nowait and @tally == old @tally
+
+  :write(target, data) = @call else return
+  if progress.done < 3 * @tally.in_hand { return }
+  @call = :write(target, Data { pattern: Frozen.of(data.part(progress.done, @tally.in_hand)) })
+  progress.dropped += replace(edit progress.done, 0)
+}
+
 // The read or the splice that takes the source's next bytes, once this many have been relayed.
 fn call_to_take(plan: RelayPlan, is_nowait: Bool, relayed: Size) -> Call {
   claim takes_next(plan, relayed, result) and not (is_nowait and result is :read(_, _))

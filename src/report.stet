@@ -65,7 +65,7 @@ fn outcome(step: Step, call: Call, script: Script) -> Text {
   if step.stop is some(stop) {
     written = step.earlier + step.passed
     if call is :write(_, data) and written > 0 {
-      whole = counted(data.length(), "byte")
+      whole = counted(step.dropped + data.length(), "byte")
       if stop is :would_wait(pipe, end) {
         return "wrote only {written.with_commas()} of {whole}: {shortage(pipe, end, script)}"
       }
@@ -82,12 +82,12 @@ fn outcome(step: Step, call: Call, script: Script) -> Text {
     :close(_, _) => "closed"
     :exit => "exited, which closes its ends"
     :write(:file(_, _), _) => "wrote {bytes}"
-    :write(:pipe(_), data) => if data.length() <= script.page_size {
+    :write(:pipe(_), _) => if step.earlier > 0 {
+      "wrote the last {step.passed.with_commas()} of {counted(step.earlier + step.passed, "byte")}"
+    } else if step.passed <= script.page_size {
       "wrote {bytes}, guaranteed whole"
-    } else if step.earlier == 0 {
-      "wrote {bytes}, too many to be guaranteed whole"
     } else {
-      "wrote the last {step.passed.with_commas()} of {counted(data.length(), "byte")}"
+      "wrote {bytes}, too many to be guaranteed whole"
     }
     :read(_, _) | :read_for_file(_, _, _, _) | :read_for_pipe(_, _, _) =>
       "read {bytes}: {quote(step.bytes_read())}"

@@ -367,6 +367,12 @@ pub fn on_small_disk(text: Str, seed: u32) -> Script {
   Script { ..script, max_disk_pages: used + seed % 4 }
 }
 
+// The model's relay keeps all that it read until its write is over.
+fn without_first(bytes: Size, call: Call?) -> Call? {
+  some(:write(target, data)) = call else return call
+  :write(target, Data { ..data, pattern: Frozen.of(copy data.pattern[bytes..]) })
+}
+
 pub fn compare_with_model(script: Script) -> Findings {
   var run = Scheduler(script), model = Model(script), found = Findings {}
   var processes = script.processes.map(plan => Seen { lines_left: [], is_born: not plan.is_forked })
@@ -388,7 +394,7 @@ pub fn compare_with_model(script: Script) -> Findings {
 
     plain = plain_step(line, process.written, edit model, edit relays)
     process.last = plain.outcome
-    expect step.call == plain.call
+    expect step.call == without_first(step.dropped, plain.call) and step.dropped <= step.earlier
     expect Outcome { passed: step.passed, received: step.bytes_read(), stop: step.stop }
       == process.last
     expect_same_state(run.machine, model, edit numbers)

@@ -20,6 +20,7 @@ pub data Step {
   call: Call?,  // A relay that's refused makes none.
   timing: Timing,
   earlier: Size = 0,                   // bytes that the call passed before it had to wait
+  dropped: Size = 0,                   // those of them that a relay has cut from the call's text
   passed: Size = 0,                    // bytes that it passed in this step
   received: Frozen<List<u8>>? = none,  // what a read got
   stop: Stop?,
@@ -339,7 +340,8 @@ fn Scheduler.attempt(edit self, id: ProcessId) -> Step {
     }
   }
 
-  earlier = progress.done
+  dropped = progress.dropped
+  earlier = dropped + progress.done
   var stop: Stop? = none
   if edit process.relay is some(relay) {
     stop = relay.attempt(id, edit @machine, edit progress)
@@ -349,9 +351,8 @@ fn Scheduler.attempt(edit self, id: ProcessId) -> Step {
 
   proof bypass.falls_behind(old @bypass, old @machine, touched, @bypass, @machine)
 
-  passed = progress.done - earlier
+  passed = dropped + progress.done - earlier
   if stop is some(:waits(pipe, end)) {
-    process.state = :waiting(pipe, end, progress)
     match end {
       :read => @waiters[pipe].for_data.push_back(id)
       :write => {
@@ -363,9 +364,11 @@ fn Scheduler.attempt(edit self, id: ProcessId) -> Step {
       }
     }
 
+    if edit process.relay is some(relay) { relay.drop_written(edit progress) }
+    process.state = :waiting(pipe, end, progress)
     @bypass.update(touched, @machine)
     prove bypass.keeps_others(old @bypass, id, @bypass)
-    return Step { line: index, call, timing, earlier, passed, stop }
+    return Step { line: index, call, timing, earlier, dropped, passed, stop }
   }
 
   @bypass.update(touched, @machine)
@@ -384,7 +387,7 @@ fn Scheduler.attempt(edit self, id: ProcessId) -> Step {
   }
 
   prove bypass.keeps_others(old @bypass, id, @bypass)
-  Step { line: index, call, timing, earlier, passed, received: progress.received, stop }
+  Step { line: index, call, timing, earlier, dropped, passed, received: progress.received, stop }
 }
 
 // Ask this before the call, since an exit gives up the ends that it's about.
