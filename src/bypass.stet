@@ -128,12 +128,27 @@ pub fn Bypass.add(edit self, wait: Wait, call: Call, progress: Progress, machine
 
 // Drops the writers that have gone, once they're the greater part, so each pays for its own sweep.
 fn Bypass.sweep_writers(edit self, pipe: PipeId) {
+  claim keeps_others(old self, -1, self)
+  claim every other: Size { other == pipe or has_same_watch(old self, other, self) }
+
   edit watch = @watches[pipe]
   if watch.departed < max(least_sweep, watch.writers.size / 2) { return }
   writers = replace(edit watch.writers, [])
   needs = replace(edit watch.needs, Minima())
   watch.departed = 0
   for position, wait in writers {
+    invariant watch.writers.size == watch.needs.values.size and watch.writers.size <= position
+    invariant @entries.size == old @entries.size and every process, was in old @entries {
+      if was is some(:writer(its_pipe, from)) and its_pipe == pipe and from < position {
+        @entries[process] is some(:writer(same, to))
+          and same == pipe
+          and watch.writers.get(to)?.process == process
+          and watch.needs.values.get(to) == needs.values.get(from)
+      } else {
+        @entries[process] == was
+      }
+    }
+
     if @entries[wait.process] != :writer(pipe, position) { continue }
     @entries[wait.process] = :writer(pipe, watch.writers.size)
     watch.needs.put(watch.writers.size, needs.values[position])
@@ -185,6 +200,10 @@ pub fn Bypass.update(edit self, touched: [PipeId], machine: Machine) {
 }
 
 fn Bypass.blocked_by(self, page: Size) -> List<PipeId> {
+  claim every pipe: Size {
+    if @is_blocked(page, pipe) { result.has(pipe) }
+  }
+
   @blocked.iter().at_least((page, 0)).less_than((page + 1, 0)).map((key, _) => key.1)
 }
 

@@ -117,6 +117,11 @@ pub fn Relay.drop_written(edit self, edit progress: Progress) {
   proved require @is_at(progress.done)
   claim @is_at(progress.done) and @unwritten() == (old self).unwritten()
   claim @plan == old @plan and @is_nowait == old @is_nowait and @tally == old @tally
+  claim (identical(@call, old @call) and progress.done == old progress.done)
+    or (old @call is :write(was, _)
+      and @call is :write(now, _)
+      and now == was
+      and progress.done == 0)
 
   :write(target, data) = @call else return
   if progress.done < 3 * @tally.in_hand { return }
