@@ -117,6 +117,8 @@ pub fn Relay.drop_written(edit self, edit progress: Progress) {
   proved require @is_at(progress.done)
   claim @is_at(progress.done) and @unwritten() == (old self).unwritten()
   claim @plan == old @plan and @is_nowait == old @is_nowait and @tally == old @tally
+  claim progress.dropped + text_of(@call).size == old progress.dropped + text_of(old @call).size
+  claim progress.dropped + progress.done == old progress.dropped + old progress.done
   claim (identical(@call, old @call) and progress.done == old progress.done)
     or (old @call is :write(was, _)
       and @call is :write(now, _)

@@ -67,12 +67,14 @@ pub type Scheduler {
   changed: Lineup,  // pipes whose waiters may be able to go on
 }
   // Nobody waits in the middle of a write of at most a page, so no other can come between its
-  // bytes.
+  // bytes. That goes for a write as it was before a relay dropped any, too.
   claim every process in @processes {
     if process.state is :waiting(_, _, progress) {
       process.call(@script) is some(call)
         and can_attempt(call, progress)
         and (progress.done == 0 or text_of(call).size > @machine.memory.page_size)
+        and (progress.dropped == 0
+          or progress.dropped + text_of(call).size > @machine.memory.page_size)
     }
   }
   // No process ever waits in a line that is marked nowait.
