@@ -1564,3 +1564,71 @@ test "a pipe that was used twice while in line has no second place to wake from"
     """
   with_tool(() => expect_output("--show steps", script, expected))
 }
+
+test "a comment may end in U+2028, and a nowait copy reads only what will go in" with scenarios {
+  script = """
+    pagesize 4 # small pages\u{2028}
+    process a
+    a pipe p
+    a pipe q 1
+    a write p "abcdefgh"
+    a relay p q 8 by copy nowait
+    a read p 99
+    """
+  expected = """
+    line 3: a pipe p
+      → holds both ends of p
+    line 4: a pipe q 1
+      → holds both ends of q
+    line 5: a write p "abcdefgh"
+      copied 4 bytes into new page #0
+      copied 4 bytes into new page #1, because the last page lacks room
+      → wrote 8 bytes, too many to be guaranteed whole
+    line 6: a relay p q 8 by copy nowait
+      copied 4 bytes out of page #0
+      → read 4 bytes: "abcd"
+    line 6: a relay p q 8 by copy nowait  (continued)
+      copied 4 bytes into new page #0
+      → wrote 4 bytes, guaranteed whole
+    line 6: a relay p q 8 by copy nowait  (continued)
+      → fails with EAGAIN: q has no free slot
+    line 7: a read p 99
+      copied 4 bytes out of page #1
+      → read 4 bytes: "efgh"
+    end of script
+      line 6: a relayed 4 bytes in 3 calls: 8 copied, 0 moved, 0 shared
+      bytes: 20 copied, 0 moved, 0 shared; pages: 1 held, 2 at most
+
+    """
+  with_tool(() => expect_output("--show steps", script, expected))
+}
+
+test "a file takes its room on the disk before its own line" with scenarios {
+  script = """
+    pagesize 2
+    file f
+    process a
+    a write f "x"
+    file ballast "z"*2097152
+    """
+  expected = """
+    line 4: a write f "x"
+      → fails with ENOSPC: the disk is full
+    end of script
+      bytes: 0 copied, 0 moved, 0 shared; pages: 1,048,576 held, 1,048,576 at most
+
+    """
+  with_tool(() => expect_output("--show steps", script, expected))
+}
+
+test "a relay's write is counted whole, even when few of its bytes are left" with scenarios {
+  script = "pagesize 2\nfile f \"x\"*19\nprocess a\na pipe p 1\na fork b\nb close p.read\n"
+    + "b relay f p 99 by copy\n"
+    + "a read p 2\n".repeat(8)
+  (last, words) = each(
+    ("a read p 2", "wrote the last 1 of 19 bytes"),
+    ("a exit", "has written 18 of 19 bytes, and fails with EPIPE"),
+  )
+  expect compare_with_model(parse(script + last)).steps.contains(words)
+  expect_plain_output(script + last)
+}
