@@ -1,12 +1,7 @@
 # Notes
 
 ## Open questions about the spec
-- What should a `nowait` relay by copy do with data that its target pipe has no room for? Read word
-  for word, the ticket has it read the bytes, meet EAGAIN in its write, and finish. Nobody could
-  ever write those bytes, which breaks rule 8. So for now it reads only the bytes that its write
-  would put in, and the rest stay in the source. If that's none, it's the read that fails with
-  EAGAIN. The target gets the same bytes either way. To show such a loss instead, rule 8 would have
-  to allow it.
+None.
 
 ## Rules that must always hold
 1. Appending never alters a page that's shared with a file or another pipe.
@@ -25,6 +20,8 @@
 11. A call that fails with EAGAIN changes no pipe, file or total.
 12. A comment never silently hides a later line, whether the lines end with a carriage return,
     U+000B, U+000C, U+0085, U+2028 or U+2029.
+13. A run needs memory for its script, the most pages that it holds, its bytes in hand and one
+    step's printout. It needs none for calls or waits that are over.
 
 ## Other rules that a user would notice
 - The whole script is checked before any of it runs. A process can have no line after its `exit`.
@@ -34,6 +31,8 @@
   call. A control character in a text has to be written as an escape.
 - A call takes time and memory for the bytes that it passes, and not for those that it asks to. So
   a huge write can stand for a process that never stops writing. A read has no limit of its own.
+- The memory for a script includes each end that a process holds now, so forking many children with
+  many pipes costs their product. A relay that waits may keep up to four times its bytes in hand.
 - A call that fails (EBADF, EPIPE, EINVAL, ENOSPC, EAGAIN) or a relay that's refused is a result,
   and its process carries on. There's no SIGPIPE. A write of no bytes succeeds even if the pipe has
   no readers.

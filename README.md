@@ -74,6 +74,8 @@ The files share a disk of 1,048,576 pages, or as many as fit in 1 GiB if that's 
 counts all its own pages, even those that are partly filled or shared, and pipes don't count. It's a
 mistake if the files' starting texts don't fit. A write that doesn't all fit changes nothing, and
 fails with ENOSPC. A splice into a file passes the bytes that fit, and fails with ENOSPC if none do.
+Every file exists from the start of the run, so it takes its room on the disk even before its own
+line.
 
 ## Relays
 
@@ -90,7 +92,7 @@ lead from its target to its source. A refused relay makes no call and changes no
 Bytes that were read and aren't yet written are "in hand", in no page. If the write fails with
 EPIPE, they're lost, as with `cat`. A splice loses none. A copy into a file reads only as many bytes
 as will fit on the disk. If there's data and none fits, that read fails with ENOSPC, and the data
-stays.
+stays. Bytes in hand need real memory, which the disk doesn't limit.
 
 The ending has a line for each relay that made a call. These are from examples/6-copy-or-splice.lab:
 
@@ -147,7 +149,7 @@ The proofs cover a script from after it's parsed to before anything is printed. 
 a run ends or never panics: ranges, sums and indexes that the compiler couldn't prove safe are
 checked as the program runs. The main claims are on `Machine` and `Machine.attempt` in
 src/machine.stet, in terms that src/rules.stet defines, and on `Scheduler`, `Scheduler.step`,
-`Relay.attempt` and `Routes`.
+`Relay.attempt`, `Routes` and `Lineup`.
 
 Proved, for every call in every script:
 - **Shared pages.** No append or other write alters a shared page. A page's count of holders is
@@ -175,7 +177,8 @@ Proved, for every call in every script:
 - **Waking.** The script never moves to its next line, or ends, while a process waits for something
   that has come. Each one that waits is still at an empty pipe that has writers, or at a full one
   that has readers. None waits for a slot when the rest of its write could join the last page, or
-  when the source pipe of its splice or tee has ended.
+  when the source pipe of its splice or tee has ended. No pipe has two places in the line of those
+  that may have someone to wake.
 - **The byte totals, unless the call writes to a file.** A read, or a write to a pipe, adds its
   bytes to those copied. A tee, or a splice from a file, adds them to those shared. A splice from
   pipe to pipe adds them to those moved and shared together. Nothing else is counted.
@@ -208,8 +211,12 @@ Only tested, mostly by running random scripts beside a plain model and comparing
   used next, and which six of a crowd are named, so those are only checked to be possible choices.
 
 Other random runs test that a call costs little time and memory if it passes few bytes, however long
-its text or large its count. test/large.sh runs a full disk, crowds of waiting writers, 4 MiB
-through five relays, a chain of 100,000, and the largest `nowait` calls.
+its text or large its count. That a run needs no memory for calls or waits that are over is only
+tested, by running random networks of relays and seven fixed shapes under a limit on memory.
+
+test/large.sh runs a full disk, crowds of waiting writers, 4 MiB through five relays, a chain of
+100,000, and the largest `nowait` calls. test/long.sh and slow/three-relays.sh make millions of
+calls. These scripts check what's printed, and don't measure memory.
 
 The script language, its messages and the exit codes have example tests, and the lines that set up a
-lab have random ones too, which try the size of the disk and each way to end a line.
+lab have random ones too, which try the size of the disk and each of Unicode's ways to end a line.
