@@ -126,7 +126,7 @@ pub fn Bypass.add(edit self, wait: Wait, call: Call, progress: Progress, machine
   }
 }
 
-// Drops the writers that have gone, once they're the greater part, so each pays for its own sweep.
+// Drops the writers that have gone. Waiting until half have keeps the cost for each one constant.
 fn Bypass.sweep_writers(edit self, pipe: PipeId) {
   claim keeps_others(old self, -1, self)
   claim every other: Size { other == pipe or has_same_watch(old self, other, self) }

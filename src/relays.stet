@@ -110,9 +110,8 @@ pub fn Relay.attempt(
   none
 }
 
-// Cuts from a waiting write the bytes that have gone in, so that memory is for those in hand.
-// What's left goes in just as it would have. That's copied, so this waits until it's only a
-// quarter.
+// Frees the bytes that a waiting write has put in, by making it a write of just those in hand.
+// They go in as they would have. This copies them, so it waits until three quarters are written.
 pub fn Relay.drop_written(edit self, edit progress: Progress) {
   proved require @is_at(progress.done)
   claim @is_at(progress.done) and @unwritten() == (old self).unwritten()

@@ -268,7 +268,7 @@ fn Scheduler.next_to_wake(edit self) -> ProcessId? {
   none
 }
 
-// Sweeps a line once half of its waits may be over, so each pays for its own sweep.
+// Drops a line's ended waits. Waiting until half may be over keeps the cost for each one constant.
 fn Scheduler.note_out_of_turn(edit self, id: ProcessId) {
   :waiting(pipe, _, _) = @processes[id].state else panic("the bypass only knows of waiters")
   edit waiters = @waiters[pipe]
