@@ -2,9 +2,10 @@
 import random
 import server/scenarios { CommandResult, run_command, start_command }
 import ./helpers { parse }
-import ./runs {
-  compare_with_model, random_large_script, random_relay_script, random_script, with_some_nowait,
+import ./random_scripts {
+  random_large_script, random_relay_script, random_script, with_some_nowait,
 }
+import ./runs { compare_with_model }
 import ./scheduler { Scheduler }
 import ./words { without_crowds }
 

@@ -1,12 +1,18 @@
-// A plain version of the scheduler, written from NOTES.md. It works out a whole run's order with
-// nested loops over lists, and asks only the model how each call comes out.
+// Compares the order of a run's steps with a plain scheduler's, which is written from NOTES.md.
+// That works out the whole order with nested loops over lists, and asks only the model how each
+// call comes out.
+import random
+import ./helpers { parse }
 import ./lines { PlainRelay, plain_step, would_wait }
 import ./model { Model }
 import ./pipes { End }
-import ./scheduler { Timing }
+import ./random_scripts {
+  nowait_scripts, random_cascade_script, random_crowded_script, random_script, relays_on_disk,
+}
+import ./scheduler { Scheduler, Timing }
 import ./script { Call, Script }
 
-pub data Turn { line: Size, timing: Timing }
+data Turn { line: Size, timing: Timing }
 
 data Waiter { process: Size, pipe: Size, end: End, written: Size }
 
@@ -21,7 +27,7 @@ data Lab {
   turns: List<Turn> = [],
 }
 
-pub fn plain_turns(script: Script) -> List<Turn> {
+fn plain_turns(script: Script) -> List<Turn> {
   var lab = Lab {
     script,
     model: Model(script),
@@ -132,4 +138,38 @@ fn pipes_used_by(call: Call, held: [Size]) -> List<Size> {
     }
     :pipe(_) | :fork(_) | :write(:file(_, _), _) | :read(:file(_, _), _) => []
   }
+}
+
+fn turns_taken(script: Script) -> List<Turn> {
+  var run = Scheduler(script), taken = List<Turn>()
+  while run.step() is some(step) { taken.push(Turn { line: step.line, timing: step.timing }) }
+  taken
+}
+
+test "processes take turns as in the plain scheduler" (seed: u32) {
+  script =
+    each(parse(random_script(seed)), parse(random_crowded_script(seed)), relays_on_disk(seed))
+  expect turns_taken(script) == plain_turns(script)
+}
+
+test "so do those with lines that won't wait" (seed: u32) {
+  for script in nowait_scripts(seed) { expect turns_taken(script) == plain_turns(script) }
+}
+
+test "so do those that wake one another in a cascade" (seed: u32) {
+  script = parse(random_cascade_script(seed))
+  expect turns_taken(script) == plain_turns(script)
+}
+
+// So many small writes wait and go, in turn and out of it, that their lines are swept several
+// times.
+test "so do crowds of small writers that wait over and over" (seed: u32) {
+  var rng = random.new(seed), text = "pagesize 8\nprocess a\na pipe p 1\n"
+  for child in 0..12 { text.add("a fork u{child}\n") }
+  for _ in 0..100 {
+    text.add("u{rng.below(12)} write p \"x\"*{1 + rng.below(9)}\n")
+  }
+
+  script = parse(text + "a read p 8\n".repeat(100))
+  expect turns_taken(script) == plain_turns(script)
 }
