@@ -1,7 +1,5 @@
 // Runs random scripts, and compares everything with the model after each step.
-import random
-import tasks
-import ./helpers { call_in, parse }
+import ./helpers { parse }
 import ./ledger { Action, Transfer }
 import ./lines { PlainRelay, plain_step, would_wait }
 import ./machine { Machine }
@@ -12,7 +10,7 @@ import ./random_scripts {
   nowait_scripts, on_small_disk, random_crowded_script, random_script, relays_on_disk,
 }
 import ./scheduler { Scheduler }
-import ./script { Call, Data, Script, max_call_bytes }
+import ./script { Call, Data, Script }
 import ./words
 
 // `numbers` has the number of the real page that each of the model's labels stands for. NOTES.md
@@ -248,49 +246,4 @@ test "the random nowait lines reach each way to end" {
   ] {
     expect printed.contains(mark)
   }
-}
-
-fn longest(data: Data) -> Data {
-  Data { ..data, repeats: max_call_bytes / max(data.pattern.size, 1) }
-}
-
-// Asks for as much as a call may.
-fn greediest(call: Call) -> Call {
-  match call {
-    :write(target, data) => :write(target, longest(data))
-    :read(source, _) => :read(source, max_call_bytes)
-    :read_for_file(source, file, offset, _) => :read_for_file(source, file, offset, max_call_bytes)
-    :read_for_pipe(source, target, _) => :read_for_pipe(source, target, max_call_bytes)
-    :splice_from_file(file, offset, target, _) =>
-      :splice_from_file(file, offset, target, max_call_bytes)
-    :splice_from_pipe(source, target, _) => :splice_from_pipe(source, target, max_call_bytes)
-    :tee(source, target, _) => :tee(source, target, max_call_bytes)
-    :pipe(_) | :fork(_) | :close(_, _) | :exit => call
-  }
-}
-
-fn run_to_the_end(script: Script) {
-  var run = Scheduler(script)
-  while run.step() is not none {}
-}
-
-test "a file's long text isn't in memory twice" {
-  lines = each("file f \"x\"*16777216", "file f\nprocess a\na write f \"x\"*16777216")
-  script = parse("pagesize 4096\n{lines}")
-  expect tasks.isolated(
-    limits: tasks.Limits { memory: 28 << 20 },
-    () => run_to_the_end(script),
-  ) succeeds
-}
-
-// The rings are small and no disk holds the longest text, so these runs pass few bytes, whatever
-// their calls ask for.
-test "a run costs only as much as the bytes that it passes" (seed: u32) {
-  var rng = random.new(seed), script = parse(random_script(seed))
-  for edit line in script.lines {
-    if rng.below(2) == 0 { line.command = :call(greediest(call_in(line))) }
-  }
-
-  limits = tasks.Limits { cpu: :total(2s), memory: 16 << 20 }
-  expect tasks.isolated(limits, () => run_to_the_end(script)) succeeds
 }

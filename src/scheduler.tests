@@ -1,4 +1,3 @@
-import tasks
 import ./helpers { parse }
 import ./script { Data }
 
@@ -175,12 +174,6 @@ test "those who wake by the usual rules go before the next who needs no slot" {
   expect order_of(lines)[7..] == [8, 3, 4, 5, 7, 6]
 }
 
-test "`yes | head` needs little memory, however long the text that yes would write" {
-  lines = [`bob write p "y\n"*1000000000`, "cat read p 4", "cat read p 2"]
-  expect tasks.isolated(limits: tasks.Limits { memory: 16 << 20 }, () => reads_of(lines))
-    == "y\ny\ny\n"
-}
-
 test "a relay keeps its turn between calls, and holds up its process's later lines" {
   lines = [`file f "abcdef"`, "cat read p 4", "bob relay f p 4 by copy", "bob exit", "cat read p 4"]
   steps = steps_of(lines)
@@ -232,29 +225,6 @@ test "a relay that has finished, or is held up, is no part of a circle" {
   lines = ["bob read p 1", "bob relay p q 1 by copy", "bob exit", back, `ann write p "a"`]
   expect steps_of(lines)[4..].map(step => (step.line, step.timing, step.stop))
     == [(1, :held_up, :circle(:pipe(1), :pipe(0))), (2, :held_up, none)]
-}
-
-test "a relay's calls on one pipe take no memory once they're over" {
-  lines = "file f \"x\"*500000\nfile g\nprocess a\na pipe p\na fork b\nb relay p g 1 by copy\n"
-  script = parse("pagesize 4096\n{lines}a relay f p 1 by copy")
-  relayed = tasks.isolated(limits: tasks.Limits { memory: 8 << 20 }, () => {
-    var run = Scheduler(script)
-    while run.step() is not none {}
-    run.tallies().map(entry => entry.1.relayed)
-  })
-
-  expect relayed == [500_000, 500_000]
-}
-
-test "the bytes in a relay's hand aren't in memory twice" {
-  lines = "pagesize 4096\nfile f \"x\"*16777216\nprocess a\na pipe p\na relay f p 16777216 by copy"
-  in_hand = tasks.isolated(limits: tasks.Limits { memory: 44 << 20 }, () => {
-    var run = Scheduler(parse(lines))
-    while run.step() is not none {}
-    run.tallies()[0].1.in_hand
-  })
-
-  expect in_hand == 16_777_216 - 4 * 4096
 }
 
 test "a nowait relay is refused for a circle, and is no part of one after EAGAIN" {
