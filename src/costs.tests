@@ -85,14 +85,14 @@ test "a line of three relays needs no memory for each call" {
   expect run_within(512 << 10, script) succeeds
 }
 
-test "nor does a crowd of splices between two pipes" {
+test "a crowd of splices between two pipes needs no memory for each wait" {
   script = "file f \"x\"*16384\nfile g\nprocess a\na pipe p\na pipe q 1\na fork b\n"
     + numbered(100, "a fork uN\nuN relay p q 16 by splice")
     + "b relay q g 16 by splice\na relay f p 64 by splice"
   expect run_within(512 << 10, script) succeeds
 }
 
-test "a chain of copies needs none for the waits of its small writes" {
+test "a chain of copies needs no memory for the waits of its small writes" {
   var script = "file p0 \"x\"*49152\nfile p20\nprocess a\n"
   for pipe in 1..20 { script.add("a pipe p{pipe} 1\n") }
   for at in 0..20 {
@@ -103,7 +103,7 @@ test "a chain of copies needs none for the waits of its small writes" {
 }
 
 // For each slot that comes free, one w goes in turn, and then every r joins its page.
-test "nor do waits that end out of turn, behind a long line" {
+test "waits that ended out of turn take no memory, even behind a long queue" {
   script = "pagesize 1024\nprocess a\na pipe p 1\na pipe s 1\na write p \"x\"*1024\n"
     + numbered(600, "a fork wN\nwN write p \"x\"*824")
     + numbered(200, "a fork rN\nrN relay s p 1 by copy")
@@ -112,7 +112,7 @@ test "nor do waits that end out of turn, behind a long line" {
 }
 
 // The files f and g share every page, so no write can ever join one.
-test "nor do the shared pages that a waiting write was once behind" {
+test "a waiting write needs no memory for the shared pages that it was once behind" {
   lane = "process aN\naN pipe pN 1\naN fork bN\naN fork cN\naN relay f pN 1 by splice\n"
     + "bN relay f pN 1 by copy\ncN relay pN out@0 2 by copy"
   script = "pagesize 2\nfile f \"x\"*6000\nfile g\nfile out\nprocess a\na pipe t\na fork b\n"
@@ -121,7 +121,7 @@ test "nor do the shared pages that a waiting write was once behind" {
   expect run_within(1 << 20, script) succeeds
 }
 
-test "nor do the ends that exits gave up" {
+test "the ends that exits gave up take no memory" {
   var script = ""
   for family in 0..20 {
     script.add("process a{family}\n" + numbered(50, "a{family} pipe p{family}-N 1"))
@@ -131,7 +131,7 @@ test "nor do the ends that exits gave up" {
   expect run_within(4 << 20, script) succeeds
 }
 
-test "nor do the bytes that a waiting relay has already written" {
+test "a waiting relay needs no memory for the bytes that it has already written" {
   lane = "process aN\naN pipe pN 1\naN fork bN\nbN relay f pN 999999 by copy"
     + "\naN read pN 16384".repeat(15)
   script = "pagesize 16384\nfile f \"x\"*262145\n" + numbered(40, lane)

@@ -7,7 +7,7 @@ import ./script { Script }
 
 const writers = "abc"
 
-// Three writers send records to p, a relay tees them to q and splices them to r, and two readers
+// Three writers send records to p, a splitter tees them to q and splices them to r, and two readers
 // drain those. A record is a capital letter and then small ones, and has at most a page.
 test "records arrive whole, in order and before the end, through a tee and a splice" (seed: u32) {
   var rng = random.new(seed)
@@ -25,7 +25,7 @@ test "records arrive whole, in order and before the end, through a tee and a spl
   // Each of these takes at least a byte, so the last one has to see the end.
   var others = List<Text>()
   for _ in 0..=total {
-    others.push("relay tee p q 1\nrelay splice p r 1")
+    others.push("splitter tee p q 1\nsplitter splice p r 1")
     others.push("left read q {1 + rng.below(9)}")
     others.push("right read r {1 + rng.below(9)}")
   }
@@ -33,7 +33,7 @@ test "records arrive whole, in order and before the end, through a tee and a spl
   for name in writers.chars { lines.push("{name} exit") }
   var script = "pagesize {page_size}\nprocess sh\nsh pipe p {1 + rng.below(3)}\n"
   for name in writers.chars { script.add("sh fork {name}\n") }
-  script.add("sh close p.write\nsh pipe q 2\nsh pipe r 1\nsh fork relay\n")
+  script.add("sh close p.write\nsh pipe q 2\nsh pipe r 1\nsh fork splitter\n")
   script.add("sh close q.write\nsh close r.write\nsh fork left\nsh fork right\nsh exit\n")
   for line in lines {
     script.add("{line}\n")
@@ -42,7 +42,7 @@ test "records arrive whole, in order and before the end, through a tee and a spl
     }
   }
 
-  script.add(others.join("\n") + "\nrelay exit\nleft exit\nright exit")
+  script.add(others.join("\n") + "\nsplitter exit\nleft exit\nright exit")
   var run = Scheduler(parse(script)), received = Map<Text, Text>(), saw_end = Set<Text>()
   while run.step() is some(step) {
     line = run.script.lines[step.line]

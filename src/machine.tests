@@ -110,7 +110,7 @@ test "a read for a full pipe takes what would join its last page whole, or else 
     == (0, :would_wait(1, :write))
 }
 
-test "that page may be shared, but only with fragments that the read uses up" {
+test "a read for a full pipe may join a page that only the fragments it uses up share" {
   cut = "ann write p \"abc\"\nann splice p q 1"
   expect last_attempt(cut, :read_for_pipe(:pipe(0), 1, 2)) == (2, none)
   expect last_attempt(cut, :read_for_pipe(:pipe(0), 1, 1)) == (0, :would_wait(1, :write))

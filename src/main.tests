@@ -130,7 +130,8 @@ test "a random run prints just what the model says" (seed: u32) with scenarios {
   expect_plain_output(random_script(seed))
 }
 
-test "so does one with large pages, rings and crowds" (seed: u32) with scenarios {
+test "a random run with large pages, rings and crowds prints what the model says" (seed: u32)
+    with scenarios {
   expect_plain_output(random_large_script(seed))
 }
 
@@ -142,11 +143,11 @@ fn first_lines_within(script: Str, max_pages: Int) -> Text {
   first_lines_within(script.cut_last('\n').0, max_pages)
 }
 
-test "so does one with relays" (seed: u32) with scenarios {
+test "a random run with relays prints what the model says" (seed: u32) with scenarios {
   expect_plain_output(first_lines_within(random_relay_script(seed), 100))
 }
 
-test "so does one with lines that won't wait" (seed: u32) with scenarios {
+test "a random run with nowait lines prints what the model says" (seed: u32) with scenarios {
   script = each(random_large_script(seed), random_relay_script(seed))
   expect_plain_output(first_lines_within(with_some_nowait(script, seed), 100))
 }
@@ -163,7 +164,7 @@ fn with_long_lines(script: Str, seed: u32) -> Text {
   widened
 }
 
-test "so does one with long lines" (seed: u32) with scenarios {
+test "a random run with long lines prints what the model says" (seed: u32) with scenarios {
   script = each(random_large_script(seed), random_relay_script(seed))
   expect_plain_output(first_lines_within(with_long_lines(script, seed), 100))
 }
@@ -624,7 +625,7 @@ test "a script whose lines end in bare carriage returns doesn't run as empty" wi
   })
 }
 
-test "nor does one whose lines end in U+2028" with scenarios {
+test "a script whose lines end in U+2028 doesn't run as empty" with scenarios {
   with_tool(() => {
     expect run_command("", input: "# lesson\u{2028}process a\u{2028}a pipe p\u{2028}")
       == CommandResult {
@@ -1460,7 +1461,7 @@ test "a resumed step shows only the first 80 characters of a longer line" with s
   with_tool(() => expect_output("--show steps", script, expected))
 }
 
-test "so does a continued one" with scenarios {
+test "a continued step shows only the first 80 characters of a longer line" with scenarios {
   script = """
     file the-file-that-we-read-from-in-this-lesson "ab"
     file the-file-that-we-write-to-in-this-lesson

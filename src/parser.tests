@@ -27,7 +27,7 @@ test "declarations, comments and blank lines" {
   expect parse(declarations).pipes.map(pipe => pipe.slots) == [4, 2]
 }
 
-test "each call" {
+test "each kind of call is parsed" {
   expect call_of("ann close q.write") == :close(1, :write)
   expect call_of("ann exit") == :exit
   expect call_of(`ann write p "a" * 3`)
@@ -38,7 +38,7 @@ test "each call" {
   expect call_of("ann tee p q 5") == :tee(0, 1, 5)
 }
 
-test "each way to relay" {
+test "each way to relay is parsed" {
   lines = parse(declarations + "ann relay f@2 q 5 by splice\nfile g\nann relay f g 1 by copy").lines
   expect lines[2..].map(line => line.command) == [
     :relay(RelayPlan { source: :file(0, 2), target: :pipe(1), limit: 5, way: :by_splice }),
@@ -64,7 +64,7 @@ test "a line that passes data may end with nowait" {
     == "expected the end of the line"
 }
 
-test "no other line may" {
+test "a line that passes no data can't end with nowait" {
   line = each(
     "process bob",
     `file g "x"`,
@@ -75,6 +75,11 @@ test "no other line may" {
   )
   expect message_for("{line} nowait") == "expected the end of the line"
   expect parse(each("pagesize 4", "file f", "process a\na pipe p") + " nowait") fails _
+}
+
+test "a relay's own words can be names" {
+  name = each("relay", "by", "copy")
+  expect parse("{declarations}ann fork {name}\n{name} tee p q 1").lines[3].process == 1
 }
 
 test "nowait can be a name" {

@@ -173,17 +173,19 @@ test "a run matches the plain model" (seed: u32) {
   _ = compare_with_model(parse(random_script(seed)))
 }
 
-test "so does one that fills its disk" (seed: u32) {
+test "a run that fills its disk matches the plain model" (seed: u32) {
   _ = compare_with_model(on_small_disk(random_script(seed), seed))
 }
 
-test "so does one whose writers crowd its pipes" (seed: u32) {
+test "a run whose writers crowd its pipes matches the plain model" (seed: u32) {
   _ = compare_with_model(parse(random_crowded_script(seed)))
 }
 
-test "so does one with relays" (seed: u32) { _ = compare_with_model(relays_on_disk(seed)) }
+test "a run with relays matches the plain model" (seed: u32) {
+  _ = compare_with_model(relays_on_disk(seed))
+}
 
-test "so does one with lines that won't wait" (seed: u32) {
+test "a run with nowait lines matches the plain model" (seed: u32) {
   for script in nowait_scripts(seed) { _ = compare_with_model(script) }
 }
 

@@ -152,18 +152,18 @@ test "processes take turns as in the plain scheduler" (seed: u32) {
   expect turns_taken(script) == plain_turns(script)
 }
 
-test "so do those with lines that won't wait" (seed: u32) {
+test "processes with nowait lines take turns as in the plain scheduler" (seed: u32) {
   for script in nowait_scripts(seed) { expect turns_taken(script) == plain_turns(script) }
 }
 
-test "so do those that wake one another in a cascade" (seed: u32) {
+test "a cascade of wakings takes turns as in the plain scheduler" (seed: u32) {
   script = parse(random_cascade_script(seed))
   expect turns_taken(script) == plain_turns(script)
 }
 
 // So many small writes wait and go, in turn and out of it, that their lines are swept several
 // times.
-test "so do crowds of small writers that wait over and over" (seed: u32) {
+test "small writers that wait over and over take turns as in the plain scheduler" (seed: u32) {
   var rng = random.new(seed), text = "pagesize 8\nprocess a\na pipe p 1\n"
   for child in 0..12 { text.add("a fork u{child}\n") }
   for _ in 0..100 {
