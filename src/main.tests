@@ -16,8 +16,42 @@ const greeting = """
   ann read p 9
   """
 
+const hides_the_rest = "in a comment hides the rest of the line; end lines with LF or CR LF"
+
 fn with_tool(scene: fn()) {
   scenarios.run(main, autostart: false, files: [("greeting.lab", greeting)], scene)
+}
+
+// Call this inside `with_tool`. The three after it start the tool themselves.
+fn output_of(script: [u8]) -> Text { run_command("", input: script.utf8_lossy()).stdout }
+
+fn expect_output(options: Str, script: Str, expected: Str) {
+  with_tool(() => {
+    result = run_command(options, input: script)
+    expect result.exit_code == 0 and result.stderr == ""
+
+    // The first line that differs is easier to read than the whole output.
+    printed = without_crowds(result.stdout)
+    lines = printed.lines()
+    for at, line in expected.lines() { expect lines.get(at) == line }
+    expect printed == expected
+  })
+}
+
+// Expects what the model says, with each `--show`.
+fn expect_plain_output(script: Str) {
+  found = compare_with_model(parse(script))
+  expect_output("--show totals", script, found.ending)
+  expect_output("--show steps", script, found.steps + found.ending)
+  expect_output("--show rings", script, found.rings + found.ending)
+}
+
+// A script with a mistake prints only this one message.
+fn expect_mistake(script: Str, line: Int, message: Str, options: Str = "") {
+  with_tool(() => {
+    expect run_command(options, input: script)
+      == CommandResult { exit_code: 1, stderr: "pipelab: line {line}: {message}\n" }
+  })
 }
 
 test "every outcome of a call is put into words" with scenarios {
@@ -101,29 +135,7 @@ test "every outcome of a call is put into words" with scenarios {
       bytes: 29 copied, 0 moved, 3 shared; pages: 3 held, 4 at most
 
     """
-  with_tool(() => {
-    expect run_command("--show steps", input: script) == CommandResult { stdout: expected }
-  })
-}
-
-fn expect_output(options: Str, script: Str, expected: Str) {
-  result = run_command(options, input: script)
-  expect result.exit_code == 0 and result.stderr == ""
-
-  // The first line that differs is easier to read than the whole output.
-  printed = without_crowds(result.stdout)
-  lines = printed.lines()
-  for at, line in expected.lines() { expect lines.get(at) == line }
-  expect printed == expected
-}
-
-fn expect_plain_output(script: Str) {
-  found = compare_with_model(parse(script))
-  with_tool(() => {
-    expect_output("--show totals", script, found.ending)
-    expect_output("--show steps", script, found.steps + found.ending)
-    expect_output("--show rings", script, found.rings + found.ending)
-  })
+  expect_output("--show steps", script, expected)
 }
 
 test "a random run prints just what the model says" (seed: u32) with scenarios {
@@ -226,9 +238,7 @@ test "the summary says who is stuck, and how many lines never ran" with scenario
       bytes: 0 copied, 0 moved, 0 shared; pages: 0 held, 0 at most
 
     """
-  with_tool(() => {
-    expect run_command("--show totals -", input: script) == CommandResult { stdout: expected }
-  })
+  expect_output("--show totals -", script, expected)
 }
 
 const zero_copy: [u8] = embed "../examples/2-zero-copy.lab"
@@ -238,8 +248,6 @@ const interleave: [u8] = embed "../examples/4-interleave.lab"
 const forgotten_close: [u8] = embed "../examples/5-forgotten-close.lab"
 const copy_or_splice: [u8] = embed "../examples/6-copy-or-splice.lab"
 const nowait: [u8] = embed "../examples/7-nowait.lab"
-
-fn output_of(script: [u8]) -> Text { run_command("", input: script.utf8_lossy()).stdout }
 
 test "the examples show what they say they do" with scenarios {
   with_tool(() => {
@@ -264,10 +272,7 @@ test "the examples show what they say they do" with scenarios {
 }
 
 test "a script with a mistake doesn't run at all" with scenarios {
-  with_tool(() => {
-    expect run_command("", input: greeting + "\nann read p")
-      == CommandResult { exit_code: 1, stderr: "pipelab: line 5: expected a count\n" }
-  })
+  expect_mistake(greeting + "\nann read p", 5, "expected a count")
 }
 
 test "a waiting writer joins the page that the one before it began" with scenarios {
@@ -347,9 +352,7 @@ test "a waiting writer joins the page that the one before it began" with scenari
       bytes: 18 copied, 0 moved, 0 shared; pages: 1 held, 1 at most
 
     """
-  with_tool(() => {
-    expect run_command("", input: script) == CommandResult { stdout: expected }
-  })
+  expect_output("", script, expected)
 }
 
 test "waiting writers join pages that are no longer shared, longest wait first, at any pipe"
@@ -441,9 +444,7 @@ test "waiting writers join pages that are no longer shared, longest wait first, 
       bytes: 37 copied, 0 moved, 4 shared; pages: 2 held, 2 at most
 
     """
-  with_tool(() => {
-    expect run_command("--show steps", input: script) == CommandResult { stdout: expected }
-  })
+  expect_output("--show steps", script, expected)
 }
 
 test "a waiting writer joins the page that a file has given up" with scenarios {
@@ -490,9 +491,7 @@ test "a waiting writer joins the page that a file has given up" with scenarios {
       bytes: 11 copied, 0 moved, 2 shared; pages: 1 held, 2 at most
 
     """
-  with_tool(() => {
-    expect run_command("--show steps", input: script) == CommandResult { stdout: expected }
-  })
+  expect_output("--show steps", script, expected)
 }
 
 test "a splice that waits for a slot sees its source end" with scenarios {
@@ -539,9 +538,7 @@ test "a splice that waits for a slot sees its source end" with scenarios {
       bytes: 5 copied, 0 moved, 0 shared; pages: 1 held, 2 at most
 
     """
-  with_tool(() => {
-    expect run_command("--show steps", input: script) == CommandResult { stdout: expected }
-  })
+  expect_output("--show steps", script, expected)
 }
 
 test "a full disk refuses a write, cuts a splice short and loses no data" with scenarios {
@@ -594,59 +591,32 @@ test "a full disk refuses a write, cuts a splice short and loses no data" with s
       bytes: 18 copied, 4 moved, 0 shared; pages: 1,048,576 held, 1,048,577 at most
 
     """
-  with_tool(() => {
-    expect run_command("--show steps", input: script) == CommandResult { stdout: expected }
-  })
+  expect_output("--show steps", script, expected)
 }
 
 test "the first line whose file doesn't fit on the disk is named" with scenarios {
-  with_tool(() => {
-    expect run_command("", input: "file a \"x\"*16777200\nfile b \"y\"\nfile c \"z\"\n")
-      == CommandResult {
-        exit_code: 1,
-        stderr: "pipelab: line 3: the files need 1,048,577 pages, and the disk has 1,048,576\n",
-      }
+  small_pages = "file a \"x\"*16777200\nfile b \"y\"\nfile c \"z\"\n"
+  expect_mistake(small_pages, 3, "the files need 1,048,577 pages, and the disk has 1,048,576")
 
-    expect run_command("--show totals", input: "pagesize 65536\nfile big \"x\"*1073741825\n")
-      == CommandResult {
-        exit_code: 1,
-        stderr: "pipelab: line 2: the files need 16,385 pages, and the disk has 16,384\n",
-      }
-  })
+  large_pages = "pagesize 65536\nfile big \"x\"*1073741825\n"
+  message = "the files need 16,385 pages, and the disk has 16,384"
+  expect_mistake(large_pages, 2, message, options: "--show totals")
 }
 
 test "a script whose lines end in bare carriage returns doesn't run as empty" with scenarios {
-  with_tool(() => {
-    expect run_command("", input: "# lesson\rprocess a\ra pipe p\r") == CommandResult {
-      exit_code: 1,
-      stderr: "pipelab: line 1: a carriage return in a comment hides the rest of the line; "
-        + "end lines with LF or CR LF\n",
-    }
-  })
+  expect_mistake("# lesson\rprocess a\ra pipe p\r", 1, "a carriage return {hides_the_rest}")
 }
 
 test "a script whose lines end in U+2028 doesn't run as empty" with scenarios {
-  with_tool(() => {
-    expect run_command("", input: "# lesson\u{2028}process a\u{2028}a pipe p\u{2028}")
-      == CommandResult {
-        exit_code: 1,
-        stderr: "pipelab: line 1: a line separator (U+2028) in a comment hides the rest of the line; "
-          + "end lines with LF or CR LF\n",
-      }
-  })
+  script = "# lesson\u{2028}process a\u{2028}a pipe p\u{2028}"
+  expect_mistake(script, 1, "a line separator (U+2028) {hides_the_rest}")
 }
 
 test "the line whose comment hides something is named, and not one that hides nothing"
     with scenarios {
   script = "# this hides nothing\u{c} \u{2029}\u{b}\u{2028}\r\nprocess a\n"
     + "a pipe p # but this does\u{85} a write p \"hi\"\n"
-  with_tool(() => {
-    expect run_command("", input: script) == CommandResult {
-      exit_code: 1,
-      stderr: "pipelab: line 3: a next-line character (U+0085) in a comment hides the rest of the "
-        + "line; end lines with LF or CR LF\n",
-    }
-  })
+  expect_mistake(script, 3, "a next-line character (U+0085) {hides_the_rest}")
 }
 
 test "a named script, a missing one and a wrong option" with scenarios {
@@ -696,7 +666,7 @@ test "the ending compares relays by copy with relays by splice" with scenarios {
       bytes: 4,008 copied, 992 moved, 1,000 shared; pages: 127 held, 127 at most
 
     """
-  with_tool(() => expect_output("--show totals", script, expected))
+  expect_output("--show totals", script, expected)
 }
 
 test "a relay's large write can be interleaved, and one that's stuck has bytes in hand"
@@ -767,7 +737,7 @@ test "a relay's large write can be interleaved, and one that's stuck has bytes i
       bytes: 48 copied, 0 moved, 0 shared; pages: 7 held, 7 at most
 
     """
-  with_tool(() => expect_output("--show steps", script, expected))
+  expect_output("--show steps", script, expected)
 }
 
 test "EPIPE loses a copy's bytes in hand, and none of a splice's" with scenarios {
@@ -823,7 +793,7 @@ test "EPIPE loses a copy's bytes in hand, and none of a splice's" with scenarios
       bytes: 32 copied, 0 moved, 0 shared; pages: 1 held, 4 at most
 
     """
-  with_tool(() => expect_output("--show steps", script, expected))
+  expect_output("--show steps", script, expected)
 }
 
 test "each of a relay's calls is a step" with scenarios {
@@ -899,7 +869,7 @@ test "each of a relay's calls is a step" with scenarios {
       bytes: 32 copied, 8 moved, 0 shared; pages: 6 held, 7 at most
 
     """
-  with_tool(() => expect_output("--show steps", script, expected))
+  expect_output("--show steps", script, expected)
 }
 
 test "a relay between files goes on from both offsets, and draws each call's file" with scenarios {
@@ -964,7 +934,7 @@ test "a relay between files goes on from both offsets, and draws each call's fil
       bytes: 8 copied, 0 moved, 0 shared; pages: 4 held, 4 at most
 
     """
-  with_tool(() => expect_output("--show rings", script, expected))
+  expect_output("--show rings", script, expected)
 }
 
 test "a copy into a file reads only what fits on the disk" with scenarios {
@@ -1019,7 +989,7 @@ test "a copy into a file reads only what fits on the disk" with scenarios {
       bytes: 17 copied, 0 moved, 0 shared; pages: 1,048,576 held, 1,048,578 at most
 
     """
-  with_tool(() => expect_output("--show steps", script, expected))
+  expect_output("--show steps", script, expected)
 }
 
 test "a relay that's refused takes one step, and has no line in the ending" with scenarios {
@@ -1085,17 +1055,12 @@ test "a relay that's refused takes one step, and has no line in the ending" with
       bytes: 11 copied, 2 moved, 0 shared; pages: 1 held, 2 at most
 
     """
-  with_tool(() => expect_output("--show steps", script, expected))
+  expect_output("--show steps", script, expected)
 }
 
 test "a file can't be relayed to itself, even at another offset" with scenarios {
-  with_tool(() => {
-    expect run_command("", input: "file f \"abc\"\nprocess a\na relay f f@3 8 by copy\n")
-      == CommandResult {
-        exit_code: 1,
-        stderr: "pipelab: line 3: a file can't be relayed to itself\n",
-      }
-  })
+  script = "file f \"abc\"\nprocess a\na relay f f@3 8 by copy\n"
+  expect_mistake(script, 3, "a file can't be relayed to itself")
 }
 
 test "a nowait read fails only where it would have waited" with scenarios {
@@ -1133,7 +1098,7 @@ test "a nowait read fails only where it would have waited" with scenarios {
       bytes: 4 copied, 0 moved, 0 shared; pages: 0 held, 1 at most
 
     """
-  with_tool(() => expect_output("--show steps", script, expected))
+  expect_output("--show steps", script, expected)
 }
 
 test "a nowait write goes in whole or fails, unless it's larger than a page" with scenarios {
@@ -1186,7 +1151,7 @@ test "a nowait write goes in whole or fails, unless it's larger than a page" wit
       bytes: 24 copied, 0 moved, 0 shared; pages: 0 held, 2 at most
 
     """
-  with_tool(() => expect_output("--show steps", script, expected))
+  expect_output("--show steps", script, expected)
 }
 
 test "a nowait splice or tee looks at its source first" with scenarios {
@@ -1235,7 +1200,7 @@ test "a nowait splice or tee looks at its source first" with scenarios {
       bytes: 2 copied, 0 moved, 12 shared; pages: 2 held, 3 at most
 
     """
-  with_tool(() => expect_output("--show steps", script, expected))
+  expect_output("--show steps", script, expected)
 }
 
 test "a nowait line is still held up behind a wait, and nowait can be a name" with scenarios {
@@ -1301,18 +1266,13 @@ test "a nowait line is still held up behind a wait, and nowait can be a name" wi
       bytes: 8 copied, 0 moved, 0 shared; pages: 0 held, 1 at most
 
     """
-  with_tool(() => expect_output("--show rings", script, expected))
+  expect_output("--show rings", script, expected)
 }
 
 test "nowait is a mistake after a close, or if it's given twice" with scenarios {
   (lines, number) =
     each(("a close p.read nowait", 3), ("a read p 4 nowait\na read p 4 nowait nowait", 4))
-  with_tool(() => {
-    expect run_command("", input: "process a\na pipe p\n{lines}\n") == CommandResult {
-      exit_code: 1,
-      stderr: "pipelab: line {number}: expected the end of the line\n",
-    }
-  })
+  expect_mistake("process a\na pipe p\n{lines}\n", number, "expected the end of the line")
 }
 
 test "a nowait relay finishes at EAGAIN, and that call counts" with scenarios {
@@ -1363,7 +1323,7 @@ test "a nowait relay finishes at EAGAIN, and that call counts" with scenarios {
       bytes: 24 copied, 0 moved, 8 shared; pages: 5 held, 5 at most
 
     """
-  with_tool(() => expect_output("--show steps", script, expected))
+  expect_output("--show steps", script, expected)
 }
 
 test "a nowait copy leaves in its source what its target pipe has no room for" with scenarios {
@@ -1411,7 +1371,7 @@ test "a nowait copy leaves in its source what its target pipe has no room for" w
       bytes: 22 copied, 0 moved, 0 shared; pages: 1 held, 2 at most
 
     """
-  with_tool(() => expect_output("--show steps", script, expected))
+  expect_output("--show steps", script, expected)
 }
 
 test "a resumed step shows only the first 80 characters of a longer line" with scenarios {
@@ -1458,7 +1418,7 @@ test "a resumed step shows only the first 80 characters of a longer line" with s
       bytes: 272 copied, 0 moved, 0 shared; pages: 1 held, 1 at most
 
     """
-  with_tool(() => expect_output("--show steps", script, expected))
+  expect_output("--show steps", script, expected)
 }
 
 test "a continued step shows only the first 80 characters of a longer line" with scenarios {
@@ -1482,7 +1442,7 @@ test "a continued step shows only the first 80 characters of a longer line" with
       bytes: 4 copied, 0 moved, 0 shared; pages: 2 held, 2 at most
 
     """
-  with_tool(() => expect_output("--show steps", script, expected))
+  expect_output("--show steps", script, expected)
 }
 
 test "a pipe that was used twice while in line has no second place to wake from" with scenarios {
@@ -1564,12 +1524,28 @@ test "a pipe that was used twice while in line has no second place to wake from"
       bytes: 8 copied, 0 moved, 0 shared; pages: 0 held, 2 at most
 
     """
-  with_tool(() => expect_output("--show steps", script, expected))
+  expect_output("--show steps", script, expected)
 }
 
-test "a comment may end in U+2028, and a nowait copy reads only what will go in" with scenarios {
+test "a comment may end in U+2028" with scenarios {
+  script = "pagesize 4 # small pages\u{2028}\nprocess a\na pipe p\na write p \"abcde\""
+  expected = """
+    line 3: a pipe p
+      → holds both ends of p
+    line 4: a write p "abcde"
+      copied 4 bytes into new page #0
+      copied 1 byte into new page #1, because the last page lacks room
+      → wrote 5 bytes, too many to be guaranteed whole
+    end of script
+      bytes: 5 copied, 0 moved, 0 shared; pages: 2 held, 2 at most
+
+    """
+  expect_output("--show steps", script, expected)
+}
+
+test "a nowait copy reads only what will go in" with scenarios {
   script = """
-    pagesize 4 # small pages\u{2028}
+    pagesize 4
     process a
     a pipe p
     a pipe q 1
@@ -1602,7 +1578,7 @@ test "a comment may end in U+2028, and a nowait copy reads only what will go in"
       bytes: 20 copied, 0 moved, 0 shared; pages: 1 held, 2 at most
 
     """
-  with_tool(() => expect_output("--show steps", script, expected))
+  expect_output("--show steps", script, expected)
 }
 
 test "a file takes its room on the disk before its own line" with scenarios {
@@ -1620,7 +1596,7 @@ test "a file takes its room on the disk before its own line" with scenarios {
       bytes: 0 copied, 0 moved, 0 shared; pages: 1,048,576 held, 1,048,576 at most
 
     """
-  with_tool(() => expect_output("--show steps", script, expected))
+  expect_output("--show steps", script, expected)
 }
 
 test "a relay's write is counted whole, even when few of its bytes are left" with scenarios {
