@@ -51,8 +51,11 @@ pub fn expect_mistake(script: Str, line: Int, message: Str, options: Str = "") {
 test "a named script, a missing one and a wrong option" with scenarios {
   with_tool(() => {
     expect run_command("greeting.lab").stdout.contains(`→ read 2 bytes: "hi"`)
-    expect run_command("x")
-      == CommandResult { exit_code: 2, stderr: "pipelab: \"x\": no such file or folder\n" }
+    for name in ["x", "missing.lab"] {
+      expect run_command(name)
+        == CommandResult { exit_code: 2, stderr: "pipelab: \"{name}\": no such file or folder\n" }
+    }
+
     expect run_command("--show everything").exit_code == 2
     expect run_command("--help").stdout.contains("usage")
   })
@@ -60,6 +63,11 @@ test "a named script, a missing one and a wrong option" with scenarios {
 
 test "a script with a mistake doesn't run at all" with scenarios {
   expect_mistake(greeting + "\nann read p", 5, "expected a count")
+}
+
+test "an unknown call is a mistake that lists the known ones" with scenarios {
+  known = "pipe, fork, close, exit, write, read, splice or tee, or else a relay"
+  expect_mistake("process a\na jump\n", 2, "expected a call: {known}")
 }
 
 test "a reader that goes away ends the tool with 141" with scenarios {

@@ -4,6 +4,8 @@ import /src/helpers { parse }
 import /src/main { expect_mistake, expect_output, expect_plain_output }
 import /src/runs { compare_with_model }
 
+const two_copies_output: [u8] = embed "../../test/two-copies.out"
+
 test "each of a relay's calls is a step" with scenarios {
   script = """
     pagesize 4
@@ -216,6 +218,27 @@ test "a relay's large write can be interleaved, and one that's stuck has bytes i
   expect_output("--show steps", script, expected)
 }
 
+test "two copies into one pipe mix their writes, and each stays whole" with scenarios {
+  script = """
+    pagesize 4
+    file f "ABC"*18
+    file g "x"*16
+    file out
+    process r
+    r pipe p 1
+    r fork a
+    r fork b
+    r close p.write
+    a relay f p 3 by copy
+    a exit
+    b relay g p 1 by copy
+    b exit
+    r relay p out 4 by splice
+    r read out 99
+    """
+  expect_output("--show steps", script, two_copies_output.utf8_lossy())
+}
+
 test "a relay's write is counted whole, even when few of its bytes are left" with scenarios {
   script = "pagesize 2\nfile f \"x\"*19\nprocess a\na pipe p 1\na fork b\nb close p.read\n"
     + "b relay f p 99 by copy\n"
@@ -226,6 +249,107 @@ test "a relay's write is counted whole, even when few of its bytes are left" wit
   )
   expect compare_with_model(parse(script + last)).steps.contains(words)
   expect_plain_output(script + last)
+}
+
+test "a relay that has written most of its bytes loses only the rest" with scenarios {
+  script = """
+    pagesize 2
+    file f "abcdefghijklmnopqrs"
+    process a
+    a pipe p 1
+    a fork b
+    b close p.read
+    b relay f p 99 by copy
+    a read p 2
+    a read p 2
+    a read p 2
+    a read p 2
+    a read p 2
+    a read p 2
+    a read p 2
+    a read p 2
+    a exit
+    """
+  expected = """
+    line 4: a pipe p 1
+      → holds both ends of p
+    line 5: a fork b
+      → b starts, and holds the same ends
+    line 6: b close p.read
+      → closed
+    line 7: b relay f p 99 by copy
+      copied 2 bytes out of page #0
+      copied 2 bytes out of page #1
+      copied 2 bytes out of page #2
+      copied 2 bytes out of page #3
+      copied 2 bytes out of page #4
+      copied 2 bytes out of page #5
+      copied 2 bytes out of page #6
+      copied 2 bytes out of page #7
+      copied 2 bytes out of page #8
+      copied 1 byte out of page #9
+      → read 19 bytes: "abcdefghijklmnopqrs"
+    line 7: b relay f p 99 by copy  (continued)
+      copied 2 bytes into new page #10
+      → has written 2 of 19 bytes, and waits for a free slot in p
+    line 8: a read p 2
+      copied 2 bytes out of page #10
+      → read 2 bytes: "ab"
+    line 7: b relay f p 99 by copy  (resumed)
+      copied 2 bytes into new page #10
+      → has written 4 of 19 bytes, and waits for a free slot in p
+    line 9: a read p 2
+      copied 2 bytes out of page #10
+      → read 2 bytes: "cd"
+    line 7: b relay f p 99 by copy  (resumed)
+      copied 2 bytes into new page #10
+      → has written 6 of 19 bytes, and waits for a free slot in p
+    line 10: a read p 2
+      copied 2 bytes out of page #10
+      → read 2 bytes: "ef"
+    line 7: b relay f p 99 by copy  (resumed)
+      copied 2 bytes into new page #10
+      → has written 8 of 19 bytes, and waits for a free slot in p
+    line 11: a read p 2
+      copied 2 bytes out of page #10
+      → read 2 bytes: "gh"
+    line 7: b relay f p 99 by copy  (resumed)
+      copied 2 bytes into new page #10
+      → has written 10 of 19 bytes, and waits for a free slot in p
+    line 12: a read p 2
+      copied 2 bytes out of page #10
+      → read 2 bytes: "ij"
+    line 7: b relay f p 99 by copy  (resumed)
+      copied 2 bytes into new page #10
+      → has written 12 of 19 bytes, and waits for a free slot in p
+    line 13: a read p 2
+      copied 2 bytes out of page #10
+      → read 2 bytes: "kl"
+    line 7: b relay f p 99 by copy  (resumed)
+      copied 2 bytes into new page #10
+      → has written 14 of 19 bytes, and waits for a free slot in p
+    line 14: a read p 2
+      copied 2 bytes out of page #10
+      → read 2 bytes: "mn"
+    line 7: b relay f p 99 by copy  (resumed)
+      copied 2 bytes into new page #10
+      → has written 16 of 19 bytes, and waits for a free slot in p
+    line 15: a read p 2
+      copied 2 bytes out of page #10
+      → read 2 bytes: "op"
+    line 7: b relay f p 99 by copy  (resumed)
+      copied 2 bytes into new page #10
+      → has written 18 of 19 bytes, and waits for a free slot in p
+    line 16: a exit
+      → exited, which closes its ends
+    line 7: b relay f p 99 by copy  (resumed)
+      → has written 18 of 19 bytes, and fails with EPIPE: p has no readers
+    end of script
+      line 7: b relayed 18 bytes in 2 calls: 37 copied, 0 moved, 0 shared; 1 lost
+      bytes: 53 copied, 0 moved, 0 shared; pages: 11 held, 11 at most
+
+    """
+  expect_output("--show steps", script, expected)
 }
 
 test "EPIPE loses a copy's bytes in hand, and none of a splice's" with scenarios {

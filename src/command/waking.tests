@@ -82,6 +82,65 @@ test "a waiting writer joins the page that the one before it began" with scenari
   expect_output("", script, expected)
 }
 
+test "a large write that waits again goes to the back, and its last byte joins a page"
+    with scenarios {
+  script = """
+    pagesize 4
+    process r
+    r pipe p 1
+    r fork a
+    r fork b
+    a write p "A"*9
+    b write p "bbb"
+    r read p 4
+    r read p 4
+    r read p 4
+    r read p 4
+    r read p 4
+    r fork c
+    c exit
+    """
+  expected = """
+    line 3: r pipe p 1
+      → holds both ends of p
+    line 4: r fork a
+      → a starts, and holds the same ends
+    line 5: r fork b
+      → b starts, and holds the same ends
+    line 6: a write p "A"*9
+      copied 4 bytes into new page #0
+      → has written 4 of 9 bytes, and waits for a free slot in p
+    line 7: b write p "bbb"
+      → waits for a free slot in p
+    line 8: r read p 4
+      copied 4 bytes out of page #0
+      → read 4 bytes: "AAAA"
+    line 6: a write p "A"*9  (resumed)
+      copied 4 bytes into new page #0
+      → has written 8 of 9 bytes, and waits for a free slot in p
+    line 9: r read p 4
+      copied 4 bytes out of page #0
+      → read 4 bytes: "AAAA"
+    line 7: b write p "bbb"  (resumed)
+      copied 3 bytes into new page #0
+      → wrote 3 bytes, guaranteed whole
+    line 6: a write p "A"*9  (resumed)
+      copied 1 byte onto the end of page #0
+      → wrote the last 1 of 9 bytes
+    line 10: r read p 4
+      copied 4 bytes out of page #0
+      → read 4 bytes: "bbbA"
+    line 11: r read p 4
+      → waits for data in p
+    end of script
+      r is stuck at line 11, waiting for data in p (writers: r, a, b)
+      3 lines never ran
+      bytes: 24 copied, 0 moved, 0 shared; pages: 0 held, 1 at most
+
+    """
+  expect_output("--show steps", script, expected)
+}
+
 test "waiting writers join pages that are no longer shared, longest wait first, at any pipe"
     with scenarios {
   script = """

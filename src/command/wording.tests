@@ -109,6 +109,40 @@ test "a step counts its 17th transfer, and numbers in the thousands have commas"
   })
 }
 
+test "a step lists 16 transfers, and counts the rest" with scenarios {
+  script = """
+    pagesize 1
+    file f "abcdefghijklmnopqr"
+    process a
+    a read f 99
+    """
+  expected = """
+    line 4: a read f 99
+      copied 1 byte out of page #0
+      copied 1 byte out of page #1
+      copied 1 byte out of page #2
+      copied 1 byte out of page #3
+      copied 1 byte out of page #4
+      copied 1 byte out of page #5
+      copied 1 byte out of page #6
+      copied 1 byte out of page #7
+      copied 1 byte out of page #8
+      copied 1 byte out of page #9
+      copied 1 byte out of page #10
+      copied 1 byte out of page #11
+      copied 1 byte out of page #12
+      copied 1 byte out of page #13
+      copied 1 byte out of page #14
+      copied 1 byte out of page #15
+      and 2 more transfers
+      → read 18 bytes: "abcdefghijklmnopqr"
+    end of script
+      bytes: 18 copied, 0 moved, 0 shared; pages: 18 held, 18 at most
+
+    """
+  expect_output("--show steps -", script, expected)
+}
+
 test "the summary says who is stuck, and how many lines never ran" with scenarios {
   script = "process ann\nann pipe p\nann fork bob\nbob read p 1\nbob fork cat\ncat exit\n"
   expected = """
