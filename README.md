@@ -214,8 +214,8 @@ Other random runs test that a call costs little time and memory if it passes few
 its text or large its count. That a run needs no memory for calls or waits that are over is only
 tested, by running random networks of relays and seven fixed shapes under a limit on memory.
 
-test/large.sh runs a full disk, crowds of waiting writers, 4 MiB through five relays, a chain of
-100,000, and the largest `nowait` calls. test/long.sh and slow/three-relays.sh make millions of
+test/large-inputs.sh runs a full disk, crowds of waiting writers, 4 MiB through five relays, a chain of
+100,000, and the largest `nowait` calls. test/long-relays.sh and slow/three-relays.sh make millions of
 calls. These scripts check what's printed, and don't measure memory.
 
 The script language, its messages and the exit codes have example tests, and the lines that set up a

@@ -1,13 +1,8 @@
 #!/bin/sh
-# Runs scripts that make millions of calls through the built program, $PROGRAM.
+# Runs scripts of few lines, whose relays take up to millions of steps, through the built program,
+# $PROGRAM.
 set -eu
-
-# Reads a script, and compares the last line of its output.
-expect_totals() {
-  "$PROGRAM" --show "$1" > out
-  last=$(tail -n 1 out)
-  [ "$last" = "  $2" ] || { echo "expected '$2', but got '$last'"; exit 1; }
-}
+. "$(dirname "$0")/helpers.sh"
 
 # Three relays pass 1 MiB a byte at a time. slow/three-relays.sh passes 64 MiB.
 printf '%s\n' 'pagesize 4096' 'file f "x"*1048576' 'file g' 'process a' 'a pipe p 16' 'a pipe q 16' \

@@ -1,13 +1,8 @@
 #!/bin/sh
-# Runs large scripts through the built program, $PROGRAM, and checks their totals.
+# Runs the most lines, the largest crowds and the largest texts, counts and disks through the built
+# program, $PROGRAM, and checks their totals.
 set -eu
-
-# Reads a script, and compares the last line of its output.
-expect_totals() {
-  "$PROGRAM" --show "$1" > out
-  last=$(tail -n 1 out)
-  [ "$last" = "  $2" ] || { echo "expected '$2', but got '$last'"; exit 1; }
-}
+. "$(dirname "$0")/helpers.sh"
 
 # A million small writes and reads.
 awk 'BEGIN {
