@@ -128,7 +128,7 @@ pub fn Bypass.add(edit self, wait: Wait, call: Call, progress: Progress, machine
 
 // Drops the writers that have gone. Waiting until half have keeps the cost for each one constant.
 fn Bypass.sweep_writers(edit self, pipe: PipeId) {
-  claim keeps_others(old self, -1, self)
+  claim keeps_others(old self, none, self)
   claim every other: Size { other == pipe or has_same_watch(old self, other, self) }
 
   edit watch = @watches[pipe]
@@ -174,7 +174,7 @@ pub fn Bypass.remove(edit self, process: ProcessId) {
 // Catches up after a call, given the pipes that it touched.
 pub fn Bypass.update(edit self, touched: [PipeId], machine: Machine) {
   proved require @is_up_to_date(machine, touched, machine.memory.unshared)
-  claim @is_up_to_date(machine, [], []) and keeps_others(old self, -1, self)
+  claim @is_up_to_date(machine, [], []) and keeps_others(old self, none, self)
 
   for done, pipe in touched {
     invariant @is_up_to_date(machine, touched[done..], machine.memory.unshared)
@@ -208,7 +208,7 @@ fn Bypass.blocked_by(self, page: Size) -> List<PipeId> {
 }
 
 fn Bypass.find_joiner(edit self, pipe: PipeId, machine: Machine) {
-  claim @has_joiner(machine, pipe, []) and keeps_others(old self, -1, self)
+  claim @has_joiner(machine, pipe, []) and keeps_others(old self, none, self)
 
   edit watch = @watches[pipe]
   if watch.joiner.take() is some(wait) { _ = @joiners.remove((wait, pipe)) }

@@ -9,7 +9,7 @@ import ./pages { Fragment, Memory }
 import ./report { counted, names }
 import ./ring { Ring }
 import ./scheduler { Scheduler, Step }
-import ./script { FileId, PipeId }
+import ./script { Call, FileId, PipeId }
 
 // A larger page is drawn to scale, as a bar.
 const largest_spelled_page = 32
@@ -31,8 +31,19 @@ pub fn start(run: Scheduler, edit out: Text) {
 // Draws every open pipe, and the file that the step used.
 pub fn after(step: Step, run: Scheduler, edit out: Text) {
   for id in run.machine.open_pipes.keys().sorted() { draw_pipe(id, run, edit out) }
-  if step.call?.file() is some(id) { draw_file(id, run, edit out) }
+  if step.call is some(call) and file_to_draw(call) is some(id) { draw_file(id, run, edit out) }
   out.add("  {report.totals(run)}\n\n")
+}
+
+// The file that a call takes bytes from or puts them in. A relay's read may look at the room in its
+// target file, but that's only drawn after the write.
+fn file_to_draw(call: Call) -> FileId? {
+  match call {
+    :write(:file(file, _), _) | :read(:file(file, _), _) => file
+    :read_for_file(:file(file, _), _, _, _) | :read_for_pipe(:file(file, _), _, _) => file
+    :splice_from_file(file, _, _, _) | :splice_from_pipe(_, :file(file, _), _) => file
+    else => none
+  }
 }
 
 fn draw_pipe(id: PipeId, run: Scheduler, edit out: Text) {

@@ -538,7 +538,7 @@ fn Machine.write_page(edit self, pipe: PipeId, data: [u8]) -> Size {
 fn Machine.fork(edit self, parent: ProcessId, child: ProcessId) {
   claim passes_on_ends(old self, parent, :fork(child), self)
   claim ends_no_other_wait(old self, parent, :fork(child), self)
-  claim keeps_other_data(old self, -1, self)
+  claim keeps_other_data(old self, none, self)
 
   ends = @ends_held_by(parent)
   for done, held in ends {
@@ -615,7 +615,7 @@ fn Machine.open(edit self, process: ProcessId, pipe: PipeId, end: End) {
       == ((old self).holds(who, id, which) or (who == process and id == pipe and which == end))
   }
 
-  claim keeps_other_data(old self, -1, self)
+  claim keeps_other_data(old self, none, self)
   claim every id: Size, which: End {
     if must_wait(old self, id, which) { must_wait(self, id, which) }
   }

@@ -165,8 +165,12 @@ pub spec fn overwritten(bytes: [u8], offset: Int, data: [u8]) -> [u8] {
 // Copies the data into a fragment, which grows if the data runs past its end. Nothing else changes
 // a page that's in use.
 pub fn Memory.write(edit self, edit fragment: Fragment, offset: Size, data: [u8]) {
+  // Altering a shared page is the Dirty Pipe bug, so every caller has to prove that it doesn't.
+  proved require not @is_shared(fragment)
+
+  // Nor may the page be free. A caller needn't prove that, since this is tested as the program
+  // runs.
   require @holders[fragment.page] == 1
-  proved require @holders[fragment.page] <= 1
   require offset <= fragment.length(), fragment.end <= @page_size
   require fragment.start + offset + data.size <= @page_size
   claim @bytes(fragment)[offset..offset + data.size] == data

@@ -78,19 +78,7 @@ pub fn Pipe.close(edit self, process: Size, end: End, edit memory: Memory) {
   claim memory.pages() == (old memory).pages()
   claim @fragments() == if @readers.size + @writers.size > 0 { (old self).fragments() } else { [] }
 
-  match end {
-    :read => _ = @readers.swap_remove(process)
-    :write => _ = @writers.swap_remove(process)
-  }
-
-  // Give back the room of a crowd that has gone, but seldom enough that it costs each close little.
-  @closes += 1
-  if @closes > max(least_crowd, @readers.size + @writers.size) {
-    @readers.shrink_to_fit()
-    @writers.shrink_to_fit()
-    @closes = 0
-  }
-
+  @remove_holder(process, end)
   if @is_open() { return }
   while @ring.pop() is some(fragment) {
     invariant plays_fair(old memory, (old self).fragments(), memory, @fragments())
@@ -98,6 +86,24 @@ pub fn Pipe.close(edit self, process: Size, end: End, edit memory: Memory) {
 
     memory.release(fragment)
   }
+}
+
+fn Pipe.remove_holder(edit self, process: Size, end: End) {
+  match end {
+    :read => _ = @readers.swap_remove(process)
+    :write => _ = @writers.swap_remove(process)
+  }
+
+  @closes += 1
+  if @closes > max(least_crowd, @readers.size + @writers.size) { @shrink_holders() }
+}
+
+// A set keeps the room of a crowd that has gone. Giving that back takes time for each holder that's
+// left, so it waits for more closes than there are holders, which keeps each one's cost constant.
+fn Pipe.shrink_holders(edit self) {
+  @readers.shrink_to_fit()
+  @writers.shrink_to_fit()
+  @closes = 0
 }
 
 // Says why no data can be taken from the pipe, if it can't.

@@ -226,8 +226,8 @@ pub spec fn changes_nothing(before: Machine, after: Machine) -> Bool {
     and after.ledger.totals == before.ledger.totals
 }
 
-// Whether all files, and all pipes but this one, have the same bytes as before.
-pub spec fn keeps_other_data(before: Machine, pipe: Int, after: Machine) -> Bool {
+// Whether all files and pipes have the same bytes as before, apart from this pipe if one is given.
+pub spec fn keeps_other_data(before: Machine, pipe: Size?, after: Machine) -> Bool {
   keeps_files(before, after)
     and after.pipes.size == before.pipes.size
     and every id in 0..after.pipes.size { id == pipe or in_pipe(after, id) == in_pipe(before, id) }

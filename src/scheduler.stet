@@ -194,7 +194,7 @@ pub fn Scheduler.step(edit self) -> Step? {
 
     if (@next_runnable() else @next_to_wake()) is some(process) { return @run(process) }
     if @bypass.first() is some(wait) {
-      @note_out_of_turn(wait.process)
+      @count_out_of_turn(wait.process)
       return @run(wait.process)
     }
 
@@ -268,15 +268,19 @@ fn Scheduler.next_to_wake(edit self) -> ProcessId? {
   none
 }
 
-// Drops a line's ended waits. Waiting until half may be over keeps the cost for each one constant.
-fn Scheduler.note_out_of_turn(edit self, id: ProcessId) {
+// Counts a wait that's about to end out of turn, and so will be left behind in its queue. Sweeping
+// only once half the queue may be such waits keeps the cost for each one constant.
+fn Scheduler.count_out_of_turn(edit self, id: ProcessId) {
   :waiting(pipe, _, _) = @processes[id].state else panic("the bypass only knows of waiters")
   edit waiters = @waiters[pipe]
   waiters.out_of_turn += 1
-  if waiters.out_of_turn > waiters.for_slot.size / 2 {
-    waiters.for_slot.retain(wait => @processes[wait.process].slot_wait == wait)
-    waiters.out_of_turn = 0
-  }
+  if waiters.out_of_turn > waiters.for_slot.size / 2 { waiters.sweep(@processes) }
+}
+
+// Drops the waits for a slot that are over.
+fn Waiters.sweep(edit self, processes: [Process]) {
+  @for_slot.retain(wait => processes[wait.process].slot_wait == wait)
+  @out_of_turn = 0
 }
 
 // Takes a step in the first line of a process's backlog.

@@ -90,15 +90,6 @@ pub fn Call.pipes(self) -> (PipeId?, PipeId?) {
   }
 }
 
-pub fn Call.file(self) -> FileId? {
-  match self {
-    :write(:file(file, _), _) | :read(:file(file, _), _) => file
-    :read_for_file(:file(file, _), _, _, _) | :read_for_pipe(:file(file, _), _, _) => file
-    :splice_from_file(file, _, _, _) | :splice_from_pipe(_, :file(file, _), _) => file
-    else => none
-  }
-}
-
 pub type Way = by_copy | by_splice
 
 pub data RelayPlan { source: Place, target: Place, limit: ByteCount, way: Way }

@@ -11,8 +11,8 @@ spec fn Bypass.source_of(self, process: Size) -> Size? {
   source
 }
 
-// Whether every process but this one is still watched for the same thing.
-pub spec fn keeps_others(before: Bypass, process: Int, after: Bypass) -> Bool {
+// Whether every process is still watched for the same thing, apart from this one if one is given.
+pub spec fn keeps_others(before: Bypass, process: Size?, after: Bypass) -> Bool {
   every other: Size, pipe: Size {
     other == process
       or (after.need_of(other, pipe) == before.need_of(other, pipe)

@@ -2,8 +2,8 @@
 part of machine
 
 spec fn owned(machine: Machine, pipe: Int?, file: Int?) -> [Fragment] {
-  (machine.pipes.get(pipe else -1)?.fragments() else [])
-    + (machine.files.get(file else -1)?.fragments else [])
+  (if pipe is some(id) { machine.pipes.get(id)?.fragments() else [] } else { [] })
+    + (if file is some(id) { machine.files.get(id)?.fragments else [] } else { [] })
 }
 
 // The counts are exact, so a page of any other pipe or file has a holder besides these two.
@@ -18,8 +18,8 @@ proof fn others_keep_their_bytes(before: Machine, pipe: Int?, file: Int?, after:
     prove every page: Size {
       references(had, page) + references(other.fragments(), page) <= before.memory.holders_of(page)
     } by {
-      two_terms(before.pipes, id, pipe else -1, each => references(each.fragments(), page))
-      two_terms(before.files, -1, file else -1, each => references(each.fragments, page))
+      two_terms(before.pipes, id, pipe, each => references(each.fragments(), page))
+      two_terms(before.files, none, file, each => references(each.fragments, page))
     }
 
     bystanders_are_unharmed(other.fragments(), before.memory, had, after)
@@ -31,17 +31,21 @@ proof fn others_keep_their_bytes(before: Machine, pipe: Int?, file: Int?, after:
     prove every page: Size {
       references(had, page) + references(other.fragments, page) <= before.memory.holders_of(page)
     } by {
-      two_terms(before.pipes, -1, pipe else -1, each => references(each.fragments(), page))
-      two_terms(before.files, id, file else -1, each => references(each.fragments, page))
+      two_terms(before.pipes, none, pipe, each => references(each.fragments(), page))
+      two_terms(before.files, id, file, each => references(each.fragments, page))
     }
   }
 }
 
-// A sum of counts is at least any two of them. An index that's out of range adds nothing.
-proof fn two_terms<T: Exact>(items: [T], one: Int, other: Int, count: fn(T) -> Int) {
+// A sum of counts is at least any two of them. An index that's none or out of range adds nothing.
+proof fn two_terms<T: Exact>(items: [T], one: Int?, other: Int?, count: fn(T) -> Int) {
   require every item in items { count(item) >= 0 }
-  claim (if 0 <= one < items.size { count(items[one]) } else { 0 })
-      + (if 0 <= other < items.size and other != one { count(items[other]) } else { 0 })
+  claim (if one is some(i) and 0 <= i < items.size { count(items[i]) } else { 0 })
+      + (if other is some(j) and 0 <= j < items.size and other != one {
+        count(items[j])
+      } else {
+        0
+      })
     <= items.sum(count)
 }
 
