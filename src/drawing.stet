@@ -39,8 +39,7 @@ pub fn after(step: Step, run: Scheduler, edit out: Text) {
 // target file, but that's only drawn after the write.
 fn file_to_draw(call: Call) -> FileId? {
   match call {
-    :write(:file(file, _), _) | :read(:file(file, _), _) => file
-    :read_for_file(:file(file, _), _, _, _) | :read_for_pipe(:file(file, _), _, _) => file
+    :write(:file(file, _), _) | :read(:file(file, _), _, _) => file
     :splice_from_file(file, _, _, _) | :splice_from_pipe(_, :file(file, _), _) => file
     else => none
   }

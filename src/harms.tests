@@ -46,7 +46,7 @@ test "records arrive whole, in order and before the end, through a tee and a spl
   var run = Scheduler(parse(script)), received = Map<Text, Text>(), saw_end = Set<Text>()
   while run.step() is some(step) {
     line = run.script.lines[step.line]
-    if step.call is not some(:read(_, _)) { continue }
+    if step.call is not some(:read(_, _, _)) { continue }
     reader = run.script.processes[line.process].name
     received.get_or_insert(reader, "").add(step.bytes_read().utf8_lossy())
     if step.stop is some(:end_of_data) {

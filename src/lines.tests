@@ -105,9 +105,9 @@ fn PlainRelay.next_call(self) -> Call {
   }
 
   match (@plan.way, source, @plan.target) {
-    (:by_copy, _, :file(file, offset)) => :read_for_file(source, file, offset, @plan.limit)
-    (:by_copy, _, :pipe(pipe)) if @line.is_nowait => :read_for_pipe(source, pipe, @plan.limit)
-    (:by_copy, _, _) => :read(source, @plan.limit)
+    (:by_copy, _, :file(file, offset)) => :read(source, @plan.limit, :file(file, offset))
+    (:by_copy, _, :pipe(pipe)) if @line.is_nowait => :read(source, @plan.limit, :pipe(pipe))
+    (:by_copy, _, _) => :read(source, @plan.limit, none)
     (_, :file(file, offset), :pipe(pipe)) => :splice_from_file(file, offset, pipe, @plan.limit)
     (_, :pipe(pipe), target) => :splice_from_pipe(pipe, target, @plan.limit)
     else => panic("a splice has a pipe")

@@ -136,7 +136,7 @@ pub fn Machine.attempt(
     progress.done > old progress.done
   }
 
-  claim if call is :read(_, limit) and succeeds { progress.done == min(limit, offered) }
+  claim if call is :read(_, limit, none) and succeeds { progress.done == min(limit, offered) }
   claim if succeeds { reads_what_fits(old self, call, progress.done, self) }
   claim if call is :write(_, _) and succeeds { progress.done == text_of(call).size }
 
@@ -225,10 +225,11 @@ fn Machine.perform(edit self, process: ProcessId, call: Call, edit progress: Pro
       proof fewest_pages(@files[file], @memory, had + @disk_pages - old @file_pages)
       progress.done = data.length()
     }
-    :read(place, limit) => @read(place, limit, edit progress)
-    :read_for_file(source, file, offset, limit) =>
+    :read(place, limit, none) => @read(place, limit, edit progress)
+    :read(source, limit, some(:file(file, offset))) =>
       @read_for_file(source, file, offset, limit, edit progress)
-    :read_for_pipe(source, target, limit) => @read_for_pipe(source, target, limit, edit progress)
+    :read(source, limit, some(:pipe(target))) =>
+      @read_for_pipe(source, target, limit, edit progress)
     :splice_from_file(file, offset, target, limit) =>
       @file_to_pipe(file, offset, target, limit, edit progress)
     :splice_from_pipe(source, :file(file, offset), limit) =>
@@ -242,7 +243,7 @@ fn Machine.perform(edit self, process: ProcessId, call: Call, edit progress: Pro
 fn Machine.read(edit self, place: Place, limit: ByteCount, edit progress: Progress) {
   claim carries_out(
     old self,
-    :read(place, limit),
+    :read(place, limit, none),
     old progress,
     self,
     progress,
@@ -264,7 +265,7 @@ fn Machine.read(edit self, place: Place, limit: ByteCount, edit progress: Progre
   claim if place is :pipe(_) { never fails Stop.end_of_data }
   claim never fails Stop.waits(_, _) | Stop.disk_full
 
-  proof if place is :pipe(pipe) { unpack_the_end(self, :read(place, limit), pipe) }
+  proof if place is :pipe(pipe) { unpack_the_end(self, :read(place, limit, none), pipe) }
   received = match place {
     :pipe(pipe) => @pipes[pipe].read(limit, edit @memory, edit @ledger)
     :file(file, offset) => @files[file].read(offset else 0, limit, edit @memory, edit @ledger)
@@ -284,7 +285,7 @@ fn Machine.read_for_file(
   limit: ByteCount,
   edit progress: Progress,
 ) {
-  spec call = Call.read_for_file(source, file, offset, limit)
+  spec call = Call.read(source, limit, :file(file, offset))
   claim carries_out(
     old self,
     call,
@@ -316,7 +317,7 @@ fn Machine.read_for_pipe(
   edit progress: Progress,
 ) {
   require source != :pipe(target)
-  spec call = Call.read_for_pipe(source, target, limit)
+  spec call = Call.read(source, limit, :pipe(target))
   claim carries_out(
     old self,
     call,
@@ -344,7 +345,7 @@ fn Machine.read_for_pipe(
 // Whether all that a read would get could then join a pipe's last page. The read itself may be what
 // stops that page being shared.
 fn Machine.would_join(self, source: Place, target: PipeId, limit: ByteCount) -> Bool {
-  proved require on_offer(self, :read(source, limit), Progress {}).size > 0
+  proved require on_offer(self, :read(source, limit, none), Progress {}).size > 0
   claim if result { joins_after_read(self, source, target, limit) }
 
   proof if source is :pipe(pipe) { adds_up(@pipes[pipe].fragments(), @memory) }

@@ -77,57 +77,56 @@ test "on a full disk, ENOSPC is looked at last, and bytes in a file's own pages 
 
 test "a read for a file takes only what would fit there" {
   filled = "file g \"x\"*8\nann write p \"x\"*8"
-  expect last_attempt(filled, :read_for_file(:pipe(0), 0, none, 9)) == (2, none)
-  expect last_attempt(filled, :read_for_file(:pipe(0), 0, none, 1)) == (1, none)
-  expect last_attempt(filled, :read_for_file(:pipe(0), 0, 3, 9)) == (5, none)
-  expect last_attempt(filled, :read_for_file(:file(1, 1), 0, 0, 9)) == (7, none)
+  expect last_attempt(filled, :read(:pipe(0), 9, :file(0, none))) == (2, none)
+  expect last_attempt(filled, :read(:pipe(0), 1, :file(0, none))) == (1, none)
+  expect last_attempt(filled, :read(:pipe(0), 9, :file(0, 3))) == (5, none)
+  expect last_attempt(filled, :read(:file(1, 1), 9, :file(0, 0))) == (7, none)
 }
 
 test "a read for a full file only fails if there's data" {
   full = "file g \"x\"*8\n"
-  from_pipe = Call.read_for_file(:pipe(0), 1, none, 9)
+  from_pipe = Call.read(:pipe(0), 9, :file(1, none))
   expect last_attempt(full, from_pipe) == (0, :waits(0, :read))
   expect last_attempt(full + "ann close p.write", from_pipe) == (0, :end_of_data)
   expect last_attempt(full + `ann write p "x"`, from_pipe) == (0, :disk_full)
-  expect last_attempt(full, :read_for_file(:file(0, 5), 1, none, 9)) == (0, :disk_full)
-  expect last_attempt(full, :read_for_file(:file(0, 6), 1, none, 9)) == (0, :end_of_data)
+  expect last_attempt(full, :read(:file(0, 5), 9, :file(1, none))) == (0, :disk_full)
+  expect last_attempt(full, :read(:file(0, 6), 9, :file(1, none))) == (0, :end_of_data)
 }
 
 test "a read for a pipe takes only what its free slots would hold" {
-  expect last_attempt("", :read_for_pipe(:file(0, 0), 0, 9)) == (6, none)
-  expect last_attempt("", :read_for_pipe(:file(0, 0), 1, 9)) == (4, none)
-  expect last_attempt("", :read_for_pipe(:file(0, 0), 1, 3)) == (3, none)
-  expect last_attempt(`ann write p "x"`, :read_for_pipe(:file(0, 0), 0, 9)) == (4, none)
+  expect last_attempt("", :read(:file(0, 0), 9, :pipe(0))) == (6, none)
+  expect last_attempt("", :read(:file(0, 0), 9, :pipe(1))) == (4, none)
+  expect last_attempt("", :read(:file(0, 0), 3, :pipe(1))) == (3, none)
+  expect last_attempt(`ann write p "x"`, :read(:file(0, 0), 9, :pipe(0))) == (4, none)
 }
 
 test "a read for a full pipe takes what would join its last page whole, or else nothing" {
   full = "ann write q \"xx\"\n"
-  expect last_attempt(full, :read_for_pipe(:file(0, 0), 1, 2)) == (2, none)
-  expect last_attempt(full, :read_for_pipe(:file(0, 4), 1, 9)) == (2, none)
-  expect last_attempt(full, :read_for_pipe(:file(0, 3), 1, 9)) == (0, :would_wait(1, :write))
-  expect last_attempt(full + `ann write p "ab"`, :read_for_pipe(:pipe(0), 1, 9)) == (2, none)
-  expect last_attempt(full + `ann write p "abc"`, :read_for_pipe(:pipe(0), 1, 9))
+  expect last_attempt(full, :read(:file(0, 0), 2, :pipe(1))) == (2, none)
+  expect last_attempt(full, :read(:file(0, 4), 9, :pipe(1))) == (2, none)
+  expect last_attempt(full, :read(:file(0, 3), 9, :pipe(1))) == (0, :would_wait(1, :write))
+  expect last_attempt(full + `ann write p "ab"`, :read(:pipe(0), 9, :pipe(1))) == (2, none)
+  expect last_attempt(full + `ann write p "abc"`, :read(:pipe(0), 9, :pipe(1)))
     == (0, :would_wait(1, :write))
 }
 
 test "a read for a full pipe may join a page that only the fragments it uses up share" {
   cut = "ann write p \"abc\"\nann splice p q 1"
-  expect last_attempt(cut, :read_for_pipe(:pipe(0), 1, 2)) == (2, none)
-  expect last_attempt(cut, :read_for_pipe(:pipe(0), 1, 1)) == (0, :would_wait(1, :write))
-  expect last_attempt(cut, :read_for_pipe(:file(0, 0), 1, 1)) == (0, :would_wait(1, :write))
+  expect last_attempt(cut, :read(:pipe(0), 2, :pipe(1))) == (2, none)
+  expect last_attempt(cut, :read(:pipe(0), 1, :pipe(1))) == (0, :would_wait(1, :write))
+  expect last_attempt(cut, :read(:file(0, 0), 1, :pipe(1))) == (0, :would_wait(1, :write))
 
   twice = "ann write q \"a\"\nann tee q p 1\nann tee q p 1"
-  expect last_attempt(twice, :read_for_pipe(:pipe(0), 1, 2)) == (2, none)
-  expect last_attempt(twice, :read_for_pipe(:pipe(0), 1, 1)) == (0, :would_wait(1, :write))
-  expect last_attempt("ann splice f p 1\nann tee p q 1", :read_for_pipe(:pipe(0), 1, 1))
+  expect last_attempt(twice, :read(:pipe(0), 2, :pipe(1))) == (2, none)
+  expect last_attempt(twice, :read(:pipe(0), 1, :pipe(1))) == (0, :would_wait(1, :write))
+  expect last_attempt("ann splice f p 1\nann tee p q 1", :read(:pipe(0), 1, :pipe(1)))
     == (0, :would_wait(1, :write))
 }
 
 test "a read for a full pipe looks at its source first, and doesn't notice a lack of readers" {
   full = "ann write q \"xxxx\"\n"
-  expect last_attempt(full, :read_for_pipe(:pipe(0), 1, 9)) == (0, :waits(0, :read))
-  expect last_attempt(full + "ann close p.write", :read_for_pipe(:pipe(0), 1, 9))
-    == (0, :end_of_data)
-  expect last_attempt(full, :read_for_pipe(:file(0, 6), 1, 9)) == (0, :end_of_data)
-  expect last_attempt(full + "ann close q.read", :read_for_pipe(:file(0, 0), 1, 9)) == (6, none)
+  expect last_attempt(full, :read(:pipe(0), 9, :pipe(1))) == (0, :waits(0, :read))
+  expect last_attempt(full + "ann close p.write", :read(:pipe(0), 9, :pipe(1))) == (0, :end_of_data)
+  expect last_attempt(full, :read(:file(0, 6), 9, :pipe(1))) == (0, :end_of_data)
+  expect last_attempt(full + "ann close q.read", :read(:file(0, 0), 9, :pipe(1))) == (6, none)
 }

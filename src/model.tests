@@ -108,7 +108,7 @@ fn Model.perform(edit self, process: Size, call: Call, written: Size, edit outco
         }
       }
     }
-    :read(source, limit) => {
+    :read(source, limit, none) => {
       @need_end(process, source, :read)
       pieces = first_bytes(@available(source), limit)
       outcome.received = pieces.flat_map(piece => piece.bytes)
@@ -117,21 +117,21 @@ fn Model.perform(edit self, process: Size, call: Call, written: Size, edit outco
       for piece in pieces { @note(:copy_out, piece, piece.bytes.size) }
       if source is :pipe(pipe) { @pipes[pipe] = after_bytes(@pipes[pipe], outcome.passed) }
     }
-    :read_for_file(source, file, offset, limit) => {
+    :read(source, limit, some(:file(file, offset))) => {
       @need_end(process, source, :read)
       start = @write_offset(file, offset)
       count = @bytes_that_fit(@available(source), limit, file, start)
-      @perform(process, :read(source, count), 0, edit outcome)
+      @perform(process, :read(source, count, none), 0, edit outcome)
     }
-    :read_for_pipe(source, target, limit) => {
+    :read(source, limit, some(:pipe(target))) => {
       // An ordinary read and its write are tried on a copy, to see how far they get without a wait.
       var trial = copy self, got = Outcome {}
-      trial.perform(process, :read(source, limit), 0, edit got)
+      trial.perform(process, :read(source, limit, none), 0, edit got)
       data = Data { pattern: Frozen.of(got.received) }
       put = trial.attempt(process, :write(:pipe(target), data), 0)
       count = if put.stop is some(:waits(_, _)) { put.passed } else { got.passed }
       if count == 0 { fail Stop.would_wait(target, :write) }
-      @perform(process, :read(source, count), 0, edit outcome)
+      @perform(process, :read(source, count, none), 0, edit outcome)
     }
     :splice_from_file(file, offset, target, limit) => {
       outcome.passed = @lend(process, :file(file, offset), target, limit)

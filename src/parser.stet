@@ -82,7 +82,7 @@ fn Parser.call(edit self, word: Str, edit tokens: Tokens) -> Call {
     "close" => @close(edit tokens)
     "exit" => :exit
     "write" => :write(@place(edit tokens), data(edit tokens))
-    "read" => :read(@place(edit tokens), byte_count(edit tokens))
+    "read" => :read(@place(edit tokens), byte_count(edit tokens), none)
     "splice" => match @two_places(edit tokens) {
       (:pipe(source), target) => :splice_from_pipe(source, target, byte_count(edit tokens))
       (:file(file, offset), :pipe(target)) =>

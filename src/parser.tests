@@ -32,7 +32,7 @@ test "each kind of call is parsed" {
   expect call_of("ann exit") == :exit
   expect call_of(`ann write p "a" * 3`)
     == :write(:pipe(0), Data { pattern: Frozen.of(['a']), repeats: 3 })
-  expect call_of("ann read f@2 5") == :read(:file(0, 2), 5)
+  expect call_of("ann read f@2 5") == :read(:file(0, 2), 5, none)
   expect call_of("ann splice f q 5") == :splice_from_file(0, none, 1, 5)
   expect call_of("ann splice q f@0 5") == :splice_from_pipe(1, :file(0, 0), 5)
   expect call_of("ann tee p q 5") == :tee(0, 1, 5)
@@ -91,7 +91,7 @@ test "nowait can be a name" {
 test "the largest sizes are accepted" {
   expect parse("pagesize 65536").page_size == 65_536
   expect parse(declarations + "ann pipe r 256").pipes[2].slots == 256
-  expect call_of("ann read p 2147479552") == :read(:pipe(0), 2_147_479_552)
+  expect call_of("ann read p 2147479552") == :read(:pipe(0), 2_147_479_552, none)
   expect message_for(`ann write p "ab"*1073739776`) == "accepted"
   expect message_for(`ann write p "ab"*1073739777`) == "a text has at most 2,147,479,552 bytes"
 }

@@ -20,9 +20,7 @@ pub fn picture_after(call: Call?, model: Model, script: Script, numbers: Map<Siz
 
   match call else :exit {
     :write(:file(file, _), _)
-      | :read(:file(file, _), _)
-      | :read_for_file(:file(file, _), _, _, _)
-      | :read_for_pipe(:file(file, _), _, _)
+      | :read(:file(file, _), _, _)
       | :splice_from_file(file, _, _, _)
       | :splice_from_pipe(_, :file(file, _), _) =>
         text.add(file_picture(file, model, script, numbers))

@@ -78,7 +78,7 @@ pub fn Relay.attempt(
 
   passed = progress.done - earlier
   match @call {
-    :read(_, _) | :read_for_file(_, _, _, _) | :read_for_pipe(_, _, _) => @tally.in_hand += passed
+    :read(_, _, _) => @tally.in_hand += passed
     :write(_, _) => {
       @tally.in_hand -= passed
       @tally.relayed += passed
@@ -132,7 +132,7 @@ pub fn Relay.drop_written(edit self, edit progress: Progress) {
 
 // The read or the splice that takes the source's next bytes, once this many have been relayed.
 fn call_to_take(plan: RelayPlan, is_nowait: Bool, relayed: Size) -> Call {
-  claim takes_next(plan, relayed, result) and not (is_nowait and result is :read(_, _))
+  claim takes_next(plan, relayed, result) and not (is_nowait and result is :read(_, _, none))
 
   source: Place = match plan.source {
     :pipe(pipe) => :pipe(pipe)
@@ -140,9 +140,8 @@ fn call_to_take(plan: RelayPlan, is_nowait: Bool, relayed: Size) -> Call {
   }
 
   match (plan.way, source, further(plan.target, relayed)) {
-    (:by_copy, _, :pipe(pipe)) if is_nowait => :read_for_pipe(source, pipe, plan.limit)
-    (:by_copy, _, :pipe(_)) => :read(source, plan.limit)
-    (:by_copy, _, :file(file, offset)) => :read_for_file(source, file, offset, plan.limit)
+    (:by_copy, _, :pipe(_)) if not is_nowait => :read(source, plan.limit, none)
+    (:by_copy, _, target) => :read(source, plan.limit, target)
     (:by_splice, :pipe(pipe), target) => :splice_from_pipe(pipe, target, plan.limit)
     (:by_splice, :file(file, offset), :pipe(pipe)) =>
       :splice_from_file(file, offset, pipe, plan.limit)

@@ -89,8 +89,7 @@ fn outcome(step: Step, call: Call, script: Script) -> Text {
     } else {
       "wrote {bytes}, too many to be guaranteed whole"
     }
-    :read(_, _) | :read_for_file(_, _, _, _) | :read_for_pipe(_, _, _) =>
-      "read {bytes}: {quote(step.bytes_read())}"
+    :read(_, _, _) => "read {bytes}: {quote(step.bytes_read())}"
     :splice_from_file(_, _, _, _) | :splice_from_pipe(_, _, _) => "spliced {bytes}"
     :tee(_, _, _) => "duplicated {bytes}"
   }

@@ -15,7 +15,7 @@ pub spec fn in_file(machine: Machine, id: Int) -> [u8] {
 
 spec fn source_of(call: Call) -> Place? {
   match call {
-    :read(source, _) | :read_for_file(source, _, _, _) | :read_for_pipe(source, _, _) => source
+    :read(source, _, _) => source
     :splice_from_file(file, offset, _, _) => :file(file, offset)
     :splice_from_pipe(pipe, _, _) | :tee(pipe, _, _) => :pipe(pipe)
     else => none
@@ -32,11 +32,7 @@ spec fn target_of(call: Call) -> Place? {
 
 // Where the call's bytes are going, either now or in the write that a read is made for.
 spec fn destination_of(call: Call) -> Place? {
-  if call is :read_for_file(_, file, offset, _) { :file(file, offset) } else { target_of(call) }
-}
-
-spec fn is_read(call: Call) -> Bool {
-  call is :read(_, _) | :read_for_file(_, _, _, _) | :read_for_pipe(_, _, _)
+  if call is :read(_, _, destination) { destination } else { target_of(call) }
 }
 
 // All the bytes of a write, as the script gives them. Other calls have none.
@@ -57,7 +53,7 @@ pub spec fn after_first(bytes: [u8], count: Int) -> [u8] { bytes.slice(count, by
 
 spec fn limit_of(call: Call) -> Int? {
   match call {
-    :read(_, limit) | :read_for_file(_, _, _, limit) | :read_for_pipe(_, _, limit) => limit
+    :read(_, limit, _) => limit
     :splice_from_file(_, _, _, limit) | :splice_from_pipe(_, _, limit) | :tee(_, _, limit) => limit
     else => none
   }
@@ -114,7 +110,7 @@ pub spec fn passes_on_data(
     and count <= (limit_of(call) else count)
     and changes_pipes(before, call, offered[..count], after)
     and changes_files(before, call, offered[..count], after)
-    and (not is_read(call)
+    and (call is not :read(_, _, _)
       or count == 0
       or (end.received is some(got) and got.value == offered[..count]))
 }
@@ -126,8 +122,7 @@ pub spec fn adds_to_totals(before: Machine, call: Call, count: Int, after: Machi
   moved = after.ledger.totals.moved - before.ledger.totals.moved
   shared = after.ledger.totals.shared - before.ledger.totals.shared
   match call {
-    :read(_, _) | :read_for_file(_, _, _, _) | :read_for_pipe(_, _, _) | :write(:pipe(_), _) =>
-      copied == count and moved == 0 and shared == 0
+    :read(_, _, _) | :write(:pipe(_), _) => copied == count and moved == 0 and shared == 0
     :tee(_, _, _) | :splice_from_file(_, _, _, _) => copied == 0 and moved == 0 and shared == count
     :splice_from_pipe(_, :pipe(_), _) => copied == 0 and moved + shared == count
     :pipe(_) | :fork(_) | :close(_, _) | :exit => copied == 0 and moved == 0 and shared == 0
@@ -145,8 +140,8 @@ pub spec fn finds_the_end(machine: Machine, call: Call) -> Bool {
 // Whether a read for a file got all that was there, within its limit and the disk, and left that
 // room. A read for a pipe got no more than that pipe can now take.
 pub spec fn reads_what_fits(before: Machine, call: Call, count: Int, after: Machine) -> Bool {
-  if call is :read_for_pipe(_, pipe, _) { return takes_at_once(after, pipe, count) }
-  :read_for_file(_, file, offset, limit) = call else return true
+  if call is :read(_, _, some(:pipe(pipe))) { return takes_at_once(after, pipe, count) }
+  :read(_, limit, some(:file(file, offset))) = call else return true
   room = room_in_file(before, file, offset)
   count == min(min(limit, room), on_offer(before, call, Progress {}).size)
     and room_in_file(after, file, offset) == room
@@ -197,7 +192,7 @@ pub spec fn takes_at_once(machine: Machine, id: Int, bytes: Int) -> Bool {
 
 // Whether the call's target is a pipe or a file that can't take its data.
 pub spec fn lacks_room(machine: Machine, call: Call) -> Bool {
-  if call is :read_for_pipe(_, id, _) { return must_wait(machine, id, :write) }
+  if call is :read(_, _, some(:pipe(id))) { return must_wait(machine, id, :write) }
   (target_of(call) is some(:pipe(id)) and not has_room(machine, id)) or lacks_disk(machine, call)
 }
 

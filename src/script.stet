@@ -64,15 +64,15 @@ pub fn Place.without_offset(self) -> Place {
   if self is :file(file, _) { :file(file, none) } else { self }
 }
 
+// A relay's read may have a destination, which is where its bytes will be written. It then takes no
+// more than would fit in that file, or than that pipe would take without a wait.
 pub type Call =
   | pipe(PipeId)
   | fork(ProcessId)
   | close(PipeId, End)
   | exit
   | write(Place, Data)
-  | read(Place, ByteCount)
-  | read_for_file(Place, FileId, offset: Size?, ByteCount)  // no more than would fit in that file
-  | read_for_pipe(Place, PipeId, ByteCount)  // no more than that pipe would take without a wait
+  | read(Place, ByteCount, destination: Place?)
   | splice_from_file(FileId, offset: Size?, PipeId, ByteCount)
   | splice_from_pipe(PipeId, Place, ByteCount)
   | tee(PipeId, PipeId, ByteCount)
@@ -82,8 +82,7 @@ pub fn Call.pipes(self) -> (PipeId?, PipeId?) {
   match self {
     :pipe(_) | :fork(_) | :close(_, _) | :exit => (none, none)
     :write(target, _) => (none, target.as_pipe())
-    :read(source, _) | :read_for_file(source, _, _, _) | :read_for_pipe(source, _, _) =>
-      (source.as_pipe(), none)
+    :read(source, _, _) => (source.as_pipe(), none)
     :splice_from_file(_, _, target, _) => (none, target)
     :splice_from_pipe(source, target, _) => (source, target.as_pipe())
     :tee(source, target, _) => (source, target)

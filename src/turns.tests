@@ -129,14 +129,9 @@ fn pipes_used_by(call: Call, held: [Size]) -> List<Size> {
   match call {
     :exit => held
     :splice_from_pipe(source, :pipe(target), _) | :tee(source, target, _) => [source, target]
-    :close(pipe, _) | :write(:pipe(pipe), _) | :read(:pipe(pipe), _) => [pipe]
+    :close(pipe, _) | :write(:pipe(pipe), _) | :read(:pipe(pipe), _, _) => [pipe]
     :splice_from_file(_, _, pipe, _) | :splice_from_pipe(pipe, :file(_, _), _) => [pipe]
-    :read_for_file(source, _, _, _) | :read_for_pipe(source, _, _) => if source is :pipe(pipe) {
-      [pipe]
-    } else {
-      []
-    }
-    :pipe(_) | :fork(_) | :write(:file(_, _), _) | :read(:file(_, _), _) => []
+    :pipe(_) | :fork(_) | :write(:file(_, _), _) | :read(:file(_, _), _, _) => []
   }
 }
 

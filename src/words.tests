@@ -105,8 +105,7 @@ fn outcome_words(call: Call?, earlier: Int, outcome: Outcome, script: Script) ->
     :close(_, _) => "closed"
     :exit => "exited, which closes its ends"
     :write(_, _) => "wrote {bytes}"
-    :read(_, _) | :read_for_file(_, _, _, _) | :read_for_pipe(_, _, _) =>
-      "read {bytes}: {quoted(outcome.received)}"
+    :read(_, _, _) => "read {bytes}: {quoted(outcome.received)}"
     :splice_from_file(_, _, _, _) | :splice_from_pipe(_, _, _) => "spliced {bytes}"
     :tee(_, _, _) => "duplicated {bytes}"
   }

@@ -79,7 +79,10 @@ spec fn does_its_part(
     return false
   }
 
-  if call is :read(_, limit) and did_finish and end.done != min(limit, offered) { return false }
+  if call is :read(_, limit, none) and did_finish and end.done != min(limit, offered) {
+    return false
+  }
+
   if did_finish and not reads_what_fits(before, call, end.done, after) { return false }
   if not can_attempt(call, start) { return true }
   if not did_finish and end.done == start.done and not changes_nothing(before, after) {
@@ -122,7 +125,7 @@ spec fn overflows_disk(machine: Machine, call: Call, progress: Progress) -> Bool
 
 // Whether a read's bytes fit in a pipe's last page, and the read leaves that page with one holder.
 spec fn joins_after_read(machine: Machine, source: Place, target: Int, limit: ByteCount) -> Bool {
-  count = min(limit, on_offer(machine, :read(source, limit), Progress {}).size)
+  count = min(limit, on_offer(machine, :read(source, limit, none), Progress {}).size)
   page = page_with_room(machine, target, count) else return false
   read_from = owned(machine, if source is :pipe(pipe) { pipe } else { none }, none)
   machine.memory.holders_of(page) - used_up(read_from, limit, page) <= 1

@@ -58,7 +58,7 @@ spec fn carries_to_file(relay: Relay, before: Machine, given: [u8], after: Machi
 
 // Whether the relay is unfinished, and its call is the right one and has passed this many bytes.
 pub spec fn Relay.is_at(self, done: Int) -> Bool {
-  if @tally.lost > 0 or (@is_nowait and @call is :read(_, _)) { return false }
+  if @tally.lost > 0 or (@is_nowait and @call is :read(_, _, none)) { return false }
   :write(target, _) =
     @call else return done == 0 and @tally.in_hand == 0 and takes_next(@plan, @tally.relayed, @call)
 
@@ -70,9 +70,8 @@ pub spec fn Relay.is_at(self, done: Int) -> Bool {
 
 spec fn takes_next(plan: RelayPlan, relayed: Int, call: Call) -> Bool {
   (source, target): (Place, Place) = match call {
-    :read(from, _) if plan.target is :pipe(_) => (from, plan.target)
-    :read_for_pipe(from, pipe, _) => (from, :pipe(pipe))
-    :read_for_file(from, file, offset, _) => (from, :file(file, offset))
+    :read(from, _, none) if plan.target is :pipe(_) => (from, plan.target)
+    :read(from, _, some(to)) => (from, to)
     :splice_from_pipe(pipe, to, _) => (:pipe(pipe), to)
     :splice_from_file(file, offset, pipe, _) => (:file(file, offset), :pipe(pipe))
     else => return false
