@@ -188,17 +188,13 @@ fn Machine.perform(edit self, process: ProcessId, call: Call, edit progress: Pro
   claim passes_on_ends(old self, process, call, self)
   claim ends_no_other_wait(old self, process, call, self)
   claim lists_unshared(old @memory, @memory)
-  claim does_its_part(
-    old self,
-    call,
-    old progress,
-    self,
-    progress,
-    succeeds,
-    (fails Obstacle.end_of_data),
-  )
+  claim obeys_data_rules(old self, call, old progress, self, progress, succeeds)
   claim never fails Stop.waits(_, _)
   claim if takes_from_pipe(call) { never fails Stop.end_of_data }
+  claim if takes_from_pipe(call) {
+    (fails Obstacle.end_of_data) == reaches_the_end(old self, call)
+  }
+
   claim if can_attempt(call, old progress) {
     (fails Stop.disk_full) == overflows_disk(old self, call, old progress)
   }
@@ -215,21 +211,8 @@ fn Machine.perform(edit self, process: ProcessId, call: Call, edit progress: Pro
     }
     :exit => @exit(process)
     :write(:pipe(pipe), data) => @write_to_pipe(pipe, data, edit progress)
-    :write(:file(file, offset), data) => {
-      start = @write_offset(file, offset)
-      if data.length() > @room_on_disk(file, start) { fail Stop.disk_full }
-      had = @files[file].fragments.size
-      @files[file].write_text(start, data, edit @memory, edit @ledger)
-      @file_pages += @files[file].fragments.size - had
-      proof others_keep_their_bytes(old self, none, file, @memory)
-      proof fewest_pages(@files[file], @memory, had + @disk_pages - old @file_pages)
-      progress.done = data.length()
-    }
-    :read(place, limit, none) => @read(place, limit, edit progress)
-    :read(source, limit, some(:file(file, offset))) =>
-      @read_for_file(source, file, offset, limit, edit progress)
-    :read(source, limit, some(:pipe(target))) =>
-      @read_for_pipe(source, target, limit, edit progress)
+    :write(:file(file, offset), data) => @write_to_file(file, offset, data, edit progress)
+    :read(source, limit, destination) => @read(source, limit, destination, edit progress)
     :splice_from_file(file, offset, target, limit) =>
       @file_to_pipe(file, offset, target, limit, edit progress)
     :splice_from_pipe(source, :file(file, offset), limit) =>
@@ -240,16 +223,34 @@ fn Machine.perform(edit self, process: ProcessId, call: Call, edit progress: Pro
   }
 }
 
-fn Machine.read(edit self, place: Place, limit: ByteCount, edit progress: Progress) {
-  claim carries_out(
-    old self,
-    :read(place, limit, none),
-    old progress,
-    self,
-    progress,
-    succeeds,
-    (fails Obstacle.end_of_data),
-  )
+fn Machine.read(
+  edit self,
+  source: Place,
+  limit: ByteCount,
+  destination: Place?,
+  edit progress: Progress,
+) {
+  spec call = Call.read(source, limit, destination)
+  claim only_passes_data(old self, call, old progress, self, progress, succeeds)
+  claim (fails Obstacle.end_of_data) == reaches_the_end(old self, call)
+  claim (fails Stop.disk_full) == overflows_disk(old self, call, old progress)
+  claim if source is :pipe(_) { never fails Stop.end_of_data }
+  claim never fails Stop.waits(_, _)
+
+  proof unpack_the_end(self, call)
+  most = match destination {
+    none => limit
+    some(:file(file, offset)) => @limit_for_file(source, file, offset, limit)
+    some(:pipe(pipe)) => @limit_for_pipe(source, pipe, limit)
+  }
+
+  @copy_out(source, most, edit progress)
+}
+
+fn Machine.copy_out(edit self, place: Place, limit: ByteCount, edit progress: Progress) {
+  spec call = Call.read(place, limit, none)
+  claim only_passes_data(old self, call, old progress, self, progress, succeeds)
+  claim (fails Obstacle.end_of_data) == reaches_the_end(old self, call)
   claim if succeeds and place is :pipe(id) {
     every page: Size {
       @memory.holders_of(page)
@@ -265,7 +266,7 @@ fn Machine.read(edit self, place: Place, limit: ByteCount, edit progress: Progre
   claim if place is :pipe(_) { never fails Stop.end_of_data }
   claim never fails Stop.waits(_, _) | Stop.disk_full
 
-  proof if place is :pipe(pipe) { unpack_the_end(self, :read(place, limit, none), pipe) }
+  proof unpack_the_end(self, call)
   received = match place {
     :pipe(pipe) => @pipes[pipe].read(limit, edit @memory, edit @ledger)
     :file(file, offset) => @files[file].read(offset else 0, limit, edit @memory, edit @ledger)
@@ -277,69 +278,32 @@ fn Machine.read(edit self, place: Place, limit: ByteCount, edit progress: Progre
 }
 
 // Leaves in the source whatever the disk couldn't take, so that a full disk loses nothing.
-fn Machine.read_for_file(
-  edit self,
+fn Machine.limit_for_file(
+  self,
   source: Place,
   file: FileId,
   offset: Size?,
   limit: ByteCount,
-  edit progress: Progress,
-) {
-  spec call = Call.read(source, limit, :file(file, offset))
-  claim carries_out(
-    old self,
-    call,
-    old progress,
-    self,
-    progress,
-    succeeds,
-    (fails Obstacle.end_of_data),
-  )
-  claim if source is :pipe(_) { never fails Stop.end_of_data }
-  claim never fails Stop.waits(_, _)
-  claim (fails Stop.disk_full) == overflows_disk(old self, call, old progress)
-
-  proof if source is :pipe(pipe) { unpack_the_end(self, call, pipe) }
+) -> ByteCount {
   start = @write_offset(file, offset)
   @check_has_data(source)
   room = @room_on_disk(file, start)
   if room == 0 { fail Stop.disk_full }
-  @read(source, min(limit, room), edit progress)
+  min(limit, room)
 }
 
 // Leaves in the source whatever a write to the pipe would have to wait with, so that EAGAIN loses
 // nothing.
-fn Machine.read_for_pipe(
-  edit self,
-  source: Place,
-  target: PipeId,
-  limit: ByteCount,
-  edit progress: Progress,
-) {
+fn Machine.limit_for_pipe(self, source: Place, target: PipeId, limit: ByteCount) -> ByteCount {
   require source != :pipe(target)
-  spec call = Call.read(source, limit, :pipe(target))
-  claim carries_out(
-    old self,
-    call,
-    old progress,
-    self,
-    progress,
-    succeeds,
-    (fails Obstacle.end_of_data),
-  )
-  claim if source is :pipe(_) { never fails Stop.end_of_data }
-  claim never fails Stop.waits(_, _) | Stop.disk_full
 
-  proof if source is :pipe(pipe) { unpack_the_end(self, call, pipe) }
   @check_has_data(source)
   ring = @pipes[target].ring
-  most = match @pipes[target].write_obstacle() {
+  match @pipes[target].write_obstacle() {
     none => min(limit, (ring.capacity() - ring.count) * @memory.page_size)
     some(:full) if not @would_join(source, target, limit) => fail Stop.would_wait(target, :write)
     some(_) => limit  // The write will join the last page, or else fail with EPIPE.
   }
-
-  @read(source, most, edit progress)
 }
 
 // Whether all that a read would get could then join a pipe's last page. The read itself may be what
@@ -366,15 +330,8 @@ fn Machine.file_to_pipe(
   limit: ByteCount,
   edit progress: Progress,
 ) {
-  claim carries_out(
-    old self,
-    :splice_from_file(file, offset, target, limit),
-    old progress,
-    self,
-    progress,
-    succeeds,
-    (fails Obstacle.end_of_data),
-  )
+  spec call = Call.splice_from_file(file, offset, target, limit)
+  claim only_passes_data(old self, call, old progress, self, progress, succeeds)
 
   progress.done = splice.file_to_pipe(
     @files[file],
@@ -394,38 +351,26 @@ fn Machine.pipe_to_file(
   limit: ByteCount,
   edit progress: Progress,
 ) {
-  claim carries_out(
-    old self,
-    :splice_from_pipe(source, :file(file, offset), limit),
-    old progress,
-    self,
-    progress,
-    succeeds,
-    (fails Obstacle.end_of_data),
-  )
+  spec call = Call.splice_from_pipe(source, :file(file, offset), limit)
+  claim only_passes_data(old self, call, old progress, self, progress, succeeds)
+  claim (fails Obstacle.end_of_data) == reaches_the_end(old self, call)
   claim never fails Stop.waits(_, _) | Stop.end_of_data
-  claim (fails Stop.disk_full)
-    == overflows_disk(old self, :splice_from_pipe(source, :file(file, offset), limit), old progress)
+  claim (fails Stop.disk_full) == overflows_disk(old self, call, old progress)
 
-  proof unpack_the_end(self, :splice_from_pipe(source, :file(file, offset), limit), source)
+  proof unpack_the_end(self, call)
   start = @write_offset(file, offset)
   if @pipes[source].read_obstacle() is some(obstacle) { fail obstacle }
   room = @room_on_disk(file, start)
   if room == 0 { fail Stop.disk_full }
 
-  had = @files[file].fragments.size
-  progress.done = splice.pipe_to_file(
-    edit @pipes[source],
-    edit @files[file],
-    start,
-    min(limit, room),
-    edit @memory,
-    edit @ledger,
-  )
-  @file_pages += @files[file].fragments.size - had
+  most = min(limit, room)
+  grow_on_disk(edit @files[file], edit @file_pages, (edit to) => {
+    progress.done =
+      splice.pipe_to_file(edit @pipes[source], edit to, start, most, edit @memory, edit @ledger)
+  })
+
   proof others_keep_their_bytes(old self, source, file, @memory)
-  proof fewest_pages((old @files)[file], old @memory, (old @files)[file].fragments.size)
-  proof fewest_pages(@files[file], @memory, had + @disk_pages - old @file_pages)
+  proof stays_on_disk(old self, file, @files[file], @memory)
 }
 
 fn Machine.pipe_to_pipe(
@@ -435,17 +380,11 @@ fn Machine.pipe_to_pipe(
   limit: ByteCount,
   edit progress: Progress,
 ) {
-  claim carries_out(
-    old self,
-    :splice_from_pipe(source, :pipe(target), limit),
-    old progress,
-    self,
-    progress,
-    succeeds,
-    (fails Obstacle.end_of_data),
-  )
+  spec call = Call.splice_from_pipe(source, :pipe(target), limit)
+  claim only_passes_data(old self, call, old progress, self, progress, succeeds)
+  claim (fails Obstacle.end_of_data) == reaches_the_end(old self, call)
 
-  proof unpack_the_end(self, :splice_from_pipe(source, :pipe(target), limit), source)
+  proof unpack_the_end(self, call)
   @pipes.edit_two(source, target, (edit from, edit to) => {
     progress.done = splice.pipe_to_pipe(edit from, edit to, limit, edit @memory, edit @ledger)
   })
@@ -458,20 +397,47 @@ fn Machine.tee(
   limit: ByteCount,
   edit progress: Progress,
 ) {
-  claim carries_out(
-    old self,
-    :tee(source, target, limit),
-    old progress,
-    self,
-    progress,
-    succeeds,
-    (fails Obstacle.end_of_data),
-  )
+  spec call = Call.tee(source, target, limit)
+  claim only_passes_data(old self, call, old progress, self, progress, succeeds)
+  claim (fails Obstacle.end_of_data) == reaches_the_end(old self, call)
 
-  proof unpack_the_end(self, :tee(source, target, limit), source)
+  proof unpack_the_end(self, call)
   @pipes.edit_two(source, target, (edit from, edit to) => {
     progress.done = splice.tee(from, edit to, limit, edit @memory, edit @ledger)
   })
+}
+
+fn Machine.write_to_file(
+  edit self,
+  file: FileId,
+  offset: Size?,
+  data: Data,
+  edit progress: Progress,
+) {
+  spec call = Call.write(:file(file, offset), data)
+  claim only_passes_data(old self, call, old progress, self, progress, succeeds)
+  claim never fails Stop.waits(_, _)
+  claim if can_attempt(call, old progress) {
+    (fails Stop.disk_full) == overflows_disk(old self, call, old progress)
+  }
+
+  start = @write_offset(file, offset)
+  if data.length() > @room_on_disk(file, start) { fail Stop.disk_full }
+  grow_on_disk(edit @files[file], edit @file_pages, (edit to) => {
+    to.write_text(start, data, edit @memory, edit @ledger)
+  })
+
+  proof others_keep_their_bytes(old self, none, file, @memory)
+  proof stays_on_disk(old self, file, @files[file], @memory)
+  progress.done = data.length()
+}
+
+// Writes to a file, and adds the pages that it gains to those that all the files have. It's inline
+// so that its callers' proofs can follow the write.
+inline fn grow_on_disk<E>(edit file: File, edit file_pages: Size, write: fn(edit File) fails E) {
+  had = file.fragments.size
+  write(edit file)
+  file_pages += file.fragments.size - had
 }
 
 fn Machine.write_to_pipe(edit self, pipe: PipeId, data: Data, edit progress: Progress) {

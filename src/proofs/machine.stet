@@ -49,36 +49,45 @@ proof fn two_terms<T: Exact>(items: [T], one: Int?, other: Int?, count: fn(T) ->
     <= items.sum(count)
 }
 
-// The rule about the end, in terms of a pipe's own fields.
-proof fn unpack_the_end(machine: Machine, call: Call, id: Size) {
-  require call.pipes().0 == id
-  claim if machine.pipes.get(id) is some(pipe) {
+// A file's old bytes lay within its old pages, and its pages now fit on the disk just if its bytes
+// do.
+proof fn stays_on_disk(before: Machine, id: Size, now: File, after: Memory) {
+  require id < before.files.size and after.page_size == before.memory.page_size
+  require are_packed(now.fragments, after.page_size), fit(now.fragments, after)
+
+  spec most = before.files[id].fragments.size + before.disk_pages - before.file_pages
+  claim before.files[id].contents(before.memory).size
+    <= before.files[id].fragments.size * after.page_size
+  claim (now.fragments.size <= most) == (now.contents(after).size <= most * after.page_size)
+
+  fewest_pages(before.files[id], before.memory, before.files[id].fragments.size)
+  fewest_pages(now, after, most)
+}
+
+// The rule about the end, in terms of a source pipe's own fields.
+proof fn unpack_the_end(machine: Machine, call: Call) {
+  claim if call.pipes().0 is some(id) and machine.pipes.get(id) is some(pipe) {
     finds_the_end(machine, call) == (pipe.writers.size == 0 and pipe.ring.count == 0)
   }
 
-  if machine.pipes.get(id) is some(pipe) and pipe.writers.size > 0 {
+  if call.pipes().0 is some(id) and machine.pipes.get(id) is some(pipe) and pipe.writers.size > 0 {
     prove machine.holds(pipe.writers.key_at(0), id, :write)
   }
 }
 
-// What `Machine.attempt` needs to know about a call's data, once the caller's ends are checked.
-spec fn does_its_part(
+// Whether a call of any kind has passed the right bytes and counted them, as `Machine.attempt`
+// claims. The caller's ends have already been checked.
+spec fn obeys_data_rules(
   before: Machine,
   call: Call,
   start: Progress,
   after: Machine,
   end: Progress,
   did_finish: Bool,
-  saw_end: Bool,
 ) -> Bool {
   offered = on_offer(before, call, start).size
   is_small = text_of(call).size <= before.memory.page_size
   is_clear = starts_within_file(before, call) and not lacks_room(before, call)
-  if takes_from_pipe(call)
-      and saw_end != (starts_within_file(before, call) and finds_the_end(before, call)) {
-    return false
-  }
-
   if call is :read(_, limit, none) and did_finish and end.done != min(limit, offered) {
     return false
   }
@@ -100,21 +109,25 @@ spec fn does_its_part(
     }
 }
 
-// The same for a read, a splice or a tee, which also leaves each end with those who held it. It
-// makes no difference who the caller is.
-spec fn carries_out(
+// Whether a call has obeyed those rules, and has done nothing but pass data: each end has the same
+// holders, and the scheduler is told of every wait that may be over. The caller makes no difference
+// to such a call, so process 0 stands for any.
+spec fn only_passes_data(
   before: Machine,
   call: Call,
   start: Progress,
   after: Machine,
   end: Progress,
   did_finish: Bool,
-  saw_end: Bool,
 ) -> Bool {
-  does_its_part(before, call, start, after, end, did_finish, saw_end)
+  obeys_data_rules(before, call, start, after, end, did_finish)
     and passes_on_ends(before, 0, call, after)
     and ends_no_other_wait(before, 0, call, after)
     and lists_unshared(before.memory, after.memory)
+}
+
+spec fn reaches_the_end(machine: Machine, call: Call) -> Bool {
+  starts_within_file(machine, call) and finds_the_end(machine, call)
 }
 
 spec fn overflows_disk(machine: Machine, call: Call, progress: Progress) -> Bool {
