@@ -171,13 +171,13 @@ pub fn Bypass.remove(edit self, process: ProcessId) {
   }
 }
 
-// Catches up after a call, given the pipes that it touched.
-pub fn Bypass.update(edit self, touched: [PipeId], machine: Machine) {
-  proved require @is_up_to_date(machine, touched, machine.memory.unshared)
+// Catches up after a call, given the pipes that it used.
+pub fn Bypass.update(edit self, used: [PipeId], machine: Machine) {
+  proved require @is_up_to_date(machine, used, machine.memory.unshared)
   claim @is_up_to_date(machine, [], []) and keeps_others(old self, none, self)
 
-  for done, pipe in touched {
-    invariant @is_up_to_date(machine, touched[done..], machine.memory.unshared)
+  for done, pipe in used {
+    invariant @is_up_to_date(machine, used[done..], machine.memory.unshared)
 
     if not @watches[pipe].writers.is_empty() { @find_joiner(pipe, machine) }
     if machine.pipes[pipe].read_obstacle() == :end_of_data { @release_takers(pipe) }

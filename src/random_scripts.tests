@@ -210,7 +210,8 @@ pub fn random_polling_script(seed: u32) -> Text {
 }
 
 // Each process waits at one of a few pipes with lines held up, which then use the pipes in any
-// order. So one write sets off a cascade, in which many pipes stand in line and are used again.
+// order. So one write sets off a cascade, in which many pipes stand in the lineup and are used
+// again.
 pub fn random_cascade_script(seed: u32) -> Text {
   var rng = random.new(seed), script = "pagesize 2\nprocess u0\n"
   for pipe in 0..5 { script.add("u0 pipe p{pipe} {1 + rng.below(3)}\n") }

@@ -3,6 +3,8 @@
 // Lines are released in the script's order. A line whose process is waiting, or hasn't been forked
 // yet, is held until that process can run. The next line is only released once nobody can run,
 // nobody can wake in their turn, and nobody who waits for a slot could go on without one.
+//
+// A line is always one of the script's. Waiters stand in queues, and pipes in the lineup.
 import ./bypass { Bypass, Wait }
 import ./lineup { Lineup }
 import ./machine { Machine, Progress, Stop }
@@ -46,7 +48,7 @@ pub type Process {
 }
 
 // Who is waiting at each end of a pipe, longest first. A wait for a slot that ends out of turn
-// stays in line until it's swept out, or is passed over at the front.
+// stays in its queue until it's swept out, or is passed over at the front.
 type Waiters {
   for_data: Deque<ProcessId> = Deque(),
   for_slot: Deque<Wait> = Deque(),
@@ -64,7 +66,7 @@ pub type Scheduler {
   waits_begun: Size,              // for a slot
   released: Size,
   runnable: Deque<ProcessId>,
-  changed: Lineup,  // pipes whose waiters may be able to go on
+  lineup: Lineup,
 }
   // Nobody waits in the middle of a write of at most a page, so no other can come between its
   // bytes. That goes for a write as it was before a relay dropped any, too.
@@ -96,8 +98,8 @@ pub type Scheduler {
       == @processes.count(process => process.relay?.plan.route() == (from, to))
   }
 
-// Whether each waiting process, but for one that's being woken, is in line at its pipe, and that
-// pipe is due to be looked at if the process could go on.
+// Whether each waiting process, but for one that's being woken, is in a queue at its pipe, and
+// that pipe is in the lineup if the process could go on.
 pub spec fn Scheduler.tracks_waiters(self, woken: ProcessId?) -> Bool {
   every id, process in @processes {
     if process.state is :waiting(pipe, end, _) and id != woken {
@@ -109,7 +111,7 @@ pub spec fn Scheduler.tracks_waiters(self, woken: ProcessId?) -> Bool {
             and wait.process == id
             and waiters.for_slot.items().has(wait)
         })
-        and (must_wait(@machine, pipe, end) or @changed.pipes.items().has(pipe))
+        and (must_wait(@machine, pipe, end) or @lineup.pipes.items().has(pipe))
     }
   }
 }
@@ -161,7 +163,7 @@ pub fn Scheduler.new(take script: Script) -> Scheduler {
 
   waiters = script.pipes.map(_ => Waiters {})
   bypass = Bypass(script)
-  changed = Lineup(script.pipes.size)
+  lineup = Lineup(script.pipes.size)
   Scheduler {
     script,
     machine,
@@ -173,7 +175,7 @@ pub fn Scheduler.new(take script: Script) -> Scheduler {
     waits_begun: 0,
     released: 0,
     runnable: Deque(),
-    changed,
+    lineup,
   }
 }
 
@@ -248,7 +250,7 @@ fn Scheduler.next_to_wake(edit self) -> ProcessId? {
   claim @tracks_waiters(result)
   claim if result is none { @overlooks_nobody() }
 
-  while @changed.pipes.first() is some(id) {
+  while @lineup.pipes.first() is some(id) {
     invariant @tracks_waiters(none)
 
     pipe = @machine.pipes[id]
@@ -262,7 +264,7 @@ fn Scheduler.next_to_wake(edit self) -> ProcessId? {
       continue
     }
 
-    @changed.remove_first()
+    @lineup.remove_first()
   }
 
   none
@@ -337,12 +339,12 @@ fn Scheduler.attempt(edit self, id: ProcessId) -> Step {
 
   if process.slot_wait.take() is not none { @bypass.remove(id) }
 
-  touched = pipes_changed_by(id, call, @machine)
-  for pipe in touched { @changed.add(pipe) }
+  used = pipes_used_by(id, call, @machine)
+  for pipe in used { @lineup.add(pipe) }
 
   prove every pipe: Size {
-    if touches(@machine, id, call, pipe) or (old @changed).pipes.items().has(pipe) {
-      @changed.pipes.items().has(pipe)
+    if touches(@machine, id, call, pipe) or (old @lineup).pipes.items().has(pipe) {
+      @lineup.pipes.items().has(pipe)
     }
   }
 
@@ -355,7 +357,7 @@ fn Scheduler.attempt(edit self, id: ProcessId) -> Step {
     @machine.attempt(id, call, edit progress, @script.lines[index].is_nowait) catch e { stop = e }
   }
 
-  proof bypass.falls_behind(old @bypass, old @machine, touched, @bypass, @machine)
+  proof bypass.falls_behind(old @bypass, old @machine, used, @bypass, @machine)
 
   passed = dropped + progress.done - earlier
   if stop is some(:waits(pipe, end)) {
@@ -372,12 +374,12 @@ fn Scheduler.attempt(edit self, id: ProcessId) -> Step {
 
     if edit process.relay is some(relay) { relay.drop_written(edit progress) }
     process.state = :waiting(pipe, end, progress)
-    @bypass.update(touched, @machine)
+    @bypass.update(used, @machine)
     prove bypass.keeps_others(old @bypass, id, @bypass)
     return Step { line: index, call, timing, earlier, dropped, passed, stop }
   }
 
-  @bypass.update(touched, @machine)
+  @bypass.update(used, @machine)
   if stop is not none and process.relay.take() is some(relay) {
     (source, target) = relay.plan.route()
     @routes.remove(source, target)
@@ -396,8 +398,9 @@ fn Scheduler.attempt(edit self, id: ProcessId) -> Step {
   Step { line: index, call, timing, earlier, dropped, passed, received: progress.received, stop }
 }
 
-// Ask this before the call, since an exit gives up the ends that it's about.
-fn pipes_changed_by(caller: ProcessId, call: Call, machine: Machine) -> List<PipeId> {
+// A call uses its pipes even if it then waits or fails. Ask this before the call, since an exit
+// gives up the ends that it's about.
+fn pipes_used_by(caller: ProcessId, call: Call, machine: Machine) -> List<PipeId> {
   claim every pipe: Size {
     if touches(machine, caller, call, pipe) { result.has(pipe) }
   }

@@ -23,7 +23,7 @@ data Lab {
   is_born: List<Bool>,
   held_up: List<List<Size>>,   // for each process
   waiters: List<Waiter> = [],  // in the order that they came
-  touched: List<Size> = [],    // the line of pipes that may have someone to wake
+  lineup: List<Size> = [],     // the pipes that may have someone to wake
   turns: List<Turn> = [],
 }
 
@@ -51,11 +51,11 @@ fn plain_turns(script: Script) -> List<Turn> {
 }
 
 fn Lab.wake_all(edit self) {
-  while @touched.first() is some(pipe) {
+  while @lineup.first() is some(pipe) {
     if (@find_waiter(pipe, :read) else @find_waiter(pipe, :write)) is some(position) {
       @wake(position)
     } else {
-      _ = @touched.remove(0)
+      _ = @lineup.remove(0)
     }
   }
 }
@@ -102,7 +102,7 @@ fn Lab.run_lines(
     held = @model.ends.filter(end => end.0 == process).map(end => end.1).sorted()
     step = plain_step(line, written, edit @model, edit @relays)
     if step.call is some(call) {
-      for pipe in pipes_used_by(call, held) { @touched.push_unique(pipe) }
+      for pipe in pipes_used_by(call, held) { @lineup.push_unique(pipe) }
     }
 
     outcome = step.outcome
@@ -156,7 +156,7 @@ test "a cascade of wakings takes turns as in the plain scheduler" (seed: u32) {
   expect turns_taken(script) == plain_turns(script)
 }
 
-// So many small writes wait and go, in turn and out of it, that their lines are swept several
+// So many small writes wait and go, in turn and out of it, that their queues are swept several
 // times.
 test "small writers that wait over and over take turns as in the plain scheduler" (seed: u32) {
   var rng = random.new(seed), text = "pagesize 8\nprocess a\na pipe p 1\n"

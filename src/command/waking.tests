@@ -327,7 +327,8 @@ test "a splice that waits for a slot sees its source end" with scenarios {
   expect_output("--show steps", script, expected)
 }
 
-test "a pipe that was used twice while in line has no second place to wake from" with scenarios {
+test "a pipe that was used twice while in the lineup has no second place to wake from"
+    with scenarios {
   script = """
     process a
     a pipe p

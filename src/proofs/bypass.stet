@@ -60,24 +60,24 @@ pub spec fn only_forgets(before: Bypass, after: Bypass) -> Bool {
     }
 }
 
-// After a call, only the pipes that it touched and the pages that it listed need another look.
+// After a call, only the pipes that it used and the pages that it listed need another look.
 pub proof fn falls_behind(
   was: Bypass,
   before: Machine,
-  touched: [PipeId],
+  used: [PipeId],
   now: Bypass,
   after: Machine,
 ) {
   require was.is_up_to_date(before, [], []), only_forgets(was, now)
   require after.memory.page_size == before.memory.page_size
-  require every pipe: Size { touched.has(pipe) or only_gains_holders(before, pipe, after) }
+  require every pipe: Size { used.has(pipe) or only_gains_holders(before, pipe, after) }
   require every page: Size {
     if before.memory.holders_of(page) > 1 {
       after.memory.holders_of(page) > 1 or after.memory.unshared.has(page)
     }
   }
 
-  claim now.is_up_to_date(after, touched, after.memory.unshared)
+  claim now.is_up_to_date(after, used, after.memory.unshared)
 }
 
 pub proof fn finds_everyone(
