@@ -3,9 +3,9 @@
 part proofs/bypass
 
 import sorted { SortedMap }
-import ./machine { Machine, Progress }
+import ./machine { Machine }
 import ./minima { Minima }
-import ./rules { has_ended, needs_no_slot, only_gains_holders, page_with_room, text_of }
+import ./rules { has_ended, needs_no_slot, only_gains_holders, page_with_room }
 import ./script { Call, PipeId, ProcessId, Script, max_call_bytes }
 
 // One wait for a slot. They're numbered in the order that they begin.
@@ -59,14 +59,7 @@ pub type Bypass {
   }
 
 // Whether a process is watched for whatever would let this call go on without a slot.
-pub spec fn Bypass.watches_for(
-  self,
-  process: Size,
-  call: Call,
-  progress: Progress,
-  page_size: Int,
-) -> Bool {
-  left = text_of(call).size - progress.done
+pub spec fn Bypass.watches_for(self, process: Size, call: Call, left: Int, page_size: Int) -> Bool {
   match call {
     :write(:pipe(pipe), _) => left >= page_size or @need_of(process, pipe) == left
     :splice_from_pipe(source, _, _) | :tee(source, _, _) => @source_of(process) == source
@@ -101,21 +94,21 @@ pub fn Bypass.first(self) -> Wait? {
   if ender is some(wait) and wait < joiner.key.0 { wait } else { joiner.key.0 }
 }
 
-// Notes a call that has begun to wait for a slot.
-pub fn Bypass.add(edit self, wait: Wait, call: Call, progress: Progress, machine: Machine) {
-  claim @watches_for(wait.process, call, progress, machine.memory.page_size)
+// Notes a call that has begun to wait for a slot. If it's a write, it has this many bytes left.
+pub fn Bypass.add(edit self, wait: Wait, call: Call, left: Size, machine: Machine) {
+  claim @watches_for(wait.process, call, left, machine.memory.page_size)
   claim keeps_others(old self, wait.process, self)
   claim every pipe: Size {
     call.pipes().0 == pipe or call.pipes().1 == pipe or has_same_watch(old self, pipe, self)
   }
 
   match call {
-    :write(:pipe(pipe), data) if data.length() - progress.done < machine.memory.page_size => {
+    :write(:pipe(pipe), _) if left < machine.memory.page_size => {
       @sweep_writers(pipe)
       edit watch = @watches[pipe]
       position = watch.writers.size
       watch.writers.push(wait)
-      watch.needs.put(position, data.length() - progress.done)
+      watch.needs.put(position, left)
       @entries[wait.process] = :writer(pipe, position)
     }
     :splice_from_pipe(source, _, _) | :tee(source, _, _) => {

@@ -16,7 +16,7 @@ fn run_within(memory: Int, text: Str, cpu: tasks.Cpu = :unset) -> Finished {
   tasks.isolated(limits: tasks.Limits { memory, cpu }, () => {
     var run = Scheduler(parse(text)), first_read = List<u8>()
     while run.step() is some(step) {
-      first_read.extend(step.bytes_read().first_items(16 - first_read.size))
+      first_read.extend(step.outcome.bytes_read().first_items(16 - first_read.size))
     }
 
     Finished { tallies: run.tallies().map(entry => entry.1), first_read }

@@ -8,8 +8,9 @@
 import ./pages { Fragment, Memory }
 import ./report { counted, names }
 import ./ring { Ring }
-import ./scheduler { Scheduler, Step }
+import ./scheduler { Scheduler }
 import ./script { Call, FileId, PipeId }
+import ./steps { Step }
 
 // A larger page is drawn to scale, as a bar.
 const largest_spelled_page = 32

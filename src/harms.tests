@@ -48,8 +48,8 @@ test "records arrive whole, in order and before the end, through a tee and a spl
     line = run.script.lines[step.line]
     if step.call is not some(:read(_, _, _)) { continue }
     reader = run.script.processes[line.process].name
-    received.get_or_insert(reader, "").add(step.bytes_read().utf8_lossy())
-    if step.stop is some(:end_of_data) {
+    received.get_or_insert(reader, "").add(step.outcome.bytes_read().utf8_lossy())
+    if step.outcome.stop is some(:end_of_data) {
       expect received[reader].size == total
       saw_end.add(reader)
     }
@@ -106,8 +106,8 @@ test "what relays take from a file arrives once and in order, or is reported los
   var run = Scheduler(Script { ..parse(text + stages.join("")), max_disk_pages: book_pages + room })
   var arrived = List<u8>(), broken_pipes = Set<Size>()
   while run.step() is some(step) {
-    if run.script.lines[step.line].command is :call(_) { arrived.extend(step.bytes_read()) }
-    if step.stop is some(:no_readers(_)) { broken_pipes.add(step.line) }
+    if run.script.lines[step.line].command is :call(_) { arrived.extend(step.outcome.bytes_read()) }
+    if step.outcome.stop is some(:no_readers(_)) { broken_pipes.add(step.line) }
   }
 
   expect arrived == book.first_bytes(if is_drained { book.size } else { room * page_size }).bytes
@@ -140,10 +140,11 @@ test "relays that won't wait leave no gap in the data, however often they're tri
   for pipe in reverse 0..pipes { text.add("a read p{pipe} 99 nowait\n") }
   var run = Scheduler(parse(text)), sent = List<u8>(), arrived = List<u8>()
   while run.step() is some(step) {
-    expect step.stop is none | some(:would_wait(_, _))
+    expect step.outcome.stop is none | some(:would_wait(_, _))
     match run.script.lines[step.line].command {
-      :call(:write(_, data)) => sent.extend(data.pattern.repeat(data.repeats)[..step.passed])
-      :call(_) => arrived.extend(step.bytes_read())
+      :call(:write(_, data)) =>
+        sent.extend(data.pattern.repeat(data.repeats)[..step.outcome.passed])
+      :call(_) => arrived.extend(step.outcome.bytes_read())
       :relay(_) => {}
     }
   }

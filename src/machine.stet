@@ -31,11 +31,7 @@ pub type Stop =
 
 // How many bytes a call has passed in all its attempts, and what a read got. A relay's next write
 // shares those bytes, so that they aren't in memory twice.
-pub data Progress {
-  done: Size = 0,
-  received: Frozen<List<u8>>? = none,
-  dropped: Size = 0,  // written bytes that a relay has cut from its call, which aren't in `done`
-}
+pub data Progress { done: Size = 0, received: Frozen<List<u8>>? = none }
 
 pub type Machine {
   pub readonly memory: Memory,

@@ -4,8 +4,9 @@ import ./ledger { Totals, Transfer }
 import ./machine { Stop }
 import ./pipes { End }
 import ./relays { Tally }
-import ./scheduler { Scheduler, Step }
+import ./scheduler { Scheduler }
 import ./script { Call, Line, PipeId, Place, ProcessId, Script }
+import ./steps { Outcome, Step }
 
 const longest_plain_run = 32
 const max_names = 6
@@ -25,7 +26,7 @@ pub fn step(step: Step, run: Scheduler, edit out: Text) {
   if shown.size < line.text.size { out.add("…") }
   out.add("{note}\n")
   call = step.call else {
-    refusal = step.stop else panic("a step with no call is a refusal")
+    refusal = step.outcome.stop else panic("a step with no call is a refusal")
     out.add("  → {explain(refusal, run.script)}\n")
     return
   }
@@ -36,7 +37,7 @@ pub fn step(step: Step, run: Scheduler, edit out: Text) {
     out.add("  and {counted(transfers.unlisted, "more transfer")}\n")
   }
 
-  out.add("  → {outcome(step, call, run.script)}\n")
+  out.add("  → {result_of(call, step.outcome, run.script)}\n")
 }
 
 // A line may be shown again millions of times, so this mustn't look at the rest of a long one.
@@ -60,12 +61,12 @@ fn describe(transfer: Transfer) -> Text {
   }
 }
 
-fn outcome(step: Step, call: Call, script: Script) -> Text {
-  bytes = counted(step.passed, "byte")
-  if step.stop is some(stop) {
-    written = step.earlier + step.passed
-    if call is :write(_, data) and written > 0 {
-      whole = counted(step.dropped + data.length(), "byte")
+fn result_of(call: Call, outcome: Outcome, script: Script) -> Text {
+  bytes = counted(outcome.passed, "byte")
+  if outcome.stop is some(stop) {
+    written = outcome.written()
+    if call is :write(_, _) and written > 0 {
+      whole = counted(outcome.write_size, "byte")
       if stop is :would_wait(pipe, end) {
         return "wrote only {written.with_commas()} of {whole}: {shortage(pipe, end, script)}"
       }
@@ -82,14 +83,14 @@ fn outcome(step: Step, call: Call, script: Script) -> Text {
     :close(_, _) => "closed"
     :exit => "exited, which closes its ends"
     :write(:file(_, _), _) => "wrote {bytes}"
-    :write(:pipe(_), _) => if step.earlier > 0 {
-      "wrote the last {step.passed.with_commas()} of {counted(step.earlier + step.passed, "byte")}"
-    } else if step.passed <= script.page_size {
+    :write(:pipe(_), _) => if outcome.earlier > 0 {
+      "wrote the last {outcome.passed.with_commas()} of {counted(outcome.write_size, "byte")}"
+    } else if outcome.passed <= script.page_size {
       "wrote {bytes}, guaranteed whole"
     } else {
       "wrote {bytes}, too many to be guaranteed whole"
     }
-    :read(_, _, _) => "read {bytes}: {quote(step.bytes_read())}"
+    :read(_, _, _) => "read {bytes}: {quote(outcome.bytes_read())}"
     :splice_from_file(_, _, _, _) | :splice_from_pipe(_, _, _) => "spliced {bytes}"
     :tee(_, _, _) => "duplicated {bytes}"
   }
@@ -137,7 +138,7 @@ pub fn summary(run: Scheduler, edit out: Text) {
   var never_ran = 0
   for id, process in run.processes {
     never_ran += process.backlog.size
-    :waiting(pipe, end, _) = process.state else continue
+    :waiting(pipe, end) = process.state else continue
     never_ran -= 1
     others = match end {
       :read => "writers: {names(run.machine.pipes[pipe].writers, run.script)}"

@@ -303,12 +303,11 @@ pub spec fn page_with_room(machine: Machine, id: Int, bytes: Int) -> Size? {
   if last.end + bytes <= machine.memory.page_size { last.page } else { none }
 }
 
-// Whether what's left of a write can join the last page, or a splice or a tee would see the end.
-pub spec fn needs_no_slot(machine: Machine, call: Call, progress: Progress) -> Bool {
+// Whether the bytes left of a write can join the last page, or a splice or a tee would see the end.
+pub spec fn needs_no_slot(machine: Machine, call: Call, left: Int) -> Bool {
   match call {
-    :write(:pipe(id), _) => page_with_room(machine, id, text_of(call).size - progress.done)
-        is some(page)
-      and machine.memory.holders_of(page) <= 1
+    :write(:pipe(id), _) =>
+      page_with_room(machine, id, left) is some(page) and machine.memory.holders_of(page) <= 1
     :splice_from_pipe(source, _, _) | :tee(source, _, _) => has_ended(machine, source)
     else => false
   }

@@ -11,6 +11,7 @@ import ./random_scripts {
 }
 import ./scheduler { Scheduler }
 import ./script { Call, Data, Script }
+import ./steps { Step }
 import ./words
 
 // `numbers` has the number of the real page that each of the model's labels stands for. NOTES.md
@@ -114,10 +115,18 @@ pub data Findings {
   ending: Text = "",
 }
 
-// The model's relay keeps all that it read until its write is over.
-fn without_first(bytes: Size, call: Call?) -> Call? {
-  some(:write(target, data)) = call else return call
-  :write(target, Data { ..data, pattern: Frozen.of(copy data.pattern[bytes..]) })
+// The model's relay keeps all that it read until its write is over. The real one may have dropped
+// some of the bytes that went in at earlier steps, and no others.
+fn expect_same_call(step: Step, plain: Call?) {
+  (some(:write(target, whole)), some(:write(_, kept))) = (plain, step.call) else {
+    expect step.call == plain and step.outcome.write_size == 0
+    return
+  }
+
+  dropped = whole.length() - kept.length()
+  expect step.outcome.write_size == whole.length() and 0 <= dropped <= step.outcome.earlier
+  rest = Data { ..whole, pattern: Frozen.of(copy whole.pattern[dropped..]) }
+  expect step.call == :write(target, rest)
 }
 
 pub fn compare_with_model(script: Script) -> Findings {
@@ -137,12 +146,13 @@ pub fn compare_with_model(script: Script) -> Findings {
     line = script.lines[step.line]
     edit process = processes[line.process]
     expect process.is_born and process.lines_left.first() == step.line
-    expect step.earlier == process.written
+    expect step.outcome.earlier == process.written
 
     plain = plain_step(line, process.written, edit model, edit relays)
     process.last = plain.outcome
-    expect step.call == without_first(step.dropped, plain.call) and step.dropped <= step.earlier
-    expect Outcome { passed: step.passed, received: step.bytes_read(), stop: step.stop }
+    expect_same_call(step, plain.call)
+    real = step.outcome
+    expect Outcome { passed: real.passed, received: real.bytes_read(), stop: real.stop }
       == process.last
     expect_same_state(run.machine, model, edit numbers)
     if plain.call is not none { expect_same_transfers(run.machine, model, numbers) }
@@ -152,8 +162,8 @@ pub fn compare_with_model(script: Script) -> Findings {
     found.steps.add(said)
     found.rings.add(said + picture_after(plain.call, model, script, numbers))
 
-    if step.stop is some(:waits(_, _)) {
-      process.written += step.passed
+    if step.outcome.stop is some(:waits(_, _)) {
+      process.written += step.outcome.passed
     } else {
       process.written = 0
     }
@@ -161,7 +171,7 @@ pub fn compare_with_model(script: Script) -> Findings {
     if plain.ends_line { _ = process.lines_left.remove(0) }
     if plain.call is some(:fork(child)) { processes[child].is_born = true }
     for transfer in run.machine.ledger.step.listed { found.kinds.add(transfer.action.name) }
-    if step.stop is some(stop) { found.kinds.add("{stop}".cut('(').0.trim_prefix(":")) }
+    if step.outcome.stop is some(stop) { found.kinds.add("{stop}".cut('(').0.trim_prefix(":")) }
   }
 
   expect_nobody_overlooked(processes, model, relays, script, script.lines.size)

@@ -13,37 +13,16 @@ import ./relays { Relay, Tally }
 import ./routes { Routes }
 import ./rules { can_attempt, changes_nothing, must_wait, needs_no_slot, text_of, touches }
 import ./script { Call, Line, PipeId, Place, ProcessId, RelayPlan, Script }
+import ./steps { Outcome, Step, Timing }
 
-pub type Timing = on_time | held_up | resumed | continued
-
-// One attempt at a line's call, or at one of a relay's.
-pub data Step {
-  line: Size,   // a position in the script's lines
-  call: Call?,  // A relay that's refused makes none.
-  timing: Timing,
-  earlier: Size = 0,                   // bytes that the call passed before it had to wait
-  dropped: Size = 0,                   // those of them that a relay has cut from the call's text
-  passed: Size = 0,                    // bytes that it passed in this step
-  received: Frozen<List<u8>>? = none,  // what a read got
-  stop: Stop?,
-}
-
-pub fn Step.bytes_read(self) -> [u8] {
-  if @received is some(bytes) { bytes.value } else { [] }
-}
-
-// A large write that put in some of its bytes is cut short, and doesn't fail.
-pub spec fn Step.fails_with_eagain(self) -> Bool {
-  @stop is some(:would_wait(_, _)) and @passed == 0
-}
-
-pub type State = unborn | ready | waiting(PipeId, End, Progress)
+pub type State = unborn | ready | waiting(PipeId, End)
 
 // The backlog is the released lines that haven't finished. A waiting process is in the first one.
 pub type Process {
   pub readonly state: State,
   pub readonly backlog: Deque<Size>,
   slot_wait: Wait?,    // if it's waiting for a slot
+  written: Size,       // if that line is a write, the bytes that went in before it had to wait
   relay: Box<Relay>?,  // if that line is a relay that has begun
 }
 
@@ -69,27 +48,20 @@ pub type Scheduler {
   lineup: Lineup,
 }
   // Nobody waits in the middle of a write of at most a page, so no other can come between its
-  // bytes. That goes for a write as it was before a relay dropped any, too.
+  // bytes.
   claim every process in @processes {
-    if process.state is :waiting(_, _, progress) {
-      process.call(@script) is some(call)
-        and can_attempt(call, progress)
-        and (progress.done == 0 or text_of(call).size > @machine.memory.page_size)
-        and (progress.dropped == 0
-          or progress.dropped + text_of(call).size > @machine.memory.page_size)
+    process.keeps_small_writes_whole(@script, @machine.memory.page_size)
+  }
+  // A process that waits is in a call, and never in a line that is marked nowait.
+  claim every process in @processes {
+    if process.state is :waiting(_, _) {
+      process.call(@script) is not none and process.line(@script)?.is_nowait == false
     }
-  }
-  // No process ever waits in a line that is marked nowait.
-  claim every process in @processes {
-    if process.state is :waiting(_, _, _) { process.line(@script)?.is_nowait == false }
-  }
-  claim every process in @processes {
-    if process.relay is some(relay) { process.line(@script)?.is_nowait == relay.is_nowait }
   }
   // Each relay goes on from where its last step left it.
   claim every process in @processes {
     if process.relay is some(relay) {
-      relay.is_at(if process.state is :waiting(_, _, progress) { progress.done } else { 0 })
+      process.line(@script) is some(line) and relay.can_go_on(line.is_nowait)
     }
   }
   // The routes, which never form a circle, are those of the unfinished relays.
@@ -102,7 +74,7 @@ pub type Scheduler {
 // that pipe is in the lineup if the process could go on.
 pub spec fn Scheduler.tracks_waiters(self, woken: ProcessId?) -> Bool {
   every id, process in @processes {
-    if process.state is :waiting(pipe, end, _) and id != woken {
+    if process.state is :waiting(pipe, end) and id != woken {
       @waiters.get(pipe) is some(waiters)
         and (if end is :read {
           waiters.for_data.items().has(id)
@@ -126,26 +98,44 @@ fn Process.call(self, script: Script) -> Call? {
   if line.command is :call(call) { call } else { none }
 }
 
+// How many bytes of its call a process has yet to write.
+spec fn Process.bytes_left(self, call: Call) -> Int {
+  if @relay is some(relay) { relay.tally.in_hand } else { text_of(call).size - @written }
+}
+
+spec fn Process.keeps_small_writes_whole(self, script: Script, page_size: Int) -> Bool {
+  if @relay is some(relay) {
+    return @written == 0 and relay.keeps_small_writes_whole(page_size)
+  }
+
+  @written == 0
+    or (@call(script) is some(call)
+      and call is :write(:pipe(_), _)
+      and text_of(call).size > page_size
+      and @written <= text_of(call).size)
+}
+
 // Whether the bypass is up to date, and knows of all who wait for a slot.
 pub spec fn Scheduler.feeds_bypass(self) -> Bool {
   @bypass.is_up_to_date(@machine, [], []) and every id, process in @processes {
-    if process.state is :waiting(_, :write, progress) {
-      @bypass.watches_for(id, process.call(@script) else :exit, progress, @machine.memory.page_size)
+    if process.state is :waiting(_, :write) and process.call(@script) is some(call) {
+      @bypass.watches_for(id, call, process.bytes_left(call), @machine.memory.page_size)
     }
   }
 }
 
 pub spec fn Scheduler.overlooks_nobody(self) -> Bool {
   every process in @processes {
-    if process.state is :waiting(pipe, end, _) { must_wait(@machine, pipe, end) }
+    if process.state is :waiting(pipe, end) { must_wait(@machine, pipe, end) }
   }
 }
 
 // Whether all who wait for a slot still need one.
 pub spec fn Scheduler.strands_nobody(self) -> Bool {
   every process in @processes {
-    if process.state is :waiting(_, :write, progress) {
-      not needs_no_slot(@machine, process.call(@script) else :exit, progress)
+    if process.state is :waiting(_, :write) {
+      process.call(@script) is some(call)
+        and not needs_no_slot(@machine, call, process.bytes_left(call))
     }
   }
 }
@@ -158,6 +148,7 @@ pub fn Scheduler.new(take script: Script) -> Scheduler {
     state: if plan.is_forked { :unborn } else { :ready },
     backlog: Deque(),
     slot_wait: none,
+    written: 0,
     relay: none,
   })
 
@@ -187,7 +178,7 @@ pub fn Scheduler.step(edit self) -> Step? {
     @overlooks_nobody() and @strands_nobody() and @released >= @script.lines.size
   }
 
-  claim if result is some(step) and step.fails_with_eagain() {
+  claim if result is some(step) and step.outcome.fails_with_eagain() {
     changes_nothing(old @machine, @machine)
   }
 
@@ -201,12 +192,12 @@ pub fn Scheduler.step(edit self) -> Step? {
     }
 
     prove every id, process in @processes {
-      if process.state is :waiting(_, :write, progress) {
-        not needs_no_slot(@machine, process.call(@script) else :exit, progress)
+      if process.state is :waiting(_, :write) and process.call(@script) is some(call) {
+        not needs_no_slot(@machine, call, process.bytes_left(call))
       }
     } by {
-      if process.state is :waiting(_, :write, progress) {
-        bypass.finds_everyone(@bypass, @machine, id, process.call(@script) else :exit, progress)
+      if process.state is :waiting(_, :write) and process.call(@script) is some(call) {
+        bypass.finds_everyone(@bypass, @machine, id, call, process.bytes_left(call))
       }
     }
 
@@ -273,7 +264,7 @@ fn Scheduler.next_to_wake(edit self) -> ProcessId? {
 // Counts a wait that's about to end out of turn, and so will be left behind in its queue. Sweeping
 // only once half the queue may be such waits keeps the cost for each one constant.
 fn Scheduler.count_out_of_turn(edit self, id: ProcessId) {
-  :waiting(pipe, _, _) = @processes[id].state else panic("the bypass only knows of waiters")
+  :waiting(pipe, _) = @processes[id].state else panic("the bypass only knows of waiters")
   edit waiters = @waiters[pipe]
   waiters.out_of_turn += 1
   if waiters.out_of_turn > waiters.for_slot.size / 2 { waiters.sweep(@processes) }
@@ -289,13 +280,14 @@ fn Waiters.sweep(edit self, processes: [Process]) {
 fn Scheduler.run(edit self, id: ProcessId) -> Step {
   proved require @tracks_waiters(id), @feeds_bypass()
   claim @tracks_waiters(none) and @feeds_bypass()
-  claim if result.fails_with_eagain() { changes_nothing(old @machine, @machine) }
+  claim if result.outcome.fails_with_eagain() { changes_nothing(old @machine, @machine) }
 
   index = @processes[id].backlog[0]
   if @script.lines[index].command is :relay(plan) and @processes[id].relay is none {
     @begin_relay(id, plan, @script.lines[index].is_nowait) catch refusal {
       @processes[id].backlog.pop_front()
-      return Step { line: index, call: none, timing: @first_timing(index), stop: refusal }
+      outcome = Outcome { stop: refusal }
+      return Step { line: index, call: none, timing: @first_timing(index), outcome }
     }
   }
 
@@ -310,7 +302,8 @@ fn Scheduler.first_timing(self, line: Size) -> Timing {
 fn Scheduler.begin_relay(edit self, id: ProcessId, plan: RelayPlan, is_nowait: Bool) fails Stop {
   proved require @processes.get(id) is some(process)
     and process.relay is none
-    and process.state is not :waiting(_, _, _)
+    and process.written == 0
+    and process.state is not :waiting(_, _)
     and process.line(@script)?.is_nowait == is_nowait
   claim if fails { identical(self, old self) }
 
@@ -324,17 +317,17 @@ fn Scheduler.begin_relay(edit self, id: ProcessId, plan: RelayPlan, is_nowait: B
 fn Scheduler.attempt(edit self, id: ProcessId) -> Step {
   proved require @tracks_waiters(id), @feeds_bypass()
   claim @tracks_waiters(none) and @feeds_bypass()
-  claim if result.fails_with_eagain() { changes_nothing(old @machine, @machine) }
+  claim if result.outcome.fails_with_eagain() { changes_nothing(old @machine, @machine) }
 
   index = @processes[id].backlog[0]
   first_timing = @first_timing(index)
   edit process = @processes[id]
   call = process.call(@script) else panic("a relay begins before it makes a call")
 
-  var (timing, progress): (Timing, Progress) = match replace(edit process.state, :ready) {
-    :waiting(_, _, saved) => (:resumed, saved)
-    :ready if process.relay is some(relay) and relay.tally.calls > 1 => (:continued, Progress {})
-    :ready | :unborn => (first_timing, Progress {})
+  timing: Timing = match replace(edit process.state, :ready) {
+    :waiting(_, _) => :resumed
+    :ready if process.relay is some(relay) and relay.tally.calls > 1 => :continued
+    :ready | :unborn => first_timing
   }
 
   if process.slot_wait.take() is not none { @bypass.remove(id) }
@@ -348,19 +341,16 @@ fn Scheduler.attempt(edit self, id: ProcessId) -> Step {
     }
   }
 
-  dropped = progress.dropped
-  earlier = dropped + progress.done
-  var stop: Stop? = none
-  if edit process.relay is some(relay) {
-    stop = relay.attempt(id, edit @machine, edit progress)
+  is_nowait = @script.lines[index].is_nowait
+  outcome = if edit process.relay is some(relay) {
+    relay.attempt(id, edit @machine, is_nowait)
   } else {
-    @machine.attempt(id, call, edit progress, @script.lines[index].is_nowait) catch e { stop = e }
+    process.attempt_own_call(id, call, edit @machine, is_nowait)
   }
 
   proof bypass.falls_behind(old @bypass, old @machine, used, @bypass, @machine)
 
-  passed = dropped + progress.done - earlier
-  if stop is some(:waits(pipe, end)) {
+  if outcome.stop is some(:waits(pipe, end)) {
     match end {
       :read => @waiters[pipe].for_data.push_back(id)
       :write => {
@@ -368,19 +358,18 @@ fn Scheduler.attempt(edit self, id: ProcessId) -> Step {
         @waits_begun += 1
         process.slot_wait = wait
         @waiters[pipe].for_slot.push_back(wait)
-        @bypass.add(wait, call, progress, @machine)
+        @bypass.add(wait, call, outcome.write_size - outcome.written(), @machine)
       }
     }
 
-    if edit process.relay is some(relay) { relay.drop_written(edit progress) }
-    process.state = :waiting(pipe, end, progress)
+    process.state = :waiting(pipe, end)
     @bypass.update(used, @machine)
     prove bypass.keeps_others(old @bypass, id, @bypass)
-    return Step { line: index, call, timing, earlier, dropped, passed, stop }
+    return Step { line: index, call, timing, outcome }
   }
 
   @bypass.update(used, @machine)
-  if stop is not none and process.relay.take() is some(relay) {
+  if outcome.stop is not none and process.relay.take() is some(relay) {
     (source, target) = relay.plan.route()
     @routes.remove(source, target)
     @finished.push((index, relay.tally))
@@ -395,7 +384,31 @@ fn Scheduler.attempt(edit self, id: ProcessId) -> Step {
   }
 
   prove bypass.keeps_others(old @bypass, id, @bypass)
-  Step { line: index, call, timing, earlier, dropped, passed, received: progress.received, stop }
+  Step { line: index, call, timing, outcome }
+}
+
+// Attempts a call that's a line of its own, and not one of a relay's.
+fn Process.attempt_own_call(
+  edit self,
+  id: ProcessId,
+  call: Call,
+  edit machine: Machine,
+  is_nowait: Bool,
+) -> Outcome {
+  proved require can_attempt(call, Progress { done: @written })
+
+  earlier = @written
+  var progress = Progress { done: earlier }, stop: Stop? = none
+  machine.attempt(id, call, edit progress, is_nowait) catch e { stop = e }
+  @written = if stop is some(:waits(_, _)) { progress.done } else { 0 }
+  write_size = if call is :write(_, data) { data.length() } else { 0 }
+  Outcome {
+    passed: progress.done - earlier,
+    received: progress.received,
+    stop,
+    write_size,
+    earlier,
+  }
 }
 
 // A call uses its pipes even if it then waits or fails. Ask this before the call, since an exit

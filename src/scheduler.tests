@@ -17,12 +17,12 @@ fn steps_of(lines: [Str]) -> List<Step> {
 fn order_of(lines: [Str]) -> List<Size> { steps_of(lines).map(step => step.line) }
 
 fn reads_of(lines: [Str]) -> Text {
-  steps_of(lines).flat_map(step => copy step.bytes_read()).utf8_lossy()
+  steps_of(lines).flat_map(step => copy step.outcome.bytes_read()).utf8_lossy()
 }
 
 test "a waiting reader goes on when data comes, and then runs the lines that it held up" {
   steps = steps_of(["bob read p 2", "bob read p 2", `ann write p "abc"`])
-  expect steps.map(step => (step.line, step.timing, step.bytes_read().utf8_lossy()))
+  expect steps.map(step => (step.line, step.timing, step.outcome.bytes_read().utf8_lossy()))
     == [(0, :on_time, ""), (2, :on_time, ""), (0, :resumed, "ab"), (1, :held_up, "c")]
 }
 
@@ -79,7 +79,8 @@ test "large writes take turns a page at a time, and small ones stay whole" {
 test "every waiting reader sees the end when the last writer goes" {
   steps =
     steps_of(["bob close p.write", "cat close p.write", "bob read p 1", "cat read p 1", "ann exit"])
-  expect steps[5..].map(step => (step.line, step.stop)) == [(2, :end_of_data), (3, :end_of_data)]
+  expect steps[5..].map(step => (step.line, step.outcome.stop))
+    == [(2, :end_of_data), (3, :end_of_data)]
 }
 
 test "a waiting writer is refused when the last reader goes" {
@@ -88,10 +89,7 @@ test "a waiting writer is refused when the last reader goes" {
     line: 1,
     call: :write(:pipe(0), Data { pattern: Frozen.of(['a']), repeats: 6 }),
     timing: :resumed,
-    earlier: 4,
-    passed: 0,
-    received: none,
-    stop: :no_readers(0),
+    outcome: Outcome { passed: 0, received: none, stop: :no_readers(0), write_size: 6, earlier: 4 },
   }
 }
 
@@ -127,7 +125,7 @@ test "the rest of a large write joins the last page, but a large write never beg
   ]
   reads = List.filled(4, "dan read p 4")
   expect steps_of(lines + reads)
-      .map(step => step.bytes_read().utf8_lossy())
+      .map(step => step.outcome.bytes_read().utf8_lossy())
       .filter(got => got != "")
     == ["0000", "AAAA", "bA", "CCCC"]
 }
@@ -177,7 +175,7 @@ test "those who wake by the usual rules go before the next who needs no slot" {
 test "a relay keeps its turn between calls, and holds up its process's later lines" {
   lines = [`file f "abcdef"`, "cat read p 4", "bob relay f p 4 by copy", "bob exit", "cat read p 4"]
   steps = steps_of(lines)
-  expect steps.map(step => (step.line, step.timing, step.passed)) == [
+  expect steps.map(step => (step.line, step.timing, step.outcome.passed)) == [
     (0, :on_time, 0),
     (1, :on_time, 4),
     (1, :continued, 4),
@@ -199,7 +197,7 @@ test "a relay goes on from its offset in a file, or else writes at the present e
 }
 
 fn refusals_of(lines: [Str]) -> List<Stop> {
-  steps_of(lines).filter(step => step.call is none).filter_map(step => step.stop)
+  steps_of(lines).filter(step => step.call is none).filter_map(step => step.outcome.stop)
 }
 
 test "a relay is refused for its source, its target, its offset and a circle, in that order" {
@@ -223,7 +221,7 @@ test "a relay that has finished, or is held up, is no part of a circle" {
 
   // It's checked when its turn comes, and then its process carries on.
   lines = ["bob read p 1", "bob relay p q 1 by copy", "bob exit", back, `ann write p "a"`]
-  expect steps_of(lines)[4..].map(step => (step.line, step.timing, step.stop))
+  expect steps_of(lines)[4..].map(step => (step.line, step.timing, step.outcome.stop))
     == [(1, :held_up, :circle(:pipe(1), :pipe(0))), (2, :held_up, none)]
 }
 

@@ -9,8 +9,9 @@ import ./pipes { End }
 import ./random_scripts {
   nowait_scripts, random_cascade_script, random_crowded_script, random_script, relays_on_disk,
 }
-import ./scheduler { Scheduler, Timing }
+import ./scheduler { Scheduler }
 import ./script { Call, Script }
+import ./steps { Timing }
 
 data Turn { line: Size, timing: Timing }
 

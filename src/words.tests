@@ -4,8 +4,8 @@ import ./lines { PlainRelay, PlainStep }
 import ./machine { Stop }
 import ./model { Model, Outcome }
 import ./pipes { End }
-import ./scheduler { Timing }
 import ./script { Call, Line, Place, Script }
+import ./steps { Timing }
 
 pub fn some_of(count: Int, noun: Str) -> Text {
   if count == 1 { "1 {noun}" } else { "{count.with_commas()} {noun}s" }

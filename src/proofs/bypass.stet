@@ -85,9 +85,9 @@ pub proof fn finds_everyone(
   machine: Machine,
   process: Size,
   call: Call,
-  progress: Progress,
+  left: Int,
 ) {
   require bypass.is_up_to_date(machine, [], []), bypass.first() is none
-  require bypass.watches_for(process, call, progress, machine.memory.page_size)
-  claim not needs_no_slot(machine, call, progress)
+  require bypass.watches_for(process, call, left, machine.memory.page_size)
+  claim not needs_no_slot(machine, call, left)
 }

@@ -56,21 +56,43 @@ spec fn carries_to_file(relay: Relay, before: Machine, given: [u8], after: Machi
   }
 }
 
-// Whether the relay is unfinished, and its call is the right one and has passed this many bytes.
-pub spec fn Relay.is_at(self, done: Int) -> Bool {
-  if @tally.lost > 0 or (@is_nowait and @call is :read(_, _, none)) { return false }
-  :write(target, _) =
-    @call else return done == 0 and @tally.in_hand == 0 and takes_next(@plan, @tally.relayed, @call)
-
-  @tally.in_hand > 0
-    and done + @tally.in_hand == text_of(@call).size
-    and (done == 0 or (done > 0 and target is :pipe(_)))
-    and is_next_target(@plan, @tally.relayed, target)
+// Whether the relay is unfinished, and its call is the right one.
+pub spec fn Relay.can_go_on(self, is_nowait: Bool) -> Bool {
+  if @tally.lost > 0 { return false }
+  if @call is :write(target, _) {
+    0 < @tally.in_hand <= text_of(@call).size <= @write_size
+      and (@tally.in_hand == @write_size or target is :pipe(_))
+      and is_next_target(@plan, @tally.relayed, target)
+  } else {
+    @tally.in_hand == 0 and @write_size == 0 and takes_next(@plan, is_nowait, @tally.relayed, @call)
+  }
 }
 
-spec fn takes_next(plan: RelayPlan, relayed: Int, call: Call) -> Bool {
+// Whether none of its call's bytes have been written yet.
+pub spec fn Relay.is_between_calls(self) -> Bool {
+  @tally.in_hand == @write_size and @write_size == text_of(@call).size
+}
+
+// Whether it's only ever in the middle of a write of more than a page. That goes both for all that
+// it read, and for what its call still has.
+pub spec fn Relay.keeps_small_writes_whole(self, page_size: Int) -> Bool {
+  (@tally.in_hand == @write_size or @write_size > page_size)
+    and (@tally.in_hand == text_of(@call).size or text_of(@call).size > page_size)
+}
+
+// Whether it's in the same call as before, apart from any bytes that were dropped from a write.
+pub spec fn Relay.goes_on_with(self, before: Relay) -> Bool {
+  @plan == before.plan
+    and @write_size == before.write_size
+    and (identical(@call, before.call)
+      or (before.call is :write(was, _) and @call is :write(now, _) and now == was))
+}
+
+spec fn takes_next(plan: RelayPlan, is_nowait: Bool, relayed: Int, call: Call) -> Bool {
   (source, target): (Place, Place) = match call {
-    :read(from, _, none) if plan.target is :pipe(_) => (from, plan.target)
+    // A read with no destination may take more than its target has room for. That's only safe if
+    // the write can wait for the room. ENOSPC or EAGAIN would lose the bytes in hand.
+    :read(from, _, none) if plan.target is :pipe(_) and not is_nowait => (from, plan.target)
     :read(from, _, some(to)) => (from, to)
     :splice_from_pipe(pipe, to, _) => (:pipe(pipe), to)
     :splice_from_file(file, offset, pipe, _) => (:file(file, offset), :pipe(pipe))
