@@ -49,7 +49,8 @@ pub fn Relay.attempt(
   claim if result.stop is some(:waits(_, _)) {
     @can_go_on(is_nowait)
       and @keeps_small_writes_whole(machine.memory.page_size)
-      and @goes_on_with(old self)
+      and is_same_call(old @call, @call)
+      and @write_size == old @write_size
       and @tally.in_hand == result.write_size - result.earlier - result.passed
   }
 
@@ -133,7 +134,8 @@ fn Relay.begin_next_call(edit self, received: Frozen<List<u8>>?, is_nowait: Bool
 fn Relay.drop_written(edit self) {
   proved require @tally.lost == 0
   claim @unwritten() == (old self).unwritten()
-  claim @tally == old @tally and @goes_on_with(old self)
+  claim @plan == old @plan and @tally == old @tally and @write_size == old @write_size
+  claim is_same_call(old @call, @call)
   claim identical(@call, old @call) or text_of(@call).size == @tally.in_hand
 
   :write(target, data) = @call else return

@@ -9,9 +9,12 @@ import ./bypass { Bypass, Wait }
 import ./lineup { Lineup }
 import ./machine { Machine, Progress, Stop }
 import ./pipes { End }
-import ./relays { Relay, Tally }
+import ./relays { Relay, Tally, is_same_call }
 import ./routes { Routes }
-import ./rules { can_attempt, changes_nothing, must_wait, needs_no_slot, text_of, touches }
+import ./rules {
+  can_attempt, changes_nothing, ends_no_other_wait, must_wait, needs_no_slot, notes_unshared,
+  text_of, touches,
+}
 import ./script { Call, Line, PipeId, Place, ProcessId, RelayPlan, Script }
 import ./steps { Outcome, Step, Timing }
 
@@ -54,9 +57,7 @@ pub type Scheduler {
   }
   // A process that waits is in a call, and never in a line that is marked nowait.
   claim every process in @processes {
-    if process.state is :waiting(_, _) {
-      process.call(@script) is not none and process.line(@script)?.is_nowait == false
-    }
+    if process.state is :waiting(_, _) { process.may_wait(@script) }
   }
   // Each relay goes on from where its last step left it.
   claim every process in @processes {
@@ -96,6 +97,10 @@ fn Process.call(self, script: Script) -> Call? {
   if @relay is some(relay) { return relay.call }
   line = try script.lines.get(try @backlog.first())
   if line.command is :call(call) { call } else { none }
+}
+
+spec fn Process.may_wait(self, script: Script) -> Bool {
+  @call(script) is not none and @line(script)?.is_nowait == false
 }
 
 // How many bytes of its call a process has yet to write.
@@ -285,17 +290,20 @@ fn Scheduler.run(edit self, id: ProcessId) -> Step {
   index = @processes[id].backlog[0]
   if @script.lines[index].command is :relay(plan) and @processes[id].relay is none {
     @begin_relay(id, plan, @script.lines[index].is_nowait) catch refusal {
+      timing = @next_timing(id)
       @processes[id].backlog.pop_front()
-      outcome = Outcome { stop: refusal }
-      return Step { line: index, call: none, timing: @first_timing(index), outcome }
+      return Step { line: index, call: none, timing, outcome: Outcome { stop: refusal } }
     }
   }
 
   @attempt(id)
 }
 
-fn Scheduler.first_timing(self, line: Size) -> Timing {
-  if line + 1 == @released { :on_time } else { :held_up }
+fn Scheduler.next_timing(self, id: ProcessId) -> Timing {
+  process = @processes[id]
+  if process.state is :waiting(_, _) { return :resumed }
+  if process.relay is some(relay) and relay.tally.calls > 1 { return :continued }
+  if process.backlog[0] + 1 == @released { :on_time } else { :held_up }
 }
 
 // A relay that's refused changes nothing.
@@ -319,19 +327,9 @@ fn Scheduler.attempt(edit self, id: ProcessId) -> Step {
   claim @tracks_waiters(none) and @feeds_bypass()
   claim if result.outcome.fails_with_eagain() { changes_nothing(old @machine, @machine) }
 
-  index = @processes[id].backlog[0]
-  first_timing = @first_timing(index)
-  edit process = @processes[id]
-  call = process.call(@script) else panic("a relay begins before it makes a call")
-
-  timing: Timing = match replace(edit process.state, :ready) {
-    :waiting(_, _) => :resumed
-    :ready if process.relay is some(relay) and relay.tally.calls > 1 => :continued
-    :ready | :unborn => first_timing
-  }
-
-  if process.slot_wait.take() is not none { @bypass.remove(id) }
-
+  line = @processes[id].backlog[0]
+  call = @processes[id].call(@script) else panic("a relay begins before it makes a call")
+  timing = @next_timing(id)
   used = pipes_used_by(id, call, @machine)
   for pipe in used { @lineup.add(pipe) }
 
@@ -341,50 +339,93 @@ fn Scheduler.attempt(edit self, id: ProcessId) -> Step {
     }
   }
 
-  is_nowait = @script.lines[index].is_nowait
+  @end_wait(id)
+  outcome = @make_call(id, call)
+  proof bypass.falls_behind(old @bypass, old @machine, used, @bypass, @machine)
+  if outcome.stop is some(:waits(pipe, end)) {
+    @begin_wait(id, pipe, end, call, outcome.write_size - outcome.written())
+  } else {
+    if timing is :resumed { @runnable.push_back(id) }
+    if call is :fork(child) { @start_child(child) }
+  }
+
+  @bypass.update(used, @machine)
+  prove bypass.keeps_others(old @bypass, id, @bypass)
+  Step { line, call, timing, outcome }
+}
+
+fn Scheduler.end_wait(edit self, id: ProcessId) {
+  edit process = @processes[id]
+  process.state = :ready
+  if process.slot_wait.take() is not none { @bypass.remove(id) }
+}
+
+// Puts a process in the queue at one end of a pipe. If its call is a write, it has `left` bytes to
+// go.
+fn Scheduler.begin_wait(edit self, id: ProcessId, pipe: PipeId, end: End, call: Call, left: Size) {
+  proved require @processes.get(id)?.may_wait(@script) == true
+
+  @processes[id].state = :waiting(pipe, end)
+  match end {
+    :read => @waiters[pipe].for_data.push_back(id)
+    :write => {
+      wait = Wait { number: @waits_begun, process: id }
+      @waits_begun += 1
+      @processes[id].slot_wait = wait
+      @waiters[pipe].for_slot.push_back(wait)
+      @bypass.add(wait, call, left, @machine)
+    }
+  }
+}
+
+fn Scheduler.start_child(edit self, child: ProcessId) {
+  if @processes[child].state is not :unborn { panic("a process is only forked once") }
+  @processes[child].state = :ready
+  @runnable.push_back(child)
+}
+
+// Makes a process's call, and takes its line off the backlog if that's the end of it.
+fn Scheduler.make_call(edit self, id: ProcessId, call: Call) -> Outcome {
+  proved require @processes.get(id) is some(caller)
+    and caller.state is :ready
+    and identical(caller.call(@script), some(call))
+  claim ends_no_other_wait(old @machine, id, call, @machine)
+    and notes_unshared(old @machine, @machine)
+  claim @machine.memory.page_size == old @machine.memory.page_size
+  claim if result.fails_with_eagain() { changes_nothing(old @machine, @machine) }
+  claim @processes.size == old @processes.size and every other, process in @processes {
+    if other == id { process.state is :ready } else { identical(process, (old @processes)[other]) }
+  }
+
+  claim if result.stop is some(:waits(pipe, _)) {
+    touches(old @machine, id, call, pipe)
+      and @processes[id].may_wait(@script)
+      and @processes[id].call(@script) is some(now)
+      and is_same_call(call, now)
+      and (call is not :write(_, _)
+        or @processes[id].bytes_left(now) == result.write_size - result.earlier - result.passed)
+  }
+
+  edit process = @processes[id]
+  is_nowait = @script.lines[process.backlog[0]].is_nowait
   outcome = if edit process.relay is some(relay) {
     relay.attempt(id, edit @machine, is_nowait)
   } else {
     process.attempt_own_call(id, call, edit @machine, is_nowait)
   }
 
-  proof bypass.falls_behind(old @bypass, old @machine, used, @bypass, @machine)
-
-  if outcome.stop is some(:waits(pipe, end)) {
-    match end {
-      :read => @waiters[pipe].for_data.push_back(id)
-      :write => {
-        wait = Wait { number: @waits_begun, process: id }
-        @waits_begun += 1
-        process.slot_wait = wait
-        @waiters[pipe].for_slot.push_back(wait)
-        @bypass.add(wait, call, outcome.write_size - outcome.written(), @machine)
-      }
-    }
-
-    process.state = :waiting(pipe, end)
-    @bypass.update(used, @machine)
-    prove bypass.keeps_others(old @bypass, id, @bypass)
-    return Step { line: index, call, timing, outcome }
-  }
-
-  @bypass.update(used, @machine)
-  if outcome.stop is not none and process.relay.take() is some(relay) {
-    (source, target) = relay.plan.route()
-    @routes.remove(source, target)
-    @finished.push((index, relay.tally))
-  }
-
+  if outcome.stop is some(:waits(_, _)) { return outcome }
+  if outcome.stop is not none { process.end_relay(edit @routes, edit @finished) }
   if process.relay is none { process.backlog.pop_front() }
-  if timing is :resumed { @runnable.push_back(id) }
-  if call is :fork(child) {
-    if @processes[child].state is not :unborn { panic("a process is only forked once") }
-    @processes[child].state = :ready
-    @runnable.push_back(child)
-  }
+  outcome
+}
 
-  prove bypass.keeps_others(old @bypass, id, @bypass)
-  Step { line: index, call, timing, outcome }
+// If the process is in a relay, that gives up its route, and leaves only its tally.
+fn Process.end_relay(edit self, edit routes: Routes, edit finished: List<(Size, Tally)>) {
+  relay = @relay.take() else return
+  (source, target) = relay.plan.route()
+  routes.remove(source, target)
+  finished.push((@backlog[0], relay.tally))
 }
 
 // Attempts a call that's a line of its own, and not one of a relay's.
@@ -421,9 +462,10 @@ fn pipes_used_by(caller: ProcessId, call: Call, machine: Machine) -> List<PipeId
   match call {
     :close(pipe, _) => [pipe]
     :exit => machine.ends_held_by(caller).map(held => held.0)
-    else => {
-      (source, target) = call.pipes()
-      [source, target].filter_map(pipe => pipe)
+    else => match call.pipes() {
+      (some(source), some(target)) => [source, target]
+      (some(pipe), none) | (none, some(pipe)) => [pipe]
+      (none, none) => []
     }
   }
 }

@@ -80,12 +80,9 @@ pub spec fn Relay.keeps_small_writes_whole(self, page_size: Int) -> Bool {
     and (@tally.in_hand == text_of(@call).size or text_of(@call).size > page_size)
 }
 
-// Whether it's in the same call as before, apart from any bytes that were dropped from a write.
-pub spec fn Relay.goes_on_with(self, before: Relay) -> Bool {
-  @plan == before.plan
-    and @write_size == before.write_size
-    and (identical(@call, before.call)
-      or (before.call is :write(was, _) and @call is :write(now, _) and now == was))
+// Whether two calls differ by no more than a write's text, which may have had bytes dropped.
+pub spec fn is_same_call(before: Call, after: Call) -> Bool {
+  identical(after, before) or (before is :write(was, _) and after is :write(now, _) and now == was)
 }
 
 spec fn takes_next(plan: RelayPlan, is_nowait: Bool, relayed: Int, call: Call) -> Bool {
