@@ -1,39 +1,77 @@
 # pipelab
 
-A teaching command that shows how pipes pass data without copying it. It runs a script of simulated
-processes that write, read, splice, tee and relay among pipes and files. Each pipe is a short ring
-of page fragments. After each step, it says what was copied, moved or shared, draws the rings, and
-totals the bytes and pages.
+pipelab is for students of operating systems who want to see how a pipe can pass data without
+copying it. You give it a script of simulated processes that write, read, splice, tee and relay
+among pipes and files. Each pipe is a short ring of slots, and each slot refers to a fragment of a
+page. After each step, pipelab says what was copied, moved or shared, draws the rings, and totals
+the bytes and pages. The files are simulated too, so a script never touches your own.
 
-    stet build -o tmp/pipelab
-    tmp/pipelab examples/3-dirty-pipe.lab
+## Running a script
 
-That script lends a file's page to a pipe, and then writes to the pipe:
+Build the program with `stet build -o tmp/pipelab`. Then run this script, which lends a file's page
+to a pipe and then writes to the pipe:
 
-    file passwd "root:x:0:0"
-    process eve
-    eve pipe p 2
-    eve splice passwd p 5
-    eve write p ":"
-    eve read passwd 99
+```sh
+tmp/pipelab <<'END'
+file passwd "root:x:0:0"
+process eve
+eve pipe p 2
+eve splice passwd p 5
+eve write p ":"
+END
+```
 
-There's room in the page, but the write mustn't join it:
+It prints this:
 
-    line 7: eve write p ":"
-      copied 1 byte into new page #1, because the last page is shared
-      → wrote 1 byte, guaranteed whole
-      pipe p: 2 of 2 slots; writers: eve; readers: eve
-       ╭→ 0  #0 │root:···········│ read next, shared by 2
-       ╰─ 1  #1 │:···············│ room for 15 more bytes
-      bytes: 1 copied, 0 moved, 5 shared; pages: 2 held, 2 at most
+```text
+start: a page has 16 bytes, which is the guaranteed size
+  file passwd: 10 bytes
+         #0 │root:x:0:0······│
 
-Each row is a slot, with the page that it refers to. `·` is a byte outside the slot's fragment, `↵`
-is a newline, and `¤` is any other byte that isn't printable ASCII. examples/ has seven lessons.
+line 3: eve pipe p 2
+  → holds both ends of p
+  pipe p: 0 of 2 slots; writers: eve; readers: eve
+   ╭→ 0  empty
+   ╰─ 1  empty
+  bytes: 0 copied, 0 moved, 0 shared; pages: 1 held, 1 at most
 
-`--show steps` leaves out the drawings, and `--show totals` prints only the ending. With no script,
-it reads standard input. It exits with 1 for a mistake in the script, 2 if it can't read the script
-or an option is wrong, 3 if output was lost, and 141 if its output pipe is closed, as by `| head`.
-The files in a script are simulated too.
+line 4: eve splice passwd p 5
+  shared 5 bytes of page #0
+  → spliced 5 bytes
+  pipe p: 1 of 2 slots; writers: eve; readers: eve
+   ╭→ 0  #0 │root:···········│ read next, shared by 2
+   ╰─ 1  empty
+  file passwd: 10 bytes
+         #0 │root:x:0:0······│ shared by 2
+  bytes: 0 copied, 0 moved, 5 shared; pages: 1 held, 1 at most
+
+line 5: eve write p ":"
+  copied 1 byte into new page #1, because the last page is shared
+  → wrote 1 byte, guaranteed whole
+  pipe p: 2 of 2 slots; writers: eve; readers: eve
+   ╭→ 0  #0 │root:···········│ read next, shared by 2
+   ╰─ 1  #1 │:···············│ room for 15 more bytes
+  bytes: 1 copied, 0 moved, 5 shared; pages: 2 held, 2 at most
+
+end of script
+  bytes: 1 copied, 0 moved, 5 shared; pages: 2 held, 2 at most
+```
+
+There was room in page #0 for the write at line 5, but joining that page would have changed the
+file, so the byte got a page of its own.
+
+In a drawing of a pipe, each row is a slot, with the page that it refers to. `·` is a byte outside
+the slot's fragment, `↵` is a newline, and `¤` is any other byte that isn't printable ASCII.
+
+You can also name a script's file, as in `tmp/pipelab examples/1-join.lab`. That's the first of
+seven lessons in examples/. `--show steps` leaves out the drawings, and `--show totals` prints only
+the ending.
+
+The program exits with 1 for a mistake in the script, 2 if it can't read the script or an option is
+wrong, 3 if output was lost, and 141 if its output pipe is closed, as by `| head`.
+
+The next four sections describe scripts, and NOTES.md has the finer rules, such as the order in
+which processes wake. The last section says [what's proved](#whats-proved-and-whats-only-tested).
 
 ## Scripts
 
@@ -135,88 +173,108 @@ relay from a pipe can be tried again, and leaves no gap.
 
 | Call | What happens |
 |-|-|
-| write to a pipe | Copied. It joins the last page if it fits there whole and nothing else refers to that page. Otherwise it takes new pages. A write of up to one page is guaranteed to stay whole. |
-| write to a file | Copied. If a page that it changes is shared, the file first copies that page. |
-| read | Copied. |
-| splice, file to pipe | Shared. |
-| splice, pipe to pipe | Moved. A fragment that N cuts in two is shared. |
+| write to a pipe | The bytes are copied. They join the last page if they all fit there and nothing else refers to that page. Otherwise they take new pages. A write of up to one page is guaranteed to stay whole. |
+| write to a file | The bytes are copied. If a page that they change is shared, the file first copies that page. |
+| read | The bytes are copied. |
+| splice, file to pipe | The file's pages are shared. |
+| splice, pipe to pipe | The fragments are moved, but one that N cuts in two is shared. |
 | splice, pipe to file | A full page that lines up with one of the file's is moved. Anything else is copied. |
-| tee | Shared. |
+| tee | The pages are shared. |
 
-## What's proved, and what's tested
+## What's proved, and what's only tested
+
+A rule that's proved holds for every call in every script. One that's only tested held for the
+scripts that were tried. `stet prove --thorough` checks the proofs, and
+`stet test --thorough --scripts` runs the tests.
+
+### The three promises
+
+All three of SPEC.md's promises are proved.
+
+1. **Appending never alters a page that's shared with a file or another pipe.** No other write
+   alters one either. A page is shared if it has more than one holder, and its count of holders is
+   exactly the number of fragments that refer to it in all the rings and files.
+2. **A write within the guaranteed size is never interleaved with another.** A write of up to a page
+   goes in whole or not at all, and no process ever waits in the middle of one.
+3. **A reader sees the end only after all writers close and the data runs out.** A read, a splice or
+   a tee from a pipe sees the end exactly when the pipe has no data and no process holds its write
+   end, unless the call fails with EBADF or EINVAL.
+
+### Where the proofs stop
 
 The proofs cover a script from after it's parsed to before anything is printed. They don't show that
-a run ends or never panics: ranges, sums and indexes that the compiler couldn't prove safe are
-checked as the program runs. The main claims are on `Machine` and `Machine.attempt` in
-src/machine.stet, in terms that src/rules.stet defines, and on `Scheduler`, `Scheduler.step`,
-`Relay.attempt`, `Routes` and `Lineup`.
+a run ends or never panics. Ranges, sums and indexes that the compiler couldn't prove safe are
+checked as the program runs, and it panics if one is wrong. Two rules are checked in that way too:
+the files fit on the disk at the start, and no error but EPIPE stops a relay that has bytes in hand.
 
-Proved, for every call in every script:
-- **Shared pages.** No append or other write alters a shared page. A page's count of holders is
-  exactly the number of fragments that refer to it in all the rings and files, and the pages held
-  are those with a holder.
-- **The data.** A call passes the first bytes of its source, or of what's left of a write, and no
-  more than its count. They leave a source pipe, unless the call is a tee. They go at the end of a
-  target pipe, at the offset in a target file, or to the reader. No other byte in any pipe or file
-  changes, except that a pipe that's closed at both ends loses its data.
-- **Whole writes.** A write of up to a page goes in whole or not at all, and no process ever waits
-  in the middle of one. A write of any size that reports full success has put in all its bytes.
-- **The end.** A read, a splice or a tee from a pipe sees the end exactly when the pipe has no data
-  and no process holds its write end, unless the call fails with EBADF or EINVAL.
-- **Who holds each end.** A new pipe's ends go to its maker, a fork gives the child its parent's,
-  a close gives up one, and an exit gives up all. Nothing else changes who holds an end.
+### What else is proved
+
+- **The right bytes pass.** A call passes the first bytes of its source, or of what's left of a
+  write, and no more than its count. They leave a source pipe, unless the call is a tee. They go at
+  the end of a target pipe, at the offset in a target file, or to the reader. No other byte in any
+  pipe or file changes, except that a pipe that's closed at both ends loses its data.
 - **A call that can pass data does.** It passes at least a byte if it has any to pass, its process
   holds the ends, and its target can take it. A pipe can if it has a reader and a free slot. A file
   can if the offset is within it and the disk has room.
-- **How much a read gets.** It gets all that's there, up to its count. If a relay reads for a file,
-  it stops at what fits on the disk. If a `nowait` relay reads for a pipe, it gets no more than could
-  go in without a wait, and at least a byte of any data unless that pipe is full.
-- **The disk.** No call takes the files beyond the disk's pages. A call that would otherwise pass
-  data fails with ENOSPC exactly when there's too little room, and then no byte changes anywhere. A
-  write needs room for all its bytes. A splice, or a relay's read for a file, needs room for one.
-- **Waking.** The script never moves to its next line, or ends, while a process waits for something
-  that has come. Each one that waits is still at an empty pipe that has writers, or at a full one
-  that has readers. None waits for a slot when the rest of its write could join the last page, or
-  when the source pipe of its splice or tee has ended. No pipe has two places in the line of those
-  that may have someone to wake.
-- **The byte totals, unless the call writes to a file.** A read, or a write to a pipe, adds its
-  bytes to those copied. A tee, or a splice from a file, adds them to those shared. A splice from
-  pipe to pipe adds them to those moved and shared together. Nothing else is counted.
-- **A relay's data.** A relay takes its source's bytes in order. Each one has reached the right
-  place in the target, is in hand, or is counted as lost to EPIPE.
-- **`nowait`.** No process ever waits in a line that is marked `nowait`. A call that fails with
-  EAGAIN changes no pipe, file, page or total.
-- **No circles.** The relays that have begun and not finished never form a circle. That a file is
-  the same place in a circle whatever its offset is only tested.
+- **A write that reports full success has put in all its bytes.**
+- **A read gets all that's there, up to its count,** with two exceptions. A relay's read for a file
+  stops at what fits on the disk. A `nowait` relay's read for a pipe gets no more than could go in
+  without a wait, and at least a byte of any data unless that pipe is full.
+- **The right processes hold each end.** A new pipe's ends go to its maker, a fork gives the child
+  its parent's, a close gives up one, and an exit gives up all. Nothing else changes who holds one.
+- **No call overfills the disk.** A call that would otherwise pass data fails with ENOSPC exactly
+  when there's too little room, and then no byte changes anywhere. A write needs room for all its
+  bytes. A splice, or a relay's read for a file, needs room for one.
+- **The script never moves on or ends while a process waits for something that has come.** Each one
+  that waits is still at an empty pipe that has writers, or at a full one that has readers. None
+  waits for a slot when the rest of its write could join the last page, or when the source pipe of
+  its splice or tee has ended. No pipe has two places in the lineup that NOTES.md describes.
+- **The pages held are exactly those that have a holder.**
+- **The byte totals add up, for any call that doesn't write to a file.** A read, or a write to a
+  pipe, adds its bytes to those copied. A tee, or a splice from a file, adds them to those shared. A
+  splice from pipe to pipe adds them to those moved and shared together. Nothing else is counted.
+- **A relay accounts for every byte.** It takes its source's bytes in order. Each one has reached
+  the right place in the target, is in hand, or is counted as lost to EPIPE.
+- **Unfinished relays never form a circle.** That a file is the same place in a circle whatever its
+  offset is only tested.
+- **A `nowait` line never waits.** A call that fails with EAGAIN changes no pipe, file, page or
+  total.
 
-Two rules are checked as the program runs, and it panics if one is broken: the files fit on the disk
-at the start, and no error but EPIPE stops a relay that has bytes in hand.
+The main claims are on `Machine` and `Machine.attempt` in src/machine.stet, in terms that
+src/rules.stet defines. The others are on `Memory`, `Scheduler`, `Scheduler.step`, `Relay.attempt`,
+`Routes` and `Lineup`.
 
-Only tested, mostly by running random scripts beside a plain model and comparing after every step:
-- The rest of the totals: what a write or a splice to a file counts, which bytes are moved and which
-  are shared, and the most pages held. Also when a write joins the last page.
-- The size of the disk, and that a file starts with its text.
-- That a splice, a tee or a `nowait` relay's read for a pipe takes all that it can.
-- Which other error a failed call gets, and that a call on an end that isn't held does nothing.
-- That each line is run once, that a waiting write goes on from where it stopped, and the order in
-  which processes run and wake.
-- That a wait can't be over in any way but those under "Waking". Also that a process that no longer
-  needs a slot is never woken only to wait again.
-- That a relay is refused only when it should be, and with which error. That it passes data in its
-  line's way and with its count, keeps its turn, and goes on to the end. Its count of calls, and its
-  part of the totals.
-- That only a `nowait` line fails with EAGAIN or has its write cut short for lack of a slot. That
-  this happens just where the line would have waited, and that the word changes nothing else.
-- All that a run prints, word for word, with each `--show`. The model leaves open which free page is
-  used next, and which six of a crowd are named, so those are only checked to be possible choices.
+### What's only tested
 
-Other random runs test that a call costs little time and memory if it passes few bytes, however long
-its text or large its count. That a run needs no memory for calls or waits that are over is only
-tested, by running random networks of relays and seven fixed shapes under a limit on memory.
+Most of these are tested by running random scripts beside a plain model, and comparing the two after
+every step.
 
-test/large-inputs.sh runs a full disk, crowds of waiting writers, 4 MiB through five relays, a chain of
-100,000, and the largest `nowait` calls. test/long-relays.sh and slow/three-relays.sh make millions of
-calls. These scripts check what's printed, and don't measure memory.
+- **Pages and totals.** The tests check when a write joins the last page, what a write or a splice
+  to a file counts, which bytes are moved and which are shared, and the most pages held.
+- **Calls.** They check that a splice, a tee or a `nowait` relay's read for a pipe takes all that it
+  can. They also check which error a failed call gets, and that a call on an end that isn't held
+  does nothing.
+- **Files.** They check the size of the disk, and that a file starts with its text.
+- **Turns.** They check that each line is run once, that a waiting write goes on from where it
+  stopped, and the order in which processes run and wake. They also check that a wait can't be over
+  in any way but those above, and that a process that no longer needs a slot is never woken only to
+  wait again.
+- **Relays.** They check that a relay is refused only when it should be, and with which error. They
+  also check that it passes data in its line's way and with its count, keeps its turn, goes on to
+  the end, and counts its calls and its part of the totals.
+- **`nowait`.** They check that only a `nowait` line fails with EAGAIN or has its write cut short
+  for lack of a slot, that this happens just where the line would have waited, and that the word
+  changes nothing else.
+- **What's printed.** They check every word, with each `--show`. The model leaves open which free
+  page is used next, and which six of a crowd are named, so those are only checked to be possible.
 
-The script language, its messages and the exit codes have example tests, and the lines that set up a
-lab have random ones too, which try the size of the disk and each of Unicode's ways to end a line.
+The rest is tested without the model.
+
+- **The script language.** Its messages and the exit codes have example tests. The lines that set up
+  a lab have random ones too, which try the size of the disk and each of Unicode's line endings.
+- **Time and memory.** src/costs.tests runs fixed and random scripts under limits. It checks that a
+  call costs little if it passes few bytes, however long its text or large its count, and that a run
+  needs no memory for calls or waits that are over.
+- **Large runs.** test/large-inputs.sh runs a full disk, crowds of waiting writers, 4 MiB through
+  five relays, a chain of 100,000 relays, and the largest `nowait` calls. test/long-relays.sh and
+  slow/three-relays.sh make millions of calls. These check what's printed, and don't measure memory.

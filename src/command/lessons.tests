@@ -1,6 +1,6 @@
-// The lessons in examples/.
+// The lessons in examples/, and the one in README.md.
 import server/scenarios
-import /src/main { output_of, with_tool }
+import /src/main { expect_output, output_of, with_tool }
 
 const zero_copy: [u8] = embed "../../examples/2-zero-copy.lab"
 const dirty_pipe: [u8] = embed "../../examples/3-dirty-pipe.lab"
@@ -9,6 +9,7 @@ const interleave: [u8] = embed "../../examples/4-interleave.lab"
 const forgotten_close: [u8] = embed "../../examples/5-forgotten-close.lab"
 const copy_or_splice: [u8] = embed "../../examples/6-copy-or-splice.lab"
 const nowait: [u8] = embed "../../examples/7-nowait.lab"
+const readme: [u8] = embed "../../README.md"
 
 test "the examples show what they say they do" with scenarios {
   with_tool(() => {
@@ -30,4 +31,14 @@ test "the examples show what they say they do" with scenarios {
 
       """)
   })
+}
+
+fn part_of_readme(start: Str, end: Str) -> Text {
+  text = readme.utf8_lossy()
+  rest = text.cut_text(start).1 else panic("README.md has an example")
+  rest.cut_text(end).0
+}
+
+test "the README's example runs as shown" with scenarios {
+  expect_output("", part_of_readme("<<'END'\n", "END\n"), part_of_readme("```text\n", "```"))
 }
